@@ -35,7 +35,9 @@ pub spec fn content(parts: [Part], element: Element) -> Int {
 pub fn blend(parts: [Part]) -> Grade? {
   claim (result is none) == (weight(parts) == 0)
   claim if result is some(mixed) {
-    every element: Element { is_weighted_mean(mixed.level(element), parts, element) }
+    every element: Element {
+      is_mean(mixed.level(element), content(parts, element), weight(parts), element)
+    }
   }
 
   if parts.sum(part => part.tons) == 0 { return none }
@@ -48,8 +50,7 @@ pub fn blend(parts: [Part]) -> Grade? {
 
 // A mean is rounded against the seller, iron down and impurities up. So a figure that's shown
 // meets a limit just when the exact mean does.
-spec fn is_weighted_mean(level: Int, parts: [Part], element: Element) -> Bool {
-  (held, tons) = (content(parts, element), weight(parts))
+pub spec fn is_mean(level: Int, held: Int, tons: Int, element: Element) -> Bool {
   if element == :iron {
     level * tons <= held < (level + 1) * tons
   } else {
@@ -59,7 +60,7 @@ spec fn is_weighted_mean(level: Int, parts: [Part], element: Element) -> Bool {
 
 fn mean(parts: [Part], element: Element) -> Level {
   proved require weight(parts) > 0
-  claim is_weighted_mean(result, parts, element)
+  claim is_mean(result, content(parts, element), weight(parts), element)
 
   tons = parts.sum(part => part.tons)
   held = parts.sum(part => part.tons * part.grade.level(element))
