@@ -1,0 +1,122 @@
+// What a controller can tell the port to do, and when the port says no.
+import ./equipment { Mine, PileId, Route }
+import ./grade { Grade, Tons }
+import ./port { Port, Train }
+import ./ticks
+
+pub table Consist | label: Str | tons: Tons {
+  short           | "Short"    | 6000
+  medium          | "Medium"   | 12_000
+  full            | "Full"     | 18_000
+}
+
+// An extra train takes this long to come, and the railway has only so many to spare in a shift.
+pub const extra_lead = 4 * ticks.per_hour
+pub const max_extras = 8
+const extra_lab_delay = 4 * ticks.per_hour
+
+pub type Order =
+  | route(train: Size, route: Route)
+  | unroute(train: Size)
+  | call_extra(mine: Mine, consist: Consist)
+  | choose_pile(ship: Size, pile: PileId)
+  | start_loading(ship: Size)
+  | hold(ship: Size)
+  | correct(train: Size, found: Grade)
+
+pub table Refusal | reason: Str {
+  unknown         | "There's no such train or ship."
+  begun           | "That train has already begun to unload."
+  out_of_reach    | "That unloader's conveyor doesn't reach that pile."
+  no_room         | "That pile has no room for this train."
+  no_spare_train  | "The railway has no more trains to spare in this shift."
+  at_sea          | "That ship hasn't arrived yet."
+  sailed          | "That ship has sailed."
+  no_berth        | "Both berths are taken."
+}
+
+// Carries out the order, or fails with a Refusal.
+pub fn give(edit port: Port, order: Order) {
+  claim if fails { identical(port, old port) }
+
+  // No order moves ore or the clock.
+  claim port.stock.piles == old port.stock.piles and port.stock.holds == old port.stock.holds
+  claim port.now == old port.now
+
+  if refusal(port, order) is some(why) { fail why }
+  match order {
+    :route(train, route) => port.trains[train].route = route
+    :unroute(train) => port.trains[train].route = none
+    :call_extra(mine, consist) => port.add_train(extra_train(port, mine), consist.tons)
+    :choose_pile(ship, pile) => port.ships[ship].pile = pile
+    :start_loading(ship) => {
+      port.ships[ship].berth = berth_for(port, ship)
+      port.ships[ship].is_cleared = true
+    }
+    :hold(ship) => {
+      port.ships[ship].is_cleared = false
+
+      // A ship that has taken no ore goes back to anchor.
+      if port.stock.holds[ship].lots.is_empty() { port.ships[ship].berth = none }
+    }
+    :correct(train, found) => {
+      port.stock.correct(train, found)
+      port.trains[train].is_assayed = true
+    }
+  }
+}
+
+// Why the order would be refused, or none if it would be carried out.
+pub fn refusal(port: Port, order: Order) -> Refusal? {
+  match order {
+    :route(train, _) | :unroute(train) | :correct(train, _) if train >= port.trains.size => :unknown
+    :route(train, _) | :unroute(train) if port.has_begun(train) => :begun
+    :route(_, route) if not route.unloader.reaches(route.pile) => :out_of_reach
+    :route(train, route) if not has_room(port, train, route.pile) => :no_room
+    :call_extra(_, _) if extras_left(port) == 0 => :no_spare_train
+    :choose_pile(ship, _) | :start_loading(ship) | :hold(ship) if ship >= port.ships.size =>
+      :unknown
+    :choose_pile(ship, _) | :start_loading(ship) | :hold(ship)
+      if port.ships[ship].sailed is not none => :sailed
+    :start_loading(ship) if port.now < port.ships[ship].arrives => :at_sea
+    :start_loading(ship) if berth_for(port, ship) is none => :no_berth
+    else => none
+  }
+}
+
+pub fn extras_left(port: Port) -> Int { max_extras - port.trains.count(train => train.is_extra) }
+
+fn extra_train(port: Port, mine: Mine) -> Train {
+  Train {
+    mine,
+    arrives: port.now + extra_lead,
+    estimate: mine.usual_grade(),
+    lab_delay: extra_lab_delay,
+    is_extra: true,
+  }
+}
+
+// The berth that the ship is at, or else the first that's free.
+pub fn berth_for(port: Port, ship: Size) -> Int? {
+  if port.ships[ship].berth is some(berth) { return berth }
+  for berth in 0..equipment.berth_count {
+    if not port.ships.any(other => other.berth == berth) { return berth }
+  }
+
+  none
+}
+
+// This allows for the other trains that are bound for the pile, and for a ship that's loading from
+// it.
+fn has_room(port: Port, train: Size, pile: PileId) -> Bool {
+  var coming = 0, going = 0
+  for id, other in port.trains {
+    if id == train or other.route?.pile == pile { coming += port.stock.loads[id].left }
+  }
+
+  for id, ship in port.ships {
+    if ship.is_cleared and ship.pile == pile { going += port.stock.holds[id].room() }
+  }
+
+  coming <= port.stock.piles[pile].room() + min(going, port.stock.piles[pile].tons())
+}

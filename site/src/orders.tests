@@ -1,0 +1,52 @@
+import ./helpers { add_ship, add_train, empty_port, run, send, stack }
+
+test "a route has to be in reach, and can be changed until ore is tipped" {
+  var port = empty_port()
+  add_train(edit port, :karri, 6000)
+  expect send(edit port, 0, :one, 3) fails Refusal.out_of_reach
+  expect send(edit port, 0, :two, 0) fails Refusal.out_of_reach
+  expect send(edit port, 1, :one, 0) fails Refusal.unknown
+  send(edit port, 0, :one, 0)
+  send(edit port, 0, :two, 3)
+  run(edit port, 1)
+  expect send(edit port, 0, :one, 0) fails Refusal.begun
+  expect give(edit port, :unroute(0)) fails Refusal.begun
+}
+
+test "a pile's room allows for trains that are coming, and for a ship that's loading" {
+  var port = empty_port()
+  stack(edit port, :karri, 120_000, 1)
+  send(edit port, add_train(edit port, :dingo, 30_000, due: 9), :one, 1)
+  send(edit port, 1, :two, 1)
+  add_train(edit port, :dingo, 1)
+  expect send(edit port, 2, :one, 1) fails Refusal.no_room
+  add_ship(edit port, :standard, 5000, 1)
+  give(edit port, :start_loading(0))
+  send(edit port, 2, :one, 1)
+}
+
+test "there are two berths, and a ship keeps its own once it has ore aboard" {
+  var port = empty_port()
+  stack(edit port, :karri, 20_000, 0)
+  for pile in 0..3 { add_ship(edit port, :standard, 5000, pile) }
+  add_ship(edit port, :standard, 5000, 3, due: 50)
+  expect give(edit port, :start_loading(3)) fails Refusal.at_sea
+  for ship in 0..2 { give(edit port, :start_loading(ship)) }
+  expect give(edit port, :start_loading(2)) fails Refusal.no_berth
+
+  run(edit port, 1)
+  for ship in 0..2 { give(edit port, :hold(ship)) }
+  give(edit port, :start_loading(2))
+  expect port.ships.map(ship => ship.berth) == [some(0), none, some(1), none]
+
+  give(edit port, :start_loading(0))
+  run(edit port, 1)
+  expect give(edit port, :choose_pile(0, 2)) fails Refusal.sailed
+}
+
+test "an extra train comes in four hours, and there are only eight" {
+  var port = empty_port()
+  for _ in 0..8 { give(edit port, :call_extra(:wattle, :medium)) }
+  expect (port.trains[7].arrives, port.stock.loads[7].tons) == (port.now + 16, 12_000)
+  expect give(edit port, :call_extra(:karri, :short)) fails Refusal.no_spare_train
+}

@@ -1,0 +1,151 @@
+// The port as its controller knows it. It holds no lab result that hasn't been reported, so nothing
+// that's worked out from it can see the future.
+import ./contract { Product }
+import ./equipment { Mine, PileId, Route, Unloader }
+import ./grade { Grade, Tons }
+import ./stock { Job, Stock }
+import ./ticks { Tick }
+
+// A train's ore is in the stock, at the same position as the train, and so is a ship's hold.
+pub data Train {
+  mine: Mine,
+  arrives: Tick,
+  estimate: Grade,
+  lab_delay: Int,
+  is_extra: Bool = false,
+  route: Route? = none,
+  emptied: Tick? = none,
+  is_assayed: Bool = false,
+  ticks_waited: Int = 0,
+}
+
+pub data Ship {
+  name: Text,
+  product: Product,
+  arrives: Tick,
+  dollars_per_hour: Int,
+  pile: PileId,
+  berth: Int? = none,
+  is_cleared: Bool = false,
+  sailed: Tick? = none,
+  ticks_waited: Int = 0,
+}
+
+pub data Port {
+  now: Tick = 0,
+  stock: Stock = Stock(equipment.pile_count),
+  trains: List<Train> = [],
+  ships: List<Ship> = [],
+}
+
+pub fn train_name(train: Int) -> Text { "T{train + 1}" }
+
+// The lab's sample is cut as the train is emptied.
+pub fn Train.lab_due(self) -> Tick? { @emptied.map(at => at + @lab_delay) }
+
+pub fn Port.add_train(edit self, take train: Train, tons: Tons) {
+  @stock.add_train(tons, train.estimate)
+  @trains.push(train)
+}
+
+pub fn Port.add_ship(edit self, take ship: Ship, tons: Tons) {
+  @stock.add_ship(tons)
+  @ships.push(ship)
+}
+
+pub fn Port.has_begun(self, train: Size) -> Bool {
+  @stock.loads[train].left < @stock.loads[train].tons
+}
+
+pub fn Port.fits(self, train: Size, pile: PileId) -> Bool {
+  @stock.loads[train].left <= @stock.piles[pile].room()
+}
+
+// What each pile does in the next tick. A train that has begun is never interrupted. After that a
+// ship comes before a train, and trains go in the order that they arrived.
+pub fn Port.jobs(self) -> List<Job> {
+  var jobs = List.filled(equipment.pile_count, Job.idle), busy = List<Unloader>()
+  queue = @routed_trains_here()
+  for (train, route) in queue {
+    if @has_begun(train) { offer(edit jobs, edit busy, train, route) }
+  }
+
+  for id, ship in @ships {
+    if ship.is_cleared and jobs[ship.pile] == :idle and @stock.piles[ship.pile].tons() > 0 {
+      jobs[ship.pile] = :draw(id, equipment.ship_loading_rate)
+    }
+  }
+
+  for (train, route) in queue {
+    if @fits(train, route.pile) { offer(edit jobs, edit busy, train, route) }
+  }
+
+  jobs
+}
+
+fn Port.routed_trains_here(self) -> List<(Size, Route)> {
+  var queue = List<(Size, Route)>()
+  for id, train in @trains {
+    if train.route is some(route) and train.arrives <= @now and train.emptied is none {
+      queue.push((id, route))
+    }
+  }
+
+  queue.sort_by(((id, _)) => @trains[id].arrives)
+  queue
+}
+
+// Gives the train its pile and its unloader, if both are free.
+fn offer(edit jobs: List<Job>, edit busy: List<Unloader>, train: Size, route: Route) {
+  if jobs[route.pile] != :idle or busy.has(route.unloader) { return }
+  jobs[route.pile] = :fill(train, route.unloader.rate)
+  busy.push(route.unloader)
+}
+
+pub fn is_unloading(jobs: [Job], train: Size) -> Bool {
+  jobs.any(job => job is :fill(id, _) and id == train)
+}
+
+pub fn is_loading(jobs: [Job], ship: Size) -> Bool {
+  jobs.any(job => job is :draw(id, _) and id == ship)
+}
+
+// Runs the port for a quarter of an hour.
+pub fn Port.tick(edit self) {
+  claim stock.never_both(old @stock.piles, @stock.piles)
+  claim @now == old @now + 1
+
+  jobs = @jobs()
+  if @now >= ticks.shift_start { @count_waiting(jobs) }
+  @stock.work(jobs)
+  @now += 1
+  @send_off_finished()
+}
+
+fn Port.count_waiting(edit self, jobs: [Job]) {
+  for id, edit train in @trains {
+    if train.arrives <= @now and train.emptied is none and not is_unloading(jobs, id) {
+      train.ticks_waited += 1
+    }
+  }
+
+  for id, edit ship in @ships {
+    if ship.arrives <= @now and ship.sailed is none and not is_loading(jobs, id) {
+      ship.ticks_waited += 1
+    }
+  }
+}
+
+fn Port.send_off_finished(edit self) {
+  for id, edit train in @trains {
+    if train.emptied is none and @stock.loads[id].left == 0 { train.emptied = @now }
+  }
+
+  for id, edit ship in @ships {
+    if ship.is_cleared and @stock.holds[id].room() == 0 {
+      ship.sailed = @now
+      ship.is_cleared = false
+      ship.berth = none
+    }
+  }
+}

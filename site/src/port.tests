@@ -1,0 +1,62 @@
+import ./helpers { add_ship, add_train, empty_port, run, send, stack }
+import ./orders
+
+test "a train unloads at its unloader's rate, and its sample goes to the lab" {
+  var port = empty_port()
+  send(edit port, add_train(edit port, :karri, 5001), :two, 3)
+  run(edit port, 3)
+  expect (port.stock.piles[3].tons(), port.trains[0].emptied) == (4500, none)
+  run(edit port, 1)
+  expect port.stock.piles[3].tons() == 5001
+  expect port.trains[0].lab_due() == ticks.shift_start + 24
+}
+
+test "trains that share an unloader or a pile go in the order that they arrived" {
+  var port = empty_port()
+  send(edit port, add_train(edit port, :karri, 4000, due: -1), :one, 0)
+  send(edit port, add_train(edit port, :dingo, 4000, due: -3), :one, 1)
+  send(edit port, add_train(edit port, :wattle, 3000, due: -2), :two, 1)
+  expect port.jobs() == [:idle, :fill(1, 2000), :idle, :idle]
+  run(edit port, 2)
+  expect port.jobs() == [:fill(0, 2000), :fill(2, 1500), :idle, :idle]
+  run(edit port, 9)
+  expect port.trains.map(train => train.ticks_waited) == [2, 0, 2]
+}
+
+test "a ship waits for the train that's on its pile, and the next train waits for the ship" {
+  var port = empty_port()
+  add_ship(edit port, :standard, 5000, 0)
+  send(edit port, add_train(edit port, :karri, 6000), :one, 0)
+  send(edit port, add_train(edit port, :dingo, 2000), :one, 0)
+  run(edit port, 1)
+  orders.give(edit port, :start_loading(0))
+
+  var seen = List<Job>()
+  for _ in 0..6 {
+    seen.push(port.jobs()[0])
+    port.tick()
+  }
+
+  expect seen
+    == [:fill(0, 2000), :fill(0, 2000), :draw(0, 2500), :draw(0, 2500), :fill(1, 2000), :idle]
+  expect (port.ships[0].ticks_waited, port.ships[0].sailed) == (3, some(ticks.shift_start + 5))
+}
+
+test "a ship that has emptied its pile lets a train in, and then goes on" {
+  var port = empty_port()
+  stack(edit port, :karri, 2000, 0)
+  add_ship(edit port, :standard, 3000, 0)
+  orders.give(edit port, :start_loading(0))
+  send(edit port, add_train(edit port, :dingo, 4000), :one, 0)
+  run(edit port, 4)
+  expect port.stock.holds[0].lots.map(lot => (lot.train, lot.tons)) == [(0, 2000), (1, 1000)]
+  expect port.ships[0].sailed is not none
+}
+
+test "nothing is charged for waiting before the shift, or before arriving" {
+  var port = Port { now: ticks.shift_start - 2 }
+  add_train(edit port, :karri, 2000)
+  add_ship(edit port, :standard, 3000, 0, due: 4)
+  run(edit port, 5)
+  expect (port.trains[0].ticks_waited, port.ships[0].ticks_waited) == (3, 1)
+}
