@@ -25,7 +25,7 @@ pub fn tons_from(lots: [Lot], train: Int) -> Int {
   lots.sum(lot => lot.share(train))
 }
 
-// Lays ore on top. It joins the top lot if that's from the same train.
+// Adds ore to its own train's lot, or else as a new lot on top.
 pub fn lay(edit lots: List<Lot>, added: Lot) {
   claim weight(lots) == weight(old lots) + added.tons
   claim every train: Int {
@@ -33,36 +33,60 @@ pub fn lay(edit lots: List<Lot>, added: Lot) {
   }
 
   if added.tons == 0 { return }
-  if lots.last() is some(top) and top.train == added.train {
-    lots[lots.size - 1].tons += added.tons
+  if lots.find_where(lot => lot.train == added.train) is some(at) {
+    lots[at].tons += added.tons
   } else {
     lots.push(added)
   }
 }
 
-// Moves ore off the top of one heap and onto another, until that much has moved or none is left.
-// Returns the tons that moved.
-pub fn transfer(edit from: List<Lot>, edit to: List<Lot>, wanted: Tons) -> Tons {
-  claim result == min(wanted, weight(old from))
-  claim weight(from) == weight(old from) - result and weight(to) == weight(old to) + result
+// Cuts a slice of that many tons down through all the layers, as a reclaimer does, and puts it in
+// the hold.
+pub fn reclaim(edit layers: List<Lot>, edit hold: List<Lot>, wanted: Tons) {
+  require 0 < wanted <= tons(layers)
+  claim weight(layers) == weight(old layers) - wanted and weight(hold) == weight(old hold) + wanted
   claim every train: Int {
-    share(from, train) + share(to, train) == share(old from, train) + share(old to, train)
+    share(layers, train) + share(hold, train) == share(old layers, train) + share(old hold, train)
   }
 
-  var moved: Tons = 0
-  while moved < wanted {
-    invariant moved <= wanted and weight(from) == weight(old from) - moved
-    invariant weight(to) == weight(old to) + moved
+  cuts = slice(layers, wanted)
+  var kept = List<Lot>()
+  for at, layer in layers {
+    invariant weight(kept) == weight(layers[..at]) - cuts[..at].sum()
+    invariant weight(hold) == weight(old hold) + cuts[..at].sum()
     invariant every train: Int {
-      share(from, train) + share(to, train) == share(old from, train) + share(old to, train)
+      share(kept, train) + share(hold, train) == share(layers[..at], train) + share(old hold, train)
     }
 
-    top = from.pop() else break
-    taken = min(top.tons, wanted - moved)
-    lay(edit to, Lot { train: top.train, tons: taken })
-    if taken < top.tons { from.push(Lot { train: top.train, tons: top.tons - taken }) }
-    moved += taken
+    lay(edit hold, Lot { ..layer, tons: cuts[at] })
+    lay(edit kept, Lot { ..layer, tons: layer.tons - cuts[at] })
   }
 
-  moved
+  layers = kept
+}
+
+// The whole tons that each layer gives to a slice. What's rounded off one is carried to the next.
+fn slice(layers: [Lot], wanted: Tons) -> List<Int> {
+  proved require 0 < wanted <= weight(layers)
+  claim result.size == layers.size and result.sum() == wanted
+  claim every at, layer in layers { is_fair_cut(result[at], layer.tons, wanted, weight(layers)) }
+
+  whole = tons(layers)
+  var cuts = List<Int>(), carry = 0
+  for at, layer in layers {
+    invariant cuts.size == at and 0 <= carry < whole
+    invariant cuts.sum() * whole + carry == wanted * weight(layers[..at])
+    invariant every done in 0..at { is_fair_cut(cuts[done], layers[done].tons, wanted, whole) }
+
+    due = wanted * layer.tons + carry
+    cuts.push(due / whole)
+    carry = due % whole
+  }
+
+  cuts
+}
+
+// A cut is less than a ton from the layer's exact share of the slice.
+spec fn is_fair_cut(cut: Int, layer: Int, wanted: Int, whole: Int) -> Bool {
+  (cut - 1) * whole < wanted * layer < (cut + 1) * whole
 }

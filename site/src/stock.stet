@@ -10,7 +10,6 @@ pub data Load { tons: Tons, left: Tons, grade: Grade }
 // The layers run from the ground up. `received` and `sent` are totals for all time.
 pub data Pile { layers: List<Lot> = [], received: Int = 0, sent: Int = 0 }
 
-// A ship's hold, with its lots in the order that they were loaded.
 pub data Hold { capacity: Tons, lots: List<Lot> = [] }
 
 // What one pile does for one tick of the clock, and the most tons that can move in that time.
@@ -84,9 +83,10 @@ fn Stock.fill(edit self, pile: Size, train: Size, rate: Tons) {
 }
 
 fn Stock.draw(edit self, pile: Size, ship: Size, rate: Tons) {
-  wanted = min(rate, @holds[ship].room())
-  moved = lots.transfer(edit @piles[pile].layers, edit @holds[ship].lots, wanted)
-  @piles[pile].sent += moved
+  tons = min(rate, min(@piles[pile].tons(), @holds[ship].room()))
+  if tons == 0 { return }
+  lots.reclaim(edit @piles[pile].layers, edit @holds[ship].lots, tons)
+  @piles[pile].sent += tons
 }
 
 // How much of an element some lots hold, going by what's known of each train.

@@ -19,11 +19,18 @@ test "each train makes one layer, however many ticks it takes" {
   expect stock.blend(stock.piles[0].layers)?.iron == 6250
 }
 
-test "a ship takes the top layers first, and stops when it's full" {
+test "a ship takes its share of every layer, and stops when it's full" {
   var stock = layered()
   for _ in 0..3 { stock.work([:draw(0, 1500), :idle]) }
-  expect stock.holds[0].lots == [Lot { train: 1, tons: 1000 }, Lot { train: 0, tons: 1000 }]
-  expect stock.piles[0].layers == [Lot { train: 0, tons: 2000 }]
+  expect stock.holds[0].lots == [Lot { train: 0, tons: 1500 }, Lot { train: 1, tons: 500 }]
+  expect stock.piles[0].layers == [Lot { train: 0, tons: 1500 }, Lot { train: 1, tons: 500 }]
+}
+
+test "a slice that doesn't divide evenly is still whole tons" {
+  var stock = layered()
+  stock.work([:draw(0, 7), :idle])
+  expect stock.holds[0].lots.map(lot => lot.tons) == [5, 2]
+  expect stock.piles[0].layers.map(lot => lot.tons) == [2995, 998]
 }
 
 test "a correction reaches ore that's buried, and ore that's aboard" {
@@ -33,8 +40,8 @@ test "a correction reaches ore that's buried, and ore that's aboard" {
 
   stock.work([:draw(0, 2000), :idle])
   stock.correct(0, Grade { ..rich, iron: 6200 })
-  expect stock.blend(stock.piles[0].layers)?.iron == 6200
-  expect stock.blend(stock.holds[0].lots)?.iron == 6000
+  expect stock.blend(stock.piles[0].layers)?.iron == 6100
+  expect stock.blend(stock.holds[0].lots)?.iron == 6100
 }
 
 test "ore that a pile has no room for stays on the train" {
