@@ -59,10 +59,7 @@ pub fn give(edit port: Port, order: Order) {
       // A ship that has taken no ore goes back to anchor.
       if port.stock.holds[ship].lots.is_empty() { port.ships[ship].berth = none }
     }
-    :correct(train, found) => {
-      port.stock.correct(train, found)
-      port.trains[train].is_assayed = true
-    }
+    :correct(train, found) => port.record_assay(train, found)
   }
 }
 

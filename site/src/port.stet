@@ -53,6 +53,11 @@ pub fn Port.add_ship(edit self, take ship: Ship, tons: Tons) {
   @ships.push(ship)
 }
 
+pub fn Port.record_assay(edit self, train: Size, found: Grade) {
+  @stock.correct(train, found)
+  @trains[train].is_assayed = true
+}
+
 pub fn Port.has_begun(self, train: Size) -> Bool {
   @stock.loads[train].left < @stock.loads[train].tons
 }

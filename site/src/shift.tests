@@ -1,0 +1,111 @@
+import ./equipment { Mine, PileId, Route, Unloader }
+import ./grade { Grade }
+import ./lots
+
+type TrainId = Int where 0 <= it < 14
+type ShipId = Int where 0 <= it < 3
+type Pause = Int where 1 <= it <= 30
+
+type Step =
+  | wait(Pause)
+  | route(TrainId, Route)
+  | unroute(TrainId)
+  | extra(Mine)
+  | pile(ShipId, PileId)
+  | load(ShipId)
+  | hold(ShipId)
+  | correct(TrainId, Grade)
+
+fn order_for(step: Step) -> Order? {
+  match step {
+    :wait(_) => none
+    :route(train, route) => :route(train, route)
+    :unroute(train) => :unroute(train)
+    :extra(mine) => :call_extra(mine, :full)
+    :pile(ship, pile) => :choose_pile(ship, pile)
+    :load(ship) => :start_loading(ship)
+    :hold(ship) => :hold(ship)
+    :correct(train, found) => :correct(train, found)
+  }
+}
+
+// Looks at one tick from outside, by what happened to the ore.
+fn check_tick(before: Port, after: Port) {
+  var tipping = List<Route>()
+  for id, load in before.stock.loads {
+    if after.stock.loads[id].left == load.left {
+      expect load.left == 0 or load.left == load.tons
+      continue
+    }
+
+    route = before.trains[id].route else panic("it unloaded with no route")
+    expect before.trains[id].arrives <= before.now and route.unloader.reaches(route.pile)
+    expect tipping.all(other => other.unloader != route.unloader and other.pile != route.pile)
+    tipping.push(route)
+    gained = after.stock.piles[route.pile].tons() - before.stock.piles[route.pile].tons()
+    expect gained == load.left - after.stock.loads[id].left
+  }
+
+  for id, ship in before.ships {
+    if after.stock.holds[id] == before.stock.holds[id] { continue }
+    expect ship.is_cleared and ship.berth is not none and ship.arrives <= before.now
+    expect tipping.all(route => route.pile != ship.pile)
+  }
+
+  berths = after.ships.filter_map(ship => ship.berth)
+  expect Set.of(berths).size == berths.size
+}
+
+test "whatever is ordered, no unloader, pile or berth is shared, and no train is cut off" (
+  number: ShiftNumber,
+  steps: List<Step>,
+) {
+  var shift = Shift(number)
+  for step in steps {
+    if order_for(step) is some(order) {
+      _ = shift.give(order) catch _ {}
+    }
+
+    for _ in 0..(if step is :wait(count) { count } else { 2 }) {
+      before = copy shift.port
+      shift.tick()
+      if shift.port.now > before.now { check_tick(before, shift.port) }
+    }
+  }
+}
+
+test "a shift opens with ore in the piles, a train waiting, and results still to come" (
+  number: ShiftNumber,
+) {
+  port = Shift(number).port
+  expect port.now == ticks.shift_start and port.stock.piles[0].tons() > 0
+  expect port.trains[5].arrives == port.now and port.trains[5].route is none
+  expect not port.trains[4].is_assayed
+}
+
+test "a grade is the mine's estimate until the lab's result falls due" {
+  var shift = Shift(1)
+  while shift.port.trains[4].emptied is none { shift.tick() }
+  train = copy shift.port.trains[4]
+  while train.lab_due() != shift.port.now {
+    expect shift.port.stock.loads[4].grade == train.estimate
+    shift.tick()
+  }
+
+  expect shift.port.stock.loads[4].grade == lab.assay(1, 4, train)
+  expect shift.port.stock.loads[4].grade != train.estimate
+}
+
+test "a result that's entered by hand isn't overwritten by the lab" {
+  var shift = Shift(1)
+  entered = Grade { iron: 5000, silica: 900, phosphorus: 10 }
+  shift.give(:correct(4, entered))
+  for _ in 0..100 { shift.tick() }
+  expect shift.port.stock.loads[4].grade == entered
+}
+
+test "a shift that's left alone stops after six days" {
+  var shift = Shift(1)
+  for _ in 0..600 { shift.tick() }
+  expect shift.is_over() and shift.port.now == ticks.shift_end
+}
