@@ -1,0 +1,150 @@
+// Looks ahead by running a copy of the port. It supposes that the routes and the known grades
+// stand, and that each ship starts to load as soon as it's ready.
+import ./costs
+import ./grade { Grade }
+import ./lots { Lot }
+import ./orders { Order }
+import ./port { Port }
+import ./stock { Job }
+import ./ticks { Tick }
+
+// What's expected for one ship. If too little ore is bound for its pile, the cargo is what there is
+// so far, and it has no time to sail.
+pub data Outlook {
+  cargo: List<Lot>,
+  grade: Grade?,
+  tons_short: Int,
+  sails: Tick?,
+  waiting_cost: Int,
+  penalty: Int,
+}
+
+pub data Forecast { future: Port, ships: List<Outlook> }
+
+pub fn Outlook.is_off_grade(self) -> Bool { @tons_short == 0 and @penalty > 0 }
+
+pub fn of(port: Port) -> Forecast {
+  var future = port
+  while future.now < ticks.shift_end {
+    start_ready_ships(edit future)
+    if not has_more_to_do(future) { break }
+    future.tick()
+  }
+
+  cargoes = fill_short_ships(future)
+  ships = List.filled_by(port.ships.size, id => outlook(port, future, id, cargoes[id]))
+  Forecast { future, ships }
+}
+
+// The forecast if these orders were given now, or none if one of them would be refused.
+pub fn after(port: Port, given: [Order]) -> Forecast? {
+  var changed = port
+  for order in given {
+    orders.give(edit changed, order) catch _ { return none }
+  }
+
+  of(changed)
+}
+
+// A ship is ready when its pile has all that it needs, and no train is still to be added to it.
+pub fn is_ready(port: Port, id: Size) -> Bool {
+  ship = port.ships[id]
+  not ship.is_cleared
+    and orders.refusal(port, :start_loading(id)) is none
+    and is_stocked(port, id)
+    and ship_ahead(port, id) is none
+    and awaited_trains(port, id).is_empty()
+}
+
+fn is_stocked(port: Port, id: Size) -> Bool {
+  port.stock.piles[port.ships[id].pile].tons() >= port.stock.holds[id].room()
+}
+
+// Another ship that has first call on this one's pile.
+pub fn ship_ahead(port: Port, id: Size) -> Size? {
+  for other_id, other in port.ships {
+    shares_pile = other_id != id and other.sailed is none and other.pile == port.ships[id].pile
+    if shares_pile and (other_id < id or other.is_cleared) { return other_id }
+  }
+
+  none
+}
+
+// The trains that are bound for the ship's pile. One that won't fit there is for a later cargo.
+pub fn awaited_trains(port: Port, id: Size) -> List<Size> {
+  pile = port.ships[id].pile
+  var awaited = List<Size>()
+  for train_id, train in port.trains {
+    if train.emptied is none and train.route?.pile == pile and port.fits(train_id, pile) {
+      awaited.push(train_id)
+    }
+  }
+
+  awaited
+}
+
+pub fn start_ready_ships(edit port: Port) {
+  for id in 0..port.ships.size {
+    if is_ready(port, id) {
+      orders.give(edit port, :start_loading(id)) catch _ { panic("not ready") }
+    }
+  }
+}
+
+fn has_more_to_do(port: Port) -> Bool {
+  if port.trains.any(train => train.route is not none and train.arrives > port.now) { return true }
+  for id, ship in port.ships {
+    if ship.arrives > port.now and is_stocked(port, id) { return true }
+  }
+
+  port.jobs().any(job => job != :idle)
+}
+
+// Each ship's cargo, once those that are still waiting have taken what their piles have left.
+fn fill_short_ships(future: Port) -> List<List<Lot>> {
+  var stock = copy future.stock
+  for id, ship in future.ships {
+    if ship.sailed is not none { continue }
+    var jobs = List.filled(stock.piles.size, Job.idle)
+    jobs[ship.pile] = :draw(id, stock.holds[id].capacity)
+    stock.work(jobs)
+  }
+
+  stock.holds.map(hold => hold.lots)
+}
+
+fn outlook(port: Port, future: Port, id: Size, cargo: [Lot]) -> Outlook {
+  ship = future.ships[id]
+  capacity = port.stock.holds[id].capacity
+  grade = port.stock.blend(cargo)
+
+  // There's no telling how long a ship that's short will wait, so that's only counted up to now.
+  waited = if ship.sailed is none { port.ships[id].ticks_waited } else { ship.ticks_waited }
+  Outlook {
+    cargo,
+    grade,
+    tons_short: capacity - lots.tons(cargo),
+    sails: ship.sailed,
+    waiting_cost: costs.of_ship_waiting(ship, waited),
+    penalty: grade.map(found => ship.product.penalty(found, capacity)) else 0,
+  }
+}
+
+// The part of a cargo that the lab hasn't reported on, and what it would cost to wait until it has.
+pub data LabWait { trains: List<Size>, tons: Int, last_due: Tick, cost: Int }
+
+pub fn Forecast.lab_wait(self, port: Port, id: Size) -> LabWait? {
+  expected = @ships[id]
+  pending = expected.cargo.filter(lot => not port.trains[lot.train].is_assayed)
+  last_due = try pending.filter_map(lot => @future.trains[lot.train].lab_due()).max()
+  ship = port.ships[id]
+  still_to_wait = @future.ships[id].ticks_waited - ship.ticks_waited
+  starts = max(port.now, ship.arrives) + still_to_wait
+  cost = costs.of_ship_waiting(ship, max(0, last_due - starts))
+  LabWait {
+    trains: pending.map(lot => lot.train).sorted(),
+    tons: lots.tons(pending),
+    last_due,
+    cost,
+  }
+}

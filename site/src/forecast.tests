@@ -1,0 +1,71 @@
+import ./equipment { PileId }
+import ./helpers { add_ship, add_train, empty_port, run, send, stack }
+import ./shift { Shift, ShiftNumber }
+
+// The pile has 20,000 t of Mt Karri, and the two trains that finish the blend come in 8 ticks.
+fn half_built() -> Port {
+  var port = empty_port()
+  stack(edit port, :karri, 20_000, 1)
+  add_ship(edit port, :standard, 30_000, 1, due: 2)
+  send(edit port, add_train(edit port, :dingo, 10_000, due: 8), :one, 1)
+  send(edit port, add_train(edit port, :wattle, 10_000, due: 8), :one, 1)
+  port
+}
+
+test "a cargo counts the trains that are on their way, and the wait for them" {
+  port = half_built()
+  expected = of(port).ships[0]
+  expect expected.grade == Grade { iron: 6212, silica: 395, phosphorus: 83 }
+  expect (expected.tons_short, expected.penalty) == (0, 0)
+
+  // The trains are in at tick 18, so the ship waits for 16 ticks, and then loads for 12.
+  expect (expected.waiting_cost, expected.sails) == (16_000, some(port.now + 30))
+}
+
+test "a ship that starts early gets what's in the pile, and then the next train" {
+  var port = half_built()
+  run(edit port, 2)
+  early = after(port, [:start_loading(0)]) else panic("refused")
+  expect early.ships[0].cargo == [Lot { train: 0, tons: 20_000 }, Lot { train: 1, tons: 10_000 }]
+  expect early.ships[0].is_off_grade()
+  expect after(port, [:start_loading(3)]) is none
+}
+
+test "a second ship on a pile gets what the first leaves, and is short" {
+  var port = half_built()
+  add_ship(edit port, :standard, 25_000, 1)
+  run(edit port, 3)
+  second = of(port).ships[1]
+  expect (second.tons_short, second.sails, second.waiting_cost) == (15_000, none, 3000)
+  expect not second.is_off_grade()
+}
+
+test "waiting for the lab costs the time from when the ship could start" {
+  port = half_built()
+  wait = of(port).lab_wait(port, 0)
+  expect wait == LabWait { trains: [0, 1, 2], tons: 30_000, last_due: port.now + 38, cost: 20_000 }
+}
+
+test "if no order or grade changes, the forecast comes true" (
+  number: ShiftNumber,
+  piles: List<PileId>,
+) {
+  var port = Shift(number).port
+  for at, pile in piles {
+    _ = send(edit port, 5 + at, if pile < 2 { :one } else { :two }, pile) catch _ {}
+  }
+
+  foreseen = of(port)
+  while port.now < ticks.shift_end {
+    start_ready_ships(edit port)
+    port.tick()
+  }
+
+  for id, ship in port.ships {
+    expect foreseen.ships[id].sails == ship.sailed
+    if ship.sailed is none { continue }
+    expect foreseen.ships[id].cargo == port.stock.holds[id].lots
+    expect foreseen.ships[id].penalty == costs.penalty(port, id)
+    expect foreseen.ships[id].waiting_cost == costs.of_ship_waiting(ship, ship.ticks_waited)
+  }
+}
