@@ -1,0 +1,126 @@
+// Compares the places that one train could go, and suggests one.
+import ./costs
+import ./equipment { Mine, PileId, Route, Unloader }
+import ./forecast { Forecast, Outlook }
+import ./grade { Part }
+import ./lots
+import ./orders
+import ./port { Port }
+import ./ticks { Tick }
+
+// What would come of one route. `ship` is the first that would carry some of the train's ore, and
+// `gain` is a rough worth in dollars, which is only for ranking.
+pub data Choice { route: Route, emptied: Tick?, ship: Size?, outlook: Outlook?, gain: Int }
+
+// It's better to leave a train waiting than to do this much harm with it.
+const worst_gain = -30_000
+
+const usual_train = 20_000
+
+// Every route that the port would accept for this train.
+pub fn choices(port: Port, train: Size) -> List<Choice> {
+  without = forecast.after(port, [:unroute(train)]) else return []
+  var found = List<Choice>()
+  for pile in 0..equipment.pile_count {
+    for unloader in Unloader.all {
+      route = Route { unloader, pile }
+      routed = forecast.after(port, [:route(train, route)]) else continue
+      ship = routed.ships.find_where(outlook => lots.tons_from(outlook.cargo, train) > 0)
+      found.push(Choice {
+        route,
+        emptied: routed.future.trains[train].emptied,
+        ship,
+        outlook: ship.map(id => routed.ships[id]),
+        gain: gain(port, without, routed),
+      })
+    }
+  }
+
+  found
+}
+
+pub fn suggest(among: [Choice]) -> Route? {
+  best = try among
+    .filter(choice => choice.emptied is not none)
+    .min_by(choice => (-choice.gain, choice.emptied else 0))
+  if best.gain < worst_gain { none } else { best.route }
+}
+
+// The trains that have no route, in the order that they arrive.
+pub fn unrouted(port: Port) -> List<Size> {
+  var ids = List<Size>()
+  for id, train in port.trains {
+    if train.route is none { ids.push(id) }
+  }
+
+  ids.sorted_by(id => port.trains[id].arrives)
+}
+
+fn gain(port: Port, before: Forecast, after: Forecast) -> Int {
+  var total = -added_waiting(before, after)
+  for id in 0..port.ships.size {
+    (was, becomes) = (before.ships[id], after.ships[id])
+    if was.cargo == becomes.cargo { continue }
+    total += least_penalty(port, id, was) - least_penalty(port, id, becomes)
+
+    // A ton is worth more to a ship that's due sooner.
+    ships_before = port.ships[..id].count(ship => ship.sailed is none)
+    total += (was.tons_short - becomes.tons_short) * 3 / (1 + ships_before)
+  }
+
+  total
+}
+
+// How much more the waiting costs in the second forecast, for the trains and the ships that have an
+// end in sight in both. A train that only the second has a route for counts from when it arrives.
+pub fn added_waiting(before: Forecast, after: Forecast) -> Int {
+  var total = 0
+  for id, was in before.ships {
+    if was.sails is not none and after.ships[id].sails is not none {
+      total += after.ships[id].waiting_cost - was.waiting_cost
+    }
+  }
+
+  for id, train in after.future.trains {
+    if train.emptied is none { continue }
+    was = before.future.trains.get(id)
+    waited = if was is some(earlier) and earlier.emptied is not none {
+      earlier.ticks_waited
+    } else {
+      0
+    }
+
+    total += costs.of_train_waiting(train.ticks_waited - waited)
+  }
+
+  total
+}
+
+// The penalty if the rest of the cargo came in the best mix of whole trains.
+fn least_penalty(port: Port, ship: Size, outlook: Outlook) -> Int {
+  if outlook.tons_short == 0 { return outlook.penalty }
+  capacity = port.stock.holds[ship].capacity
+  count = max(1, (outlook.tons_short + usual_train / 2) / usual_train)
+  so_far =
+    outlook.cargo.map(lot => Part { tons: lot.tons, grade: port.stock.loads[lot.train].grade })
+  penalties = mixes(count, outlook.tons_short.ceil_div(count))
+    .filter_map(rest => grade.blend(so_far + rest))
+    .map(mixed => port.ships[ship].product.penalty(mixed, capacity))
+  penalties.min() else panic("there's always a mix")
+}
+
+// Every way to share out that many trains among the three mines.
+fn mixes(count: Int, tons_each: Int) -> List<List<Part>> {
+  var all = List<List<Part>>()
+  for first in 0..=count {
+    for second in 0..=count - first {
+      counts = [first, second, count - first - second]
+      all.push(Mine.all.map(mine => Part {
+        tons: counts[Int(mine)] * tons_each,
+        grade: mine.usual_grade(),
+      }))
+    }
+  }
+
+  all
+}

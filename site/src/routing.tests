@@ -1,0 +1,48 @@
+import ./helpers { add_ship, add_train, empty_port, send, stack }
+
+// The first ship lacks only Dingo Range ore, and the second only Wattle Creek.
+fn two_piles() -> Port {
+  var port = empty_port()
+  stack(edit port, :karri, 60_000, 1)
+  add_ship(edit port, :premium, 80_000, 1)
+  for mine in Mine.all { stack(edit port, mine, 20_000, 2) }
+  add_ship(edit port, :low_phos, 80_000, 2, due: 40)
+  port
+}
+
+test "a train is suggested for the cargo that it completes, by the faster unloader" {
+  var port = two_piles()
+  dingo = add_train(edit port, :dingo, 20_000)
+  wattle = add_train(edit port, :wattle, 20_000)
+  expect suggest(choices(port, dingo)) == Route { unloader: :one, pile: 1 }
+  expect suggest(choices(port, wattle)) == Route { unloader: :one, pile: 2 }
+}
+
+test "the slower unloader is suggested when the faster one is busy" {
+  var port = two_piles()
+  send(edit port, add_train(edit port, :dingo, 20_000, due: -1), :one, 1)
+  wattle = add_train(edit port, :wattle, 20_000)
+  expect suggest(choices(port, wattle)) == Route { unloader: :two, pile: 2 }
+}
+
+test "each choice names the ship that would get the ore, and its grade" {
+  var port = two_piles()
+  wattle = add_train(edit port, :wattle, 20_000)
+  found = choices(port, wattle)
+  expect found.map(choice => choice.route.pile) == [0, 1, 1, 2, 2, 3]
+  expect found.map(choice => choice.ship) == [none, some(0), some(0), some(1), some(1), none]
+  expect found[1].outlook?.grade?.iron == 6287
+  expect found[2].emptied == port.now + 14
+}
+
+test "nothing is suggested for a train that would spoil every pile" {
+  var port = empty_port()
+  for pile in 0..4 {
+    stack(edit port, :karri, 30_000, pile)
+    stack(edit port, :dingo, 10_000, pile)
+    add_ship(edit port, :premium, 40_000, pile, due: 40)
+  }
+
+  wattle = add_train(edit port, :wattle, 20_000)
+  expect suggest(choices(port, wattle)) is none
+}
