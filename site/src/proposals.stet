@@ -1,0 +1,201 @@
+// Proposes corrective trains for a cargo that's off grade or short. A quick sum picks the likely
+// plans, and then each is put through the forecast, which gives the figures that are shown.
+import ./costs
+import ./equipment { Mine, Route, Unloader }
+import ./forecast { Forecast, Outlook }
+import ./grade { Part }
+import ./lots { Lot }
+import ./orders { Consist, Order }
+import ./port { Port }
+import ./routing
+import ./stock
+import ./ticks
+
+pub type Source = timetabled(train: Size) | extra(mine: Mine, consist: Consist)
+
+// `saving` is the penalties that are avoided, less the fees and the added waiting.
+pub data Proposal {
+  sources: List<Source>,
+  orders: List<Order>,
+  outlook: Outlook,
+  fees: Int,
+  added_waiting: Int,
+  saving: Int,
+}
+
+const timetabled_to_try = 5
+const plans_to_forecast = 4
+const most_shown = 2
+
+// A ship that's short gets proposals from this long before it arrives.
+const notice = 6 * ticks.per_hour
+
+// The best proposals for this ship, cheapest first. `expected` is the port's own forecast.
+pub fn for_ship(port: Port, expected: Forecast, ship: Size) -> List<Proposal> {
+  if not needs_help(port, expected, ship) { return [] }
+  var found =
+    likely_plans(port, expected, ship).filter_map(plan => best_way(port, expected, ship, plan))
+  found.retain(proposal => is_worth_showing(port, expected.ships[ship], proposal))
+  found.sort_by(proposal => cost(port, expected, ship, proposal))
+  found.truncate(most_shown)
+  found
+}
+
+fn needs_help(port: Port, expected: Forecast, id: Size) -> Bool {
+  ship = port.ships[id]
+  if ship.sailed is not none or forecast.ship_ahead(port, id) is not none { return false }
+  expected.ships[id].is_off_grade()
+    or (expected.ships[id].tons_short > 0 and ship.arrives <= port.now + notice)
+}
+
+fn is_worth_showing(port: Port, before: Outlook, proposal: Proposal) -> Bool {
+  if proposal.outlook.sails is none { return false }
+  if proposal.outlook.penalty == 0 { return true }
+
+  // A short cargo is only finished off grade as a last resort.
+  if before.tons_short > 0 { routing.unrouted(port).is_empty() } else { proposal.saving > 0 }
+}
+
+// What the ship and the rest of the port would pay, for ranking.
+fn cost(port: Port, expected: Forecast, ship: Size, proposal: Proposal) -> Int {
+  own_waiting = if expected.ships[ship].sails is none { proposal.outlook.waiting_cost } else { 0 }
+  own_waiting - proposal.saving + replacement_cost(port, expected, ship, proposal.sources)
+}
+
+// A timetabled train that's only used to correct a grade may leave a later ship short.
+fn replacement_cost(port: Port, expected: Forecast, ship: Size, plan: [Source]) -> Int {
+  if expected.ships[ship].tons_short > 0 { return 0 }
+  used = plan.filter(source => source is :timetabled(_)).sum(source => part(port, source).tons)
+  coming = routing.unrouted(port).sum(train => port.stock.loads[train].tons)
+  spare = coming - expected.ships.sum(outlook => outlook.tons_short)
+  if used > max(0, spare) { costs.of_extra_train(used) } else { 0 }
+}
+
+fn part(port: Port, source: Source) -> Part {
+  match source {
+    :timetabled(train) => Part {
+      tons: port.stock.loads[train].tons,
+      grade: port.stock.loads[train].grade,
+    }
+    :extra(mine, consist) => Part { tons: consist.tons, grade: mine.usual_grade() }
+  }
+}
+
+fn fees(plan: [Source]) -> Int {
+  plan.sum(source => if source is :extra(_, consist) {
+    costs.of_extra_train(consist.tons)
+  } else {
+    0
+  })
+}
+
+// Every plan of one train or two.
+fn all_plans(port: Port) -> List<List<Source>> {
+  var sources = routing.unrouted(port).map(train => Source.timetabled(train))
+  sources.truncate(timetabled_to_try)
+  for mine in Mine.all {
+    for consist in Consist.all { sources.push(:extra(mine, consist)) }
+  }
+
+  var plans = List<List<Source>>()
+  for at, first in sources {
+    plans.push([first])
+    for second in sources[at..] {
+      if second != first or first is :extra(_, _) { plans.push([first, second]) }
+    }
+  }
+
+  plans.filter(plan => plan.count(source => source is :extra(_, _)) <= orders.extras_left(port))
+}
+
+fn likely_plans(port: Port, expected: Forecast, ship: Size) -> List<List<Source>> {
+  var pile = parts_of(port, port.stock.piles[port.ships[ship].pile].layers)
+  for train in forecast.awaited_trains(port, ship) {
+    pile.push(Part { tons: port.stock.loads[train].left, grade: port.stock.loads[train].grade })
+  }
+
+  var ranked = List<(Int, List<Source>)>()
+  for plan in all_plans(port) {
+    penalty = rough_penalty(port, ship, pile + plan.map(source => part(port, source))) else continue
+    outlay =
+      fees(plan) + rough_waiting(port, ship, plan) + replacement_cost(port, expected, ship, plan)
+    ranked.push((penalty + outlay, plan))
+  }
+
+  ranked.sort_by(((dollars, _)) => dollars)
+  ranked.truncate(plans_to_forecast)
+  ranked.map(((_, plan)) => plan)
+}
+
+fn parts_of(port: Port, heap: [Lot]) -> List<Part> {
+  heap.map(lot => Part { tons: lot.tons, grade: port.stock.loads[lot.train].grade })
+}
+
+// The penalty if the rest of the cargo came from this pile, or none if that's too small or too big.
+fn rough_penalty(port: Port, ship: Size, pile: [Part]) -> Int? {
+  hold = port.stock.holds[ship]
+  if not (hold.room() <= pile.sum(each => each.tons) <= stock.pile_capacity) { return none }
+  rest = Part { tons: hold.room(), grade: try grade.blend(pile) }
+  cargo = try grade.blend(parts_of(port, hold.lots) + [rest])
+  port.ships[ship].product.penalty(cargo, hold.capacity)
+}
+
+fn rough_waiting(port: Port, ship: Size, plan: [Source]) -> Int {
+  var done = port.now
+  for source in plan {
+    arrives = if source is :timetabled(train) {
+      port.trains[train].arrives
+    } else {
+      port.now + orders.extra_lead
+    }
+
+    done = max(done, arrives) + part(port, source).tons / Unloader.one.rate
+  }
+
+  costs.of_ship_waiting(port.ships[ship], max(0, done - max(port.now, port.ships[ship].arrives)))
+}
+
+// The plan through whichever unloader costs less.
+fn best_way(port: Port, expected: Forecast, ship: Size, plan: [Source]) -> Proposal? {
+  pile = port.ships[ship].pile
+  Unloader.all
+    .filter_map(unloader => propose(port, expected, ship, plan, Route { unloader, pile }))
+    .min_by(proposal => cost(port, expected, ship, proposal))
+}
+
+fn propose(port: Port, before: Forecast, ship: Size, plan: [Source], route: Route) -> Proposal? {
+  given = orders_for(port, ship, plan, route)
+  after = try forecast.after(port, given)
+  added_waiting = routing.added_waiting(before, after)
+  avoided = penalties(before) - penalties(after)
+  Proposal {
+    sources: plan,
+    orders: given,
+    outlook: after.ships[ship],
+    fees: fees(plan),
+    added_waiting,
+    saving: avoided - fees(plan) - added_waiting,
+  }
+}
+
+fn penalties(expected: Forecast) -> Int {
+  expected.ships.filter(outlook => outlook.is_off_grade()).sum(outlook => outlook.penalty)
+}
+
+fn orders_for(port: Port, ship: Size, plan: [Source], route: Route) -> List<Order> {
+  var given = List<Order>(), next_train = port.trains.size
+
+  // The pile can't take a train until the ship stops drawing from it.
+  if port.ships[ship].is_cleared { given.push(:hold(ship)) }
+  for source in plan {
+    match source {
+      :timetabled(train) => given.push(:route(train, route))
+      :extra(mine, consist) => {
+        given.extend([:call_extra(mine, consist), :route(next_train, route)])
+        next_train += 1
+      }
+    }
+  }
+
+  given
+}
