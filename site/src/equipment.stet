@@ -15,6 +15,7 @@ pub fn Mine.usual_grade(self) -> Grade {
 pub const pile_count = 4
 pub type PileId = Int where 0 <= it < pile_count
 
+pub const piles: List<PileId> = [0, 1, 2, 3]
 const pile_letters: List<Text> = ["A", "B", "C", "D"]
 
 pub fn letter(pile: PileId) -> Text { pile_letters[pile] }

@@ -6,7 +6,7 @@ import ./port { Train }
 const chance_of_surprise = 0.2
 
 pub fn assay(shift_number: Int, id: Size, train: Train) -> Grade {
-  var rng = random.stream(shift_number, id + 1)
+  var rng = random.new(shift_number * 100 + id)
   var found = Grade {
     iron: train.estimate.iron + rng.between(-30, 30),
     silica: train.estimate.silica + rng.between(-20, 20),

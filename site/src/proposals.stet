@@ -116,7 +116,8 @@ fn likely_plans(port: Port, expected: Forecast, ship: Size) -> List<List<Source>
 
   var ranked = List<(Int, List<Source>)>()
   for plan in all_plans(port) {
-    penalty = rough_penalty(port, ship, pile + plan.map(source => part(port, source))) else continue
+    penalty =
+      rough_penalty(port, ship, pile[..] + plan.map(source => part(port, source))) else continue
     outlay =
       fees(plan) + rough_waiting(port, ship, plan) + replacement_cost(port, expected, ship, plan)
     ranked.push((penalty + outlay, plan))

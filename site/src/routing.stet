@@ -104,7 +104,7 @@ fn least_penalty(port: Port, ship: Size, outlook: Outlook) -> Int {
   so_far =
     outlook.cargo.map(lot => Part { tons: lot.tons, grade: port.stock.loads[lot.train].grade })
   penalties = mixes(count, outlook.tons_short.ceil_div(count))
-    .filter_map(rest => grade.blend(so_far + rest))
+    .filter_map(rest => grade.blend(so_far[..] + rest))
     .map(mixed => port.ships[ship].product.penalty(mixed, capacity))
   penalties.min() else panic("there's always a mix")
 }

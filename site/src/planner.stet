@@ -1,0 +1,65 @@
+// A controller that just takes the console's advice. It never waits for the lab, and never moves a
+// ship to another pile unless it has to, so a person can beat it.
+import ./equipment
+import ./forecast
+import ./orders { Order }
+import ./port { Port }
+import ./proposals
+import ./routing
+import ./shift { Shift, ShiftNumber }
+
+// The orders for the next thing that needs doing, or none if the clock can move on.
+pub fn next_orders(port: Port) -> List<Order>? {
+  for train in routing.unrouted(port) {
+    if port.trains[train].arrives > port.now { break }
+    if routing.suggest(routing.choices(port, train)) is some(route) {
+      return [:route(train, route)]
+    }
+  }
+
+  expected = forecast.of(port)
+  for ship, outlook in expected.ships {
+    best = proposals.for_ship(port, expected, ship).first() else continue
+    if best.saving > 0 or outlook.tons_short > 0 { return best.orders }
+  }
+
+  for ship in 0..port.ships.size {
+    if forecast.is_ready(port, ship) { return [:start_loading(ship)] }
+  }
+
+  is_stalled =
+    expected.future.now == port.now and port.trains.all(train => train.arrives <= port.now)
+  if is_stalled { last_resort(port) } else { none }
+}
+
+// Loads the first ship that's left with whatever ore there is.
+fn last_resort(port: Port) -> List<Order>? {
+  ship = try port.ships.find_where(each => each.sailed is none and each.arrives <= port.now)
+  fullest = try equipment.piles.max_by(pile => port.stock.piles[pile].tons())
+  if port.stock.piles[fullest].tons() > 0 and orders.refusal(port, :start_loading(ship)) is none {
+    return [:choose_pile(ship, fullest), :start_loading(ship)]
+  }
+
+  train = try routing.unrouted(port).first()
+  choice = try routing.choices(port, train).max_by(each => each.gain)
+  [:route(train, choice.route)]
+}
+
+// Gives all the orders that are needed now.
+pub fn take_turn(edit shift: Shift) {
+  while next_orders(shift.port) is some(given) {
+    for order in given {
+      shift.give(order) catch _ { panic("the forecast accepted this order") }
+    }
+  }
+}
+
+pub fn play(number: ShiftNumber) -> Shift {
+  var shift = Shift(number)
+  while not shift.is_over() {
+    take_turn(edit shift)
+    shift.tick()
+  }
+
+  shift
+}
