@@ -1,6 +1,5 @@
 import ./equipment { Mine, PileId, Route, Unloader }
 import ./grade { Grade }
-import ./lots
 
 type TrainId = Int where 0 <= it < 14
 type ShipId = Int where 0 <= it < 3

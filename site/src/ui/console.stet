@@ -1,0 +1,33 @@
+// The page's state: the shift that's being played, and its clock.
+import ../costs
+import ../forecast
+import ../shift { Shift }
+
+pub table Speed | label: Str | tick: Duration {
+  slow          | "1×"       | 400ms
+  fast          | "3×"       | 130ms
+}
+
+pub var shift = Shift(1)
+pub var is_running = false
+pub var speed = Speed.slow
+
+pub live port = @shift.port
+pub live jobs = @port.jobs()
+pub live expected = forecast.of(@port)
+pub live bill = costs.so_far(@port)
+pub live is_over = @shift.is_over()
+
+pub fn toggle_clock() { @is_running = not @is_running and not @is_over }
+
+pub fn set_speed(chosen: Speed) { @speed = chosen }
+
+task keep_time {
+  run while @is_running
+
+  loop {
+    await sleep(@speed.tick)
+    @shift.tick()
+    if @is_over { @is_running = false }
+  }
+}

@@ -1,0 +1,30 @@
+import icons { Icon }
+import ../ticks
+import ./console { Speed }
+import ./format
+
+pub view TopBar() {
+  <header class="top-bar">
+    <h1>"Ore Trains and Stockpiles" <small>"Shift {console.shift.number}"</small></h1>
+    <div class="clock">
+      <time>{ticks.label(console.port.now)}</time>
+      <button class="primary run" disabled={console.is_over} on.click={console.toggle_clock()}>
+        if console.is_running {
+          <Icon name={icons.pause}/>"Pause"
+        } else {
+          <Icon name={icons.play}/>"Run"
+        }
+      </button>
+      <div class="segmented" role="group" aria-label="Speed">
+        for speed in Speed.all {
+          <button aria-pressed={console.speed == speed} on.click={console.set_speed(speed)}>
+            {speed.label}
+          </button>
+        }
+      </div>
+    </div>
+    <p class="spent">
+      <small>"Cost so far"</small><strong>{format.dollars(console.bill.total())}</strong>
+    </p>
+  </header>
+}
