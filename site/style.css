@@ -25,7 +25,7 @@
 .scene text { fill: #f6ece4; font-size: 13px; text-anchor: middle; }
 .scene .name { font-size: 15px; font-weight: 650; }
 .scene .detail { fill: #d3bdb0; }
-.scene .belt { fill: none; stroke: #2b2f36; stroke-width: 6; stroke-linejoin: round; }
+.scene .belt { fill: none; stroke: #4a515c; stroke-width: 6; stroke-linejoin: round; }
 .scene .glides { transition: transform var(--tick) linear; }
 .scene .fades { transition: opacity var(--tick) linear; }
 .scene .estimated { fill: url(#hatch); }

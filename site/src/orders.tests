@@ -15,7 +15,7 @@ test "a route has to be in reach, and can be changed until ore is tipped" {
 
 test "a pile's room allows for trains that are coming, and for a ship that's loading" {
   var port = empty_port()
-  stack(edit port, :karri, 120_000, 1)
+  stack(edit port, :karri, 95_000, 1)
   send(edit port, add_train(edit port, :dingo, 30_000, due: 9), :one, 1)
   send(edit port, 1, :two, 1)
   add_train(edit port, :dingo, 1)

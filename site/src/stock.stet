@@ -2,7 +2,7 @@
 import ./grade { Element, Grade, Part, Tons }
 import ./lots { Lot }
 
-pub const pile_capacity = 150_000
+pub const pile_capacity = 125_000
 
 // A train's ore, with the best grade that's known for it. `left` is what's still in the wagons.
 pub data Load { tons: Tons, left: Tons, grade: Grade }

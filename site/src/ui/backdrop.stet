@@ -53,16 +53,10 @@ pub view Backdrop(now: Tick) {
       stroke-width="2"
       d="M-2 125H990q70 14 70 70t14 117H-2z"
     />
-    <rect
-      class="fades"
-      y="60"
-      width="1400"
-      height="250"
-      fill="url(#nightfall)"
-      opacity={1.0 - @daylight}
-    />
+    <rect class="fades" width="1400" height="310" fill="url(#nightfall)" opacity={1.0 - @daylight}/>
     <linearGradient id="nightfall" x2="0" y2="1">
-      <stop offset="0" stop-color="#0d1430" stop-opacity="0.55"/>
+      <stop offset="0.1" stop-color="#0d1430" stop-opacity="0"/>
+      <stop offset="0.4" stop-color="#0d1430" stop-opacity="0.45"/>
       <stop offset="1" stop-color="#070a18" stop-opacity="0.5"/>
     </linearGradient>
   </g>

@@ -43,5 +43,5 @@ pub fn mounds(layers: [Lot]) -> List<Mound> {
   found.reversed()
 }
 
-expect mounds([Lot { train: 4, tons: 37_500 }, Lot { train: 2, tons: 112_500 }])
+expect mounds([Lot { train: 4, tons: 31_250 }, Lot { train: 2, tons: 93_750 }])
   == [Mound { train: 2, scale: 1.0 }, Mound { train: 4, scale: 0.5 }]

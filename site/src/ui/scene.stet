@@ -1,6 +1,8 @@
 // The picture of the port. It only repeats what the panels say in words.
 import ./backdrop { Backdrop }
 import ./console
+import ./harbor { Harbor }
+import ./railway { Railway }
 import ./yard { Yard }
 
 pub view Scene() {
@@ -16,7 +18,9 @@ pub view Scene() {
         <rect width="3" height="9" fill="#1a0f0b" opacity="0.45"/>
       </pattern>
       <Backdrop now={console.port.now}/>
+      <Harbor port={console.port}/>
       <Yard port={console.port} jobs={console.jobs}/>
+      <Railway port={console.port} jobs={console.jobs}/>
     </svg>
   </div>
 }

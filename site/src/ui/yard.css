@@ -1,5 +1,6 @@
-.leg { stroke: #2b2f36; stroke-width: 2.5; }
-.chute { fill: #4b525d; }
+.leg { stroke: #4a515c; stroke-width: 2; }
+.chute { fill: #707a88; }
+.capacity { fill: #fff1; stroke: #fff2; stroke-dasharray: 3 4; }
 .layer { fill: var(--ore); stroke: #24140f; stroke-width: 1.2; }
 .layer path { vector-effect: non-scaling-stroke; }
 .filling { fill: var(--notice); }

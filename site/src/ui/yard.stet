@@ -63,6 +63,7 @@ view Stockpile(port: Port, pile: PileId, job: Job) {
   live layers = port.stock.piles[pile].layers
 
   <g class="stockpile" transform="translate({geometry.pile_x(pile)} {geometry.ground})">
+    <path class="capacity" d={geometry.mound}/>
     for mound in geometry.mounds(@layers) key mound.train {
       train = port.trains[mound.train]
       <g class="layer glides mine-{train.mine.name}" style.transform="scale({mound.scale})">
