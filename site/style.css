@@ -19,7 +19,7 @@
 .blended { --ore: #d98a5f; }
 
 /* The picture of the port is drawn by several files, which share these. */
-.scene { --tick: 400ms; overflow-x: auto; }
+.scene { --tick: 400ms; flex: none; overflow-x: auto; }
 .scene.fast { --tick: 130ms; }
 .scene > svg { display: block; width: 100%; min-width: 1000px; }
 .scene text { fill: #f6ece4; font-size: 13px; text-anchor: middle; }
@@ -33,3 +33,9 @@
 @media (prefers-reduced-motion: reduce) {
   .scene * { animation: none !important; transition: none !important; }
 }
+
+.good { color: var(--good); }
+.bad { color: var(--bad); }
+
+/* Stripes mark ore whose grade is only the mine's estimate. */
+.striped { background-image: repeating-linear-gradient(135deg, transparent 0 4px, #0003 4px 7px); }

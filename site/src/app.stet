@@ -1,11 +1,19 @@
+import widgets/toasts
+import widgets/tooltips
 import ./ui/scene { Scene }
 import ./ui/top_bar { TopBar }
+import ./ui/trains { Trains }
 
 view Page() {
-  <div class="dark">
+  <div class="console dark">
     <TopBar/>
     <main>
       <Scene/>
+      <div class="desk">
+        <Trains/>
+      </div>
     </main>
+    <toasts.ToastList/>
+    <tooltips.Tooltips/>
   </div>
 }

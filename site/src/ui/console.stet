@@ -1,6 +1,8 @@
 // The page's state: the shift that's being played, and its clock.
+import widgets/toasts
 import ../costs
 import ../forecast
+import ../orders { Order }
 import ../shift { Shift }
 
 pub table Speed | label: Str | tick: Duration {
@@ -17,6 +19,19 @@ pub live jobs = @port.jobs()
 pub live expected = forecast.of(@port)
 pub live bill = costs.so_far(@port)
 pub live is_over = @shift.is_over()
+
+// Gives all of the orders, or else none of them and says why.
+pub fn give(given: [Order]) {
+  var next = @shift
+  for order in given {
+    next.give(order) catch refusal {
+      toasts.show(refusal.reason, kind: :warning)
+      return
+    }
+  }
+
+  @shift = next
+}
 
 pub fn toggle_clock() { @is_running = not @is_running and not @is_over }
 
