@@ -1,5 +1,6 @@
 import widgets/toasts
 import widgets/tooltips
+import ./ui/panels { Panels }
 import ./ui/scene { Scene }
 import ./ui/top_bar { TopBar }
 import ./ui/trains { Trains }
@@ -11,6 +12,7 @@ view Page() {
       <Scene/>
       <div class="desk">
         <Trains/>
+        <Panels/>
       </div>
     </main>
     <toasts.ToastList/>

@@ -1,7 +1,7 @@
 .trains { display: flex; flex-direction: column; min-height: 0; }
 header { display: flex; align-items: center; justify-content: space-between; min-height: 2.6rem; }
 h2 { margin: 0; font-size: 1rem; }
-ol { display: grid; gap: 0.4rem; align-content: start; margin: 0; padding: 0 0 1rem; overflow-y: auto; list-style: none; outline: none; }
+ol { position: relative; display: grid; gap: 0.4rem; align-content: start; margin: 0; padding: 0 0 1rem; overflow-y: auto; list-style: none; outline: none; }
 .train { margin: 0; border: 1px solid var(--border); border-radius: var(--radius); background: var(--card); }
 .train.open { border-color: var(--muted-foreground); }
 .train.urgent { border-color: var(--notice); }

@@ -1,0 +1,28 @@
+// The tabs beside the list of trains.
+import widgets/tabs
+import ./ships { Ships }
+
+table Panel | label: Str {
+  ships     | "Ships"
+}
+
+var shown = Panel.ships
+
+pub view Panels() {
+  <section class="panels">
+    <tabs.Tabs
+      id="panels"
+      aria-label="Panels"
+      items={Panel.all}
+      selected={@shown}
+      on.select={@shown = value}
+    >
+      view label(panel) { {panel.label} }
+    </tabs.Tabs>
+    <tabs.Panel id="panels" class="panel">
+      match @shown {
+        :ships => <Ships/>
+      }
+    </tabs.Panel>
+  </section>
+}
