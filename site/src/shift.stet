@@ -1,4 +1,5 @@
 // One shift from start to end: the port, and the lab that reports to it.
+import ./journal { Correction, Entry }
 import ./lab
 import ./orders { Order }
 import ./port { Port }
@@ -8,7 +9,11 @@ import ./timetable
 
 pub type ShiftNumber = Int where 1 <= it <= 9999, "Choose a shift from 1 to 9999."
 
-pub type Shift { pub readonly number: ShiftNumber, pub readonly port: Port }
+pub type Shift {
+  pub readonly number: ShiftNumber,
+  pub readonly port: Port,
+  pub readonly log: List<Entry> = [],
+}
 
 pub fn Shift.new(number: ShiftNumber) -> Shift {
   var shift = Shift { number, port: timetable.make(number) }
@@ -17,19 +22,46 @@ pub fn Shift.new(number: ShiftNumber) -> Shift {
 }
 
 // Fails with a Refusal if the port won't do it.
-pub fn Shift.give(edit self, order: Order) { orders.give(edit @port, order) }
+pub fn Shift.give(edit self, order: Order) {
+  if orders.refusal(@port, order) is some(why) { fail why }
+  if order is :correct(train, found) {
+    @log.push(Entry {
+      at: @port.now,
+      event: :corrected_by_hand(journal.correction(@port, train, found)),
+    })
+  }
+
+  orders.give(edit @port, order)
+}
 
 pub fn Shift.tick(edit self) {
   claim stock.never_both(old @port.stock.piles, @port.stock.piles)
 
   if @is_over() { return }
   @port.tick()
+  for event in journal.movements(@port) { @log.push(Entry { at: @port.now, event }) }
   for id in 0..@port.trains.size {
     train = @port.trains[id]
     if not train.is_assayed and train.lab_due() == @port.now {
-      @port.record_assay(id, lab.assay(@number, id, train))
+      found = lab.assay(@number, id, train)
+      @log.push(Entry { at: @port.now, event: :assayed(journal.correction(@port, id, found)) })
+      @port.record_assay(id, found)
     }
   }
+}
+
+// The results that came in at this tick, and were further from their estimates than usual.
+pub fn Shift.surprises(self) -> List<Correction> {
+  var found = List<Correction>()
+  for entry in @log {
+    if entry.at == @port.now
+        and entry.event is :assayed(made)
+        and journal.surprise(made.was, made.now) is not none {
+      found.push(made)
+    }
+  }
+
+  found
 }
 
 // It's over when every ship has sailed, and the lab has reported on all that they carry.

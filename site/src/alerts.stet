@@ -1,0 +1,34 @@
+// What needs the controller's attention. The clock stops for each one as it comes up.
+import ./forecast { Forecast }
+import ./port { Port }
+import ./routing
+import ./status
+
+pub type Alert =
+  | off_grade(ship: Size)
+  | needs_route(train: Size)
+  | ready(ship: Size, is_all_assayed: Bool)
+  | needs_ore(ship: Size)
+
+// The most costly comes first.
+pub fn of(port: Port, expected: Forecast) -> List<Alert> {
+  var found = List<Alert>()
+  for id, ship in port.ships {
+    if ship.sailed is none and expected.ships[id].is_off_grade() { found.push(:off_grade(id)) }
+  }
+
+  for train in routing.unrouted(port) {
+    if port.trains[train].arrives <= port.now { found.push(:needs_route(train)) }
+  }
+
+  jobs = port.jobs()
+  for id in 0..port.ships.size {
+    match status.of_ship(port, jobs, id) {
+      :ready => found.push(:ready(id, expected.lab_wait(port, id) is none))
+      :needs_ore | :pile_is_empty if expected.ships[id].tons_short > 0 => found.push(:needs_ore(id))
+      else => {}
+    }
+  }
+
+  found
+}

@@ -1,0 +1,20 @@
+import ./equipment { Mine }
+import ./helpers { add_ship, add_train, empty_port, stack }
+
+fn now(port: Port) -> List<Alert> { of(port, forecast.of(port)) }
+
+test "only what has arrived or gone wrong is raised, and an off-grade cargo comes first" {
+  var port = empty_port()
+  add_train(edit port, :karri, 5000, due: 1)
+  add_ship(edit port, :standard, 5000, 1, due: 1)
+  expect now(port).is_empty()
+
+  port.tick()
+  stack(edit port, :dingo, 5000, 0)
+  add_ship(edit port, :standard, 5000, 0)
+  expect now(port) == [:off_grade(1), :needs_route(0), :needs_ore(0), :ready(1, false)]
+
+  // This is a new alert, so the clock stops for someone who was waiting for the lab.
+  port.record_assay(1, Mine.dingo.usual_grade())
+  expect now(port).last() == Alert.ready(1, true)
+}
