@@ -1,5 +1,6 @@
 import widgets/toasts
 import widgets/tooltips
+import ./ui/bulletin { Bulletin }
 import ./ui/panels { Panels }
 import ./ui/scene { Scene }
 import ./ui/top_bar { TopBar }
@@ -10,6 +11,7 @@ view Page() {
     <TopBar/>
     <main>
       <Scene/>
+      <Bulletin/>
       <div class="desk">
         <Trains/>
         <Panels/>

@@ -13,7 +13,9 @@ import ./ticks
 
 pub type Source = timetabled(train: Size) | extra(mine: Mine, consist: Consist)
 
-// `saving` is the penalties that are avoided, less the fees and the added waiting.
+// `saving` is the penalties that are avoided, less the fees and the added waiting. It leaves out
+// that another ship may have been counting on a timetabled train, which `takes_needed_ore` warns
+// of.
 pub data Proposal {
   sources: List<Source>,
   orders: List<Order>,
@@ -21,6 +23,7 @@ pub data Proposal {
   fees: Int,
   added_waiting: Int,
   saving: Int,
+  takes_needed_ore: Bool,
 }
 
 const timetabled_to_try = 5
@@ -176,6 +179,8 @@ fn propose(port: Port, before: Forecast, ship: Size, plan: [Source], route: Rout
     fees: fees(plan),
     added_waiting,
     saving: avoided - fees(plan) - added_waiting,
+    takes_needed_ore: plan.any(source => source is :timetabled(_))
+      and after.ships.any(outlook => outlook.tons_short > 0),
   }
 }
 

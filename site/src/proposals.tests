@@ -28,6 +28,7 @@ test "a spare train from the timetable beats an extra one, unless it's far off" 
   var port = spoiled()
   add_train(edit port, :karri, 10_000, due: 20)
   expect proposed(port)[0].sources == [:timetabled(4)]
+  expect not proposed(port)[0].takes_needed_ore
   port.trains[4].arrives += 60
   expect proposed(port)[0].sources == [:extra(:karri, :medium)]
 }

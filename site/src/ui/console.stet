@@ -1,5 +1,6 @@
 // The page's state: the shift that's being played, and its clock.
 import widgets/toasts
+import ../alerts
 import ../costs
 import ../forecast
 import ../orders { Order }
@@ -17,6 +18,7 @@ pub var speed = Speed.slow
 pub live port = @shift.port
 pub live jobs = @port.jobs()
 pub live expected = forecast.of(@port)
+pub live raised = alerts.of(@port, @expected)
 pub live bill = costs.so_far(@port)
 pub live is_over = @shift.is_over()
 
@@ -42,7 +44,14 @@ task keep_time {
 
   loop {
     await sleep(@speed.tick)
-    @shift.tick()
-    if @is_over { @is_running = false }
+    advance()
   }
+}
+
+// The clock stops for anything new, but not again for what the person has already let pass.
+fn advance() {
+  known = copy @raised
+  @shift.tick()
+  has_news = @raised.any(alert => not known.has(alert)) or not @shift.surprises().is_empty()
+  if @is_over or has_news { @is_running = false }
 }

@@ -1,6 +1,6 @@
 // How figures are written.
 import ../equipment
-import ../grade { Element }
+import ../grade { Element, Grade }
 
 pub fn tons(count: Int) -> Text { "{count.with_commas()} t" }
 
@@ -13,6 +13,8 @@ pub fn level(steps: Int, element: Element) -> Text {
   scale = 10.pow(element.decimals)
   "{steps / scale}.{(steps % scale).zero_pad(element.decimals)}"
 }
+
+pub fn percent(found: Grade, element: Element) -> Text { "{level(found.level(element), element)}%" }
 
 pub fn pile(id: equipment.PileId) -> Text { "pile {equipment.letter(id)}" }
 

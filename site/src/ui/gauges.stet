@@ -29,7 +29,7 @@ pub view Gauges(product: Product, found: Grade?) {
           if found is some(known) { <i style.left="{position(product, known, element)}%"></i> }
         </span>
         <strong>
-          if found is some(known) { "{format.level(known.level(element), element)}%" } else { "–" }
+          if found is some(known) { {format.percent(known, element)} } else { "–" }
           if is_miss { <span class="sr-only">" (misses)"</span> }
         </strong>
         <small>

@@ -8,6 +8,11 @@ table Panel | label: Str {
 
 var shown = Panel.ships
 
+pub fn show_ship(ship: Size) {
+  @shown = :ships
+  Window.focus("ship-{ship}")
+}
+
 pub view Panels() {
   <section class="panels">
     <tabs.Tabs

@@ -11,7 +11,7 @@
 
 .ship.off-grade { border-color: var(--bad); }
 header { display: flex; align-items: start; justify-content: space-between; gap: 0.5rem; }
-hgroup { display: grid; gap: 0; }
+hgroup { display: flex; flex-flow: row wrap; align-items: baseline; gap: 0 0.6rem; }
 h3, p, dl, dd { margin: 0; }
 h3 { font-size: 1.05rem; }
 hgroup p, .note { font-size: 0.9rem; color: var(--muted-foreground); }

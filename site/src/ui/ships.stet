@@ -7,6 +7,7 @@ import ../port { train_name }
 import ../status { ShipStatus }
 import ../ticks
 import ./console
+import ./corrections { Corrections }
 import ./format
 import ./gauges { Bands, Gauges }
 import ./parts { Levels }
@@ -29,6 +30,7 @@ view ShipCard(id: Size) {
   <article
     class="ship"
     id="ship-{id}"
+    tabindex="-1"
     class.off-grade={@outlook.is_off_grade()}
     aria-label={@ship.name}
   >
@@ -43,6 +45,7 @@ view ShipCard(id: Size) {
     if @state != :sailed { <Controls id={id} state={@state}/> }
     <Bands port={console.port} heap={@outlook.cargo} whole={@hold.capacity}/>
     <Gauges product={@ship.product} found={@outlook.grade}/>
+    <Corrections ship={id}/>
     <Waiting id={id}/>
     <LabNote id={id}/>
     if @state is :awaiting_trains(_) { <EarlyStart id={id}/> }

@@ -38,6 +38,10 @@ test "waiting for a late train is priced, beside what starting now would give" {
 
 test "a ship can't draw from a pile while a train is filling it" {
   tab = open_tab("/")
+  tab.click("Route T7")
+  tab.click("Send T7 to pile B by unloader 2")
+  tab.click("Route T8")
+  tab.click("Send T8 to pile B by unloader 2")
   tab.click("Run")
   wait(4100ms)
   tab.click("Send T6 to pile A by unloader 1")

@@ -22,6 +22,11 @@ live open: Size? = if @chosen is some(id) and @queue.has(id) and not console.por
   routing.unrouted(console.port).first()
 }
 
+pub fn show(train: Size) {
+  @chosen = train
+  Window.focus("train-{train}")
+}
+
 pub view Trains() {
   <section class="trains" aria-labelledby="trains-title">
     <header><h2 id="trains-title">"Trains"</h2></header>
@@ -37,7 +42,13 @@ view TrainRow(id: Size, is_open: Bool) {
   load = console.port.stock.loads[id]
   state = status.of_train(console.port, console.jobs, id)
 
-  <li class="train" id="train-{id}" class.open={is_open} class.urgent={state == :needs_route}>
+  <li
+    class="train"
+    id="train-{id}"
+    tabindex="-1"
+    class.open={is_open}
+    class.urgent={state == :needs_route}
+  >
     <button
       class="plain summary"
       aria-label="Route {train_name(id)}"

@@ -76,7 +76,7 @@ view Stockpile(port: Port, pile: PileId, job: Job) {
     </text>
     <text class="detail" y="47">
       if port.stock.blend(@layers) is some(found) {
-        "{format.level(found.iron, :iron)}% Fe"
+        "{format.percent(found, :iron)} Fe"
       } else {
         "Empty"
       }

@@ -1,0 +1,46 @@
+// The strip under the picture, which says why the clock has stopped.
+import icons { Icon }
+import ../alerts { Alert }
+import ./console
+import ./panels
+import ./trains
+import ./words
+
+const most_shown = 3
+
+fn go_to(raised: Alert) {
+  match raised {
+    :needs_route(train) => trains.show(train)
+    :off_grade(ship) | :ready(ship, _) | :needs_ore(ship) => panels.show_ship(ship)
+  }
+}
+
+pub view Bulletin() {
+  <div class="bulletin" role="status">
+    for made in console.shift.surprises() key made.train {
+      <p class="result">
+        <Icon name={icons.flask_conical}/><span>{words.correction(console.port, made)}</span>
+      </p>
+    }
+    for at, raised in console.raised key at {
+      if at >= most_shown { continue }
+      <button class="plain item" class.grave={raised is :off_grade(_)} on.click={go_to(raised)}>
+        {words.alert(console.port, raised)}
+      </button>
+    }
+    if console.raised.size > most_shown {
+      <p class="muted">"And {console.raised.size - most_shown} more."</p>
+    } else if console.raised.is_empty() and not console.is_over {
+      <p class="muted calm">
+        if console.is_running {
+          "The clock will stop when something needs you."
+        } else {
+          "Nothing needs you now."
+        }
+      </p>
+      if not console.is_running {
+        <button class="small primary" on.click={console.toggle_clock()}>"Run the clock"</button>
+      }
+    }
+  </div>
+}

@@ -1,0 +1,74 @@
+// The corrective trains that are proposed for one ship.
+import ../port { train_name }
+import ../proposals { Proposal, Source }
+import ../ticks
+import ./console
+import ./format
+import ./parts { Levels }
+
+pub view Corrections(ship: Size) {
+  live found = proposals.for_ship(console.port, console.expected, ship)
+  live is_off_grade = console.expected.ships[ship].is_off_grade()
+
+  if not @found.is_empty() {
+    <section class="corrections">
+      <h4>
+        if @is_off_grade { "Corrective trains" } else { "To finish the cargo" }
+      </h4>
+      for at, proposal in @found key at {
+        <Offer ship={ship} proposal={proposal} is_best={at == 0}/>
+      }
+    </section>
+  } else if @is_off_grade and console.port.ships[ship].sailed is none {
+    <p class="no-help">
+      "No corrective train was found that would pay. Try another pile, or take the penalty."
+    </p>
+  }
+}
+
+fn name(source: Source) -> Text {
+  match source {
+    :timetabled(train) => "{train_name(train)} from {console.port.trains[train].mine.label}"
+    :extra(mine, consist) => "an extra {format.tons(consist.tons)} from {mine.label}"
+  }
+}
+
+view Offer(ship: Size, proposal: Proposal, is_best: Bool) {
+  live before = console.expected.ships[ship]
+  live trains = format.list(proposal.sources.map(source => name(source)))
+
+  <div class="offer">
+    <p class="what">
+      if console.port.ships[ship].is_cleared {
+        "Stop loading, and add {@trains}"
+      } else {
+        "Add {@trains}"
+      }
+    </p>
+    if proposal.outlook.grade is some(found) {
+      <Levels found={found} product={console.port.ships[ship].product}/>
+    }
+    <p class="sums">
+      if @before.is_off_grade() {
+        "{format.dollars(proposal.fees)} in fees, {format.dollars(proposal.added_waiting)} more waiting. "
+        if proposal.saving > 0 {
+          <b class="good">"Saves {format.dollars(proposal.saving)}"</b>
+        } else {
+          <b class="bad">"Costs {format.dollars(-proposal.saving)} more than it saves"</b>
+        }
+        if proposal.takes_needed_ore { ", but a later ship may need this ore" }
+        "."
+      } else if proposal.outlook.sails is some(sails) {
+        "{format.dollars(proposal.fees)} in fees. Sails {ticks.label(sails)}, after {format.dollars(proposal.outlook.waiting_cost)} of waiting."
+      }
+    </p>
+    <button
+      class="small"
+      class.primary={is_best and @before.is_off_grade() and proposal.saving > 0}
+      aria-label="Send {@trains} for {console.port.ships[ship].name}"
+      on.click={if event.click_count < 2 { console.give(proposal.orders) }}
+    >
+      "Send"
+    </button>
+  </div>
+}

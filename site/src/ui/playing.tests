@@ -1,0 +1,23 @@
+// Steps that several page tests share.
+import test_tabs { BrowserTab, css, open_tab, wait }
+
+// Runs the clock until it stops by itself.
+pub fn run_on(tab: BrowserTab) {
+  tab.click("Run")
+  while tab.is_visible("Pause") { wait(400ms) }
+}
+
+pub fn clock(tab: BrowserTab) -> Text { tab.texts(css(".clock time"))[0] }
+
+// Plays shift 1 up to 13:00, when the lab finds that T4 is low in iron. By then it's buried under
+// T6, and Indian Osprey has 40,000 t of the pile aboard.
+pub fn open_at_bad_result() -> BrowserTab {
+  tab = open_tab("/")
+  tab.click("Send T6 to pile A by unloader 1")
+  tab.click("Send T7 to pile B by unloader 1")
+  tab.click("Send T8 to pile B by unloader 2")
+  run_on(tab)
+  tab.click("Start loading Indian Osprey")
+  run_on(tab)
+  tab
+}

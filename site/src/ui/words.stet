@@ -1,0 +1,41 @@
+// Sentences about what has happened, and what needs doing.
+import ../alerts { Alert }
+import ../grade { Element }
+import ../journal { Correction, Place }
+import ../port { Port, train_name }
+import ./format
+
+pub fn place(port: Port, found: Place) -> Text {
+  match found {
+    :pile(id) => format.pile(id)
+    :ship(id) => port.ships[id].name
+  }
+}
+
+// It speaks of the element that was a surprise, or else of iron.
+pub fn correction(port: Port, made: Correction) -> Text {
+  element = journal.surprise(made.was, made.now) else Element.iron
+  (was, now) = (format.percent(made.was, element), format.percent(made.now, element))
+  result = "{train_name(made.train)} has {now} {element.label.lower_ascii()}"
+  if was == now { return "{result}, as expected." }
+  moves = made.changes.map(change => {
+    (from, to) = (format.percent(change.was, element), format.percent(change.now, element))
+    "{place(port, change.place)} from {from} to {to}"
+  })
+
+  if moves.is_empty() {
+    "{result}, not {was}."
+  } else {
+    "{result}, not {was}. That takes {format.list(moves)}."
+  }
+}
+
+pub fn alert(port: Port, raised: Alert) -> Text {
+  match raised {
+    :off_grade(ship) => "{port.ships[ship].name} is heading off grade."
+    :needs_route(train) => "{train_name(train)} needs an unloader and a pile."
+    :ready(ship, true) => "{port.ships[ship].name} is ready to load, with every lab result in."
+    :ready(ship, false) => "{port.ships[ship].name} can load now, or wait for the lab."
+    :needs_ore(ship) => "{port.ships[ship].name} needs more ore."
+  }
+}
