@@ -4,6 +4,7 @@ import ./ui/bulletin { Bulletin }
 import ./ui/panels { Panels }
 import ./ui/scene { Scene }
 import ./ui/top_bar { TopBar }
+import ./ui/train_record { TrainRecord }
 import ./ui/trains { Trains }
 
 view Page() {
@@ -17,6 +18,7 @@ view Page() {
         <Panels/>
       </div>
     </main>
+    <TrainRecord/>
     <toasts.ToastList/>
     <tooltips.Tooltips/>
   </div>

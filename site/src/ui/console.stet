@@ -37,6 +37,8 @@ pub fn give(given: [Order]) {
 
 pub fn toggle_clock() { @is_running = not @is_running and not @is_over }
 
+pub fn stop_clock() { @is_running = false }
+
 pub fn set_speed(chosen: Speed) { @speed = chosen }
 
 task keep_time {

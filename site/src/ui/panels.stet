@@ -1,9 +1,11 @@
 // The tabs beside the list of trains.
 import widgets/tabs
+import ./piles { Piles }
 import ./ships { Ships }
 
 table Panel | label: Str {
   ships     | "Ships"
+  piles     | "Stockpiles"
 }
 
 var shown = Panel.ships
@@ -27,6 +29,7 @@ pub view Panels() {
     <tabs.Panel id="panels" class="panel">
       match @shown {
         :ships => <Ships/>
+        :piles => <Piles/>
       }
     </tabs.Panel>
   </section>
