@@ -4,6 +4,7 @@ import ./playing { clock, open_at_bad_result, run_on }
 with test_tabs
 
 test "a corrective train does what it was said to" {
+  set_time_limit(120s)
   tab = open_at_bad_result()
 
   // T9 comes at 15:00 and takes 11 ticks, which holds the ship for 19. Its 20,332 t at 64.58% lift

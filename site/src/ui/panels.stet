@@ -1,11 +1,15 @@
 // The tabs beside the list of trains.
 import widgets/tabs
+import ./lab_table { LabTable }
+import ./logbook { Logbook }
 import ./piles { Piles }
 import ./ships { Ships }
 
 table Panel | label: Str {
   ships     | "Ships"
   piles     | "Stockpiles"
+  lab       | "Lab"
+  log       | "Log"
 }
 
 var shown = Panel.ships
@@ -30,6 +34,8 @@ pub view Panels() {
       match @shown {
         :ships => <Ships/>
         :piles => <Piles/>
+        :lab => <LabTable/>
+        :log => <Logbook/>
       }
     </tabs.Panel>
   </section>

@@ -1,7 +1,7 @@
 // Sentences about what has happened, and what needs doing.
 import ../alerts { Alert }
 import ../grade { Element }
-import ../journal { Correction, Place }
+import ../journal { Correction, Event, Place }
 import ../port { Port, train_name }
 import ./format
 
@@ -37,5 +37,18 @@ pub fn alert(port: Port, raised: Alert) -> Text {
     :ready(ship, true) => "{port.ships[ship].name} is ready to load, with every lab result in."
     :ready(ship, false) => "{port.ships[ship].name} can load now, or wait for the lab."
     :needs_ore(ship) => "{port.ships[ship].name} needs more ore."
+  }
+}
+
+pub fn event(port: Port, happened: Event) -> Text {
+  match happened {
+    :emptied(train, pile) => "{train_name(train)} finished unloading onto {format.pile(pile)}."
+    :anchored(ship) => "{port.ships[ship].name} dropped anchor."
+    :sailed(ship, found) => {
+      verdict = if port.ships[ship].product.accepts(found) { "on grade" } else { "off grade" }
+      "{port.ships[ship].name} sailed with {format.percent(found, :iron)} iron, {verdict} as far as was known."
+    }
+    :assayed(made) => "Lab: {correction(port, made)}"
+    :corrected_by_hand(made) => "By hand: {correction(port, made)}"
   }
 }

@@ -1,0 +1,16 @@
+import test_tabs { css }
+import ./playing { open_at_bad_result }
+
+with test_tabs
+
+test "the log has the newest first" {
+  tab = open_at_bad_result()
+  tab.click("Log")
+  lines = tab.texts(css(".log span"))
+  expect lines[0] == "Lab: T5 has 61.83% iron, not 61.67%. That takes pile B from 61.67% to 61.72%."
+  expect lines[1].starts_with("Lab: T4 has 58.65% iron, not 61.53%.")
+  expect lines[2] == "T7 finished unloading onto pile B."
+  expect lines.has("Indian Osprey dropped anchor.")
+  expect lines.last() == "T1 finished unloading onto pile A."
+  expect tab.texts(css(".log time")).last() == "Sun 19:00"
+}
