@@ -31,11 +31,15 @@ pub data Ship {
   ticks_waited: Int = 0,
 }
 
+// A stretch of time for which a pile had one job.
+pub data Span { pile: PileId, job: Job, from: Tick, to: Tick }
+
 pub data Port {
   now: Tick = 0,
   stock: Stock = Stock(equipment.pile_count),
   trains: List<Train> = [],
   ships: List<Ship> = [],
+  history: List<Span> = [],
 }
 
 pub fn train_name(train: Int) -> Text { "T{train + 1}" }
@@ -123,8 +127,21 @@ pub fn Port.tick(edit self) {
   jobs = @jobs()
   if @now >= ticks.shift_start { @count_waiting(jobs) }
   @stock.work(jobs)
+  record(edit @history, jobs, @now)
   @now += 1
   @send_off_finished()
+}
+
+fn record(edit history: List<Span>, jobs: [Job], now: Tick) {
+  for pile, job in jobs {
+    if job == :idle { continue }
+    latest = history.find_last_where(span => span.pile == pile)
+    if latest is some(at) and history[at].job == job and history[at].to == now {
+      history[at].to += 1
+    } else {
+      history.push(Span { pile, job, from: now, to: now + 1 })
+    }
+  }
 }
 
 fn Port.count_waiting(edit self, jobs: [Job]) {

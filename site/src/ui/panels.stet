@@ -4,10 +4,12 @@ import ./lab_table { LabTable }
 import ./logbook { Logbook }
 import ./piles { Piles }
 import ./ships { Ships }
+import ./timeline { Timeline }
 
 table Panel | label: Str {
   ships     | "Ships"
   piles     | "Stockpiles"
+  timeline | "Timeline"
   lab       | "Lab"
   log       | "Log"
 }
@@ -34,6 +36,7 @@ pub view Panels() {
       match @shown {
         :ships => <Ships/>
         :piles => <Piles/>
+        :timeline => <Timeline/>
         :lab => <LabTable/>
         :log => <Logbook/>
       }
