@@ -45,6 +45,8 @@ fn row_for(port: Port, id: Size) -> Row {
 }
 
 pub view LabTable() {
+  // A shift has at most 30 trains, so they all fit on one page.
+  var query = data_table.Query { page_size: 50 }
   live rows = List.filled_by(console.port.trains.size, id => row_for(console.port, id))
   live columns = [
     data_table.column("train", "Train"),
@@ -56,7 +58,8 @@ pub view LabTable() {
     data_table.column("result", "Lab"),
     data_table.column("places", "Ore is in", cell_class: "wrap"),
   ]
-  live table = data_table.table(@rows, row => "{row.train}", @columns, is_paged: false)
+  live table =
+    data_table.table(@rows, row => "{row.train}", @columns, @query, on.query: @query = value)
 
   <data_table.Table table={@table} label="Lab results" class="lab-table">
     view cell(row, field) {
