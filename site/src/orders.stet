@@ -4,10 +4,10 @@ import ./grade { Grade, Tons }
 import ./port { Port, Train }
 import ./ticks
 
-pub table Consist | label: Str | tons: Tons {
-  short           | "Short"    | 6000
-  medium          | "Medium"   | 12_000
-  full            | "Full"     | 18_000
+pub table Consist | tons: Tons {
+  short           | 6000
+  medium          | 12_000
+  full            | 18_000
 }
 
 // An extra train takes this long to come, and the railway has only so many to spare in a shift.

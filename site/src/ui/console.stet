@@ -23,16 +23,17 @@ pub live bill = costs.so_far(@port)
 pub live is_over = @shift.is_over()
 
 // Gives all of the orders, or else none of them and says why.
-pub fn give(given: [Order]) {
+pub fn give(given: [Order]) -> ignorable Bool {
   var next = @shift
   for order in given {
     next.give(order) catch refusal {
       toasts.show(refusal.reason, kind: :warning)
-      return
+      return false
     }
   }
 
   @shift = next
+  true
 }
 
 pub fn toggle_clock() { @is_running = not @is_running and not @is_over }

@@ -4,6 +4,7 @@ import ../routing
 import ../status { TrainStatus }
 import ../ticks
 import ./console
+import ./extra_train { ExtraTrain }
 import ./format
 import ./parts { Levels, TrainTag }
 import ./route_picker { RoutePicker }
@@ -29,7 +30,7 @@ pub fn show(train: Size) {
 
 pub view Trains() {
   <section class="trains" aria-labelledby="trains-title">
-    <header><h2 id="trains-title">"Trains"</h2></header>
+    <header><h2 id="trains-title">"Trains"</h2><ExtraTrain on.call={show(value)}/></header>
     if @queue.is_empty() { <p class="empty">"Every train has been unloaded."</p> }
     <ol tabindex="-1">
       for id in @queue { <TrainRow id={id} is_open={@open == id}/> }
