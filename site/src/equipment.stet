@@ -1,4 +1,5 @@
 // What the port is built from, and the mines that feed it.
+import json { Json }
 import ./grade { Grade, Level, Tons }
 
 // No mine's ore meets any contract by itself. Each is past a different limit.
@@ -7,6 +8,8 @@ pub table Mine | label: Str     | iron: Level | silica: Level | phosphorus: Leve
   dingo        | "Dingo Range"  | 6150        | 620           | 55
   wattle       | "Wattle Creek" | 5800        | 360           | 45
 }
+
+pub Mine is Json
 
 pub fn Mine.usual_grade(self) -> Grade {
   Grade { iron: @iron, silica: @silica, phosphorus: @phosphorus }
@@ -26,9 +29,12 @@ pub table Unloader | number: Int | rate: Tons | first_pile: PileId | last_pile: 
   two              | 2           | 1500       | 1                  | 3
 }
 
+pub Unloader is Json
+
 pub fn Unloader.reaches(self, pile: PileId) -> Bool { @first_pile <= pile <= @last_pile }
 
 pub data Route { unloader: Unloader, pile: PileId }
+pub Route is Json
 
 pub const berth_count = 2
 pub const ship_loading_rate = 2500

@@ -1,5 +1,6 @@
 // Grades, and the blends that are made by mixing ore. There are no fractions here: a level is a
 // whole number of steps, so 62.15% iron is 6215, and 0.078% phosphorus is 78.
+import json { Json }
 
 pub type Tons = Int where 0 <= it <= 1_000_000
 pub type Level = Int where 0 <= it <= 10_000
@@ -12,6 +13,7 @@ pub table Element | label: Str   | symbol: Str | decimals: Int | is_impurity: Bo
 }
 
 pub data Grade { iron: Level, silica: Level, phosphorus: Level }
+pub Grade is Json
 
 pub fn Grade.level(self, element: Element) -> Level {
   match element {

@@ -1,4 +1,5 @@
 // What a controller can tell the port to do, and when the port says no.
+import json { Json }
 import ./equipment { Mine, PileId, Route }
 import ./grade { Grade, Tons }
 import ./port { Port, Train }
@@ -9,6 +10,8 @@ pub table Consist | tons: Tons {
   medium          | 12_000
   full            | 18_000
 }
+
+pub Consist is Json
 
 // An extra train takes this long to come, and the railway has only so many to spare in a shift.
 pub const extra_lead = 4 * ticks.per_hour
@@ -23,6 +26,8 @@ pub type Order =
   | start_loading(ship: Size)
   | hold(ship: Size)
   | correct(train: Size, found: Grade)
+
+pub Order is Json
 
 pub table Refusal | reason: Str {
   unknown         | "There's no such train or ship."

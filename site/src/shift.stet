@@ -1,23 +1,28 @@
 // One shift from start to end: the port, and the lab that reports to it.
+import json { Json }
 import ./journal { Correction, Entry }
 import ./lab
 import ./orders { Order }
 import ./port { Port }
 import ./stock
-import ./ticks
+import ./ticks { Tick }
 import ./timetable
 
 pub type ShiftNumber = Int where 1 <= it <= 9999, "Choose a shift from 1 to 9999."
+
+pub data Given { at: Tick, order: Order }
+pub Given is Json
 
 pub type Shift {
   pub readonly number: ShiftNumber,
   pub readonly port: Port,
   pub readonly log: List<Entry> = [],
+  pub readonly given: List<Given> = [],
 }
 
 pub fn Shift.new(number: ShiftNumber) -> Shift {
   var shift = Shift { number, port: timetable.make(number) }
-  while shift.port.now < ticks.shift_start { shift.tick() }
+  shift.run_until(ticks.shift_start)
   shift
 }
 
@@ -32,6 +37,7 @@ pub fn Shift.give(edit self, order: Order) {
   }
 
   orders.give(edit @port, order)
+  @given.push(Given { at: @port.now, order })
 }
 
 pub fn Shift.tick(edit self) {
@@ -48,6 +54,10 @@ pub fn Shift.tick(edit self) {
       @port.record_assay(id, found)
     }
   }
+}
+
+pub fn Shift.run_until(edit self, at: Tick) {
+  while @port.now < at and not @is_over() { @tick() }
 }
 
 // The results that came in at this tick, and were further from their estimates than usual.

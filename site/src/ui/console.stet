@@ -1,9 +1,12 @@
 // The page's state: the shift that's being played, and its clock.
+import storage
+import extra/undo
 import widgets/toasts
 import ../alerts
 import ../costs
 import ../forecast
 import ../orders { Order }
+import ../saving { Saved }
 import ../shift { Shift }
 
 pub table Speed | label: Str | tick: Duration {
@@ -11,7 +14,10 @@ pub table Speed | label: Str | tick: Duration {
   fast          | "3×"       | 130ms
 }
 
-pub var shift = Shift(1)
+live slot = storage.slot("shift", Saved {}, on.outside_change: follow_other_tab())
+
+pub var shift = restore(@slot.value)
+var history = undo.History<Shift>.new()
 pub var is_running = false
 pub var speed = Speed.slow
 
@@ -21,6 +27,18 @@ pub live expected = forecast.of(@port)
 pub live raised = alerts.of(@port, @expected)
 pub live bill = costs.so_far(@port)
 pub live is_over = @shift.is_over()
+pub live can_undo = @history.can_undo()
+
+fn restore(saved: Saved) -> Shift { saving.restore(saved) else Shift(saved.number) }
+
+fn save() { @slot.set(saving.save(@shift)) }
+
+// The tab that acted last has the shift, so two clocks never run it at once.
+fn follow_other_tab() {
+  @is_running = false
+  @history.clear()
+  @shift = restore(@slot.value)
+}
 
 // Gives all of the orders, or else none of them and says why.
 pub fn give(given: [Order]) -> ignorable Bool {
@@ -32,8 +50,13 @@ pub fn give(given: [Order]) -> ignorable Bool {
     }
   }
 
-  @shift = next
+  @history.record(replace(edit @shift, next))
+  save()
   true
+}
+
+pub fn undo_order() {
+  if @history.undo(edit @shift) { save() }
 }
 
 pub fn toggle_clock() { @is_running = not @is_running and not @is_over }
@@ -55,6 +78,10 @@ task keep_time {
 fn advance() {
   known = copy @raised
   @shift.tick()
+  save()
+
+  // Undo stops at the last tick, or it would be a way to see the lab's results early.
+  @history.clear()
   has_news = @raised.any(alert => not known.has(alert)) or not @shift.surprises().is_empty()
   if @is_over or has_news { @is_running = false }
 }

@@ -9,7 +9,7 @@ import ./timeline { Timeline }
 table Panel | label: Str {
   ships     | "Ships"
   piles     | "Stockpiles"
-  timeline | "Timeline"
+  timeline  | "Timeline"
   lab       | "Lab"
   log       | "Log"
 }

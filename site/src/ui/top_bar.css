@@ -13,7 +13,7 @@
 
 h1 { margin: 0 auto 0 0; font-size: 1.05rem; }
 h1 small { margin-left: 0.6rem; font-weight: 400; color: var(--muted-foreground); }
-.clock { display: flex; align-items: center; gap: 0.6rem; }
+.clock, .tools { display: flex; align-items: center; gap: 0.6rem; }
 time { min-width: 7.2rem; font-size: 1.3rem; font-weight: 650; }
 .run { min-width: 6rem; }
 .spent { display: grid; min-width: 6rem; margin: 0; line-height: 1.2; text-align: right; }

@@ -6,6 +6,11 @@ import ./format
 pub view TopBar() {
   <header class="top-bar">
     <h1>"Ore Trains and Stockpiles" <small>"Shift {console.shift.number}"</small></h1>
+    <div class="tools">
+      <button class="ghost" disabled={not console.can_undo} on.click={console.undo_order()}>
+        <Icon name={icons.undo_2}/>"Undo"
+      </button>
+    </div>
     <div class="clock">
       <time>{ticks.label(console.port.now)}</time>
       <button class="primary run" disabled={console.is_over} on.click={console.toggle_clock()}>
