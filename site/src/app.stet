@@ -1,7 +1,9 @@
 import widgets/toasts
 import widgets/tooltips
 import ./ui/bulletin { Bulletin }
+import ./ui/console
 import ./ui/panels { Panels }
+import ./ui/report { Report }
 import ./ui/scene { Scene }
 import ./ui/top_bar { TopBar }
 import ./ui/train_record { TrainRecord }
@@ -14,7 +16,7 @@ view Page() {
       <Scene/>
       <Bulletin/>
       <div class="desk">
-        <Trains/>
+        if console.is_over { <Report number={console.shift.number}/> } else { <Trains/> }
         <Panels/>
       </div>
     </main>

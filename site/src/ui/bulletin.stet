@@ -22,25 +22,29 @@ pub view Bulletin() {
         <Icon name={icons.flask_conical}/><span>{words.correction(console.port, made)}</span>
       </p>
     }
-    for at, raised in console.raised key at {
-      if at >= most_shown { continue }
-      <button class="plain item" class.grave={raised is :off_grade(_)} on.click={go_to(raised)}>
-        {words.alert(console.port, raised)}
-      </button>
-    }
-    if console.raised.size > most_shown {
-      <p class="muted">"And {console.raised.size - most_shown} more."</p>
-    } else if console.raised.is_empty() and not console.is_over {
-      <p class="muted calm">
-        if console.is_running {
-          "The clock will stop when something needs you."
-        } else {
-          "Nothing needs you now."
-        }
-      </p>
-      if not console.is_running {
-        <button class="small primary" on.click={console.toggle_clock()}>"Run the clock"</button>
-      }
+    if console.is_over {
+      <p>"The shift is over."</p>
+    } else if console.is_planner_driving {
+      <p class="muted">"The planner is giving the orders. Switch it off to take over."</p>
+    } else if not console.raised.is_empty() {
+      <Alerts/>
+    } else if console.is_running {
+      <p class="muted">"The clock will stop when something needs you."</p>
+    } else {
+      <button class="small primary" on.click={console.toggle_clock()}>"Run the clock"</button>
+      <p class="muted">"Nothing needs you now."</p>
     }
   </div>
+}
+
+view Alerts() {
+  for at, raised in console.raised key at {
+    if at >= most_shown { continue }
+    <button class="plain item" class.grave={raised is :off_grade(_)} on.click={go_to(raised)}>
+      {words.alert(console.port, raised)}
+    </button>
+  }
+  if console.raised.size > most_shown {
+    <p class="muted">"And {console.raised.size - most_shown} more."</p>
+  }
 }

@@ -6,8 +6,9 @@ import ../alerts
 import ../costs
 import ../forecast
 import ../orders { Order }
+import ../planner
 import ../saving { Saved }
-import ../shift { Shift }
+import ../shift { Shift, ShiftNumber }
 
 pub table Speed | label: Str | tick: Duration {
   slow          | "1×"       | 400ms
@@ -20,6 +21,10 @@ pub var shift = restore(@slot.value)
 var history = undo.History<Shift>.new()
 pub var is_running = false
 pub var speed = Speed.slow
+pub var is_planner_driving = false
+
+// The train that the person has picked from the list.
+pub var chosen_train: Size? = none
 
 pub live port = @shift.port
 pub live jobs = @port.jobs()
@@ -34,11 +39,22 @@ fn restore(saved: Saved) -> Shift { saving.restore(saved) else Shift(saved.numbe
 fn save() { @slot.set(saving.save(@shift)) }
 
 // The tab that acted last has the shift, so two clocks never run it at once.
-fn follow_other_tab() {
-  @is_running = false
-  @history.clear()
-  @shift = restore(@slot.value)
+fn follow_other_tab() { switch_to(restore(@slot.value)) }
+
+pub fn start(number: ShiftNumber) {
+  switch_to(Shift(number))
+  save()
 }
+
+fn switch_to(take other: Shift) {
+  @shift = other
+  @history.clear()
+  @is_running = false
+  @is_planner_driving = false
+  @chosen_train = none
+}
+
+pub fn choose_train(train: Size?) { @chosen_train = train }
 
 // Gives all of the orders, or else none of them and says why.
 pub fn give(given: [Order]) -> ignorable Bool {
@@ -65,6 +81,11 @@ pub fn stop_clock() { @is_running = false }
 
 pub fn set_speed(chosen: Speed) { @speed = chosen }
 
+pub fn let_planner_drive(is_on: Bool) {
+  @is_planner_driving = is_on
+  @is_running = is_on and not @is_over
+}
+
 task keep_time {
   run while @is_running
 
@@ -77,11 +98,12 @@ task keep_time {
 // The clock stops for anything new, but not again for what the person has already let pass.
 fn advance() {
   known = copy @raised
+  if @is_planner_driving { planner.take_turn(edit @shift) }
   @shift.tick()
   save()
 
   // Undo stops at the last tick, or it would be a way to see the lab's results early.
   @history.clear()
   has_news = @raised.any(alert => not known.has(alert)) or not @shift.surprises().is_empty()
-  if @is_over or has_news { @is_running = false }
+  if @is_over or (has_news and not @is_planner_driving) { @is_running = false }
 }

@@ -25,7 +25,7 @@ pub view ExtraTrain(on.call: Size) {
     if console.give([:call_extra(@mine, @consist)]) { on.call(console.port.trains.size - 1) }
   }
 
-  <button class="small ghost" disabled={@left == 0 or console.is_over} on.click={open()}>
+  <button class="small ghost" disabled={@left == 0} on.click={open()}>
     <Icon name={icons.plus}/>"Extra train"
   </button>
   if @is_open {

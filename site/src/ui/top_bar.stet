@@ -2,6 +2,7 @@ import icons { Icon }
 import ../ticks
 import ./console { Speed }
 import ./format
+import ./new_shift { NewShift }
 
 pub view TopBar() {
   <header class="top-bar">
@@ -10,7 +11,18 @@ pub view TopBar() {
       <button class="ghost" disabled={not console.can_undo} on.click={console.undo_order()}>
         <Icon name={icons.undo_2}/>"Undo"
       </button>
+      <NewShift/>
     </div>
+    <label class="planner">
+      <input
+        type="checkbox"
+        role="switch"
+        checked={console.is_planner_driving}
+        disabled={console.is_over}
+        on.change={console.let_planner_drive(checked)}
+      />
+      "Let the planner drive"
+    </label>
     <div class="clock">
       <time>{ticks.label(console.port.now)}</time>
       <button class="primary run" disabled={console.is_over} on.click={console.toggle_clock()}>

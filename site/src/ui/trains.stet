@@ -9,22 +9,22 @@ import ./format
 import ./parts { Levels, TrainTag }
 import ./route_picker { RoutePicker }
 
-var chosen: Size? = none
-
 live queue = List
   .filled_by(console.port.trains.size, id => id)
   .filter(id => console.port.trains[id].emptied is none)
   .sorted_by(id => console.port.trains[id].arrives)
 
 // Unless the person has picked a train, it's the next one that needs a route.
-live open: Size? = if @chosen is some(id) and @queue.has(id) and not console.port.has_begun(id) {
+live open: Size? = if console.chosen_train is some(id)
+    and @queue.has(id)
+    and not console.port.has_begun(id) {
   id
 } else {
   routing.unrouted(console.port).first()
 }
 
 pub fn show(train: Size) {
-  @chosen = train
+  console.choose_train(train)
   Window.focus("train-{train}")
 }
 
@@ -55,7 +55,7 @@ view TrainRow(id: Size, is_open: Bool) {
       aria-label="Route {train_name(id)}"
       aria-expanded={is_open}
       disabled={console.port.has_begun(id)}
-      on.click={@chosen = id}
+      on.click={console.choose_train(id)}
     >
       <TrainTag port={console.port} train={id}/>
       <strong>
@@ -72,7 +72,9 @@ view TrainRow(id: Size, is_open: Bool) {
     if state == :unloading {
       <progress aria-label="Unloaded" value={load.tons - load.left} max={load.tons}></progress>
     }
-    if is_open { <RoutePicker train={id} on.route={@chosen = none}/> }
+    if is_open {
+      <RoutePicker train={id} on.route={console.choose_train(none)}/>
+    }
   </li>
 }
 

@@ -1,0 +1,66 @@
+import json
+import test_tabs { BrowserTab, css, open_tab, wait }
+import ../saving
+import ../shift { Shift }
+import ./playing { clock }
+
+with test_tabs
+
+fn open_with(played: Shift) -> BrowserTab {
+  tab = open_tab("/")
+  tab.store(:local, "shift", json.encode(saving.save(played)))
+  tab.reload()
+  tab
+}
+
+test "the planner can play a whole shift on the page" {
+  set_time_limit(300s)
+  tab = open_tab("/")
+  tab.click("3×")
+  tab.click("Let the planner drive")
+  wait(60s)
+  expect tab.texts(css("#report-title")) == ["5 of 5 cargoes sailed on grade"]
+  expect tab.texts(css(".verdict")) == ["You matched the planner."]
+  expect tab.is_disabled("Run")
+
+  tab.click("Next shift")
+  wait(2s)
+  expect clock(tab) == "Mon 06:00" and not tab.is_checked("Let the planner drive")
+}
+
+test "the report sets each cost beside the planner's" {
+  set_time_limit(120s)
+  var played = planner.play(1)
+  par = costs.so_far(played.port)
+
+  // Calling an extra train at the very end wastes its $18,000 fee.
+  played.give(:call_extra(:karri, :short))
+  tab = open_with(played)
+  expect tab.texts(css(".verdict")) == ["The planner spends $18,000 less."]
+  lines = [par.ships_waiting, par.trains_waiting, par.extra_trains, par.penalties, par.total()]
+  expect tab.texts(css("dd.par")) == lines.map(amount => "Planner: ${amount.with_commas()}")
+  expect tab.texts(css("dd.yours"))[2] == "You: ${(par.extra_trains + 18_000).with_commas()}"
+}
+
+test "a result that comes after a ship has sailed changes its verdict and the bill" {
+  set_time_limit(120s)
+  tab = open_with(planner.play(1))
+  tab.click("Lab")
+  tab.click("Trace T4")
+  tab.type("Iron %", "50")
+  tab.click("Record result")
+  expect tab.texts(css("#report-title")) != ["5 of 5 cargoes sailed on grade"]
+  expect tab.has_text(css(".verdict"), "Some lab results were entered by hand.")
+  expect tab.texts(css("dd.yours"))[3] != "You: $0"
+  tab.click("Ships")
+  expect tab.has_text(css("#ship-0 .badge"), "Off grade")
+}
+
+test "a shift that runs out of time isn't compared with the planner's" {
+  set_time_limit(120s)
+  var played = Shift(1)
+  played.run_until(9999)
+  tab = open_with(played)
+  expect tab.texts(css("#report-title")) == ["0 of 5 cargoes sailed on grade"]
+  expect tab.texts(css(".verdict")) == ["Time ran out with 5 ships still to load."]
+}
