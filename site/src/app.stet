@@ -2,6 +2,8 @@ import widgets/toasts
 import widgets/tooltips
 import ./ui/bulletin { Bulletin }
 import ./ui/console
+import ./ui/help { Help }
+import ./ui/keys
 import ./ui/panels { Panels }
 import ./ui/report { Report }
 import ./ui/scene { Scene }
@@ -10,7 +12,7 @@ import ./ui/train_record { TrainRecord }
 import ./ui/trains { Trains }
 
 view Page() {
-  <div class="console dark">
+  <div class="console dark" on.keydown={keys.press(event)}>
     <TopBar/>
     <main>
       <Scene/>
@@ -21,6 +23,7 @@ view Page() {
       </div>
     </main>
     <TrainRecord/>
+    <Help/>
     <toasts.ToastList/>
     <tooltips.Tooltips/>
   </div>

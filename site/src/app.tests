@@ -15,3 +15,33 @@ test "the clock runs, pauses and speeds up" {
   wait(420ms)
   expect tab.texts(css("time")) == ["Mon 07:15"]
 }
+
+test "the keys route a train, undo it, run the clock and open the help" {
+  tab = open_tab("/")
+  tab.press("s")
+  expect tab.texts(css("#train-5 .route")) == ["Unloader 1 → pile A"]
+  tab.press("ctrl+z")
+  expect tab.count(css("#train-5 .route")) == 0
+  tab.press("r")
+  expect tab.is_visible("Pause")
+  tab.press("?")
+  expect tab.is_visible("Unloader 2 reaches piles B to D, at 6,000 t/h.")
+  tab.click("Got it")
+  expect tab.is_visible("Run")
+}
+
+test "clicking about at random breaks nothing" {
+  set_time_limit(300s)
+  tab = open_tab("/")
+  tab.run_random_steps(150)
+}
+
+test "every panel fits a phone" {
+  set_time_limit(120s)
+  tab = open_tab("/")
+  tab.resize(390, 800)
+  for panel in ["Stockpiles", "Timeline", "Lab", "Log", "Ships"] {
+    tab.click(panel)
+    expect not tab.overflows_horizontally(css("html"))
+  }
+}

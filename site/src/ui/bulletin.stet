@@ -1,6 +1,7 @@
 // The strip under the picture, which says why the clock has stopped.
 import icons { Icon }
 import ../alerts { Alert }
+import ../ticks
 import ./console
 import ./panels
 import ./trains
@@ -20,6 +21,12 @@ pub view Bulletin() {
     for made in console.shift.surprises() key made.train {
       <p class="result">
         <Icon name={icons.flask_conical}/><span>{words.correction(console.port, made)}</span>
+      </p>
+    }
+    if console.shift.given.is_empty() and console.port.now == ticks.shift_start {
+      <p>
+        <b>"You're the port controller. "</b>
+        "Send trains to piles so that every ship gets its blend, and run the clock."
       </p>
     }
     if console.is_over {

@@ -2,6 +2,7 @@ import icons { Icon }
 import ../ticks
 import ./console { Speed }
 import ./format
+import ./help
 import ./new_shift { NewShift }
 
 pub view TopBar() {
@@ -12,6 +13,9 @@ pub view TopBar() {
         <Icon name={icons.undo_2}/>"Undo"
       </button>
       <NewShift/>
+      <button class="ghost" on.click={help.open()}>
+        <Icon name={icons.circle_help}/>"How it works"
+      </button>
     </div>
     <label class="planner">
       <input

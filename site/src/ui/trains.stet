@@ -28,6 +28,13 @@ pub fn show(train: Size) {
   Window.focus("train-{train}")
 }
 
+pub fn take_suggestion() {
+  train = @open else return
+  route = routing.suggest(routing.choices(console.port, train)) else return
+  console.give([:route(train, route)])
+  console.choose_train(none)
+}
+
 pub view Trains() {
   <section class="trains" aria-labelledby="trains-title">
     <header><h2 id="trains-title">"Trains"</h2><ExtraTrain on.call={show(value)}/></header>
