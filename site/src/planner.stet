@@ -32,11 +32,13 @@ pub fn next_orders(port: Port) -> List<Order>? {
   if is_stalled { last_resort(port) } else { none }
 }
 
-// Loads the first ship that's left with whatever ore there is.
+// Loads the first ship that can have a berth with whatever ore there is.
 fn last_resort(port: Port) -> List<Order>? {
-  ship = try port.ships.find_where(each => each.sailed is none and each.arrives <= port.now)
+  ship = try List
+    .filled_by(port.ships.size, id => id)
+    .first_where(id => orders.refusal(port, :start_loading(id)) is none)
   fullest = try equipment.piles.max_by(pile => port.stock.piles[pile].tons())
-  if port.stock.piles[fullest].tons() > 0 and orders.refusal(port, :start_loading(ship)) is none {
+  if port.stock.piles[fullest].tons() > 0 {
     return [:choose_pile(ship, fullest), :start_loading(ship)]
   }
 
@@ -47,6 +49,7 @@ fn last_resort(port: Port) -> List<Order>? {
 
 // Gives all the orders that are needed now.
 pub fn take_turn(edit shift: Shift) {
+  if shift.is_over() { return }
   while next_orders(shift.port) is some(given) {
     for order in given {
       shift.give(order) catch _ { panic("the forecast accepted this order") }

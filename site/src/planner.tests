@@ -23,3 +23,28 @@ test "following the advice gets most cargoes on grade" {
   // That's out of 100. A result that comes after the ship has sailed can't be helped.
   expect off_grade <= 10
 }
+
+test "the planner gets going when two later ships are holding both berths" {
+  var shift = Shift(1)
+  shift.run_until(200)
+  for ship in 1..=2 {
+    shift.give(:choose_pile(ship, 0))
+    shift.give(:start_loading(ship))
+    shift.tick()
+    shift.give(:hold(ship))
+  }
+
+  while not shift.is_over() {
+    take_turn(edit shift)
+    shift.tick()
+  }
+
+  expect shift.port.ships.all(ship => ship.sailed is not none)
+}
+
+test "the planner gives no orders once time has run out" {
+  var shift = Shift(1)
+  shift.run_until(9999)
+  take_turn(edit shift)
+  expect shift.given.is_empty()
+}

@@ -1,5 +1,7 @@
 import ./equipment { Mine, PileId, Route, Unloader }
 import ./grade { Grade }
+import ./planner
+import ./status
 
 type TrainId = Int where 0 <= it < 14
 type ShipId = Int where 0 <= it < 3
@@ -71,6 +73,29 @@ test "whatever is ordered, no unloader, pile or berth is shared, and no train is
       if shift.port.now > before.now { check_tick(before, shift.port) }
     }
   }
+}
+
+test "from whatever state a person leaves, every status can be told and the planner can finish" (
+  number: ShiftNumber,
+  steps: List<Step>,
+) {
+  set_time_limit(120s)
+  var shift = Shift(number)
+  for step in steps {
+    if order_for(step) is some(order) {
+      _ = shift.give(order) catch _ {}
+    }
+
+    if step is :wait(count) { shift.run_until(min(shift.port.now + count, 300)) }
+    for id in 0..shift.port.trains.size { _ = status.of_train(shift.port, shift.port.jobs(), id) }
+  }
+
+  while not shift.is_over() {
+    planner.take_turn(edit shift)
+    shift.tick()
+  }
+
+  expect shift.port.ships.all(ship => ship.sailed is not none)
 }
 
 test "a shift opens with ore in the piles, a train waiting, and results still to come" (
