@@ -28,20 +28,24 @@ pub data Proposal {
 
 const timetabled_to_try = 5
 const plans_to_forecast = 4
-const most_shown = 2
 
 // A ship that's short gets proposals from this long before it arrives.
 const notice = 6 * ticks.per_hour
 
-// The best proposals for this ship, cheapest first. `expected` is the port's own forecast.
+// The best one or two proposals for this ship, cheapest first. `expected` is the port's own
+// forecast.
 pub fn for_ship(port: Port, expected: Forecast, ship: Size) -> List<Proposal> {
   if not needs_help(port, expected, ship) { return [] }
   var found =
     likely_plans(port, expected, ship).filter_map(plan => best_way(port, expected, ship, plan))
   found.retain(proposal => is_worth_showing(port, expected.ships[ship], proposal))
   found.sort_by(proposal => cost(port, expected, ship, proposal))
-  found.truncate(most_shown)
-  found
+  best = found.first() else return []
+
+  // A second choice is no use if it's just the first with another train added.
+  other =
+    found[1..].first_where(proposal => not best.sources.all(source => proposal.sources.has(source)))
+  if other is some(second) { [best, second] } else { [best] }
 }
 
 fn needs_help(port: Port, expected: Forecast, id: Size) -> Bool {

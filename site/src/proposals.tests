@@ -58,6 +58,7 @@ test "a short cargo is finished on grade" {
   add_train(edit port, :wattle, 20_000)
   add_train(edit port, :dingo, 20_000, due: 8)
   expect proposed(port)[0].sources == [:timetabled(2)]
+  expect proposed(port)[1..].all(other => not other.sources.has(:timetabled(2)))
 }
 
 test "nothing is proposed for a good cargo, or when there are no trains to be had" {
