@@ -21,7 +21,7 @@
 /* The picture of the port is drawn by several files, which share these. */
 .scene { --tick: 400ms; flex: none; overflow-x: auto; }
 .scene.fast { --tick: 130ms; }
-.scene > svg { display: block; width: 100%; min-width: 1000px; }
+.scene > svg { display: block; width: 100%; min-width: 860px; }
 .scene text { fill: #f6ece4; font-size: 13px; text-anchor: middle; }
 .scene .name { font-size: 15px; font-weight: 650; }
 .scene .detail { fill: #d3bdb0; }

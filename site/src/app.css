@@ -8,7 +8,7 @@ main { display: flex; flex: 1; flex-direction: column; min-height: 0; }
 }
 
 /* On a screen that's tall enough, the picture stays put and the panels scroll. */
-@media (min-width: 860px) and (min-height: 820px) {
+@media (min-width: 860px) and (min-height: 820px) and (max-aspect-ratio: 21/10) {
   .console { height: 100dvh; }
   .desk { flex: 1; min-height: 0; grid-template-rows: minmax(0, 1fr); }
 }

@@ -14,3 +14,8 @@ p { margin: 0; }
 .result { display: flex; align-items: center; gap: 0.4rem; color: var(--sea); font-weight: 600; }
 .item { width: auto; padding: 0.25rem 0.7rem; border-radius: 1rem; background: #f5c4511f; color: var(--notice); font-weight: 600; text-align: left; }
 .item.grave { background: #ff807824; color: var(--bad); }
+
+/* From this width the top bar is one row, so the bulletin can stay in sight under it. */
+@media (min-width: 1240px) {
+  .bulletin { position: sticky; top: 3.375rem; z-index: 4; }
+}

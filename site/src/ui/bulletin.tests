@@ -30,3 +30,17 @@ test "a bad result stops the clock, and says what it did to the pile and to the 
   // The full cargo is 44 steps under, which is $1.88 a ton.
   expect tab.texts(css("#ship-0 .badge")) == ["Off grade: $148,520"]
 }
+
+test "someone who waits for the lab is told when the last result is in, and pays what was quoted" {
+  tab = open_tab("/")
+  for _ in 0..4 { tab.press("s") }
+  run_on(tab)
+  expect tab.texts(css(".bulletin .item")) == ["Indian Osprey can load now, or wait for the lab."]
+  expect tab.has_text(css("#ship-0 .lab"), "Waiting for the lab would add $12,600.")
+
+  for _ in 0..2 { run_on(tab) }
+  expect clock(tab) == "Mon 14:15"
+  expect tab.is_visible("Indian Osprey is ready to load, with every lab result in.")
+  expect tab.texts(css("#ship-0 .waiting dd"))[1] == "$12,600"
+  expect (tab.attribute(css(".spent"), "data-tip") else "").starts_with("Ships waiting $12,600 · ")
+}

@@ -24,7 +24,7 @@ fn place_trains(port: Port, jobs: [Job]) -> List<Placed> {
       tipped = 1.0 - F64(load.left) / F64(load.tons)
       placed.push(Placed {
         train: id,
-        x: 16.0 + 216.0 * tipped,
+        x: 16.0 + 192.0 * tipped,
         y: geometry.track_y(route.unloader),
         scale: 1.0,
       })

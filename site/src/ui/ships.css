@@ -2,7 +2,8 @@
 
 .ship {
   display: grid;
-  gap: 0.45rem;
+  gap: 0.4rem;
+  scroll-margin-top: 7rem;
   padding: 0.65rem 0.8rem;
   border: 1px solid var(--border);
   border-radius: var(--radius);
@@ -21,3 +22,4 @@ hgroup p, .note { font-size: 0.9rem; color: var(--muted-foreground); }
 .waiting { display: flex; gap: 1.1rem; padding-top: 0.4rem; border-top: 1px solid var(--border); line-height: 1.3; }
 dt { font-size: 0.8rem; font-weight: 400; color: var(--muted-foreground); }
 dd { font-weight: 600; }
+.caption { margin-bottom: -0.35rem; font-size: 0.8rem; color: var(--muted-foreground); }

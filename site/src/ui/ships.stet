@@ -43,6 +43,9 @@ view ShipCard(id: Size) {
     </header>
     <p class="state" class.ready={@state == :ready}>{describe(id, @state)}</p>
     if @state != :sailed { <Controls id={id} state={@state}/> }
+    <p class="caption">
+      if @state == :sailed { "Cargo" } else { "Expected cargo" }
+    </p>
     <Bands port={console.port} heap={@outlook.cargo} whole={@hold.capacity}/>
     <Gauges product={@ship.product} found={@outlook.grade}/>
     <Corrections ship={id}/>
@@ -122,7 +125,10 @@ view Waiting(id: Size) {
   <dl class="waiting">
     <div><dt>"Waiting costs"</dt><dd>"{format.dollars(@ship.dollars_per_hour)}/h"</dd></div>
     <div>
-      <dt>"So far"</dt><dd>{format.dollars(costs.of_ship_waiting(@ship, @ship.ticks_waited))}</dd>
+      <dt>
+        if @ship.sailed is none { "So far" } else { "In all" }
+      </dt>
+      <dd>{format.dollars(costs.of_ship_waiting(@ship, @ship.ticks_waited))}</dd>
     </div>
     if @ship.sailed is none and @outlook.sails is some(sails) {
       <div>
@@ -138,7 +144,7 @@ view LabNote(id: Size) {
   if console.expected.lab_wait(console.port, id) is some(wait) {
     percent = (100 * wait.tons).ceil_div(console.expected.ships[id].cargo.sum(lot => lot.tons))
     <p class="note lab">
-      "{percent}% is an estimate until {ticks.label(wait.last_due)}."
+      "{percent}% of the ore is an estimate until {ticks.label(wait.last_due)}."
       if wait.cost > 0 and @ship.sailed is none and console.expected.ships[id].sails is not none {
         " Waiting for the lab would add {format.dollars(wait.cost)}."
       }

@@ -19,7 +19,7 @@ test "a cargo's grade and tons follow the trains that are routed to its pile" {
   // T6 is empty at 08:45, and its result takes 5.5 hours.
   expect tab.texts(css("#ship-0 .waiting dt")).last() == "By sailing, Mon 17:00"
   expect tab.texts(css("#ship-0 .lab"))
-    == ["52% is an estimate until Mon 14:15. Waiting for the lab would add $12,600."]
+    == ["52% of the ore is an estimate until Mon 14:15. Waiting for the lab would add $12,600."]
 }
 
 test "waiting for a late train is priced, beside what starting now would give" {

@@ -1,9 +1,20 @@
 import icons { Icon }
+import ../costs { Bill }
 import ../ticks
 import ./console { Speed }
 import ./format
 import ./help
 import ./new_shift { NewShift }
+
+fn itemize(bill: Bill) -> Text {
+  items = [
+    ("Ships waiting", bill.ships_waiting),
+    ("Trains waiting", bill.trains_waiting),
+    ("Extra trains", bill.extra_trains),
+    ("Penalties", bill.penalties),
+  ]
+  items.map(((name, amount)) => "{name} {format.dollars(amount)}").join(" · ")
+}
 
 pub view TopBar() {
   <header class="top-bar">
@@ -44,7 +55,7 @@ pub view TopBar() {
         }
       </div>
     </div>
-    <p class="spent">
+    <p class="spent" data-tip={itemize(console.bill)}>
       <small>"Cost so far"</small><strong>{format.dollars(console.bill.total())}</strong>
     </p>
   </header>

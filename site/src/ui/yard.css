@@ -1,7 +1,8 @@
 .leg { stroke: #4a515c; stroke-width: 2; }
 .chute { fill: #707a88; }
 .capacity { fill: #fff1; stroke: #fff2; stroke-dasharray: 3 4; }
-.layer { fill: var(--ore); stroke: #24140f; stroke-width: 1.2; }
+.layer:hover { filter: brightness(1.25); }
+.layer { cursor: pointer; fill: var(--ore); stroke: #24140f; stroke-width: 1.2; }
 .layer path { vector-effect: non-scaling-stroke; }
 .filling { fill: var(--notice); }
 .drawing { fill: var(--sea); }

@@ -1,9 +1,11 @@
 // The four piles, and the conveyors that fill them and draw from them.
 import ../equipment { PileId, Unloader }
-import ../port { Port }
+import ../lots
+import ../port { Port, train_name }
 import ../stock { Job }
 import ./format
 import ./geometry
+import ./train_record
 
 pub view Yard(port: Port, jobs: [Job]) {
   <g>
@@ -66,7 +68,12 @@ view Stockpile(port: Port, pile: PileId, job: Job) {
     <path class="capacity" d={geometry.mound}/>
     for mound in geometry.mounds(@layers) key mound.train {
       train = port.trains[mound.train]
-      <g class="layer glides mine-{train.mine.name}" style.transform="scale({mound.scale})">
+      <g
+        class="layer glides mine-{train.mine.name}"
+        style.transform="scale({mound.scale})"
+        data-tip="{format.tons(lots.tons_from(@layers, mound.train))} from {train_name(mound.train)}, {train.mine.label}"
+        on.click={train_record.open(mound.train)}
+      >
         <path d={geometry.mound}/>
         if not train.is_assayed { <path class="estimated" d={geometry.mound}/> }
       </g>
