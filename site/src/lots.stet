@@ -13,6 +13,10 @@ pub fn Lot.share(self, train: Int) -> Int {
 pub spec fn weight(lots: [Lot]) -> Int { lots.sum(lot => lot.tons) }
 pub spec fn share(lots: [Lot], train: Int) -> Int { lots.sum(lot => lot.share(train)) }
 
+pub spec fn is_within(less: [Lot], more: [Lot]) -> Bool {
+  every train: Int { share(less, train) <= share(more, train) }
+}
+
 pub fn tons(lots: [Lot]) -> Int {
   claim result == weight(lots)
 
@@ -49,10 +53,13 @@ pub fn reclaim(edit layers: List<Lot>, edit hold: List<Lot>, wanted: Tons) {
     share(layers, train) + share(hold, train) == share(old layers, train) + share(old hold, train)
   }
 
+  claim is_within(layers, old layers)
+
   cuts = slice(layers, wanted)
   var kept = List<Lot>()
   for at, layer in layers {
     invariant weight(kept) == weight(layers[..at]) - cuts[..at].sum()
+    invariant is_within(kept, layers[..at])
     invariant weight(hold) == weight(old hold) + cuts[..at].sum()
     invariant every train: Int {
       share(kept, train) + share(hold, train) == share(layers[..at], train) + share(old hold, train)

@@ -43,9 +43,11 @@ pub fn for_ship(port: Port, expected: Forecast, ship: Size) -> List<Proposal> {
   best = found.first() else return []
 
   // A second choice is no use if it's just the first with another train added.
-  other =
-    found[1..].first_where(proposal => not best.sources.all(source => proposal.sources.has(source)))
-  if other is some(second) { [best, second] } else { [best] }
+  for other in found[1..] {
+    if not best.sources.all(source => other.sources.has(source)) { return [best, other] }
+  }
+
+  [best]
 }
 
 fn needs_help(port: Port, expected: Forecast, id: Size) -> Bool {

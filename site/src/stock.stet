@@ -51,10 +51,12 @@ pub fn Pile.room(self) -> Int { pile_capacity - @tons() }
 pub fn Hold.tons(self) -> Int { lots.tons(@lots) }
 pub fn Hold.room(self) -> Int { @capacity - @tons() }
 
-// Each pile took ore in, or gave ore out, or did neither.
+// Each pile only took ore in, or only gave ore out. That goes for its totals and for each layer.
 pub spec fn never_both(before: [Pile], after: [Pile]) -> Bool {
   after.size == before.size and every at in 0..before.size {
-    after[at].received == before[at].received or after[at].sent == before[at].sent
+    (after[at].sent == before[at].sent and lots.is_within(before[at].layers, after[at].layers))
+      or (after[at].received == before[at].received
+        and lots.is_within(after[at].layers, before[at].layers))
   }
 }
 

@@ -72,6 +72,7 @@ view Stockpile(port: Port, pile: PileId, job: Job) {
         class="layer glides mine-{train.mine.name}"
         style.transform="scale({mound.scale})"
         data-tip="{format.tons(lots.tons_from(@layers, mound.train))} from {train_name(mound.train)}, {train.mine.label}"
+        role="presentation"
         on.click={train_record.open(mound.train)}
       >
         <path d={geometry.mound}/>
