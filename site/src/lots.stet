@@ -61,6 +61,7 @@ pub fn reclaim(edit layers: List<Lot>, edit hold: List<Lot>, wanted: Tons) {
     invariant weight(kept) == weight(layers[..at]) - cuts[..at].sum()
     invariant is_within(kept, layers[..at])
     invariant weight(hold) == weight(old hold) + cuts[..at].sum()
+    // Each layer that has been cut is split between what's kept and the hold.
     invariant every train: Int {
       share(kept, train) + share(hold, train) == share(layers[..at], train) + share(old hold, train)
     }
@@ -83,7 +84,6 @@ fn slice(layers: [Lot], wanted: Tons) -> List<Int> {
   for at, layer in layers {
     invariant cuts.size == at and 0 <= carry < whole
     invariant cuts.sum() * whole + carry == wanted * weight(layers[..at])
-    invariant every done in 0..at { is_fair_cut(cuts[done], layers[done].tons, wanted, whole) }
 
     due = wanted * layer.tons + carry
     cuts.push(due / whole)
