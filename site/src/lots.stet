@@ -61,6 +61,7 @@ pub fn reclaim(edit layers: List<Lot>, edit hold: List<Lot>, wanted: Tons) {
     invariant weight(kept) == weight(layers[..at]) - cuts[..at].sum()
     invariant is_within(kept, layers[..at])
     invariant weight(hold) == weight(old hold) + cuts[..at].sum()
+
     // Each layer that has been cut is split between what's kept and the hold.
     invariant every train: Int {
       share(kept, train) + share(hold, train) == share(layers[..at], train) + share(old hold, train)

@@ -44,3 +44,10 @@ test "someone who waits for the lab is told when the last result is in, and pays
   expect tab.texts(css("#ship-0 .waiting dd"))[1] == "$12,600"
   expect (tab.attribute(css(".spent"), "data-tip") else "").starts_with("Ships waiting $12,600 · ")
 }
+
+test "a surprise stops the clock even if no cargo is full enough to be off grade" {
+  tab = open_tab("/")
+  for _ in 0..4 { run_on(tab) }
+  expect clock(tab) == "Mon 13:00" and tab.count(css(".bulletin .grave")) == 0
+  expect tab.has_text(css(".bulletin .result"), "That takes pile A from 63.31% to 62.31%.")
+}

@@ -1,4 +1,4 @@
-import test_tabs { css }
+import test_tabs { css, open_tab }
 import ./playing { clock, open_at_bad_result, run_on }
 
 with test_tabs
@@ -33,4 +33,14 @@ test "a double click sends one corrective train" {
   tab = open_at_bad_result()
   tab.double_click("Send T9 from Mt Karri for Indian Osprey")
   expect tab.texts(css(".train .route")) == ["Unloader 2 → pile B", "Unloader 1 → pile A"]
+}
+
+test "a short cargo is offered the train that finishes it, with the wait for that" {
+  tab = open_tab("/")
+  run_on(tab)
+
+  // It's 09:00, so the ship waits 11 ticks while T6 unloads, and then loads for 32.
+  expect tab.texts(css("#ship-0 .what"))[0] == "Add T6 from Wattle Creek"
+  expect tab.texts(css("#ship-0 .sums"))[0]
+    == "$0 in fees. Sails Mon 19:45, after $6,600 of waiting."
 }

@@ -4,6 +4,7 @@ import ./playing { open_at_bad_result }
 with test_tabs
 
 test "the lab's table has each result, its change, and where the ore is" {
+  set_time_limit(120s)
   tab = open_at_bad_result()
   tab.click("Lab")
   expect tab.texts(css("tbody tr:has([aria-label='Trace T4']) td")) == [

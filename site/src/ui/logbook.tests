@@ -1,5 +1,5 @@
 import test_tabs { css }
-import ./playing { open_at_bad_result }
+import ./playing { open_at_bad_result, run_on }
 
 with test_tabs
 
@@ -13,4 +13,16 @@ test "the log has the newest first" {
   expect lines.has("Indian Osprey dropped anchor.")
   expect lines.last() == "T1 finished unloading onto pile A."
   expect tab.texts(css(".log time")).last() == "Sun 19:00"
+}
+
+test "a ship that's let sail off grade is logged so, and its penalty is charged" {
+  set_time_limit(120s)
+  tab = open_at_bad_result()
+  while not tab.has_text(css("#ship-0 .state"), "Sailed") { run_on(tab) }
+  tab.click("Log")
+  expect tab.texts(css(".log span"))
+    .has("Indian Osprey sailed with 61.15% iron, off grade as far as was known.")
+
+  // T6's result has taken off another step since, so the cargo is 45 under, which is $1.90 a ton.
+  expect (tab.attribute(css(".spent"), "data-tip") else "").ends_with("Penalties $150,100")
 }

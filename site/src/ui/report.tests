@@ -63,4 +63,9 @@ test "a shift that runs out of time isn't compared with the planner's" {
   tab = open_with(played)
   expect tab.texts(css("#report-title")) == ["0 of 5 cargoes sailed on grade"]
   expect tab.texts(css(".verdict")) == ["Time ran out with 5 ships still to load."]
+
+  // The ships waited 564, 506, 474, 394 and 360 ticks, at $600, $700, $900, $900 and $600 a tick.
+  trains = played.port.trains[5..].sum(train => 300 * (played.port.now - train.arrives))
+  expect tab.texts(css("dd.yours"))
+    == [1_689_800, trains, 0, 0, 1_689_800 + trains].map(amount => "You: ${amount.with_commas()}")
 }

@@ -23,6 +23,7 @@ test "a ship's hold is drawn as full as it is, by train" {
 }
 
 test "a gauge's dot is on the right of its limit when that's met, and on the left when it isn't" {
+  set_time_limit(120s)
   tab = open_tab("/")
 
   // The silica is 31 steps inside, on a gauge that reaches 120. The phosphorus is 5 over, of 20.

@@ -60,3 +60,11 @@ test "a ship can be moved to another pile" {
   expect tab.texts(css("#ship-0 .gauge strong"))[0] == "59.89% (misses)"
   expect tab.texts(css("#ship-1 .badge")) == ["76,000 t short"]
 }
+
+test "a cargo's bands are as wide as their share of the ship" {
+  set_time_limit(120s)
+  tab = open_tab("/")
+
+  // T1 has 20,592 t of the 79,000.
+  expect (tab.attribute(css("#ship-0 .bands span", text: "T1"), "style") else "").contains("26.1%")
+}

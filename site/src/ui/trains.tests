@@ -41,3 +41,10 @@ test "a route can be changed or canceled before the train begins" {
   tab.click("Cancel its route")
   expect tab.texts(css("#train-5 .state")) == ["Needs a route"]
 }
+
+test "a choice that would fill a cargo off grade says so" {
+  tab = open_tab("/")
+  tab.click("Route T7")
+  expect tab.texts(css(".effect"))[0]
+    == "Indian Osprey full, off grade 63.67 Fe 3.81 SiO₂ 0.100 P (misses)"
+}
