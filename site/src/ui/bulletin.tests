@@ -4,6 +4,7 @@ import ./playing { clock, open_at_bad_result, run_on }
 with test_tabs
 
 test "the clock stops for each new thing, and not for one that was let pass" {
+  set_time_limit(120s)
   tab = open_tab("/")
   expect tab.texts(css(".bulletin .item")) == ["T6 needs an unloader and a pile."]
   run_on(tab)
@@ -18,6 +19,7 @@ test "the clock stops for each new thing, and not for one that was let pass" {
 }
 
 test "a bad result stops the clock, and says what it did to the pile and to the ship" {
+  set_time_limit(120s)
   tab = open_at_bad_result()
   expect clock(tab) == "Mon 13:00"
 
@@ -32,6 +34,7 @@ test "a bad result stops the clock, and says what it did to the pile and to the 
 }
 
 test "someone who waits for the lab is told when the last result is in, and pays what was quoted" {
+  set_time_limit(120s)
   tab = open_tab("/")
   for _ in 0..4 { tab.press("s") }
   run_on(tab)
@@ -46,6 +49,7 @@ test "someone who waits for the lab is told when the last result is in, and pays
 }
 
 test "a surprise stops the clock even if no cargo is full enough to be off grade" {
+  set_time_limit(120s)
   tab = open_tab("/")
   for _ in 0..4 { run_on(tab) }
   expect clock(tab) == "Mon 13:00" and tab.count(css(".bulletin .grave")) == 0

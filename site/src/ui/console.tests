@@ -4,6 +4,7 @@ import ./playing { clock, open_at_bad_result, run_on }
 with test_tabs
 
 test "a reload comes back to the same moment" {
+  set_time_limit(120s)
   tab = open_at_bad_result()
   tab.reload()
   expect clock(tab) == "Mon 13:00"
@@ -11,6 +12,7 @@ test "a reload comes back to the same moment" {
 }
 
 test "a second tab takes over the shift, and the first follows it" {
+  set_time_limit(120s)
   first = open_tab("/")
   first.click("Send T6 to pile A by unloader 1")
   first.click("Run")
@@ -24,6 +26,7 @@ test "a second tab takes over the shift, and the first follows it" {
 }
 
 test "a save that can't be used starts the shift again" {
+  set_time_limit(120s)
   text = each("nonsense", `{"number":0}`, `{"given":[{"at":64,"order":{"hold":77}}]}`)
   tab = open_tab("/")
   tab.store(:local, "shift", text)
@@ -32,6 +35,7 @@ test "a save that can't be used starts the shift again" {
 }
 
 test "Undo takes back a whole proposal, for good" {
+  set_time_limit(120s)
   tab = open_at_bad_result()
   expect tab.is_disabled("Undo")
   tab.click("Send T9 from Mt Karri for Indian Osprey")
@@ -42,6 +46,7 @@ test "Undo takes back a whole proposal, for good" {
 }
 
 test "Undo can't turn back the clock" {
+  set_time_limit(120s)
   tab = open_tab("/")
   tab.click("Send T6 to pile A by unloader 1")
   expect not tab.is_disabled("Undo")

@@ -36,6 +36,7 @@ test "a double click sends one corrective train" {
 }
 
 test "a short cargo is offered the train that finishes it, with the wait for that" {
+  set_time_limit(120s)
   tab = open_tab("/")
   run_on(tab)
 

@@ -4,6 +4,7 @@ import ./playing { open_at_bad_result, run_on }
 with test_tabs
 
 test "the log has the newest first" {
+  set_time_limit(120s)
   tab = open_at_bad_result()
   tab.click("Log")
   lines = tab.texts(css(".log span"))

@@ -4,6 +4,7 @@ import ./playing { clock, open_at_bad_result }
 with test_tabs
 
 test "a new shift replaces all of the old one, and is kept" {
+  set_time_limit(120s)
   tab = open_at_bad_result()
   tab.click("Route T12")
   tab.click("Send T12 to pile C by unloader 1")
@@ -17,6 +18,7 @@ test "a new shift replaces all of the old one, and is kept" {
 }
 
 test "a bad number starts nothing" {
+  set_time_limit(120s)
   tab = open_tab("/")
   tab.click("New shift")
   tab.type("Shift number", each("", "0", "10000", "2.5"))

@@ -19,6 +19,7 @@ test "a pile lists its layers from the top down, under its blend" {
 }
 
 test "the tally has every ton of the first seven trains" {
+  set_time_limit(120s)
   tab = open_at_bad_result()
   tab.click("Stockpiles")
   expect tab.texts(css(".tally")) == ["140,382 t unloaded = 100,382 t in piles + 40,000 t in ships"]

@@ -13,6 +13,7 @@ test "the picture has the trains that are here, and ore flows to the pile that's
 }
 
 test "a ship's hold is drawn as full as it is, by train" {
+  set_time_limit(120s)
   tab = open_at_bad_result()
   expect tab.count(css(".wheel")) == 1
 

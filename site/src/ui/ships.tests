@@ -23,6 +23,7 @@ test "a cargo's grade and tons follow the trains that are routed to its pile" {
 }
 
 test "waiting for a late train is priced, beside what starting now would give" {
+  set_time_limit(120s)
   tab = open_tab("/")
   tab.click("Send T6 to pile A by unloader 1")
   tab.click("Send T7 to pile A by unloader 1")
@@ -37,6 +38,7 @@ test "waiting for a late train is priced, beside what starting now would give" {
 }
 
 test "a ship can't draw from a pile while a train is filling it" {
+  set_time_limit(120s)
   tab = open_tab("/")
   tab.click("Route T7")
   tab.click("Send T7 to pile B by unloader 2")

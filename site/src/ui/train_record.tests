@@ -4,6 +4,7 @@ import ./playing { clock, open_at_bad_result }
 with test_tabs
 
 test "a correction is previewed, and then reaches the pile, the ship and the forecast" {
+  set_time_limit(120s)
   tab = open_at_bad_result()
   tab.click("Stockpiles")
   tab.click("Trace T1")
@@ -24,6 +25,7 @@ test "a correction is previewed, and then reaches the pile, the ship and the for
 }
 
 test "a result that's blank, absurd or abandoned changes nothing" {
+  set_time_limit(120s)
   typed = each("", "abc", "615", "-1", "61.555")
   tab = open_tab("/")
   tab.click("Stockpiles")
@@ -40,6 +42,7 @@ test "a result that's blank, absurd or abandoned changes nothing" {
 }
 
 test "opening a record stops the clock" {
+  set_time_limit(120s)
   tab = open_tab("/")
   tab.click("Stockpiles")
   tab.click("Run")

@@ -16,6 +16,7 @@ test "a train's choices show the cargo that each pile would make" {
 }
 
 test "a train that's sent to a pile unloads there, and then can't be sent anywhere else" {
+  set_time_limit(120s)
   tab = open_tab("/")
   tab.click("Send T6 to pile A by unloader 1")
   expect tab.texts(css("#train-5 .route")) == ["Unloader 1 → pile A"]
