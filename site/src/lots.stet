@@ -53,7 +53,7 @@ pub fn reclaim(edit layers: List<Lot>, edit hold: List<Lot>, wanted: Tons) {
     share(layers, train) + share(hold, train) == share(old layers, train) + share(old hold, train)
   }
 
-  claim is_within(layers, old layers)
+  claim is_within(layers, old layers) and is_within(old hold, hold)
 
   cuts = slice(layers, wanted)
   var kept = List<Lot>()

@@ -73,26 +73,54 @@ pub fn Port.fits(self, train: Size, pile: PileId) -> Bool {
 // What each pile does in the next tick. A train that has begun is never interrupted. After that a
 // ship comes before a train, and trains go in the order that they arrived.
 pub fn Port.jobs(self) -> List<Job> {
+  claim result.size == equipment.pile_count
+  claim every pile, job in result { @is_ordered(pile, job) }
+
   var jobs = List.filled(equipment.pile_count, Job.idle), busy = List<Unloader>()
   queue = @routed_trains_here()
   for (train, route) in queue {
+    invariant every pile, job in jobs { @is_ordered(pile, job) }
+
     if @has_begun(train) { offer(edit jobs, edit busy, train, route) }
   }
 
   for id, ship in @ships {
+    invariant every pile, job in jobs { @is_ordered(pile, job) }
+
     if ship.is_cleared and jobs[ship.pile] == :idle and @stock.piles[ship.pile].tons() > 0 {
       jobs[ship.pile] = :draw(id, equipment.ship_loading_rate)
     }
   }
 
   for (train, route) in queue {
+    invariant every pile, job in jobs { @is_ordered(pile, job) }
+
     if @fits(train, route.pile) { offer(edit jobs, edit busy, train, route) }
   }
 
   jobs
 }
 
+// A train that's here tips where it was routed, at its unloader's rate. A ship that was told to
+// load draws from its own pile.
+pub spec fn Port.is_ordered(self, pile: Int, job: Job) -> Bool {
+  match job {
+    :idle => true
+    :fill(id, rate) => @trains.get(id) is some(train)
+      and train.arrives <= @now
+      and train.route is some(route)
+      and route.pile == pile
+      and rate == route.unloader.rate
+    :draw(id, rate) => @ships.get(id) is some(ship)
+      and ship.is_cleared
+      and ship.pile == pile
+      and rate == equipment.ship_loading_rate
+  }
+}
+
 fn Port.routed_trains_here(self) -> List<(Size, Route)> {
+  claim every (id, route) in result { @is_ordered(route.pile, :fill(id, route.unloader.rate)) }
+
   var queue = List<(Size, Route)>()
   for id, train in @trains {
     if train.route is some(route) and train.arrives <= @now and train.emptied is none {
@@ -111,17 +139,15 @@ fn offer(edit jobs: List<Job>, edit busy: List<Unloader>, train: Size, route: Ro
   busy.push(route.unloader)
 }
 
-pub fn is_unloading(jobs: [Job], train: Size) -> Bool {
-  jobs.any(job => job is :fill(id, _) and id == train)
-}
+pub fn is_unloading(jobs: [Job], train: Size) -> Bool { jobs.any(job => job.tips(train)) }
 
-pub fn is_loading(jobs: [Job], ship: Size) -> Bool {
-  jobs.any(job => job is :draw(id, _) and id == ship)
-}
+pub fn is_loading(jobs: [Job], ship: Size) -> Bool { jobs.any(job => job.loads(ship)) }
 
 // Runs the port for a quarter of an hour.
 pub fn Port.tick(edit self) {
   claim stock.never_both(old @stock.piles, @stock.piles)
+  claim stock.never_back(old @stock, @stock)
+  claim stock.did_jobs(old @stock, @stock, old @jobs())
   claim @now == old @now + 1
 
   jobs = @jobs()

@@ -30,6 +30,7 @@ pub type Stock {
   // No pile and no ship is ever overfilled.
   claim every pile in @piles { lots.weight(pile.layers) <= pile_capacity }
   claim every hold in @holds { lots.weight(hold.lots) <= hold.capacity }
+  claim every pub method { never_back(old self, self) }
 
 spec fn tipped(loads: [Load], train: Int) -> Int {
   if 0 <= train < loads.size { loads[train].tons - loads[train].left } else { 0 }
@@ -60,15 +61,107 @@ pub spec fn never_both(before: [Pile], after: [Pile]) -> Bool {
   }
 }
 
+// No ore went back onto a train, or came out of a ship. A ship that was full is just as it was.
+pub spec fn never_back(before: Stock, after: Stock) -> Bool {
+  after.loads.size >= before.loads.size
+    and after.holds.size >= before.holds.size
+    and (every train, load in before.loads {
+      after.loads[train].tons == load.tons and after.loads[train].left <= load.left
+    })
+    and every ship, hold in before.holds { is_kept(hold, after.holds[ship]) }
+}
+
+pub spec fn is_kept(before: Hold, after: Hold) -> Bool {
+  after.capacity == before.capacity
+    and lots.is_within(before.lots, after.lots)
+    and (not before.is_full() or after == before)
+}
+
+pub spec fn Hold.is_full(self) -> Bool { lots.weight(@lots) == @capacity }
+
+pub fn Job.tips(self, train: Int) -> Bool { self is :fill(id, _) and id == train }
+pub fn Job.loads(self, ship: Int) -> Bool { self is :draw(id, _) and id == ship }
+
+// No train is at two piles, and nor is any ship.
+pub spec fn are_apart(jobs: [Job]) -> Bool {
+  every at, job in jobs {
+    every other in jobs[..at] {
+      match job {
+        :idle => true
+        :fill(train, _) => not other.tips(train)
+        :draw(ship, _) => not other.loads(ship)
+      }
+    }
+  }
+}
+
+// Each pile did its job, and no pile, train or ship that had none was touched.
+pub spec fn did_jobs(before: Stock, after: Stock, jobs: [Job]) -> Bool {
+  after.loads.size == before.loads.size
+    and after.holds.size == before.holds.size
+    and jobs.size <= after.piles.size == before.piles.size
+    and (every pile, was in before.piles {
+      match jobs.get(pile) else Job.idle {
+        :idle => after.piles[pile] == was
+        :fill(train, rate) => train < before.loads.size
+          and was_tipped(
+            train,
+            rate,
+            before.loads[train],
+            after.loads[train],
+            was,
+            after.piles[pile],
+          )
+        :draw(ship, rate) => ship < before.holds.size
+          and was_drawn(rate, was, after.piles[pile], before.holds[ship], after.holds[ship])
+      }
+    })
+    and (every train, load in before.loads {
+      after.loads[train] == load or any job in jobs { job.tips(train) }
+    })
+    and every ship, hold in before.holds {
+      after.holds[ship] == hold or any job in jobs { job.loads(ship) }
+    }
+}
+
+// As much ore left the train as could, and the pile gained that and nothing else.
+spec fn was_tipped(
+  train: Int,
+  rate: Int,
+  load: Load,
+  load_after: Load,
+  pile: Pile,
+  pile_after: Pile,
+) -> Bool {
+  tons = min(rate, min(load.left, pile_capacity - lots.weight(pile.layers)))
+  load_after.left == load.left - tons and every other: Int {
+    lots.share(pile_after.layers, other) - lots.share(pile.layers, other)
+      == if other == train { tons } else { 0 }
+  }
+}
+
+// The ship took as much as it could, and of each train's ore it gained just what the pile lost.
+spec fn was_drawn(rate: Int, pile: Pile, pile_after: Pile, hold: Hold, hold_after: Hold) -> Bool {
+  tons = min(rate, min(lots.weight(pile.layers), hold.capacity - lots.weight(hold.lots)))
+  lots.weight(hold_after.lots) == lots.weight(hold.lots) + tons and every train: Int {
+    lots.share(hold_after.lots, train) - lots.share(hold.lots, train)
+      == lots.share(pile.layers, train) - lots.share(pile_after.layers, train)
+  }
+}
+
 // Does one tick's work, given a job for each pile. Nothing else moves ore.
 pub fn Stock.work(edit self, jobs: [Job]) {
   require jobs.size == @piles.size
+  proved require are_apart(jobs)
   claim never_both(old @piles, @piles)
+  claim did_jobs(old self, self, jobs)
   claim @loads.size == old @loads.size and every train, load in old @loads {
     @loads[train].tons == load.tons and @loads[train].grade == load.grade
   }
 
   for pile, job in jobs {
+    invariant did_jobs(old self, self, jobs[..pile])
+
     match job {
       :idle => {}
       :fill(train, rate) => @fill(pile, train, rate)
