@@ -2,7 +2,7 @@
 import json { Json }
 import ./equipment { Mine, PileId, Route }
 import ./grade { Grade, Tons }
-import ./port { Port, Train }
+import ./port { Port, Ship, Train }
 import ./ticks
 
 pub table Consist | tons: Tons {
@@ -40,13 +40,46 @@ pub table Refusal | reason: Str {
   no_berth        | "Both berths are taken."
 }
 
+// No order moves ore or the clock.
+pub spec fn moves_nothing(before: Port, after: Port) -> Bool {
+  after.now == before.now
+    and after.stock.piles == before.stock.piles
+    and after.stock.holds == before.stock.holds
+    and after.stock.loads.size >= before.stock.loads.size
+    and every train, load in before.stock.loads {
+      after.stock.loads[train].tons == load.tons and after.stock.loads[train].left == load.left
+    }
+}
+
+// The train or ship that the order names was changed as it says, and no other was.
+pub spec fn is_obeyed(before: Port, after: Port, order: Order) -> Bool {
+  after.trains.size == before.trains.size + (if order is :call_extra(_, _) { 1 } else { 0 })
+    and after.ships.size == before.ships.size
+    and (every id, train in before.trains {
+      after.trains[id] == match order {
+        :route(named, route) if named == id => Train { ..train, route }
+        :unroute(named) if named == id => Train { ..train, route: none }
+        :correct(named, _) if named == id => Train { ..train, is_assayed: true }
+        else => train
+      }
+    })
+    and every id, ship in before.ships {
+      berth = after.ships[id].berth
+      after.ships[id] == match order {
+        :choose_pile(named, pile) if named == id => Ship { ..ship, pile }
+        :start_loading(named) if named == id => Ship { ..ship, is_cleared: true, berth }
+        :hold(named) if named == id => Ship { ..ship, is_cleared: false, berth }
+        else => ship
+      }
+    }
+}
+
 // Carries out the order, or fails with a Refusal.
 pub fn give(edit port: Port, order: Order) {
+  claim fails == (refusal(old port, order) is not none)
   claim if fails { identical(port, old port) }
-
-  // No order moves ore or the clock.
-  claim port.stock.piles == old port.stock.piles and port.stock.holds == old port.stock.holds
-  claim port.now == old port.now
+  claim if succeeds { is_obeyed(old port, port, order) }
+  claim moves_nothing(old port, port)
 
   if refusal(port, order) is some(why) { fail why }
   match order {

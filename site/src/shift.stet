@@ -19,6 +19,7 @@ pub type Shift {
   pub readonly log: List<Entry> = [],
   pub readonly given: List<Given> = [],
 }
+  claim every method { stock.never_back(old @port.stock, @port.stock) }
 
 pub fn Shift.new(number: ShiftNumber) -> Shift {
   var shift = Shift { number, port: timetable.make(number) }
@@ -28,6 +29,12 @@ pub fn Shift.new(number: ShiftNumber) -> Shift {
 
 // Fails with a Refusal if the port won't do it.
 pub fn Shift.give(edit self, order: Order) {
+  claim fails == (orders.refusal(old @port, order) is not none)
+  claim if fails { identical(self, old self) }
+  claim if succeeds { @given == old @given + [Given { at: @port.now, order }] }
+  claim if succeeds { orders.is_obeyed(old @port, @port, order) }
+  claim orders.moves_nothing(old @port, @port)
+
   if orders.refusal(@port, order) is some(why) { fail why }
   if order is :correct(train, found) {
     @log.push(Entry {
@@ -40,8 +47,24 @@ pub fn Shift.give(edit self, order: Order) {
   @given.push(Given { at: @port.now, order })
 }
 
+// Gives all of the orders, or else fails with a Refusal and gives none.
+pub fn Shift.give_all(edit self, batch: [Order]) {
+  claim if fails { identical(self, old self) }
+  claim if succeeds {
+    @given == old @given + batch.map(order => Given { at: @port.now, order })
+  }
+
+  claim orders.moves_nothing(old @port, @port)
+
+  var next = self
+  for order in batch { next.give(order) }
+  self = next
+}
+
 pub fn Shift.tick(edit self) {
   claim stock.never_both(old @port.stock.piles, @port.stock.piles)
+  claim if old @is_over() { identical(self, old self) } else { @port.now == old @port.now + 1 }
+  claim old @is_over() or stock.did_jobs(old @port.stock, @port.stock, old @port.jobs())
 
   if @is_over() { return }
   @port.tick()

@@ -133,3 +133,23 @@ test "a shift that's left alone stops after six days" {
   for _ in 0..600 { shift.tick() }
   expect shift.is_over() and shift.port.now == ticks.shift_end
 }
+
+test "a train keeps its route when a new one is refused for want of room" {
+  var shift = Shift(1)
+  for train in 5..8 { shift.give(:route(train, Route { unloader: :one, pile: 0 })) }
+  shift.give(:route(8, Route { unloader: :two, pile: 3 }))
+  before = copy shift
+  expect shift.give(:route(8, Route { unloader: :one, pile: 0 })) fails orders.Refusal.no_room
+  expect shift == before
+}
+
+test "if one of several orders is refused, none is given, charged for or logged" {
+  var shift = Shift(1)
+  batch: List<Order> = [
+    :call_extra(:karri, :short), :correct(0, Mine.dingo.usual_grade()), :start_loading(0),
+  ]
+  expect shift.give_all(batch) fails orders.Refusal.at_sea
+  expect shift == Shift(1)
+  shift.give_all(batch[..2])
+  expect shift.given.map(given => given.order) == batch[..2]
+}

@@ -117,7 +117,7 @@ pub spec fn did_jobs(before: Stock, after: Stock, jobs: [Job]) -> Bool {
       }
     })
     and (every train, load in before.loads {
-      after.loads[train] == load or any job in jobs { job.tips(train) }
+      after.loads[train].left == load.left or any job in jobs { job.tips(train) }
     })
     and every ship, hold in before.holds {
       after.holds[ship] == hold or any job in jobs { job.loads(ship) }

@@ -58,15 +58,13 @@ pub fn choose_train(train: Size?) { @chosen_train = train }
 
 // Gives all of the orders, or else none of them and says why.
 pub fn give(given: [Order]) -> ignorable Bool {
-  var next = @shift
-  for order in given {
-    next.give(order) catch refusal {
-      toasts.show(refusal.reason, kind: :warning)
-      return false
-    }
+  before = copy @shift
+  @shift.give_all(given) catch refusal {
+    toasts.show(refusal.reason, kind: :warning)
+    return false
   }
 
-  @history.record(replace(edit @shift, next))
+  @history.record(before)
   save()
   true
 }
