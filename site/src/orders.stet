@@ -3,6 +3,7 @@ import json { Json }
 import ./equipment { Mine, PileId, Route }
 import ./grade { Grade, Tons }
 import ./port { Port, Ship, Train }
+import ./stock
 import ./ticks
 
 pub table Consist | tons: Tons {
@@ -55,6 +56,9 @@ pub spec fn moves_nothing(before: Port, after: Port) -> Bool {
 pub spec fn is_obeyed(before: Port, after: Port, order: Order) -> Bool {
   after.trains.size == before.trains.size + (if order is :call_extra(_, _) { 1 } else { 0 })
     and after.ships.size == before.ships.size
+    and (if order is :correct(train, found) {
+      stock.is_corrected(before.stock, after.stock, train, found)
+    })
     and (every id, train in before.trains {
       after.trains[id] == match order {
         :route(named, route) if named == id => Train { ..train, route }

@@ -11,7 +11,7 @@ pub data Train {
   mine: Mine,
   arrives: Tick,
   estimate: Grade,
-  lab_delay: Int,
+  lab_delay: Size,
   is_extra: Bool = false,
   route: Route? = none,
   emptied: Tick? = none,
@@ -58,6 +58,12 @@ pub fn Port.add_ship(edit self, take ship: Ship, tons: Tons) {
 }
 
 pub fn Port.record_assay(edit self, train: Size, found: Grade) {
+  claim stock.is_corrected(old @stock, @stock, train, found)
+  claim @now == old @now and @ships == old @ships
+  claim @trains.size == old @trains.size and every id, was in old @trains {
+    @trains[id] == if id == train { Train { ..was, is_assayed: true } } else { was }
+  }
+
   @stock.correct(train, found)
   @trains[train].is_assayed = true
 }
@@ -149,6 +155,15 @@ pub fn Port.tick(edit self) {
   claim stock.never_back(old @stock, @stock)
   claim stock.did_jobs(old @stock, @stock, old @jobs())
   claim @now == old @now + 1
+  claim @stock.loads.size == old @stock.loads.size
+    and every id, load in old @stock.loads { @stock.loads[id].grade == load.grade }
+
+  // A train's sample is cut in the tick that empties it.
+  claim @trains.size == old @trains.size and every id, was in old @trains {
+    is_just_emptied = was.emptied is none and @stock.loads.get(id)?.left == 0
+    emptied = if is_just_emptied { some(@now) } else { was.emptied }
+    @trains[id] == Train { ..was, emptied, ticks_waited: @trains[id].ticks_waited }
+  }
 
   jobs = @jobs()
   if @now >= ticks.shift_start { @count_waiting(jobs) }

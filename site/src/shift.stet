@@ -1,9 +1,10 @@
 // One shift from start to end: the port, and the lab that reports to it.
 import json { Json }
+import ./grade { Grade }
 import ./journal { Correction, Entry }
 import ./lab
 import ./orders { Order }
-import ./port { Port }
+import ./port { Port, Train }
 import ./stock
 import ./ticks { Tick }
 import ./timetable
@@ -20,6 +21,39 @@ pub type Shift {
   pub readonly given: List<Given> = [],
 }
   claim every method { stock.never_back(old @port.stock, @port.stock) }
+  // Each train's ore has the latest grade that's been reported for it, wherever that ore now is.
+  claim @port.stock.loads.size == @port.trains.size
+  claim every id, train in @port.trains {
+    is_latest(@port.stock.loads[id].grade, @number, @given, id, train, @port.now)
+  }
+  claim every each in @given {
+    if each.order is :correct(id, _) { id < @port.trains.size }
+  }
+
+// The latest grade is the last that was entered by hand, or else the lab's from the tick when that
+// falls due, or else the mine's estimate. Only that last is marked as an estimate.
+spec fn is_latest(
+  known: Grade,
+  number: Int,
+  given: [Given],
+  id: Size,
+  train: Train,
+  now: Int,
+) -> Bool {
+  if entered_by_hand(given, id) is some(entered) {
+    train.is_assayed and known == entered
+  } else if train.emptied is some(at) and at + train.lab_delay <= now {
+    train.is_assayed and known == lab.assay(number, id, train.estimate, train.is_extra)
+  } else {
+    not train.is_assayed and known == train.estimate
+  }
+}
+
+spec fn entered_by_hand(given: [Given], id: Size) -> Grade? {
+  latest = try given.last()
+  if latest.order is :correct(train, found) and train == id { return found }
+  entered_by_hand(given[..given.size - 1], id)
+}
 
 pub fn Shift.new(number: ShiftNumber) -> Shift {
   var shift = Shift { number, port: timetable.make(number) }
@@ -70,9 +104,15 @@ pub fn Shift.tick(edit self) {
   @port.tick()
   for event in journal.movements(@port) { @log.push(Entry { at: @port.now, event }) }
   for id in 0..@port.trains.size {
+    // The trains that are still to be looked at have the grades of a tick ago.
+    invariant every other, each in @port.trains {
+      as_of = if other < id { @port.now } else { @port.now - 1 }
+      is_latest(@port.stock.loads[other].grade, @number, @given, other, each, as_of)
+    }
+
     train = @port.trains[id]
     if not train.is_assayed and train.lab_due() == @port.now {
-      found = lab.assay(@number, id, train)
+      found = lab.assay(@number, id, train.estimate, train.is_extra)
       @log.push(Entry { at: @port.now, event: :assayed(journal.correction(@port, id, found)) })
       @port.record_assay(id, found)
     }

@@ -1,5 +1,4 @@
 import ./equipment { Mine, PileId, Route, Unloader }
-import ./grade { Grade }
 import ./planner
 import ./status
 
@@ -116,7 +115,7 @@ test "a grade is the mine's estimate until the lab's result falls due" {
     shift.tick()
   }
 
-  expect shift.port.stock.loads[4].grade == lab.assay(1, 4, train)
+  expect shift.port.stock.loads[4].grade == lab.assay(1, 4, train.estimate, false)
   expect shift.port.stock.loads[4].grade != train.estimate
 }
 

@@ -212,14 +212,7 @@ pub fn Stock.blend(self, heap: [Lot]) -> Grade? {
 
 // Replaces a train's grade with the lab's. It moves no ore.
 pub fn Stock.correct(edit self, train: Size, found: Grade) {
-  claim @piles == old @piles and @holds == old @holds
-  claim @loads.size == old @loads.size and every other, load in old @loads {
-    @loads[other] == if other == train { Load { ..load, grade: found } } else { load }
-  }
-
-  claim every heap: List<Lot> {
-    every element: Element { follows_correction(heap, element, train, old @loads, @loads) }
-  }
+  claim is_corrected(old self, self, train, found)
 
   spec before = @loads
   @loads[train].grade = found
@@ -228,6 +221,21 @@ pub fn Stock.correct(edit self, train: Size, found: Grade) {
   } by {
     correction_reaches(heap, element, train, before, @loads)
   }
+}
+
+// The train has the new grade, every pile and cargo has followed it, and nothing else has changed.
+pub spec fn is_corrected(before: Stock, after: Stock, train: Size, found: Grade) -> Bool {
+  after.piles == before.piles
+    and after.holds == before.holds
+    and after.loads.size == before.loads.size
+    and (every other, load in before.loads {
+      after.loads[other] == if other == train { Load { ..load, grade: found } } else { load }
+    })
+    and every heap: List<Lot> {
+      every element: Element {
+        follows_correction(heap, element, train, before.loads, after.loads)
+      }
+    }
 }
 
 // A pile or a cargo changes by just the tons that it has from the train, times the correction.
