@@ -38,10 +38,18 @@ table cents_per_step(element: Element) -> Int {
 pub fn Product.penalty(self, found: Grade, tons: Tons) -> Int {
   claim result >= 0
   claim (result == 0) == (@accepts(found) or tons == 0)
+  claim result == @charge(found.iron, found.silica, found.phosphorus, tons)
 
   if @accepts(found) { return 0 }
   cents = @cents_for(found, :iron) + @cents_for(found, :silica) + @cents_for(found, :phosphorus)
   tons * (off_grade_cents_per_ton + cents) / 100
+}
+
+// The contract's terms, written out.
+pub spec fn Product.charge(self, iron: Int, silica: Int, phosphorus: Int, tons: Int) -> Int {
+  cents =
+    2 * max(0, @iron - iron) + 2 * max(0, silica - @silica) + 10 * max(0, phosphorus - @phosphorus)
+  if cents == 0 { 0 } else { tons * (100 + cents) / 100 }
 }
 
 fn Product.cents_for(self, found: Grade, element: Element) -> Int {

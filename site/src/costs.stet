@@ -1,6 +1,9 @@
 // What a shift costs, in whole dollars.
+import ./contract { Product }
 import ./grade { Tons }
+import ./lots { Lot }
 import ./port { Port, Ship }
+import ./stock { Load }
 import ./ticks
 
 pub const train_dollars_per_hour = 1200
@@ -19,8 +22,43 @@ pub fn of_train_waiting(count: Int) -> Int { train_dollars_per_hour * count / ti
 
 pub fn of_extra_train(tons: Tons) -> Int { 12_000 + tons }
 
+// What the buyer takes off for a cargo, going by the grade of each train that it came from.
+pub spec fn charge(product: Product, loads: [Load], cargo: [Lot]) -> Int {
+  tons = lots.weight(cargo)
+  if tons <= 0 { return 0 }
+  product.charge(
+    stock.content(loads, cargo, :iron).floor_div(tons),
+    stock.content(loads, cargo, :silica).ceil_div(tons),
+    stock.content(loads, cargo, :phosphorus).ceil_div(tons),
+    tons,
+  )
+}
+
+// No buyer is owed anything for a cargo that meets the contract exactly, before any rounding, and
+// one that misses it by a hair costs at least a dollar a ton.
+pub proof fn only_bad_ore_is_charged(product: Product, loads: [Load], cargo: [Lot]) {
+  spec tons = lots.weight(cargo)
+  spec is_good = stock.content(loads, cargo, :iron) >= product.iron * tons
+    and stock.content(loads, cargo, :silica) <= product.silica * tons
+    and stock.content(loads, cargo, :phosphorus) <= product.phosphorus * tons
+  claim if is_good {
+    charge(product, loads, cargo) == 0
+  } else {
+    charge(product, loads, cargo) >= tons
+  }
+}
+
+// Nothing is owed until a ship sails, and then it's for the ore that's in its hold.
+pub spec fn owed(port: Port, id: Int) -> Int {
+  ship = port.ships.get(id) else return 0
+  hold = port.stock.holds.get(id) else return 0
+  if ship.sailed is none { 0 } else { charge(ship.product, port.stock.loads, hold.lots) }
+}
+
 // A cargo's penalty falls due when it sails, and follows the lab's results from then on.
 pub fn penalty(port: Port, ship: Size) -> Int {
+  claim if port.has_sailed_full() { result == owed(port, ship) }
+
   if port.ships[ship].sailed is none { return 0 }
   hold = port.stock.holds[ship]
   found = port.stock.blend(hold.lots) else return 0
@@ -28,6 +66,10 @@ pub fn penalty(port: Port, ship: Size) -> Int {
 }
 
 pub fn so_far(port: Port) -> Bill {
+  claim if port.has_sailed_full() {
+    result.penalties == range_list(0, port.ships.size).sum(id => owed(port, id))
+  }
+
   var bill = Bill { ships_waiting: 0, trains_waiting: 0, extra_trains: 0, penalties: 0 }
   for id, ship in port.ships {
     bill.ships_waiting += of_ship_waiting(ship, ship.ticks_waited)

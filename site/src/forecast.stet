@@ -4,8 +4,8 @@ import ./costs
 import ./grade { Grade }
 import ./lots { Lot }
 import ./orders { Order }
-import ./port { Port }
-import ./stock { Job }
+import ./port { Port, Ship }
+import ./stock { Hold, Job }
 import ./ticks { Tick }
 
 // What's expected for one ship. If too little ore is bound for its pile, the cargo is what there is
@@ -23,9 +23,25 @@ pub data Forecast { future: Port, ships: List<Outlook> }
 
 pub fn Outlook.is_off_grade(self) -> Bool { @tons_short == 0 and @penalty > 0 }
 
+// The cargo has all that's aboard already. Its grade is that of its ore, and so is its penalty once
+// it's complete.
+pub spec fn Outlook.is_true_to(self, port: Port, ship: Ship, hold: Hold) -> Bool {
+  lots.is_within(hold.lots, @cargo)
+    and (not hold.is_full() or @cargo == hold.lots)
+    and @tons_short == hold.capacity - lots.weight(@cargo)
+    and @grade == port.stock.blend(@cargo)
+    and (@tons_short > 0 or @penalty == costs.charge(ship.product, port.stock.loads, @cargo))
+}
+
 pub fn of(port: Port) -> Forecast {
+  claim result.ships.size == port.ships.size and every id, ship in port.ships {
+    port.stock.holds.get(id) is some(hold) and result.ships[id].is_true_to(port, ship, hold)
+  }
+
   var future = port
   while future.now < ticks.shift_end {
+    invariant stock.never_back(port.stock, future.stock) and has_same_contracts(port, future)
+
     start_ready_ships(edit future)
     if not has_more_to_do(future) { break }
     future.tick()
@@ -34,6 +50,11 @@ pub fn of(port: Port) -> Forecast {
   cargoes = fill_short_ships(future)
   ships = List.filled_by(port.ships.size, id => outlook(port, future, id, cargoes[id]))
   Forecast { future, ships }
+}
+
+spec fn has_same_contracts(before: Port, after: Port) -> Bool {
+  after.ships.size == before.ships.size
+    and every id, ship in before.ships { after.ships[id].product == ship.product }
 }
 
 // The forecast if these orders were given now, or none if one of them would be refused.
@@ -84,6 +105,8 @@ pub fn awaited_trains(port: Port, id: Size) -> List<Size> {
 }
 
 pub fn start_ready_ships(edit port: Port) {
+  claim orders.moves_nothing(old port, port) and has_same_contracts(old port, port)
+
   for id in 0..port.ships.size {
     if is_ready(port, id) {
       orders.give(edit port, :start_loading(id)) catch _ { panic("not ready") }
@@ -102,18 +125,29 @@ fn has_more_to_do(port: Port) -> Bool {
 
 // Each ship's cargo, once those that are still waiting have taken what their piles have left.
 fn fill_short_ships(future: Port) -> List<List<Lot>> {
-  var stock = copy future.stock
-  for id, ship in future.ships {
-    if ship.sailed is not none { continue }
-    var jobs = List.filled(stock.piles.size, Job.idle)
-    jobs[ship.pile] = :draw(id, stock.holds[id].capacity)
-    stock.work(jobs)
+  claim result.size >= future.stock.holds.size and every id, hold in future.stock.holds {
+    stock.is_kept(hold, Hold { ..hold, lots: result[id] })
+      and lots.weight(result[id]) <= hold.capacity
   }
 
-  stock.holds.map(hold => hold.lots)
+  var ledger = copy future.stock
+  for id, ship in future.ships {
+    if ship.sailed is not none { continue }
+    var jobs = List.filled(ledger.piles.size, Job.idle)
+    jobs[ship.pile] = :draw(id, ledger.holds[id].capacity)
+    ledger.work(jobs)
+  }
+
+  ledger.holds.map(hold => hold.lots)
 }
 
 fn outlook(port: Port, future: Port, id: Size, cargo: [Lot]) -> Outlook {
+  claim result.cargo == cargo and result.grade == port.stock.blend(cargo)
+  claim result.tons_short == port.stock.holds[id].capacity - lots.weight(cargo)
+  claim if result.tons_short == 0 {
+    result.penalty == costs.charge(future.ships[id].product, port.stock.loads, cargo)
+  }
+
   ship = future.ships[id]
   capacity = port.stock.holds[id].capacity
   grade = port.stock.blend(cargo)

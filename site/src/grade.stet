@@ -60,6 +60,14 @@ pub spec fn is_mean(level: Int, held: Int, tons: Int, element: Element) -> Bool 
   }
 }
 
+// Only one level is the mean.
+pub proof fn mean_is_rounded(level: Int, held: Int, tons: Int, element: Element) {
+  about is_mean
+  claim if tons > 0 and is_mean(level, held, tons, element) {
+    level == if element == :iron { held.floor_div(tons) } else { held.ceil_div(tons) }
+  }
+}
+
 fn mean(parts: [Part], element: Element) -> Level {
   proved require weight(parts) > 0
   claim is_mean(result, content(parts, element), weight(parts), element)

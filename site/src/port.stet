@@ -42,6 +42,12 @@ pub data Port {
   history: List<Span> = [],
 }
 
+// Every ship has a hold, and none has sailed before that was full.
+pub spec fn Port.has_sailed_full(self) -> Bool {
+  @stock.holds.size == @ships.size
+    and every id, ship in @ships { ship.sailed is none or @stock.holds[id].is_full() }
+}
+
 pub fn train_name(train: Int) -> Text { "T{train + 1}" }
 
 // The lab's sample is cut as the train is emptied.
@@ -155,6 +161,7 @@ pub fn Port.tick(edit self) {
   claim stock.never_back(old @stock, @stock)
   claim stock.did_jobs(old @stock, @stock, old @jobs())
   claim @now == old @now + 1
+  claim if (old self).has_sailed_full() { @has_sailed_full() }
   claim @stock.loads.size == old @stock.loads.size
     and every id, load in old @stock.loads { @stock.loads[id].grade == load.grade }
 
@@ -163,6 +170,18 @@ pub fn Port.tick(edit self) {
     is_just_emptied = was.emptied is none and @stock.loads.get(id)?.left == 0
     emptied = if is_just_emptied { some(@now) } else { was.emptied }
     @trains[id] == Train { ..was, emptied, ticks_waited: @trains[id].ticks_waited }
+  }
+
+  // A ship sails in the tick that fills it.
+  claim @ships.size == old @ships.size and every id, was in old @ships {
+    waited = Ship { ..was, ticks_waited: @ships[id].ticks_waited }
+    is_just_filled = was.is_cleared and @stock.holds.get(id) is some(hold) and hold.is_full()
+    @ships[id]
+      == if is_just_filled {
+        Ship { ..waited, sailed: @now, is_cleared: false, berth: none }
+      } else {
+        waited
+      }
   }
 
   jobs = @jobs()

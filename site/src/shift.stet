@@ -1,5 +1,7 @@
 // One shift from start to end: the port, and the lab that reports to it.
 import json { Json }
+import ./costs
+import ./forecast
 import ./grade { Grade }
 import ./journal { Correction, Entry }
 import ./lab
@@ -21,6 +23,7 @@ pub type Shift {
   pub readonly given: List<Given> = [],
 }
   claim every method { stock.never_back(old @port.stock, @port.stock) }
+  claim @port.has_sailed_full()
   // Each train's ore has the latest grade that's been reported for it, wherever that ore now is.
   claim @port.stock.loads.size == @port.trains.size
   claim every id, train in @port.trains {
@@ -142,4 +145,19 @@ pub fn Shift.is_over(self) -> Bool {
   if @port.now >= ticks.shift_end { return true }
   @port.ships.all(ship => ship.sailed is not none)
     and @port.stock.holds.all(hold => hold.lots.all(lot => @port.trains[lot.train].is_assayed))
+}
+
+// Throughout a shift, a sailed ship's card has the penalty for the ore in its hold, and those
+// penalties are what's on the bill.
+pub proof fn cards_agree_with_the_bill(played: Shift) {
+  spec port = played.port
+  claim if forecast.of(port) returns cards {
+    every id, ship in port.ships {
+      ship.sailed is none or cards.ships[id].penalty == costs.owed(port, id)
+    }
+  }
+
+  claim if costs.so_far(port) returns bill {
+    bill.penalties == range_list(0, port.ships.size).sum(id => costs.owed(port, id))
+  }
 }
