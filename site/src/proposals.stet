@@ -176,7 +176,7 @@ fn best_way(port: Port, expected: Forecast, ship: Size, plan: [Source]) -> Propo
 fn propose(port: Port, before: Forecast, ship: Size, plan: [Source], route: Route) -> Proposal? {
   given = orders_for(port, ship, plan, route)
   after = try forecast.after(port, given)
-  added_waiting = routing.added_waiting(before, after)
+  added_waiting = routing.added_waiting(port, before, after)
   avoided = penalties(before) - penalties(after)
   Proposal {
     sources: plan,

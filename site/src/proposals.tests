@@ -1,5 +1,6 @@
-import ./grade { Grade }
+import ./grade { Element, Grade }
 import ./helpers { add_ship, add_train, empty_port, run, stack }
+import ./moves { Game }
 
 // A pile of standard fines, whose bottom layer turns out to be 3 points low in iron. That takes the
 // pile from 62.12% to 61.37%, where the ship needs 61.60%.
@@ -73,4 +74,107 @@ test "nothing is proposed for a good cargo, or when there are no trains to be ha
   }
 
   expect proposed(port).is_empty()
+}
+
+// The port when time runs out, if these orders are given now and each ship starts when it's ready.
+fn played_out(port: Port, given: [Order]) -> Port {
+  var future = port
+  for order in given { orders.give(edit future, order) }
+  while future.now < ticks.shift_end {
+    forecast.start_ready_ships(edit future)
+    future.tick()
+  }
+
+  future
+}
+
+// A ship whose cargo is all there will owe its penalty, even if it's still stuck behind another.
+fn free_stuck_ships(take port: Port) -> Port {
+  for id, edit ship in port.ships {
+    if ship.sailed is not none { continue }
+    var jobs = List.filled(4, stock.Job.idle)
+    jobs[ship.pile] = :draw(id, 1_000_000)
+    port.stock.work(jobs)
+    if port.stock.holds[id].room() == 0 { ship.sailed = port.now }
+  }
+
+  port
+}
+
+// Sets each figure of a proposal beside the bill that follows it, and the bill that follows if it's
+// turned down.
+fn check_against_the_bill(port: Port, ship: Size, proposal: Proposal) {
+  (declined, taken) = (played_out(port, []), played_out(port, proposal.orders))
+  said = proposal.outlook
+  expect said.sails == taken.ships[ship].sailed and said.sails is not none
+  expect said.cargo == taken.stock.holds[ship].lots
+  expect said.grade == taken.stock.blend(taken.stock.holds[ship].lots)
+  expect said.penalty == costs.penalty(taken, ship)
+  expect said.waiting_cost
+    == taken.ships[ship].ticks_waited * taken.ships[ship].dollars_per_hour / 4
+
+  // A train or a ship that never gets away has no final cost to compare. So in both bills, its
+  // waiting stops at what it has been charged so far. A ship's stops if it's stuck in either.
+  var without = free_stuck_ships(declined), with_it = free_stuck_ships(taken)
+  for id, now in port.trains {
+    if declined.trains[id].emptied is none or taken.trains[id].emptied is none {
+      without.trains[id].ticks_waited = now.ticks_waited
+    }
+
+    if taken.trains[id].emptied is none { with_it.trains[id].ticks_waited = now.ticks_waited }
+  }
+
+  for id, now in port.ships {
+    if declined.ships[id].sailed is none or taken.ships[id].sailed is none {
+      without.ships[id].ticks_waited = now.ticks_waited
+      with_it.ships[id].ticks_waited = now.ticks_waited
+    }
+  }
+
+  (was, is_now) = (costs.so_far(without), costs.so_far(with_it))
+  expect proposal.fees == is_now.extra_trains - was.extra_trains
+  expect proposal.added_waiting
+    == is_now.ships_waiting + is_now.trains_waiting - was.ships_waiting - was.trains_waiting
+  expect proposal.saving == was.total() - is_now.total()
+}
+
+fn check_every_proposal(game: Game, spoiled_by: Element) -> ignorable Int {
+  var played = moves.reach(game), count = 0
+  moves.make(edit played, :spoil(1, spoiled_by))
+  port = played.port
+  expected = forecast.of(port)
+  for ship in 0..port.ships.size {
+    for proposal in for_ship(port, expected, ship) {
+      check_against_the_bill(port, ship, proposal)
+      count += 1
+    }
+  }
+
+  count
+}
+
+test "every proposal's cargo, fees, waiting and saving are those of the bill that follows" (
+  game: Game,
+  spoiled_by: Element,
+) {
+  set_time_limit(120s)
+  check_every_proposal(game, spoiled_by)
+}
+
+test "freeing a berth isn't blamed for the penalty of the ship that gets it" {
+  game = Game { number: 2631, opening: 173, moves: [:load(1), :load(0), :choose_pile(0, 1)] }
+  expect check_every_proposal(game, :phosphorus) == 2
+}
+
+test "a train that has been standing in the siding isn't charged again for that" {
+  var port = spoiled()
+  add_train(edit port, :karri, 10_000)
+  run(edit port, 40)
+  best = proposed(port)[0]
+  expect best.sources == [:timetabled(4)]
+
+  // It unloads at once, which holds the ship for five ticks. Its $12,000 of waiting is already
+  // spent.
+  expect (best.added_waiting, best.saving) == (5000, 113_880 - 5000)
+  check_against_the_bill(port, 0, best)
 }

@@ -57,7 +57,7 @@ pub fn unrouted(port: Port) -> List<Size> {
 }
 
 fn gain(port: Port, before: Forecast, after: Forecast) -> Int {
-  var total = -added_waiting(before, after)
+  var total = -added_waiting(port, before, after)
   for id in 0..port.ships.size {
     (was, becomes) = (before.ships[id], after.ships[id])
     if was.cargo == becomes.cargo { continue }
@@ -72,8 +72,9 @@ fn gain(port: Port, before: Forecast, after: Forecast) -> Int {
 }
 
 // How much more the waiting costs in the second forecast, for the trains and the ships that have an
-// end in sight in both. A train that only the second has a route for counts from when it arrives.
-pub fn added_waiting(before: Forecast, after: Forecast) -> Int {
+// end in sight in both. A train that only the second unloads counts from now, since what it has
+// waited so far is on the bill either way.
+pub fn added_waiting(port: Port, before: Forecast, after: Forecast) -> Int {
   var total = 0
   for id, was in before.ships {
     if was.sails is not none and after.ships[id].sails is not none {
@@ -87,7 +88,7 @@ pub fn added_waiting(before: Forecast, after: Forecast) -> Int {
     waited = if was is some(earlier) and earlier.emptied is not none {
       earlier.ticks_waited
     } else {
-      0
+      port.trains.get(id)?.ticks_waited else 0
     }
 
     total += costs.of_train_waiting(train.ticks_waited - waited)

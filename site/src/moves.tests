@@ -1,0 +1,81 @@
+// Generated play that gets deep into a shift. A move names its train or ship among those that are
+// still in play, so that most orders are accepted.
+import ./equipment { Mine, PileId, Route }
+import ./grade { Element }
+import ./orders { Consist, Order }
+import ./planner
+import ./shift { Shift, ShiftNumber }
+
+pub type Nth = Int where 0 <= it < 3
+pub type Pause = Int where 1 <= it <= 24
+
+pub type Move =
+  | wait(Pause)
+  | follow_advice(Pause)
+  | route(Nth, Route)
+  | extra(Mine, Consist)
+  | choose_pile(Nth, PileId)
+  | load(Nth)
+  | hold(Nth)
+  | spoil(Nth, Element)
+
+// The planner has the first `opening` ticks, and then the moves are made.
+pub data Game { number: ShiftNumber, opening: u8, moves: List<Move> } where moves.size <= 10
+
+pub fn reach(game: Game) -> Shift { watch(game, (_, _) => {}) }
+
+// Plays the game, and shows `look` the shift before and after each tick.
+pub fn watch<E>(game: Game, look: fn(Shift, Shift) fails E) -> Shift {
+  var played = Shift(game.number)
+  pass_time(edit played, game.opening, true, look)
+  for move in game.moves {
+    make(edit played, move)
+    if move is :wait(count) { pass_time(edit played, count, false, look) }
+    if move is :follow_advice(count) { pass_time(edit played, count, true, look) }
+  }
+
+  played
+}
+
+// Gives the move's order, if it has one and the port accepts it.
+pub fn make(edit played: Shift, move: Move) {
+  order = order_for(played, move) else return
+  _ = played.give(order) catch _ {}
+}
+
+fn pass_time<E>(edit played: Shift, count: Int, is_advised: Bool, look: fn(Shift, Shift) fails E) {
+  for _ in 0..count {
+    if played.is_over() { return }
+    if is_advised { planner.take_turn(edit played) }
+    before = copy played
+    played.tick()
+    look(before, played)
+  }
+}
+
+fn order_for(played: Shift, move: Move) -> Order? {
+  port = played.port
+  trains = List.filled_by(port.trains.size, id => id).sorted_by(id => port.trains[id].arrives)
+  coming = trains.filter(id => not port.has_begun(id))
+  tipped = trains.filter(id => port.has_begun(id)).reversed()
+  ships = List.filled_by(port.ships.size, id => id).filter(id => port.ships[id].sailed is none)
+  match move {
+    :wait(_) | :follow_advice(_) => none
+    :route(nth, route) => :route(try coming.get(nth), route)
+    :extra(mine, consist) => :call_extra(mine, consist)
+    :choose_pile(nth, pile) => :choose_pile(try ships.get(nth), pile)
+    :load(nth) => :start_loading(try ships.get(nth))
+    :hold(nth) => :hold(try ships.get(nth))
+    :spoil(nth, element) => {
+      id = try tipped.get(nth)
+      var found = port.trains[id].estimate
+      match element {
+        :iron => found.iron -= 350
+        :silica => found.silica += 260
+        :phosphorus => found.phosphorus += 45
+      }
+
+      :correct(id, found)
+    }
+  }
+}
