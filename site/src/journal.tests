@@ -1,5 +1,6 @@
 import ./equipment { Mine }
 import ./helpers { add_ship, empty_port, run, stack }
+import ./moves { Game }
 import ./orders
 
 test "a correction lists each pile and ship that has the train's ore, and no others" {
@@ -23,4 +24,53 @@ test "a surprise names the element that was furthest out" {
   expect surprise(usual, Grade { iron: 6400, silica: 340, phosphorus: 109 }) is none
   expect surprise(usual, Grade { iron: 6340, silica: 520, phosphorus: 115 }) == Element.silica
   expect surprise(usual, Grade { ..usual, iron: 6501 }) == Element.iron
+}
+
+// What a result did to each place that has the train's ore, from the grades before and after it.
+fn plain_changes(port: Port, train: Size, before: [Grade], after: [Grade]) -> List<Change> {
+  var heaps = List<(Place, List<Lot>)>(), changes = List<Change>()
+  for id, pile in port.stock.piles { heaps.push((:pile(id), pile.layers)) }
+  for id, hold in port.stock.holds { heaps.push((:ship(id), hold.lots)) }
+  for (place, heap) in heaps {
+    tons = heap.filter(lot => lot.train == train).sum(lot => lot.tons)
+    if tons == 0 { continue }
+    changes.push(Change { place, tons, was: mix(heap, before), now: mix(heap, after) })
+  }
+
+  changes
+}
+
+fn mix(heap: [Lot], grades: [Grade]) -> Grade {
+  parts = heap.map(lot => grade.Part { tons: lot.tons, grade: grades[lot.train] })
+  grade.blend(parts) else panic("it's empty")
+}
+
+test "the log has all that happened in each tick, and nothing else" (game: Game) {
+  set_time_limit(120s)
+  _ = moves.watch(game, (before, after) => {
+    (was, port) = (before.port, after.port)
+    var grades = was.stock.loads.map(load => load.grade), events = List<Event>()
+    for id, load in was.stock.loads {
+      if load.left > 0 and port.stock.loads[id].left == 0 {
+        events.push(:emptied(id, port.trains[id].route?.pile else panic("no route")))
+      }
+    }
+
+    for id, hold in port.stock.holds {
+      if was.now < port.ships[id].arrives <= port.now { events.push(:anchored(id)) }
+      if was.stock.holds[id].room() > 0 and hold.room() == 0 {
+        events.push(:sailed(id, mix(hold.lots, grades)))
+      }
+    }
+
+    for id, train in was.trains {
+      if train.is_assayed or not port.trains[id].is_assayed { continue }
+      earlier = copy grades
+      grades[id] = port.stock.loads[id].grade
+      changes = plain_changes(port, id, earlier, grades)
+      events.push(:assayed(Correction { train: id, was: train.estimate, now: grades[id], changes }))
+    }
+
+    expect after.log == before.log + events.map(event => Entry { at: port.now, event })
+  })
 }

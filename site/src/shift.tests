@@ -152,3 +152,25 @@ test "if one of several orders is refused, none is given, charged for or logged"
   shift.give_all(batch[..2])
   expect shift.given.map(given => given.order) == batch[..2]
 }
+
+test "a result that's entered by hand is logged, with the grade that it replaced" {
+  var shift = Shift(1)
+  (first, second) = (Mine.dingo.usual_grade(), Mine.wattle.usual_grade())
+  for found in [first, second] { shift.give(:correct(3, found)) }
+  expect shift.log.last()?.at == shift.port.now
+  expect shift.log.last()?.event is some(:corrected_by_hand(made))
+    and (made.train, made.was, made.now) == (3, first, second)
+}
+
+test "a shift ends in the very tick that its last cargo is aboard and reported on" (
+  number: ShiftNumber,
+) {
+  set_time_limit(120s)
+  port = planner.play(number).port
+  sailings = port.ships.filter_map(ship => ship.sailed)
+  results = port.stock.holds.flat_map(hold => {
+    hold.lots.filter_map(lot => port.trains[lot.train].lab_due())
+  })
+
+  expect (sailings + results).max() == port.now
+}
