@@ -1,4 +1,8 @@
 import test_tabs { css, open_tab }
+import ../costs
+import ../forecast
+import ../port { Port }
+import ./moments { Moment, levels, open_with, readings, shift_at }
 import ./playing { clock, open_at_bad_result, run_on }
 
 with test_tabs
@@ -44,4 +48,63 @@ test "a short cargo is offered the train that finishes it, with the wait for tha
   expect tab.texts(css("#ship-0 .what"))[0] == "Add T6 from Wattle Creek"
   expect tab.texts(css("#ship-0 .sums"))[0]
     == "$0 in fees. Sails Mon 19:45, after $6,600 of waiting."
+}
+
+fn trains_in(port: Port, offer: Proposal) -> Text {
+  names = offer.sources.map(source => match source {
+    :timetabled(train) => "T{train + 1} from {port.trains[train].mine.label}"
+    :extra(mine, consist) => "an extra {format.tons(consist.tons)} from {mine.label}"
+  })
+
+  names.join(" and ")
+}
+
+fn sums(offer: Proposal, is_off_grade: Bool) -> Text {
+  fees = "{format.dollars(offer.fees)} in fees"
+  if not is_off_grade {
+    sails = ticks.label(offer.outlook.sails else panic("it never sails"))
+    return "{fees}. Sails {sails}, after {format.dollars(offer.outlook.waiting_cost)} of waiting."
+  }
+
+  amount = format.dollars(offer.saving.abs())
+  worth = if offer.saving > 0 { "Saves {amount}" } else { "Costs {amount} more than it saves" }
+  warning = if offer.takes_needed_ore { ", but a later ship may need this ore" } else { "" }
+  "{fees}, {format.dollars(offer.added_waiting)} more waiting. {worth}{warning}."
+}
+
+test "every offer is shown with its own trains, grade and sums" {
+  set_time_limit(120s)
+  played = shift_at(each(Moment.all))
+  (port, tab) = (played.port, open_with(played))
+  expected = forecast.of(port)
+  for id, ship in port.ships {
+    offers = proposals.for_ship(port, expected, id)
+    is_off_grade = expected.ships[id].is_off_grade()
+    verb = if ship.is_cleared { "Stop loading, and add" } else { "Add" }
+    expect tab.texts(css("#ship-{id} .what"))
+      == offers.map(offer => "{verb} {trains_in(port, offer)}")
+    expect tab.texts(css("#ship-{id} .offer .levels"))
+      == offers
+        .filter_map(offer => offer.outlook.grade)
+        .map(found => levels(found, product: ship.product))
+    expect tab.texts(css("#ship-{id} .sums")) == offers.map(offer => sums(offer, is_off_grade))
+    expect tab.is_visible(css("#ship-{id} .no-help"))
+      == (is_off_grade and offers.is_empty() and ship.sailed is none)
+  }
+}
+
+test "each offer's button sends that offer, and its fees go on the bill" {
+  set_time_limit(120s)
+  played = shift_at(:costly_correction)
+  port = played.port
+  expected = forecast.of(port)
+  ship = expected.ships.find_where(outlook => outlook.is_off_grade()) else panic("all on grade")
+  offer = proposals.for_ship(port, expected, ship)[each(0, 1)]
+  tab = open_with(played)
+  tab.click("Send {trains_in(port, offer)} for {port.ships[ship].name}")
+  expect tab.texts(css(".spent strong"))
+    == [format.dollars(costs.so_far(port).total() + offer.fees)]
+  found = offer.outlook.grade else panic("no cargo")
+  expect tab.texts(css("#ship-{ship} .gauge strong"))
+    == readings(found, port.ships[ship].product, ["%", "%", "%"])
 }

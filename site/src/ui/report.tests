@@ -1,17 +1,9 @@
-import json
-import test_tabs { BrowserTab, css, open_tab, wait }
-import ../saving
+import test_tabs { css, open_tab, wait }
 import ../shift { Shift }
+import ./moments { open_with }
 import ./playing { clock }
 
 with test_tabs
-
-fn open_with(played: Shift) -> BrowserTab {
-  tab = open_tab("/")
-  tab.store(:local, "shift", json.encode(saving.save(played)))
-  tab.reload()
-  tab
-}
 
 test "the planner can play a whole shift on the page" {
   set_time_limit(300s)

@@ -1,5 +1,7 @@
 // Shift 1's first ship is Indian Osprey, which is due at 09:00 for 79,000 t from pile A.
 import test_tabs { css, open_tab, wait }
+import ./moments { Moment, attributes, levels, open_with, readings, shift_at }
+import ./playing { open_at_bad_result }
 
 with test_tabs
 
@@ -69,4 +71,153 @@ test "a cargo's bands are as wide as their share of the ship" {
 
   // T1 has 20,592 t of the 79,000.
   expect (tab.attribute(css("#ship-0 .bands span", text: "T1"), "style") else "").contains("26.1%")
+}
+
+test "every card has its own ship's contract, cargo and verdict" {
+  set_time_limit(120s)
+  played = shift_at(each(Moment.all))
+  (port, tab) = (played.port, open_with(played))
+  in_port = port.ships.filter(ship => ship.sailed is none)
+  expect tab.texts(css(".ships h3"))
+    == (in_port + port.ships.filter(ship => ship.sailed is not none)).map(ship => ship.name)
+
+  expected = forecast.of(port)
+  for id, ship in port.ships {
+    (card, hold, product) = ("#ship-{id}", port.stock.holds[id], ship.product)
+    cargo = if ship.sailed is none { expected.ships[id].cargo } else { hold.lots }
+    expect tab.texts(css("{card} hgroup p"))
+      == ["{format.tons(hold.capacity)} of {product.label.lower_ascii()}"]
+    expect tab.texts(css("{card} .caption"))
+      == [if ship.sailed is none { "Expected cargo" } else { "Cargo" }]
+    expect attributes(tab, "{card} .bands span", "data-tip") == cargo.map(lot => {
+      "{format.tons(lot.tons)} from T{lot.train + 1}, {port.trains[lot.train].mine.label}"
+    })
+
+    expect attributes(tab, "{card} .bands span", "class") == cargo.map(lot => {
+      train = port.trains[lot.train]
+      "mine-{train.mine.name}{if train.is_assayed { "" } else { " striped" }}"
+    })
+
+    found = port.stock.blend(cargo)
+    expect tab.texts(css("{card} .gauge strong"))
+      == (found.map(known => readings(known, product, ["%", "%", "%"])) else ["–", "–", "–"])
+    limits = readings(product.limits(), none, ["", "", ""])
+    expect tab.texts(css("{card} .gauge small"))
+      == ["min {limits[0]}", "max {limits[1]}", "max {limits[2]}"]
+
+    short = hold.capacity - cargo.sum(lot => lot.tons)
+    penalty = found.map(known => product.penalty(known, hold.capacity)) else 0
+    verdict = if short > 0 {
+      "{format.tons(short)} short"
+    } else if penalty > 0 {
+      "Off grade: {format.dollars(penalty)}"
+    } else {
+      "On grade"
+    }
+
+    expect tab.texts(css("{card} .badge")) == [verdict]
+    expect tab.count(css("{card}.off-grade")) == if short == 0 and penalty > 0 { 1 } else { 0 }
+  }
+}
+
+test "every card has the cost of its own ship's waiting, and of waiting for the lab" {
+  set_time_limit(120s)
+  played = shift_at(each(Moment.all))
+  (port, tab) = (played.port, open_with(played))
+  expected = forecast.of(port)
+  for id, ship in port.ships {
+    (rate, later) = (ship.dollars_per_hour, expected.future.ships[id])
+    var lines: List<Text> = [
+      "Waiting costs",
+      "{format.dollars(rate)}/h",
+      if ship.sailed is none { "So far" } else { "In all" },
+      format.dollars(rate * ship.ticks_waited / 4),
+    ]
+    if ship.sailed is none and later.sailed is some(sails) {
+      lines.extend([
+        "By sailing, {ticks.label(sails)}",
+        format.dollars(rate * later.ticks_waited / 4),
+      ])
+    }
+
+    expect tab.texts(css("#ship-{id} .waiting div > *")) == lines
+
+    cargo = expected.ships[id].cargo
+    pending = cargo.filter(lot => not port.trains[lot.train].is_assayed)
+    notes = tab.texts(css("#ship-{id} .lab"))
+    if pending.is_empty() {
+      expect notes
+        == if cargo.is_empty() { [] } else { ["The lab has reported on all of this ore."] }
+      continue
+    }
+
+    // The ship would start when it's first seen drawing in the forecast.
+    due = pending.filter_map(lot => expected.future.trains[lot.train].lab_due()).max() else 0
+    percent = (100 * pending.sum(lot => lot.tons)).ceil_div(cargo.sum(lot => lot.tons))
+    var note = "{percent}% of the ore is an estimate until {ticks.label(due)}."
+    next_draw =
+      expected.future.history.first_where(span => span.job.loads(id) and span.to > port.now)
+    if later.sailed is not none and next_draw is some(span) and max(span.from, port.now) < due {
+      cost = rate * (due - max(span.from, port.now)) / 4
+      note += " Waiting for the lab would add {format.dollars(cost)}."
+    }
+
+    expect notes == [note]
+  }
+}
+
+test "every card says what its ship is doing, and has the controls for that" {
+  set_time_limit(120s)
+  played = shift_at(each(Moment.all))
+  (port, tab) = (played.port, open_with(played))
+  for id, ship in port.ships {
+    if ship.sailed is some(at) {
+      expect tab.texts(css("#ship-{id} .state")) == ["Sailed {ticks.label(at)}"]
+      expect tab.count(css("#ship-{id} .controls")) == 0
+      continue
+    }
+
+    (letter, aboard) = (equipment.letter(ship.pile), port.stock.holds[id].tons())
+    state = status.of_ship(port, port.jobs(), id)
+    doing = match state {
+      :at_sea => "At sea, due {ticks.label(ship.arrives)}"
+      :behind_ship(other) => "Waiting for {port.ships[other].name} to finish with pile {letter}"
+      :awaiting_trains(trains) => "Waiting for {format.list(trains.map(train => "T{train + 1}"))}"
+      :needs_ore => "Waiting for more ore in pile {letter}"
+      :needs_berth => "Waiting for a berth"
+      :ready => "Ready to load"
+      :locked_out(train) => "Can't draw while T{train + 1} is filling pile {letter}"
+      :loading => "Loading"
+      :pile_is_empty => "Stopped, since pile {letter} is empty"
+      :sailed => panic("it hasn't sailed")
+    }
+
+    expect tab.texts(css("#ship-{id} .state"))
+      == [if aboard == 0 { doing } else { "{doing} · {format.tons(aboard)} aboard" }]
+    expect tab.texts(css("#ship-{id} [aria-pressed='true']")) == [letter]
+    button = "{if ship.is_cleared { "Stop" } else { "Start" }} loading"
+    has_berth = ship.berth is not none or port.ships.count(other => other.berth is not none) < 2
+    expect tab.texts(css("#ship-{id} .go")) == [button]
+    expect tab.is_enabled("{button} {ship.name}") == (state != :at_sea and has_berth)
+
+    var early = List<Text>()
+    if state is :awaiting_trains(_)
+        and forecast.after(port, [:start_loading(id)]) is some(ahead)
+        and ahead.ships[id].tons_short == 0
+        and port.stock.blend(ahead.ships[id].cargo) is some(found) {
+      early.push("Starting now would give {levels(found, product: ship.product)}")
+    }
+
+    expect tab.texts(css("#ship-{id} .early")) == early
+  }
+}
+
+test "a ship that's told to stop takes no more ore" {
+  set_time_limit(120s)
+  tab = open_at_bad_result()
+  tab.click("Stop loading Indian Osprey")
+  tab.click("Run")
+  wait(850ms)
+  expect tab.texts(css("#ship-0 .state")) == ["Ready to load · 40,000 t aboard"]
+  expect tab.texts(css("#ship-0 .waiting dd"))[1] == "$1,200"
 }

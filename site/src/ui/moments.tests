@@ -1,0 +1,112 @@
+// Moments from the middle of several shifts, at which the page's tests read every figure back.
+import json
+import test_tabs { BrowserTab, css, open_blank_tab }
+import ../contract { Product }
+import ../equipment { Route }
+import ../forecast
+import ../grade { Grade }
+import ../moves { Game, Move }
+import ../port { Port }
+import ../proposals
+import ../saving
+import ../shift { Shift, ShiftNumber }
+import ../status
+
+// Each is named for one thing that the others lack.
+pub type Moment =
+  | second_berth
+  | crowded_sidings
+  | both_unloaders
+  | sailed_off_grade
+  | costly_correction
+  | locked_out
+  | surprise
+  | no_pile_suits
+
+pub fn shift_at(moment: Moment) -> Shift {
+  match moment {
+    :second_berth => play(33, 64, [:load(1), :wait(24)])
+    :crowded_sidings =>
+      play(43, 144, [:choose_pile(0, 1), :wait(24), :wait(13), :hold(1), :wait(18)])
+    :both_unloaders => play(42, 109, [
+      :hold(0),
+      :route(0, Route { unloader: :one, pile: 0 }),
+      :extra(:dingo, :short),
+    ])
+    :sailed_off_grade =>
+      play(3, 188, [:choose_pile(1, 2), :follow_advice(19), :extra(:wattle, :full), :wait(12)])
+    :costly_correction =>
+      play(42, 44, [:spoil(1, :phosphorus), :wait(19), :choose_pile(0, 1), :wait(10)])
+    :locked_out =>
+      play(37, 198, [:extra(:dingo, :full), :load(1), :choose_pile(1, 0), :extra(:wattle, :medium)])
+    :surprise => play(7, 168, [:hold(2), :follow_advice(7), :wait(8)])
+    :no_pile_suits => play(60, 13, [
+      :extra(:dingo, :full), :wait(23), :spoil(1, :iron), :follow_advice(19), :load(0),
+    ])
+  }
+}
+
+fn play(number: ShiftNumber, opening: u8, made: [Move]) -> Shift {
+  moves.reach(Game { number, opening, moves: made })
+}
+
+pub fn open_with(played: Shift) -> BrowserTab {
+  tab = open_blank_tab()
+  tab.store(:local, "shift", json.encode(saving.save(played)))
+  tab.visit("/")
+  tab
+}
+
+// Attributes of the children that a selector matches, which have to be all that their parent has.
+pub fn attributes(tab: BrowserTab, selector: Str, name: Str) -> List<Text> {
+  List.filled_by(tab.count(css(selector)), at => {
+    tab.attribute(css("{selector}:nth-child({at + 1})"), name) else ""
+  })
+}
+
+// The three levels as the page prints them, each with a mark if it misses the product's limit.
+pub fn readings(found: Grade, product: Product?, units: [Str]) -> List<Text> {
+  figures = [
+    (F64(found.iron) / 100.0).to_fixed(2),
+    (F64(found.silica) / 100.0).to_fixed(2),
+    (F64(found.phosphorus) / 1000.0).to_fixed(3),
+  ]
+  misses = if product is some(wanted) {
+    [found.iron < wanted.iron, found.silica > wanted.silica, found.phosphorus > wanted.phosphorus]
+  } else {
+    [false, false, false]
+  }
+
+  List.filled_by(3, at => "{figures[at]}{units[at]}{if misses[at] { " (misses)" } else { "" }}")
+}
+
+pub fn levels(found: Grade, product: Product? = none) -> Text {
+  readings(found, product, [" Fe", " SiO₂", " P"]).join(" ")
+}
+
+// A change to the timetable or the planner moves these moments, and could leave a part of the page
+// unread.
+test "between them, the moments have each state of a ship, and most of a train" {
+  var seen = Set<Text>()
+  for moment in Moment.all {
+    port = shift_at(moment).port
+    expected = forecast.of(port)
+    for id in 0..port.trains.size {
+      seen.add("train {status.of_train(port, port.jobs(), id)}".cut('(').0)
+    }
+
+    for id, ship in port.ships {
+      seen.add("ship {status.of_ship(port, port.jobs(), id)}".cut('(').0)
+      if ship.sailed is not none and expected.ships[id].penalty > 0 { seen.add("penalty") }
+      if not expected.ships[id].is_off_grade() { continue }
+      for offer in proposals.for_ship(port, expected, id) {
+        seen.add("offer with fees {offer.fees > 0}, saving {offer.saving > 0}")
+      }
+    }
+  }
+
+  expect seen.count(name => name.starts_with("ship")) == 10
+  expect seen.count(name => name.starts_with("train")) == 6
+  expect seen.count(name => name.starts_with("offer")) == 4 and seen.has("penalty")
+  expect not shift_at(:surprise).surprises().is_empty()
+}
