@@ -28,3 +28,19 @@ test "canceling costs nothing, and the ninth train can't be called" {
 
   expect tab.is_disabled("Extra train") and tab.texts(css(".spent strong")) == ["$192,000"]
 }
+
+test "the form has each mine's grade, each size's fee, and when the train would come" {
+  tab = open_tab("/")
+  tab.click("Extra train")
+  tab.click("Call it")
+  tab.click("Extra train")
+  expect tab.texts(css("dialog .choice")) == [
+    "Mt Karri 64.50 Fe 3.00 SiO₂ 0.115 P",
+    "Dingo Range 61.50 Fe 6.20 SiO₂ 0.055 P",
+    "Wattle Creek 58.00 Fe 3.60 SiO₂ 0.045 P",
+    "6,000 t $18,000",
+    "12,000 t $24,000",
+    "18,000 t $30,000",
+  ]
+  expect tab.is_visible("It would arrive Mon 10:00. The railway has 7 to spare.")
+}

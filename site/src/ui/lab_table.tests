@@ -1,4 +1,5 @@
 import test_tabs { css }
+import ./moments { Moment, ids, open_with, places_of, shift_at }
 import ./playing { open_at_bad_result }
 
 with test_tabs
@@ -22,4 +23,40 @@ test "the lab's table has each result, its change, and where the ore is" {
 
   tab.click("Trace T9")
   expect tab.texts(css(".places li")) == ["20,332 t on the train"]
+}
+
+fn reading(known: Int, estimate: Int, element: Element) -> Text {
+  (level, change) = (format.level(known, element), format.level((known - estimate).abs(), element))
+  if known == estimate { return level }
+  if known > estimate { "+{change} {level}" } else { "−{change} {level}" }
+}
+
+test "every train has a row, with its own result and places" {
+  set_time_limit(120s)
+  played = shift_at(each(Moment.all))
+  (port, tab) = (played.port, open_with(played))
+  tab.click("Lab")
+  expect tab.texts(css("tbody td")) == ids(port.trains.size).flat_map(id => {
+    (train, load) = (port.trains[id], port.stock.loads[id])
+    (known, estimate) = (load.grade, train.estimate)
+    is_surprise = (known.iron - estimate.iron).abs() > 50
+      or (known.silica - estimate.silica).abs() > 40
+      or (known.phosphorus - estimate.phosphorus).abs() > 6
+    result = if train.is_assayed {
+      if is_surprise { "Surprise" } else { "Confirmed" }
+    } else {
+      train.emptied.map(at => "Due {ticks.label(at + train.lab_delay)}") else "Estimate"
+    }
+
+    [
+      "T{id + 1}",
+      train.mine.label,
+      load.tons.with_commas(),
+      reading(known.iron, estimate.iron, :iron),
+      reading(known.silica, estimate.silica, :silica),
+      reading(known.phosphorus, estimate.phosphorus, :phosphorus),
+      result,
+      places_of(port, id).map(place => place.name).join(", "),
+    ]
+  })
 }

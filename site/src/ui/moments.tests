@@ -5,6 +5,7 @@ import ../contract { Product }
 import ../equipment { Route }
 import ../forecast
 import ../grade { Grade }
+import ../lots { Lot }
 import ../moves { Game, Move }
 import ../port { Port }
 import ../proposals
@@ -57,6 +58,8 @@ pub fn open_with(played: Shift) -> BrowserTab {
   tab
 }
 
+pub fn ids(count: Size) -> List<Size> { List.filled_by(count, id => id) }
+
 // Attributes of the children that a selector matches, which have to be all that their parent has.
 pub fn attributes(tab: BrowserTab, selector: Str, name: Str) -> List<Text> {
   List.filled_by(tab.count(css(selector)), at => {
@@ -82,6 +85,24 @@ pub fn readings(found: Grade, product: Product?, units: [Str]) -> List<Text> {
 
 pub fn levels(found: Grade, product: Product? = none) -> Text {
   readings(found, product, [" Fe", " SiO₂", " P"]).join(" ")
+}
+
+pub data Place { name: Text, heap: List<Lot>, tons: Int, product: Product? }
+
+// The piles and then the ships that have some of a train's ore.
+pub fn places_of(port: Port, train: Size) -> List<Place> {
+  var places = List<Place>()
+  for id, pile in port.stock.piles {
+    tons = lots.tons_from(pile.layers, train)
+    places.push(Place { name: "pile {equipment.letter(id)}", heap: pile.layers, tons, product: none })
+  }
+
+  for id, ship in port.ships {
+    heap = port.stock.holds[id].lots
+    places.push(Place { name: ship.name, heap, tons: lots.tons_from(heap, train), product: ship.product })
+  }
+
+  places.filter(place => place.tons > 0)
 }
 
 // A change to the timetable or the planner moves these moments, and could leave a part of the page

@@ -1,4 +1,5 @@
 import test_tabs { css, open_tab }
+import ./moments { Moment, attributes, levels, open_with, shift_at }
 import ./playing { open_at_bad_result }
 
 with test_tabs
@@ -23,4 +24,37 @@ test "the tally has every ton of the first seven trains" {
   tab = open_at_bad_result()
   tab.click("Stockpiles")
   expect tab.texts(css(".tally")) == ["140,382 t unloaded = 100,382 t in piles + 40,000 t in ships"]
+}
+
+test "every pile has its own layers, blend and work, and the tally adds up" {
+  set_time_limit(120s)
+  played = shift_at(each(Moment.all))
+  (port, tab) = (played.port, open_with(played))
+  tab.click("Stockpiles")
+  stacked = port.stock.piles.sum(pile => pile.received - pile.sent)
+  shipped = port.stock.piles.sum(pile => pile.sent)
+  expect tab.texts(css(".tally b")) == [stacked + shipped, stacked, shipped].map(format.tons)
+
+  for id, pile in port.stock.piles {
+    next = port.ships.filter(ship => ship.pile == id and ship.sailed is none).first()
+    work = match port.jobs()[id] {
+      :fill(train, _) => "Being filled by T{train + 1}"
+      :draw(ship, _) => "Being drawn by {port.ships[ship].name}"
+      :idle => next.map(ship => "Next for {ship.name}") else "Not for any ship"
+    }
+
+    expect tab.texts(css("#pile-{id} header > *")) == ["Pile {equipment.letter(id)}", work]
+    expect tab.texts(css("#pile-{id} .total > *")) == match port.stock.blend(pile.layers) {
+      some(found) => ["All", format.tons(pile.received - pile.sent), levels(found)]
+      none => []
+    }
+
+    expect tab.texts(css("#pile-{id} .layer > *")) == pile.layers.reversed().flat_map(lot => {
+      ["T{lot.train + 1}", format.tons(lot.tons), levels(port.stock.loads[lot.train].grade)]
+    })
+
+    expect attributes(tab, "#pile-{id} .bands span", "data-tip") == pile.layers.map(lot => {
+      "{format.tons(lot.tons)} from T{lot.train + 1}, {port.trains[lot.train].mine.label}"
+    })
+  }
 }

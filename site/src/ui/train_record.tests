@@ -1,4 +1,5 @@
 import test_tabs { css, open_tab, wait }
+import ./moments { levels, open_with, places_of, shift_at }
 import ./playing { clock, open_at_bad_result }
 
 with test_tabs
@@ -49,4 +50,58 @@ test "opening a record stops the clock" {
   tab.click("Trace T4")
   wait(2s)
   expect clock(tab) == "Mon 06:00" and tab.is_visible("Due Mon 13:00")
+}
+
+test "a train's record has its estimate, its result, and every place that its ore has reached" {
+  set_time_limit(120s)
+  played = shift_at(:sailed_off_grade)
+  (port, tab) = (played.port, open_with(played))
+  tab.click("Lab")
+  for id, train in port.trains {
+    load = port.stock.loads[id]
+    tab.click("Trace T{id + 1}")
+    expect tab.texts(css(".record h2")) == ["T{id + 1} from {train.mine.label}"]
+    result = if train.is_assayed {
+      levels(load.grade)
+    } else {
+      train.emptied.map(at => "Due {ticks.label(at + train.lab_delay)}")
+        else "Due {ticks.span(train.lab_delay)} after it's unloaded"
+    }
+
+    expect tab.texts(css(".grades dd")) == [levels(train.estimate), result]
+    expect tab.is_visible("Where its {format.tons(load.tons)} are")
+    var places = List<Text>()
+    if load.left > 0 { places.push("{format.tons(load.left)} on the train") }
+    for place in places_of(port, id) {
+      found = port.stock.blend(place.heap) else panic("it has ore")
+      places.push("{format.tons(place.tons)} in {place.name}")
+      places.push(levels(found, product: place.product))
+    }
+
+    expect tab.texts(css(".places li > span")) == places
+    tab.click("Close")
+  }
+}
+
+test "each of the three levels that are typed is recorded, for that train alone" {
+  set_time_limit(120s)
+  tab = open_at_bad_result()
+  tab.click("Stockpiles")
+  tab.click("Trace T4")
+  fields = ["Iron %", "Silica %", "Phosphorus %"]
+  expect fields.map(field => tab.value(field)) == ["58.65", "6.45", "0.053"]
+  for at, typed in ["60.01", "7.02", "0.093"] { tab.type(fields[at], typed) }
+  expect tab.texts(css(".places del"))[0] == "61.16 Fe 3.98 SiO₂ 0.082 P"
+
+  before = tab.texts(css("#pile-0 .layer .levels"))
+  tab.click("Record result")
+  tab.reload()
+  tab.click("Stockpiles")
+  expect tab.texts(css("#pile-0 .layer .levels"))
+    == [before[0], "60.01 Fe 7.02 SiO₂ 0.093 P", before[2], before[3]]
+
+  // Phosphorus moved most. T4 is 25.8% of the blend, so its 40 steps make 10 there.
+  tab.click("Log")
+  expect tab.texts(css(".log span"))[0]
+    == "By hand: T4 has 0.093% phosphorus, not 0.053%. That takes pile A from 0.082% to 0.092% and Indian Osprey from 0.082% to 0.092%."
 }

@@ -1,6 +1,11 @@
 // The figures here were worked out by hand from shift 1. Pile A starts with T1 (20,592 t at 64.19%
 // iron), T2 (18,713 t at 64.37%) and T4 (21,102 t at 61.53%), and T6 has 21,298 t at 57.90%.
 import test_tabs { css, open_tab, wait }
+import ../equipment { Route, Unloader }
+import ../forecast
+import ../lots
+import ../port { Port }
+import ./moments { Moment, attributes, ids, levels, open_with, shift_at }
 
 with test_tabs
 
@@ -48,4 +53,97 @@ test "a choice that would fill a cargo off grade says so" {
   tab.click("Route T7")
   expect tab.texts(css(".effect"))[0]
     == "Indian Osprey full, off grade 63.67 Fe 3.81 SiO₂ 0.100 P (misses)"
+}
+
+test "every train that's still to unload is listed in order, with its ore and what it's doing" {
+  set_time_limit(120s)
+  played = shift_at(each(Moment.all))
+  (port, tab) = (played.port, open_with(played))
+  listed = ids(port.trains.size).filter(id => port.stock.loads[id].left > 0)
+  expect attributes(tab, ".trains li", "id")
+    == listed.sorted_by(id => port.trains[id].arrives).map(id => "train-{id}")
+
+  for id in listed {
+    (train, load) = (port.trains[id], port.stock.loads[id])
+    state = status.of_train(port, port.jobs(), id)
+    doing = match state {
+      :on_its_way => "Due {ticks.label(train.arrives)}"
+      :needs_route => "Needs a route"
+      :behind_train(other) => "Waiting for T{other + 1}"
+      :behind_ship(ship) => "Waiting for {port.ships[ship].name}"
+      :pile_is_full => "Waiting for room"
+      :unloading => "{format.tons(load.left)} to go"
+      :emptied => panic("it has ore left")
+    }
+
+    expect tab.texts(css("#train-{id} .summary > *")) == [
+      "T{id + 1}",
+      if train.is_extra { "{train.mine.label} extra" } else { train.mine.label },
+      format.tons(load.tons),
+      doing,
+      train.route.map(route => "Unloader {route.unloader.number} → {format.pile(route.pile)}")
+        else levels(load.grade),
+    ]
+    expect tab.attribute(css("#train-{id} .tag"), "class")
+      == "tag mine-{train.mine.name}{if train.is_assayed { "" } else { " striped" }}"
+    expect tab.is_visible(css("#train-{id}.urgent")) == (state == :needs_route)
+    if state == :unloading {
+      bar = css("#train-{id} progress")
+      expect (tab.attribute(bar, "value"), tab.attribute(bar, "max"))
+        == (some("{load.tons - load.left}"), some("{load.tons}"))
+    }
+  }
+}
+
+test "the next train's choices are those that the port accepts, with what would come of each" {
+  set_time_limit(120s)
+  played = shift_at(each(Moment.all))
+  (port, tab) = (played.port, open_with(played))
+  train = routing.unrouted(port).first() else return
+  choices = routing.choices(port, train)
+  var effects = List<Text>()
+  for pile in equipment.piles {
+    for unloader in Unloader.all {
+      button = "Send T{train + 1} to {format.pile(pile)} by unloader {unloader.number}"
+      ahead = forecast.after(port, [:route(train, Route { unloader, pile })])
+      expect tab.is_visible(button) == (ahead is not none)
+      if ahead is some(routed) {
+        expect tab.attribute(button, "data-tip")
+          == routed.future.trains[train].emptied.map(at => "Unloaded by {ticks.label(at)}")
+      }
+    }
+
+    best = choices.filter(choice => choice.route.pile == pile).max_by(choice => choice.gain)
+    effects.push(best.map(choice => effect(port, train, choice.route)) else "No room")
+  }
+
+  expect tab.texts(css(".effect")) == effects
+  if routing.suggest(choices) is some(route) {
+    advice = "{format.pile(route.pile)} by unloader {route.unloader.number}"
+    expect tab.texts(css(".picker .hint")) == ["Suggested: {advice}."]
+    expect tab.attribute(css(".picker .primary"), "aria-label") == "Send T{train + 1} to {advice}"
+  } else {
+    expect tab.has_text(css(".picker .hint"), "No pile suits this train yet")
+  }
+}
+
+fn effect(port: Port, train: Size, route: Route) -> Text {
+  ahead = forecast.after(port, [:route(train, route)]) else panic("it was offered")
+  for id, ship in port.ships {
+    cargo = ahead.ships[id].cargo
+    if not cargo.any(lot => lot.train == train) { continue }
+    found = port.stock.blend(cargo) else panic("it has ore")
+    short = port.stock.holds[id].capacity - lots.tons(cargo)
+    verdict = if short > 0 {
+      "still {format.tons(short)} short"
+    } else if ship.product.accepts(found) {
+      "full, on grade"
+    } else {
+      "full, off grade"
+    }
+
+    return "{ship.name} {verdict} {levels(found, product: ship.product)}"
+  }
+
+  "No ship would take it"
 }
