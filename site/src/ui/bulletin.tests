@@ -1,4 +1,8 @@
 import test_tabs { css, open_tab }
+import ../costs
+import ../forecast
+import ./format
+import ./moments { Moment, open_with, shift_at }
 import ./playing { clock, open_at_bad_result, run_on }
 
 with test_tabs
@@ -54,4 +58,30 @@ test "a surprise stops the clock even if no cargo is full enough to be off grade
   for _ in 0..4 { run_on(tab) }
   expect clock(tab) == "Mon 13:00" and tab.count(css(".bulletin .grave")) == 0
   expect tab.has_text(css(".bulletin .result"), "That takes pile A from 63.31% to 62.31%.")
+}
+
+test "the first three alerts are shown and the rest are counted, under the time and the bill" {
+  set_time_limit(120s)
+  played = shift_at(each(Moment.all))
+  (port, tab) = (played.port, open_with(played))
+  raised = alerts.of(port, forecast.of(port)).map(alert => match alert {
+    :off_grade(id) => "{port.ships[id].name} is heading off grade."
+    :needs_route(id) => "T{id + 1} needs an unloader and a pile."
+    :ready(id, true) => "{port.ships[id].name} is ready to load, with every lab result in."
+    :ready(id, false) => "{port.ships[id].name} can load now, or wait for the lab."
+    :needs_ore(id) => "{port.ships[id].name} needs more ore."
+  })
+
+  expect tab.texts(css(".bulletin .item")) == raised[..min(3, raised.size)]
+  expect tab.texts(css(".bulletin .muted")).filter(line => line.starts_with("And "))
+    == if raised.size > 3 { ["And {raised.size - 3} more."] } else { [] }
+  expect tab.count(css(".bulletin .result")) == played.surprises().size
+
+  bill = costs.so_far(port)
+  amounts = [bill.ships_waiting, bill.trains_waiting, bill.extra_trains, bill.penalties]
+  [ships, trains, extras, penalties] = amounts.map(format.dollars)[..] else panic("there are four")
+  expect clock(tab) == ticks.label(port.now)
+  expect tab.texts(css(".spent strong")) == [format.dollars(amounts.sum())]
+  expect tab.attribute(css(".spent"), "data-tip")
+    == "Ships waiting {ships} · Trains waiting {trains} · Extra trains {extras} · Penalties {penalties}"
 }

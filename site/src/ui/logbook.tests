@@ -1,5 +1,7 @@
 import test_tabs { css }
+import ./moments { Moment, attributes, open_with, shift_at }
 import ./playing { open_at_bad_result, run_on }
+import ./format
 
 with test_tabs
 
@@ -26,4 +28,30 @@ test "a ship that's let sail off grade is logged so, and its penalty is charged"
 
   // T6's result has taken off another step since, so the cargo is 45 under, which is $1.90 a ton.
   expect (tab.attribute(css(".spent"), "data-tip") else "").ends_with("Penalties $150,100")
+}
+
+test "every entry has its time and names its own train or ship, and only surprises stand out" {
+  set_time_limit(120s)
+  played = shift_at(each(Moment.surprise, :sailed_off_grade))
+  (port, tab, entries) = (played.port, open_with(played), played.log.reversed())
+  tab.click("Log")
+  expect tab.texts(css(".log time")) == entries.map(entry => ticks.label(entry.at))
+  (lines, classes) = (tab.texts(css(".log span")), attributes(tab, ".log li", "class"))
+  for at, entry in entries {
+    match entry.event {
+      :emptied(train, pile) =>
+        expect lines[at] == "T{train + 1} finished unloading onto {format.pile(pile)}."
+      :anchored(ship) => expect lines[at] == "{port.ships[ship].name} dropped anchor."
+      :sailed(ship, found) => {
+        (name, iron) = (port.ships[ship].name, format.level(found.iron, :iron))
+        verdict = if port.ships[ship].product.penalty(found, 1000) == 0 { "on" } else { "off" }
+        expect lines[at] == "{name} sailed with {iron}% iron, {verdict} grade as far as was known."
+      }
+      :assayed(made) => expect lines[at].starts_with("Lab: T{made.train + 1} has ")
+      :corrected_by_hand(_) => panic("none was entered")
+    }
+
+    is_surprise = entry.event is :assayed(made) and journal.surprise(made.was, made.now) is not none
+    expect (classes[at] == "surprise") == is_surprise
+  }
 }

@@ -1,4 +1,5 @@
 import test_tabs { css, open_tab, wait }
+import ../grade { Grade }
 import ../shift { Shift }
 import ./moments { open_with }
 import ./playing { clock }
@@ -60,4 +61,39 @@ test "a shift that runs out of time isn't compared with the planner's" {
   trains = played.port.trains[5..].sum(train => 300 * (played.port.now - train.arrives))
   expect tab.texts(css("dd.yours"))
     == [1_689_800, trains, 0, 0, 1_689_800 + trains].map(amount => "You: ${amount.with_commas()}")
+}
+
+test "the report counts a cargo that's off grade, and draws each cost to scale" {
+  set_time_limit(120s)
+  played = planner.play(3)
+  bill = costs.so_far(played.port)
+  tab = open_with(played)
+  expect tab.texts(css("#report-title")) == ["4 of 5 cargoes sailed on grade"]
+  expect tab.texts(css(".report dt"))
+    == ["Ships waiting", "Trains waiting", "Extra trains", "Penalties", "Total"]
+  lines = [bill.ships_waiting, bill.trains_waiting, bill.extra_trains, bill.penalties, bill.total()]
+  expect tab.texts(css("dd.yours")) == lines.map(amount => "You: ${amount.with_commas()}")
+  expect tab.texts(css("dd.par")) == lines.map(amount => "Planner: ${amount.with_commas()}")
+  expect tab.attribute(css(".line:nth-child(5) .yours i"), "style") == "width: 70%;"
+}
+
+test "a shift that costs less than the planner's says by how much, and can be tried again" {
+  set_time_limit(120s)
+  var played = planner.play(3)
+  par = costs.so_far(played.port)
+  for id in 0..played.port.trains.size {
+    played.give(:correct(id, Grade { iron: 7000, silica: 0, phosphorus: 0 }))
+  }
+
+  tab = open_with(played)
+  expect tab.texts(css(".verdict")) == [
+    "You beat the planner by ${par.penalties.with_commas()}. Some lab results were entered by hand.",
+  ]
+  expect tab.texts(css(".line:nth-child(4) dd"))
+    == ["You: $0", "Planner: ${par.penalties.with_commas()}"]
+  expect tab.attribute(css(".line:nth-child(4) .yours i"), "style") == "width: 0%;"
+  expect tab.attribute(css(".line:nth-child(5) .par i"), "style") == "width: 70%;"
+
+  tab.click("Try this one again")
+  expect tab.texts(css("h1 small")) == ["Shift 3"] and clock(tab) == "Mon 06:00"
 }

@@ -1,4 +1,7 @@
 import test_tabs { css, open_tab }
+import ../equipment
+import ./format
+import ./moments { Moment, open_with, shift_at }
 import ./playing { open_at_bad_result }
 
 with test_tabs
@@ -37,4 +40,61 @@ test "a layer in the picture opens its train's record" {
   tab = open_tab("/")
   tab.click(css(".scene .layer[data-tip*='from T1,']"))
   expect tab.is_visible("T1 from Mt Karri")
+}
+
+test "each pile in the picture has its own tons, iron and layers, and each ship its own cargo" {
+  set_time_limit(120s)
+  played = shift_at(each(Moment.all))
+  (port, jobs, tab) = (played.port, played.port.jobs(), open_with(played))
+  expect tab.texts(css(".stockpile text")) == equipment.piles.flat_map(id => {
+    pile = port.stock.piles[id]
+    iron = port.stock.blend(pile.layers).map(found => "{format.level(found.iron, :iron)}% Fe")
+    work = match jobs[id] {
+      :idle => ""
+      :fill(_, _) => " · filling"
+      :draw(_, _) => " · drawing"
+    }
+
+    ["{equipment.letter(id)} · {format.tons(pile.tons())}", "{iron else "Empty"}{work}"]
+  })
+
+  layers = port.stock.piles.flat_map(pile => pile.layers)
+  expect tab.count(css(".stockpile .layer")) == layers.size
+  for lot in layers {
+    train = port.trains[lot.train]
+    tip = "{format.tons(lot.tons)} from T{lot.train + 1}, {train.mine.label}"
+    expect tab.count(css(".stockpile .mine-{train.mine.name}[data-tip='{tip}'] path"))
+      == if train.is_assayed { 1 } else { 2 }
+  }
+
+  expect tab.texts(css(".scene .ship text")) == port.ships.map(ship => ship.name)
+  aboard = port.stock.holds.flat_map(hold => hold.lots).map(lot => port.trains[lot.train].mine)
+  for mine in equipment.Mine.all {
+    expect tab.count(css(".scene .cargo.mine-{mine.name}")) == aboard.count(other => other == mine)
+  }
+
+  expect tab.count(css(".flow-line")) == jobs.count(job => job != :idle)
+}
+
+test "a ship is drawn at its own berth" {
+  set_time_limit(120s)
+  played = shift_at(:second_berth)
+  (port, tab) = (played.port, open_with(played))
+  ship = port.ships.first_where(each => each.berth == 1) else panic("the berth is free")
+  expect (tab.attribute(css(".scene .ship", text: ship.name), "style") else "").contains(
+    "(1104px, 284px)"
+  )
+  expect (tab.attribute(css(".flow-line.blended"), "d") else "").contains("L1092 228 ")
+}
+
+test "a train rolls into its own unloader as it's emptied, and the next stands in a siding" {
+  set_time_limit(120s)
+  tab = open_tab("/")
+
+  // T5 has tipped 16,500 t of 18,741, so it's 88% of the way along the 192 from 16.
+  style = tab.attribute(css(".scene .train", text: "T5"), "style") else ""
+  expect style.contains("(185.0") and style.contains(" 280px)")
+  expect (tab.attribute(css(".scene .train", text: "T6"), "style") else "").contains(
+    "(40px, 180px)"
+  )
 }
