@@ -22,7 +22,9 @@ pub type Move =
 // The planner has the first `opening` ticks, and then the moves are made.
 pub data Game { number: ShiftNumber, opening: u8, moves: List<Move> } where moves.size <= 10
 
-pub fn reach(game: Game) -> Shift { watch(game, (_, _) => {}) }
+pub fn reach(game: Game) -> Shift {
+  watch(game, (_, _) => {})
+}
 
 // Plays the game, and shows `look` the shift before and after each tick.
 pub fn watch<E>(game: Game, look: fn(Shift, Shift) fails E) -> Shift {

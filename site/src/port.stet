@@ -48,6 +48,18 @@ pub spec fn Port.has_sailed_full(self) -> Bool {
     and every id, ship in @ships { ship.sailed is none or @stock.holds[id].is_full() }
 }
 
+// A ship that has been told to load has a berth, and no two ships have the same one.
+pub spec fn Port.has_berths_apart(self) -> Bool {
+  every id, ship in @ships {
+    if ship.berth is some(berth) {
+      0 <= berth < equipment.berth_count
+        and every other_id, other in @ships { other_id == id or other.berth != berth }
+    } else {
+      not ship.is_cleared
+    }
+  }
+}
+
 pub fn train_name(train: Int) -> Text { "T{train + 1}" }
 
 // The lab's sample is cut as the train is emptied.
@@ -87,17 +99,18 @@ pub fn Port.fits(self, train: Size, pile: PileId) -> Bool {
 pub fn Port.jobs(self) -> List<Job> {
   claim result.size == equipment.pile_count
   claim every pile, job in result { @is_ordered(pile, job) }
+  claim @has_unloaders_apart(result)
 
   var jobs = List.filled(equipment.pile_count, Job.idle), busy = List<Unloader>()
   queue = @routed_trains_here()
   for (train, route) in queue {
-    invariant every pile, job in jobs { @is_ordered(pile, job) }
+    invariant @is_planned(jobs, busy)
 
     if @has_begun(train) { offer(edit jobs, edit busy, train, route) }
   }
 
   for id, ship in @ships {
-    invariant every pile, job in jobs { @is_ordered(pile, job) }
+    invariant @is_planned(jobs, busy)
 
     if ship.is_cleared and jobs[ship.pile] == :idle and @stock.piles[ship.pile].tons() > 0 {
       jobs[ship.pile] = :draw(id, equipment.ship_loading_rate)
@@ -105,7 +118,7 @@ pub fn Port.jobs(self) -> List<Job> {
   }
 
   for (train, route) in queue {
-    invariant every pile, job in jobs { @is_ordered(pile, job) }
+    invariant @is_planned(jobs, busy)
 
     if @fits(train, route.pile) { offer(edit jobs, edit busy, train, route) }
   }
@@ -130,8 +143,29 @@ pub spec fn Port.is_ordered(self, pile: Int, job: Job) -> Bool {
   }
 }
 
+// No unloader is filling two piles.
+spec fn Port.has_unloaders_apart(self, jobs: [Job]) -> Bool {
+  every pile, job in jobs {
+    every other_pile, other in jobs {
+      other_pile == pile or @unloader_for(job) is none or @unloader_for(job) != @unloader_for(other)
+    }
+  }
+}
+
+spec fn Port.unloader_for(self, job: Job) -> Unloader? {
+  if job is :fill(train, _) { @trains.get(train)?.route?.unloader } else { none }
+}
+
+spec fn Port.is_planned(self, jobs: [Job], busy: [Unloader]) -> Bool {
+  @has_unloaders_apart(jobs) and every pile, job in jobs {
+    @is_ordered(pile, job) and if @unloader_for(job) is some(unloader) { busy.has(unloader) }
+  }
+}
+
 fn Port.routed_trains_here(self) -> List<(Size, Route)> {
-  claim every (id, route) in result { @is_ordered(route.pile, :fill(id, route.unloader.rate)) }
+  claim every (id, route) in result {
+    @trains.get(id) is some(train) and train.route == route and train.arrives <= @now
+  }
 
   var queue = List<(Size, Route)>()
   for id, train in @trains {

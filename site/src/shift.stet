@@ -23,15 +23,35 @@ pub type Shift {
   pub readonly given: List<Given> = [],
 }
   claim every method { stock.never_back(old @port.stock, @port.stock) }
-  claim @port.has_sailed_full()
+  claim every method { keeps_its_records(old @port, @port) }
+  claim @port.has_sailed_full() and @port.has_berths_apart()
   // Each train's ore has the latest grade that's been reported for it, wherever that ore now is.
   claim @port.stock.loads.size == @port.trains.size
   claim every id, train in @port.trains {
     is_latest(@port.stock.loads[id].grade, @number, @given, id, train, @port.now)
   }
+  // No train is emptied without a sample going to the lab.
+  claim every id, load in @port.stock.loads {
+    load.left > 0 or load.tons == 0 or @port.trains[id].emptied is not none
+  }
   claim every each in @given {
     if each.order is :correct(id, _) { id < @port.trains.size }
   }
+
+// What a grade or a penalty is worked out from is never rewritten.
+spec fn keeps_its_records(before: Port, after: Port) -> Bool {
+  (every id, was in before.trains {
+    after.trains.get(id) is some(train)
+      and (train.estimate, train.lab_delay, train.is_extra)
+        == (was.estimate, was.lab_delay, was.is_extra)
+      and (was.emptied is none or train.emptied == was.emptied)
+  })
+    and every id, was in before.ships {
+      after.ships.get(id) is some(ship)
+        and ship.product == was.product
+        and (was.sailed is none or ship.sailed is not none)
+    }
+}
 
 // The latest grade is the last that was entered by hand, or else the lab's from the tick when that
 // falls due, or else the mine's estimate. Only that last is marked as an estimate.

@@ -94,12 +94,22 @@ pub fn places_of(port: Port, train: Size) -> List<Place> {
   var places = List<Place>()
   for id, pile in port.stock.piles {
     tons = lots.tons_from(pile.layers, train)
-    places.push(Place { name: "pile {equipment.letter(id)}", heap: pile.layers, tons, product: none })
+    places.push(Place {
+      name: "pile {equipment.letter(id)}",
+      heap: pile.layers,
+      tons,
+      product: none,
+    })
   }
 
   for id, ship in port.ships {
     heap = port.stock.holds[id].lots
-    places.push(Place { name: ship.name, heap, tons: lots.tons_from(heap, train), product: ship.product })
+    places.push(Place {
+      name: ship.name,
+      heap,
+      tons: lots.tons_from(heap, train),
+      product: ship.product,
+    })
   }
 
   places.filter(place => place.tons > 0)
