@@ -1,5 +1,6 @@
 import ./equipment { Mine }
 import ./helpers { add_ship, add_train, empty_port, stack }
+import ./orders
 
 fn now(port: Port) -> List<Alert> { of(port, forecast.of(port)) }
 
@@ -17,4 +18,16 @@ test "only what has arrived or gone wrong is raised, and an off-grade cargo come
   // This is a new alert, so the clock stops for someone who was waiting for the lab.
   port.record_assay(1, Mine.dingo.usual_grade())
   expect now(port).last() == Alert.ready(1, true)
+}
+
+test "a ship that has emptied its pile needs ore, and one that has sailed needs nothing" {
+  var port = empty_port()
+  stack(edit port, :dingo, 2500, 0)
+  stack(edit port, :dingo, 2500, 1)
+  add_ship(edit port, :standard, 2500, 0)
+  add_ship(edit port, :standard, 5000, 1)
+  for ship in 0..2 { orders.give(edit port, :start_loading(ship)) }
+  expect now(port) == [:off_grade(0)]
+  port.tick()
+  expect now(port) == [:needs_ore(1)]
 }

@@ -1,5 +1,6 @@
 import ./equipment { PileId }
 import ./helpers { add_ship, add_train, empty_port, run, send, stack }
+import ./moves { Game }
 import ./shift { Shift, ShiftNumber }
 
 // The pile has 20,000 t of Mt Karri, and the two trains that finish the blend come in 8 ticks.
@@ -68,4 +69,52 @@ test "if no order or grade changes, the forecast comes true" (
     expect foreseen.ships[id].penalty == costs.penalty(port, id)
     expect foreseen.ships[id].waiting_cost == costs.of_ship_waiting(ship, ship.ticks_waited)
   }
+}
+
+test "a ship waits for a later one that has already been told to load from its pile" {
+  var port = empty_port()
+  stack(edit port, :karri, 20_000, 0)
+  for _ in 0..2 { add_ship(edit port, :standard, 5000, 0) }
+  orders.give(edit port, :start_loading(1))
+  expect ship_ahead(port, 0) == 1 and not is_ready(port, 0)
+  expect of(port).ships.map(outlook => outlook.sails) == [some(port.now + 4), some(port.now + 2)]
+}
+
+test "from the middle of a game too, the forecast comes true" (game: Game) {
+  set_time_limit(120s)
+  var port = moves.reach(game).port
+  foreseen = of(port)
+  while port.now < ticks.shift_end {
+    start_ready_ships(edit port)
+    port.tick()
+  }
+
+  expect foreseen.future.stock == port.stock and foreseen.future.history == port.history
+  for id, ship in port.ships {
+    expect foreseen.ships[id].sails == ship.sailed
+    if ship.sailed is none { continue }
+    expect foreseen.ships[id].penalty == costs.penalty(port, id)
+    expect foreseen.ships[id].waiting_cost == costs.of_ship_waiting(ship, ship.ticks_waited)
+  }
+}
+
+test "a ship that's ready, and waits for the lab, pays what it was quoted" (game: Game) {
+  set_time_limit(120s)
+  _ = moves.watch(game, (_, after) => {
+    port = after.port
+    for id, ship in port.ships {
+      if not is_ready(port, id) { continue }
+      expected = of(port)
+      quote = expected.lab_wait(port, id) else continue
+      var held = copy after
+      while expected.ships[id].cargo.any(lot => not held.port.trains[lot.train].is_assayed) {
+        if held.is_over() { return }
+        held.tick()
+      }
+
+      expect held.port.now == quote.last_due
+      expect quote.cost
+        == ship.dollars_per_hour * (held.port.ships[id].ticks_waited - ship.ticks_waited) / 4
+    }
+  })
 }

@@ -50,3 +50,27 @@ test "an extra train comes in four hours, and there are only eight" {
   expect (port.trains[7].arrives, port.stock.loads[7].tons) == (port.now + 16, 12_000)
   expect give(edit port, :call_extra(:karri, :short)) fails Refusal.no_spare_train
 }
+
+test "a ship only makes room in its own pile, and only as much as that pile has" {
+  var port = empty_port()
+  stack(edit port, :karri, 10_000, 1)
+  add_ship(edit port, :standard, 80_000, 1)
+  add_ship(edit port, :standard, 80_000, 2)
+  give(edit port, :start_loading(1))
+  send(edit port, add_train(edit port, :dingo, 115_000, due: 9), :one, 1)
+  late = add_train(edit port, :dingo, 10_000, due: 9)
+  expect send(edit port, late, :one, 1) fails Refusal.no_room
+
+  give(edit port, :start_loading(0))
+  send(edit port, late, :one, 1)
+  expect send(edit port, add_train(edit port, :dingo, 1), :one, 1) fails Refusal.no_room
+}
+
+test "an extra train has its own mine's grade, and its result takes four hours" (mine: Mine) {
+  var port = empty_port()
+  give(edit port, :call_extra(mine, :short))
+  expect port.trains[0].mine == mine and port.stock.loads[0].grade == mine.usual_grade()
+  send(edit port, 0, :one, 0)
+  run(edit port, 19)
+  expect port.trains[0].lab_due() == port.now + 16
+}

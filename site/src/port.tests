@@ -1,5 +1,7 @@
 import ./helpers { add_ship, add_train, empty_port, run, send, stack }
+import ./moves { Game }
 import ./orders
+import ./lots
 
 test "a train unloads at its unloader's rate, and its sample goes to the lab" {
   var port = empty_port()
@@ -59,4 +61,51 @@ test "nothing is charged for waiting before the shift, or before arriving" {
   add_ship(edit port, :standard, 3000, 0, due: 4)
   run(edit port, 5)
   expect (port.trains[0].ticks_waited, port.ships[0].ticks_waited) == (3, 1)
+}
+
+test "the history has each pile's job at each tick, in as few spans as will do" (game: Game) {
+  set_time_limit(120s)
+  var done = List<(Tick, List<Job>)>()
+  history =
+    moves.watch(game, (before, _) => done.push((before.port.now, before.port.jobs()))).port.history
+  for (at, jobs) in done {
+    for pile, job in jobs {
+      spans = history.filter(span => span.pile == pile and span.from <= at < span.to)
+      expect spans.map(span => span.job) == if job == :idle { [] } else { [job] }
+    }
+  }
+
+  expect history.all(
+    span => not history.any(
+      next => next.job == span.job and next.pile == span.pile and next.from == span.to
+    )
+  )
+}
+
+test "a ship that stops and starts again has two spans in the history" {
+  var port = empty_port()
+  stack(edit port, :karri, 9000, 0)
+  add_ship(edit port, :standard, 9000, 0)
+  for order in [orders.Order.start_loading(0), :hold(0), :start_loading(0)] {
+    orders.give(edit port, order)
+    run(edit port, 2)
+  }
+
+  expect port.history[1..].map(span => (span.from, span.to))
+    == [(port.now - 6, port.now - 4), (port.now - 2, port.now)]
+}
+
+test "each layer gives a ship its share of every slice, to within a ton" (game: Game) {
+  set_time_limit(120s)
+  _ = moves.watch(game, (before, after) => {
+    for id, pile in before.port.stock.piles {
+      left = after.port.stock.piles[id]
+      drawn = left.sent - pile.sent
+      if drawn == 0 { continue }
+      for layer in pile.layers {
+        cut = layer.tons - lots.tons_from(left.layers, layer.train)
+        expect (cut * pile.tons() - drawn * layer.tons).abs() < pile.tons()
+      }
+    }
+  })
 }

@@ -144,8 +144,23 @@ fn check_every_proposal(game: Game, spoiled_by: Element) -> ignorable Int {
   port = played.port
   expected = forecast.of(port)
   for ship in 0..port.ships.size {
-    for proposal in for_ship(port, expected, ship) {
+    found = for_ship(port, expected, ship)
+
+    // With no timetabled train to allow for, the one that saves more comes first.
+    if expected.ships[ship].sails is not none
+        and found is [first, second]
+        and (first.sources + second.sources).all(source => source is :extra(_, _)) {
+      expect first.saving >= second.saving
+    }
+
+    for proposal in found {
       check_against_the_bill(port, ship, proposal)
+
+      // Nobody is offered a plan that loses money and still leaves a full cargo off grade.
+      if expected.ships[ship].is_off_grade() {
+        expect proposal.outlook.penalty == 0 or proposal.saving > 0
+      }
+
       count += 1
     }
   }
@@ -177,4 +192,14 @@ test "a train that has been standing in the siding isn't charged again for that"
   // spent.
   expect (best.added_waiting, best.saving) == (5000, 113_880 - 5000)
   check_against_the_bill(port, 0, best)
+}
+
+test "the warning about a later ship is given just when a timetabled train is taken and one is short" {
+  var port = spoiled()
+  add_ship(edit port, :standard, 10_000, 1, due: 200)
+  expect proposed(port).all(proposal => not proposal.takes_needed_ore)
+  add_train(edit port, :karri, 10_000, due: 20)
+  expect proposed(port)
+    .map(proposal => (proposal.sources, proposal.takes_needed_ore))
+    .has(([:timetabled(4)], true))
 }

@@ -1,4 +1,7 @@
+import ./costs
+import ./moves { Game }
 import ./planner
+import ./grade
 
 test "a shift comes back as it was, at any point" (number: ShiftNumber, length: u8) {
   set_time_limit(120s)
@@ -21,4 +24,40 @@ test "a time far in the future stops at the shift's end" {
 
 test "an order that the port would refuse spoils the save" {
   expect restore(Saved { given: [Given { at: 64, order: :start_loading(4) }] }) is none
+}
+
+test "a shift with any kind of order in it comes back as it was" (game: Game) {
+  set_time_limit(120s)
+  played = moves.reach(game)
+  expect restore(json.decode<Saved>(json.encode(save(played)))) == played
+}
+
+// Saves like this are in people's browsers. It has every kind of order, and the figures are what it
+// played back to when it was written, so this fails if the format, the timetable or the lab
+// changes.
+const old_save = `{"number":42,"now":140,"given":[`
+  + `{"at":64,"order":{"route":[5,{"unloader":"one","pile":0}]}},`
+  + `{"at":64,"order":{"route":[6,{"unloader":"one","pile":2}]}},`
+  + `{"at":64,"order":{"unroute":6}},`
+  + `{"at":64,"order":{"call_extra":["karri","short"]}},`
+  + `{"at":64,"order":{"route":[22,{"unloader":"two","pile":1}]}},`
+  + `{"at":100,"order":{"choose_pile":[0,1]}},`
+  + `{"at":100,"order":{"start_loading":0}},`
+  + `{"at":104,"order":{"hold":0}},`
+  + `{"at":104,"order":{"choose_pile":[0,0]}},`
+  + `{"at":104,"order":{"start_loading":0}},`
+  + `{"at":104,"order":{"correct":[2,{"iron":5900,"silica":410,"phosphorus":77}]}}]}`
+
+test "an old save still plays back to the same port" {
+  port = (restore(json.decode<Saved>(old_save)) else panic("it was refused")).port
+  expect port.stock.piles.map(pile => pile.tons()) == [31_244, 16_903, 0, 0]
+  expect (port.ships[0].name, port.ships[0].sailed) == ("Bohai Spirit", some(133))
+  expect port.stock.blend(port.stock.holds[0].lots)
+    == grade.Grade { iron: 6161, silica: 397, phosphorus: 91 }
+  expect costs.so_far(port) == costs.Bill {
+    ships_waiting: 42_400,
+    trains_waiting: 60_000,
+    extra_trains: 18_000,
+    penalties: 89_100,
+  }
 }
