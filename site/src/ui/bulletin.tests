@@ -85,3 +85,15 @@ test "the first three alerts are shown and the rest are counted, under the time 
   expect tab.attribute(css(".spent"), "data-tip")
     == "Ships waiting {ships} · Trains waiting {trains} · Extra trains {extras} · Penalties {penalties}"
 }
+
+test "an alert about a ship leads to that ship's card" {
+  set_time_limit(120s)
+  played = shift_at(:sailed_off_grade)
+  tab = open_with(played)
+  alert =
+    alerts.of(played.port, forecast.of(played.port)).first_where(each => each is :needs_ore(_))
+  some(:needs_ore(ship)) = alert else panic("no ship needs ore")
+  tab.click("Log")
+  tab.click("{played.port.ships[ship].name} needs more ore.")
+  expect ship > 0 and tab.is_focused(css("#ship-{ship}"))
+}

@@ -2,7 +2,7 @@ import test_tabs { css, open_tab }
 import ../costs
 import ../forecast
 import ../port { Port }
-import ./moments { Moment, levels, open_with, readings, shift_at }
+import ./moments { Moment, levels, open_with, orders_since, readings, shift_at }
 import ./playing { clock, open_at_bad_result, run_on }
 
 with test_tabs
@@ -88,6 +88,13 @@ test "every offer is shown with its own trains, grade and sums" {
         .filter_map(offer => offer.outlook.grade)
         .map(found => levels(found, product: ship.product))
     expect tab.texts(css("#ship-{id} .sums")) == offers.map(offer => sums(offer, is_off_grade))
+    heading = if is_off_grade { "Corrective trains" } else { "To finish the cargo" }
+    expect tab.texts(css("#ship-{id} h4")) == if offers.is_empty() { [] } else { [heading] }
+
+    // Only the first offer is urged, and only if it pays.
+    is_urged = is_off_grade and offers.first() is some(best) and best.saving > 0
+    expect tab.count(css("#ship-{id} .offer .primary")) == if is_urged { 1 } else { 0 }
+    expect tab.is_visible(css("#ship-{id} h4 + .offer .primary")) == is_urged
     expect tab.is_visible(css("#ship-{id} .no-help"))
       == (is_off_grade and offers.is_empty() and ship.sailed is none)
   }
@@ -102,6 +109,7 @@ test "each offer's button sends that offer, and its fees go on the bill" {
   offer = proposals.for_ship(port, expected, ship)[each(0, 1)]
   tab = open_with(played)
   tab.click("Send {trains_in(port, offer)} for {port.ships[ship].name}")
+  expect orders_since(played, tab) == offer.orders
   expect tab.texts(css(".spent strong"))
     == [format.dollars(costs.so_far(port).total() + offer.fees)]
   found = offer.outlook.grade else panic("no cargo")

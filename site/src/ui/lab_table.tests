@@ -60,3 +60,16 @@ test "every train has a row, with its own result and places" {
     ]
   })
 }
+
+test "each element's heading sorts the trains by that element" {
+  set_time_limit(120s)
+  played = shift_at(:sailed_off_grade)
+  (loads, tab) = (played.port.stock.loads, open_with(played))
+  tab.click("Lab")
+  for element in Element.all {
+    tab.click(css("th button", text: "{element.symbol} %"))
+    shown = tab.texts(css("tbody .tag")).filter_map(tag => tag[1..].to_int())
+    expect shown.map(number => loads[number - 1].grade.level(element))
+      == loads.map(load => load.grade.level(element)).sorted()
+  }
+}

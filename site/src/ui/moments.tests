@@ -7,13 +7,14 @@ import ../forecast
 import ../grade { Grade }
 import ../lots { Lot }
 import ../moves { Game, Move }
+import ../orders { Order }
 import ../port { Port }
 import ../proposals
-import ../saving
+import ../saving { Saved }
 import ../shift { Shift, ShiftNumber }
 import ../status
 
-// Each is named for one thing that the others lack.
+// Each is named for what it was chosen for.
 pub type Moment =
   | second_berth
   | crowded_sidings
@@ -23,6 +24,7 @@ pub type Moment =
   | locked_out
   | surprise
   | no_pile_suits
+  | unloader_changes_cargo
 
 pub fn shift_at(moment: Moment) -> Shift {
   match moment {
@@ -44,6 +46,10 @@ pub fn shift_at(moment: Moment) -> Shift {
     :no_pile_suits => play(60, 13, [
       :extra(:dingo, :full), :wait(23), :spoil(1, :iron), :follow_advice(19), :load(0),
     ])
+    :unloader_changes_cargo => play(20, 108, [
+      :wait(23), :choose_pile(1, 1), :extra(:karri, :medium), :hold(0), :follow_advice(20),
+      :extra(:karri, :medium),
+    ])
   }
 }
 
@@ -56,6 +62,12 @@ pub fn open_with(played: Shift) -> BrowserTab {
   tab.store(:local, "shift", json.encode(saving.save(played)))
   tab.visit("/")
   tab
+}
+
+// The orders that the page has saved, after those that the shift already had.
+pub fn orders_since(played: Shift, tab: BrowserTab) -> List<Order> {
+  saved = json.decode<Saved>(tab.stored(:local, "shift") else "")
+  saved.given[played.given.size..].map(given => given.order)
 }
 
 pub fn ids(count: Size) -> List<Size> { List.filled_by(count, id => id) }

@@ -58,3 +58,12 @@ test "every pile has its own layers, blend and work, and the tally adds up" {
     })
   }
 }
+
+test "a pile's bands are as wide as their share of a full pile" {
+  set_time_limit(120s)
+  tab = open_tab("/")
+  tab.click("Stockpiles")
+
+  // T1 has 20,592 t of the 125,000.
+  expect (tab.attribute(css("#pile-0 .bands span", text: "T1"), "style") else "").contains("16.5%")
+}

@@ -57,6 +57,10 @@ test "a shift that runs out of time isn't compared with the planner's" {
   expect tab.texts(css("#report-title")) == ["0 of 5 cargoes sailed on grade"]
   expect tab.texts(css(".verdict")) == ["Time ran out with 5 ships still to load."]
 
+  par = costs.so_far(planner.play(1).port)
+  lines = [par.ships_waiting, par.trains_waiting, par.extra_trains, par.penalties, par.total()]
+  expect tab.texts(css("dd.par")) == lines.map(amount => "Planner: ${amount.with_commas()}")
+
   // The ships waited 564, 506, 474, 394 and 360 ticks, at $600, $700, $900, $900 and $600 a tick.
   trains = played.port.trains[5..].sum(train => 300 * (played.port.now - train.arrives))
   expect tab.texts(css("dd.yours"))

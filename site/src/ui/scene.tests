@@ -30,6 +30,9 @@ test "a gauge's dot is on the right of its limit when that's met, and on the lef
   set_time_limit(120s)
   tab = open_tab("/")
 
+  // The iron is 171 steps inside, which is past the end of its gauge.
+  expect (tab.attribute(css("#ship-0 .gauge:nth-child(1) i"), "style") else "").contains("98%")
+
   // The silica is 31 steps inside, on a gauge that reaches 120. The phosphorus is 5 over, of 20.
   expect (tab.attribute(css("#ship-0 .gauge:nth-child(2) i"), "style") else "").contains("62.9")
   expect (tab.attribute(css("#ship-0 .gauge:nth-child(3) i"), "style") else "").contains("37.5%")
@@ -97,4 +100,13 @@ test "a train rolls into its own unloader as it's emptied, and the next stands i
   expect (tab.attribute(css(".scene .train", text: "T6"), "style") else "").contains(
     "(40px, 180px)"
   )
+}
+
+test "a mound's area is in proportion to the tons under it" {
+  set_time_limit(120s)
+  tab = open_tab("/")
+
+  // T4 tops pile A off at 60,407 t of 125,000, and the root of that share is 0.695.
+  top = css(".scene .layer[data-tip*='from T4,']")
+  expect (tab.attribute(top, "style") else "").contains("scale(0.695")
 }

@@ -1,6 +1,6 @@
 // Shift 1's first ship is Indian Osprey, which is due at 09:00 for 79,000 t from pile A.
 import test_tabs { css, open_tab, wait }
-import ./moments { Moment, attributes, levels, open_with, readings, shift_at }
+import ./moments { Moment, attributes, levels, open_with, orders_since, readings, shift_at }
 import ./playing { open_at_bad_result }
 
 with test_tabs
@@ -220,4 +220,17 @@ test "a ship that's told to stop takes no more ore" {
   wait(850ms)
   expect tab.texts(css("#ship-0 .state")) == ["Ready to load · 40,000 t aboard"]
   expect tab.texts(css("#ship-0 .waiting dd"))[1] == "$1,200"
+}
+
+test "a card's buttons give orders for its own ship" {
+  set_time_limit(120s)
+  played = shift_at(:second_berth)
+  id = played.port.ships.find_where(ship => ship.berth == 1) else panic("the berth is free")
+  expect id > 0
+  (name, tab) = (played.port.ships[id].name, open_with(played))
+  for button in ["Stop loading {name}", "Load {name} from pile C", "Start loading {name}"] {
+    tab.click(button)
+  }
+
+  expect orders_since(played, tab) == [:hold(id), :choose_pile(id, 2), :start_loading(id)]
 }

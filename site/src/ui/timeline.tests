@@ -9,6 +9,7 @@ test "the timeline has what was done, and what the routes will lead to" {
   tab = open_tab("/")
   tab.click("Timeline")
   expect tab.texts(css("[aria-label='Pile A'] .bar")) == ["T1", "T2", "T4"]
+  expect tab.texts(css("[aria-label='Pile A'] .mine-karri")) == ["T1", "T2"]
 
   tab.click("Send T6 to pile A by unloader 1")
   expect tab.texts(css("[aria-label='Pile A'] .bar")) == ["T1", "T2", "T4", "T6", "Indian Osprey"]

@@ -3,8 +3,10 @@
 import test_tabs { css, open_tab, wait }
 import ../equipment { Route, Unloader }
 import ../forecast
+import ../grade { Grade }
 import ../lots
 import ../port { Port }
+import ../shift { Shift }
 import ./moments { Moment, attributes, ids, levels, open_with, shift_at }
 
 with test_tabs
@@ -121,6 +123,7 @@ test "the next train's choices are those that the port accepts, with what would 
   if routing.suggest(choices) is some(route) {
     advice = "{format.pile(route.pile)} by unloader {route.unloader.number}"
     expect tab.texts(css(".picker .hint")) == ["Suggested: {advice}."]
+    expect tab.texts(css(".picker .suggested > b")) == [equipment.letter(route.pile)]
     expect tab.attribute(css(".picker .primary"), "aria-label") == "Send T{train + 1} to {advice}"
   } else {
     expect tab.has_text(css(".picker .hint"), "No pile suits this train yet")
@@ -146,4 +149,21 @@ fn effect(port: Port, train: Size, route: Route) -> Text {
   }
 
   "No ship would take it"
+}
+
+test "a train that has a route shows that one as pressed, and not the one that's suggested" {
+  tab = open_tab("/")
+  pressed = css(".picker [aria-pressed='true']")
+  expect tab.count(pressed) == 0
+  tab.click("Send T6 to pile D by unloader 2")
+  tab.click("Route T6")
+  expect tab.attribute(pressed, "aria-label") == "Send T6 to pile D by unloader 2"
+}
+
+test "a train that's corrected before it comes is listed with its new grade" {
+  set_time_limit(120s)
+  var played = Shift(1)
+  played.give(:correct(6, Grade { iron: 6001, silica: 702, phosphorus: 93 }))
+  tab = open_with(played)
+  expect tab.texts(css("#train-6 .grade")) == ["60.01 Fe 7.02 SiO₂ 0.093 P"]
 }
