@@ -234,3 +234,10 @@ test "a card's buttons give orders for its own ship" {
 
   expect orders_since(played, tab) == [:hold(id), :choose_pile(id, 2), :start_loading(id)]
 }
+
+test "only the level that misses its limit is marked, on a gauge and on one line" {
+  tab = open_tab("/")
+  expect tab.texts(css("#ship-0 .gauge.miss strong")) == ["0.095% (misses)"]
+  tab.click("Route T7")
+  expect tab.texts(css(".effect .miss"))[0] == "0.100 P (misses)"
+}
