@@ -104,20 +104,17 @@ pub fn Port.jobs(self) -> List<Job> {
   var jobs = List.filled(equipment.pile_count, Job.idle), busy = List<Unloader>()
   queue = @routed_trains_here()
   for (train, route) in queue {
-    invariant @is_planned(jobs, busy)
-
     if @has_begun(train) { offer(edit jobs, edit busy, train, route) }
   }
 
   for id, ship in @ships {
-    invariant @is_planned(jobs, busy)
-
     if ship.is_cleared and jobs[ship.pile] == :idle and @stock.piles[ship.pile].tons() > 0 {
       jobs[ship.pile] = :draw(id, equipment.ship_loading_rate)
     }
   }
 
   for (train, route) in queue {
+    // The jobs so far were all ordered, and `busy` has each unloader that they use.
     invariant @is_planned(jobs, busy)
 
     if @fits(train, route.pile) { offer(edit jobs, edit busy, train, route) }
