@@ -182,9 +182,13 @@ fn offer(edit jobs: List<Job>, edit busy: List<Unloader>, train: Size, route: Ro
   busy.push(route.unloader)
 }
 
-pub fn is_unloading(jobs: [Job], train: Size) -> Bool { jobs.any(job => job.tips(train)) }
+pub fn is_unloading(jobs: [Job], train: Size) -> Bool {
+  jobs.any(job => job is :fill(id, _) and id == train)
+}
 
-pub fn is_loading(jobs: [Job], ship: Size) -> Bool { jobs.any(job => job.loads(ship)) }
+pub fn is_loading(jobs: [Job], ship: Size) -> Bool {
+  jobs.any(job => job is :draw(id, _) and id == ship)
+}
 
 // Runs the port for a quarter of an hour.
 pub fn Port.tick(edit self) {

@@ -79,8 +79,8 @@ pub spec fn is_kept(before: Hold, after: Hold) -> Bool {
 
 pub spec fn Hold.is_full(self) -> Bool { lots.weight(@lots) == @capacity }
 
-pub fn Job.tips(self, train: Int) -> Bool { self is :fill(id, _) and id == train }
-pub fn Job.loads(self, ship: Int) -> Bool { self is :draw(id, _) and id == ship }
+spec fn Job.tips(self, train: Int) -> Bool { self is :fill(id, _) and id == train }
+spec fn Job.loads(self, ship: Int) -> Bool { self is :draw(id, _) and id == ship }
 
 // No train is at two piles, and nor is any ship.
 pub spec fn are_apart(jobs: [Job]) -> Bool {

@@ -155,8 +155,9 @@ test "every card has the cost of its own ship's waiting, and of waiting for the 
     due = pending.filter_map(lot => expected.future.trains[lot.train].lab_due()).max() else 0
     percent = (100 * pending.sum(lot => lot.tons)).ceil_div(cargo.sum(lot => lot.tons))
     var note = "{percent}% of the ore is an estimate until {ticks.label(due)}."
-    next_draw =
-      expected.future.history.first_where(span => span.job.loads(id) and span.to > port.now)
+    next_draw = expected.future.history.first_where(
+      span => span.job is :draw(drawer, _) and drawer == id and span.to > port.now
+    )
     if later.sailed is not none and next_draw is some(span) and max(span.from, port.now) < due {
       cost = rate * (due - max(span.from, port.now)) / 4
       note += " Waiting for the lab would add {format.dollars(cost)}."

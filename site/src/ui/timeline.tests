@@ -46,7 +46,9 @@ test "each lane has its own pile's or ship's work, past and to come" {
 
   for id, ship in future.ships {
     spans = future.history.filter(
-      span => span.job.loads(id) and tip("", span.from, span.to, now) is not none
+      span => span.job is :draw(drawer, _)
+        and drawer == id
+        and tip("", span.from, span.to, now) is not none
     )
     stay = tip("In port", ship.arrives, ship.sailed else now + 999, now)
     expect attributes(tab, ".lane[aria-label='{ship.name}'] .bar", "data-tip")
