@@ -16,27 +16,33 @@ You're the controller of an iron ore port for one shift. Trains come from three 
 Click a layer, or a train in the Lab tab, to trace its ore or to enter a result by hand. At the end, your costs are set beside those of a planner that just takes the page's advice. You can also let it drive, and watch. The shift is saved in the browser, and a shift's number always gives the same trains, ships and results.
 
 ## The rules
-These are **proved**, for every input, of calls that return:
-- **Whole tons are conserved.** Every ton that has left a train is in a pile or a ship, train by train, and there's no other ore in either. No pile or ship is overfilled, and no order moves ore.
-- **A pile is never filled and drawn from at once.** In any tick of the clock, which is a quarter of an hour, each pile only takes ore in or only gives it out.
+These are **proved**, for every input, of calls that return. They hold of the shift that the page and the planner play, and not only of the ledger under it. Where a proof stops short, that's said.
+- **Whole tons are conserved.** Every ton that has left a train is in a pile or a ship, train by train, and there's no other ore in either. No pile or ship is overfilled.
+- **Ore only goes from a train to a pile to a ship, and stays in that ship.** In a tick, a pile gains just what one train loses, or one ship gains just what the pile loses, or the pile is left alone. That train has arrived and was routed there, or that ship was told to load from there, and as much moves as the rate and the room allow. Whose turn it is, and that anyone gets a turn, are only tested.
+- **A pile is never filled and drawn from at once.** In any tick of the clock, which is a quarter of an hour, each pile only takes ore in or only gives it out. No unloader fills two piles at once, and no two ships have one berth.
 - **Blends are weighted by tonnage.** The grade of a pile or a cargo is the weighted mean of its trains' grades. It's rounded against the seller, iron down and impurities up, so rounding never passes a cargo that misses its limits, or fails one that meets them.
-- **A lab correction reaches every pile and cargo** that has the train's ore. What each holds of an element changes by just its tons from that train, times the correction. No ore moves, and no other train's grade changes.
-- **A penalty** is zero just when a cargo is on grade, and is never higher for better ore.
-- **An order that the port refuses** leaves the port as it was.
+- **A lab correction reaches every pile and cargo** that has the train's ore, even at sea. At every moment of a shift, a train's grade is the last that was entered by hand, or else the lab's from the tick when that falls due, or else the mine's estimate. When a result is recorded, what each pile or cargo holds of an element changes by just its tons from that train, times the correction. No ore moves, and no other train's grade changes. What the lab finds, what the log says of it, and that a shift doesn't end before it's in, are only tested.
+- **A penalty is for the ore that's in the cargo.** A ship only sails full. The bill's penalties are the contracts' charges for what's in the holds of the ships that have sailed, at the latest grades, and the forecast gives those ships' cards the same figures. A charge is zero just when a cargo is on grade, is otherwise at least $1 a ton, and is never higher for better ore. The rest of the bill is only tested.
+- **An expected cargo** has all that's aboard already, and its grade is the blend of its ore. Once it's complete, its penalty is the charge for that ore. That the ship goes on to get that cargo is only tested.
+- **An order that's refused** leaves the whole shift as it was, and orders that are given together, as a proposal's are, are all carried out or none is. No order moves ore or the clock, or changes a train or a ship that it doesn't name. Which orders are refused is only tested.
 
-These are **only tested**:
-- Ore moves when, where and as fast as it was ordered to. A ship's slice has each layer in proportion.
-- An unloader, a pile or a berth serves one train or ship at a time, and a train that has begun isn't interrupted.
-- The lab's result is recorded for the right train at the right time, and the bill adds up.
-- If no order or grade changes, the forecast comes true, and a corrective train does what it was said to. The search for one isn't exhaustive. It tries plans of one train or two.
+These are **only tested**. "Generated games" are shifts that are played by a mix of the planner and random orders.
+- A train that has begun isn't interrupted, a ship comes before a train, and trains go in the order that they arrived. In generated games, a ship's slice has each layer in proportion, to within a ton.
+- In generated games, the bill, the log and the timeline's history are what someone would write down who watched each tick.
+- If no order or grade changes, the forecast comes true, and a ship that's ready and waits for the lab pays what it was quoted.
+- A corrective train does what it was said to. In generated games, each proposal is played out, both taken and turned down, and its cargo, fees, added waiting and saving are set beside the two bills. The search for one isn't exhaustive. It tries plans of one train or two.
 - The planner loads every ship, even when it takes over from random orders.
-- Saving, Undo, two tabs at once, and the figures and drawings on the page. No claim covers a view.
+- Saving, Undo and two tabs at once. One old save is kept, and has to play back as it did.
+- The page. No claim covers a view. The figures on the cards, lists, tables and timeline are read back at nine moments from the middle of shifts (site/src/ui/moments.tests), and those in the dialogs and the report at one or a few. Positions, sizes and colors are only spot-checked.
+
+These are **checked at run time**, by a panic that ends just that event: that the port accepts the orders which the forecast and the planner have chosen, that a waiting train has a reason to wait, and any index or sum that the compiler couldn't prove safe. Nothing proves that a call ends, or never panics.
 
 ## What was decided where the brief is silent
 - A ship takes a slice through every layer of its pile, as a reclaimer does, so a bad layer can be diluted but not skipped.
 - A ship only starts when it's told to. The forecast supposes that it starts as soon as its pile has enough, and every train that's routed there is in.
 - A ship that has been told to load comes before a train that's waiting for the same pile.
 - A penalty falls due when the ship sails, and a later result can still change it.
+- A proposal's added waiting runs from now, so what a train has already waited isn't counted again. It leaves out a ship or a train with no end in sight, and the saving counts the penalty of every cargo that would be complete, even if its ship is stuck behind another.
 - The lab reports once on a train. A result that's entered by hand takes its place, can be changed again, and is noted in the report.
 - There are eight extra trains to a shift. Each takes four hours to come, and its grade is never far from its estimate.
 - Undo only goes back to the last tick, since otherwise it would show the lab's results early.
@@ -55,6 +61,6 @@ The rules are in site/src, in files that have no vars or views, and the page is 
 | forecast, routing, proposals, planner | Looking ahead. The advice is given only the port, which has no unreported results |
 | status, alerts | What each train and ship is waiting for |
 
-A shift is saved as its number and its orders, so a change to the timetable, the lab or the rates changes how old saves play back.
+A shift is saved as its number and its orders, so a change to the timetable, the lab or the rates changes how old saves play back. A test in saving.tests notices most such changes.
 
 The page uses Stet's look, icons, dialog, tabs, toasts, tooltips, shortcuts, extra/data_table and extra/undo. It leaves extra/sortable, since trains are served in the order that they arrive, and a route is two choices and not a place in a list. The lab's results are a data table. The short lists in the cards, the help and the report aren't, since their order is fixed and they have bars and buttons in place of columns.
