@@ -203,3 +203,21 @@ test "the warning about a later ship is given just when a timetabled train is ta
     .map(proposal => (proposal.sources, proposal.takes_needed_ore))
     .has(([:timetabled(4)], true))
 }
+
+test "a cargo is offered a corrective train while another ship has its pile" {
+  var port = spoiled()
+  add_ship(edit port, :low_phos, 2000, 0)
+  orders.give(edit port, :start_loading(1))
+  best = proposed(port).first() else panic("nothing was offered")
+  expect best.saving > 0 and best.outlook.penalty == 0
+  check_against_the_bill(port, 0, best)
+}
+
+test "one train is offered when there's no time left for the two that would do better" {
+  var port = spoiled()
+  port.record_assay(0, Grade { ..Mine.wattle.usual_grade(), iron: 4800 })
+  port.now = ticks.shift_end - 57
+  best = proposed(port).first() else panic("nothing was offered")
+  expect best.sources == [:extra(:karri, :full)] and best.saving > 0
+  check_against_the_bill(port, 0, best)
+}
