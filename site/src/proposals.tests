@@ -221,3 +221,32 @@ test "one train is offered when there's no time left for the two that would do b
   expect best.sources == [:extra(:karri, :full)] and best.saving > 0
   check_against_the_bill(port, 0, best)
 }
+
+type Shortfall = Int where 3 <= it <= 12
+type TicksLeft = Int where 50 <= it <= 80
+type Neighbor = absent | waiting | loading
+
+// Someone who's offered nothing that pays will take the penalty.
+test "if the bill would be lower for one extra train, something that pays is offered" (
+  points_low: Shortfall,
+  ticks_left: TicksLeft,
+  neighbor: Neighbor,
+) {
+  set_time_limit(120s)
+  var port = spoiled()
+  port.record_assay(0, Grade { ..Mine.wattle.usual_grade(), iron: 5800 - 100 * points_low })
+  port.now = ticks.shift_end - ticks_left
+  if neighbor != :absent { add_ship(edit port, :low_phos, 2000, 0) }
+  if neighbor == :loading { orders.give(edit port, :start_loading(1)) }
+
+  declined = costs.so_far(played_out(port, [])).total()
+  is_offered = proposed(port).any(proposal => proposal.saving > 0)
+  for mine in Mine.all {
+    for consist in Consist.all {
+      route = Route { unloader: :one, pile: 0 }
+      taken = played_out(port, [:call_extra(mine, consist), :route(4, route)])
+      if taken.ships.any(ship => ship.sailed is none) { continue }
+      expect is_offered or costs.so_far(taken).total() >= declined
+    }
+  }
+}
