@@ -39,6 +39,13 @@ pub fn for_ship(port: Port, expected: Forecast, ship: Size) -> List<Proposal> {
   var found =
     likely_plans(port, expected, ship).filter_map(plan => best_way(port, expected, ship, plan))
   found.retain(proposal => is_worth_showing(port, expected.ships[ship], proposal))
+
+  // The quick sum knows nothing of other ships or of the shift's end, so it can miss a train that
+  // pays. Each extra train is tried before anyone is left to take a penalty.
+  if expected.ships[ship].is_off_grade() and found.all(proposal => proposal.saving <= 0) {
+    found.append(extras_that_pay(port, expected, ship))
+  }
+
   found.sort_by(proposal => cost(port, expected, ship, proposal))
   best = found.first() else return []
 
@@ -52,9 +59,18 @@ pub fn for_ship(port: Port, expected: Forecast, ship: Size) -> List<Proposal> {
 
 fn needs_help(port: Port, expected: Forecast, id: Size) -> Bool {
   ship = port.ships[id]
-  if ship.sailed is not none or forecast.ship_ahead(port, id) is not none { return false }
-  expected.ships[id].is_off_grade()
-    or (expected.ships[id].tons_short > 0 and ship.arrives <= port.now + notice)
+  if ship.sailed is not none { return false }
+  if expected.ships[id].is_off_grade() { return true }
+  expected.ships[id].tons_short > 0
+    and ship.arrives <= port.now + notice
+    and forecast.ship_ahead(port, id) is none
+}
+
+fn extras_that_pay(port: Port, expected: Forecast, ship: Size) -> List<Proposal> {
+  all_plans(port)
+    .filter(plan => plan is [:extra(_, _)])
+    .filter_map(plan => best_way(port, expected, ship, plan))
+    .filter(proposal => proposal.outlook.sails is not none and proposal.saving > 0)
 }
 
 fn is_worth_showing(port: Port, before: Outlook, proposal: Proposal) -> Bool {
