@@ -1,7 +1,7 @@
 // Shift 1's first ship is Indian Osprey, which is due at 09:00 for 79,000 t from pile A.
 import test_tabs { css, open_tab, wait }
 import ./moments { Moment, attributes, levels, open_with, orders_since, readings, shift_at }
-import ./playing { open_at_bad_result }
+import ./playing { open_at_bad_result, run_on }
 
 with test_tabs
 
@@ -241,4 +241,19 @@ test "only the level that misses its limit is marked, on a gauge and on one line
   expect tab.texts(css("#ship-0 .gauge.miss strong")) == ["0.095% (misses)"]
   tab.click("Route T7")
   expect tab.texts(css(".effect .miss"))[0] == "0.100 P (misses)"
+}
+
+test "a ship isn't given a price for stopping for the lab, if that would let a train onto its pile" {
+  set_time_limit(120s)
+  tab = open_tab("/")
+  tab.click("Send T6 to pile A by unloader 1")
+  run_on(tab)
+  tab.click("Start loading Indian Osprey")
+  estimate = "52% of the ore is an estimate until Mon 14:15."
+  expect tab.texts(css("#ship-0 .lab")) == ["{estimate} Waiting for the lab would add $12,600."]
+
+  // T7 comes at 10:15, and only stays out of the cargo while the ship keeps drawing.
+  tab.click("Send T7 to pile A by unloader 1")
+  expect tab.texts(css("#ship-0 .lab"))
+    == ["{estimate} Stopping for the lab would give up pile A, which could change this cargo."]
 }
