@@ -1,4 +1,4 @@
-import ./equipment { PileId }
+import ./equipment { Mine, PileId }
 import ./helpers { add_ship, add_train, empty_port, run, send, stack }
 import ./moves { Game }
 import ./shift { Shift, ShiftNumber }
@@ -117,4 +117,36 @@ test "a ship that's ready, and waits for the lab, pays what it was quoted" (game
         == ship.dollars_per_hour * (held.port.ships[id].ticks_waited - ship.ticks_waited) / 4
     }
   })
+}
+
+type Due = Int where 0 <= it <= 40
+type Start = Int where 0 <= it < 12
+type Rival = train(Due) | ship | nobody
+
+test "a ship that's loading, and stops for the lab, gets the cargo and the price that were quoted" (
+  rival: Rival,
+  loaded_for: Start,
+) {
+  var port = empty_port()
+  for mine in [Mine.karri, :dingo] { stack(edit port, mine, 20_000, 1) }
+  add_ship(edit port, :standard, 30_000, 1)
+  orders.give(edit port, :start_loading(0))
+  run(edit port, loaded_for)
+  match rival {
+    :train(due) => send(edit port, add_train(edit port, :wattle, 20_000, due: due), :one, 1)
+    :ship => {
+      add_ship(edit port, :standard, 30_000, 1)
+      orders.give(edit port, :start_loading(1))
+    }
+    :nobody => {}
+  }
+
+  expected = of(port)
+  quote = expected.lab_wait(port, 0) else panic("nothing has been assayed")
+  orders.give(edit port, :hold(0))
+  while port.now < quote.last_due { port.tick() }
+  orders.give(edit port, :start_loading(0))
+  outcome = of(port).ships[0]
+  expect outcome.cargo == expected.ships[0].cargo
+  expect quote.cost == outcome.waiting_cost - expected.ships[0].waiting_cost
 }
