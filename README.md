@@ -29,7 +29,7 @@ These are **proved**, for every input, of calls that return. They hold of the sh
 These are **only tested**. "Generated games" are shifts that are played by a mix of the planner and random orders.
 - A train that has begun isn't interrupted, a ship comes before a train, and trains go in the order that they arrived. In generated games, a ship's slice has each layer in proportion, to within a ton.
 - In generated games, the bill, the log and the timeline's history are what someone would write down who watched each tick.
-- If no order or grade changes, the forecast comes true, and a ship that's ready and waits for the lab pays what it was quoted.
+- If no order or grade changes, the forecast comes true, and a ship that's ready or loading, and waits for the lab, pays what it was quoted if it can still have a berth. A loading ship is given a warning in place of a price, if stopping would let a train or another ship at its pile.
 - A corrective train does what it was said to. In generated games, each proposal is played out, both taken and turned down, and its cargo, fees, added waiting and saving are set beside the two bills. The search for one isn't exhaustive. It tries a few likely plans of one train or two, and if none of those pays, every single extra train.
 - The planner loads every ship, even when it takes over from random orders.
 - Saving, Undo and two tabs at once. One old save is kept, and has to play back as it did.

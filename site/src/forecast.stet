@@ -165,7 +165,8 @@ fn outlook(port: Port, future: Port, id: Size, cargo: [Lot]) -> Outlook {
 }
 
 // The part of a cargo that the lab hasn't reported on, and what it would cost to wait until it has.
-pub data LabWait { trains: List<Size>, tons: Int, last_due: Tick, cost: Int }
+// There's no cost to give if the ship would lose its pile meanwhile, since that changes the cargo.
+pub data LabWait { trains: List<Size>, tons: Int, last_due: Tick, cost: Int? }
 
 pub fn Forecast.lab_wait(self, port: Port, id: Size) -> LabWait? {
   expected = @ships[id]
@@ -179,6 +180,14 @@ pub fn Forecast.lab_wait(self, port: Port, id: Size) -> LabWait? {
     trains: pending.map(lot => lot.train).sorted(),
     tons: lots.tons(pending),
     last_due,
-    cost,
+    cost: if cost > 0 and would_lose_pile(port, id, last_due) { none } else { cost },
   }
+}
+
+// Whether a train or another ship could get the pile, if this ship stopped loading until then.
+fn would_lose_pile(port: Port, id: Size, until: Tick) -> Bool {
+  if not port.ships[id].is_cleared { return false }
+  ship_ahead(port, id) is not none
+    or awaited_trains(port, id)
+      .any(train => not port.has_begun(train) and port.trains[train].arrives < until)
 }

@@ -144,7 +144,12 @@ test "a ship that's loading, and stops for the lab, gets the cargo and the price
   expected = of(port)
   quote = expected.lab_wait(port, 0) else panic("nothing has been assayed")
   orders.give(edit port, :hold(0))
+  untouched = copy port.stock.piles[1]
   while port.now < quote.last_due { port.tick() }
+
+  // There's no price just when someone else does get the pile.
+  expect (quote.cost is none) == (port.stock.piles[1] != untouched)
+  if quote.cost is none { return }
   orders.give(edit port, :start_loading(0))
   outcome = of(port).ships[0]
   expect outcome.cargo == expected.ships[0].cargo

@@ -145,8 +145,12 @@ view LabNote(id: Size) {
     percent = (100 * wait.tons).ceil_div(console.expected.ships[id].cargo.sum(lot => lot.tons))
     <p class="note lab">
       "{percent}% of the ore is an estimate until {ticks.label(wait.last_due)}."
-      if wait.cost > 0 and @ship.sailed is none and console.expected.ships[id].sails is not none {
-        " Waiting for the lab would add {format.dollars(wait.cost)}."
+      if @ship.sailed is none and console.expected.ships[id].sails is not none {
+        if wait.cost is some(cost) {
+          if cost > 0 { " Waiting for the lab would add {format.dollars(cost)}." }
+        } else {
+          " Stopping for the lab would give up {format.pile(@ship.pile)}, which could change this cargo."
+        }
       }
     </p>
   } else if not console.expected.ships[id].cargo.is_empty() {

@@ -160,7 +160,11 @@ test "every card has the cost of its own ship's waiting, and of waiting for the 
     )
     if later.sailed is not none and next_draw is some(span) and max(span.from, port.now) < due {
       cost = rate * (due - max(span.from, port.now)) / 4
-      note += " Waiting for the lab would add {format.dollars(cost)}."
+      note += if forecast.after(port, [:hold(id)]) is some(held) and held.ships[id].cargo != cargo {
+        " Stopping for the lab would give up {format.pile(ship.pile)}, which could change this cargo."
+      } else {
+        " Waiting for the lab would add {format.dollars(cost)}."
+      }
     }
 
     expect notes == [note]
