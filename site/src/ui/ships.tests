@@ -2,6 +2,7 @@
 import test_tabs { css, open_tab, wait }
 import ./moments { Moment, attributes, levels, open_with, orders_since, readings, shift_at }
 import ./playing { open_at_bad_result, run_on }
+import ../shift
 
 with test_tabs
 
@@ -260,4 +261,16 @@ test "a ship isn't given a price for stopping for the lab, if that would let a t
   tab.click("Send T7 to pile A by unloader 1")
   expect tab.texts(css("#ship-0 .lab"))
     == ["{estimate} Stopping for the lab would give up pile A, which could change this cargo."]
+}
+
+test "ore that's still being tipped when the shift ends isn't said to have been reported on" {
+  set_time_limit(120s)
+  var played = shift.Shift(1)
+  played.run_until(ticks.shift_end - 4)
+  played.give(:route(5, equipment.Route { unloader: :one, pile: 0 }))
+  tab = open_with(played)
+
+  // An hour of T6 is 8,000 t, on top of the 60,407 t that the lab has reported on.
+  expect tab.texts(css("#ship-0 .lab"))
+    == ["12% of the ore is an estimate for the rest of the shift."]
 }
