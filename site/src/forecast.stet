@@ -169,6 +169,11 @@ fn outlook(port: Port, future: Port, id: Size, cargo: [Lot]) -> Outlook {
 pub data LabWait { trains: List<Size>, tons: Int, last_due: Tick, cost: Int? }
 
 pub fn Forecast.lab_wait(self, port: Port, id: Size) -> LabWait? {
+  // There's nothing to wait for just when every train in the cargo has its result.
+  claim @ships.get(id) is some(ahead)
+    and (result is none)
+      == every lot in ahead.cargo { port.trains.get(lot.train)?.is_assayed == true }
+
   expected = @ships[id]
   pending = expected.cargo.filter(lot => not port.trains[lot.train].is_assayed)
   last_due = try pending.filter_map(lot => @future.trains[lot.train].lab_due()).max()
