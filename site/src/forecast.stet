@@ -4,7 +4,7 @@ import ./costs
 import ./grade { Grade }
 import ./lots { Lot }
 import ./orders { Order }
-import ./port { Port, Ship }
+import ./port { Port, Ship, Train }
 import ./stock { Hold, Job }
 import ./ticks { Tick }
 
@@ -176,7 +176,7 @@ pub fn Forecast.lab_wait(self, port: Port, id: Size) -> LabWait? {
 
   expected = @ships[id]
   pending = expected.cargo.filter(lot => not port.trains[lot.train].is_assayed)
-  last_due = try pending.filter_map(lot => @future.trains[lot.train].lab_due()).max()
+  last_due = try pending.map(lot => result_due(@future.trains[lot.train])).max()
   ship = port.ships[id]
   still_to_wait = @future.ships[id].ticks_waited - ship.ticks_waited
   starts = max(port.now, ship.arrives) + still_to_wait
@@ -188,6 +188,9 @@ pub fn Forecast.lab_wait(self, port: Port, id: Size) -> LabWait? {
     cost: if cost > 0 and would_lose_pile(port, id, last_due) { none } else { cost },
   }
 }
+
+// A forecast stops at the shift's end, so a train that's still tipping then is sampled no sooner.
+fn result_due(train: Train) -> Tick { train.lab_due() else (ticks.shift_end + train.lab_delay) }
 
 // Whether a train or another ship could get the pile, if this ship stopped loading until then.
 fn would_lose_pile(port: Port, id: Size, until: Tick) -> Bool {

@@ -1,7 +1,7 @@
 // A card for each ship, with the cargo that it can expect and what its waiting costs.
 import ../costs
-import ../equipment
-import ../forecast { Outlook }
+import ../equipment { PileId }
+import ../forecast { LabWait, Outlook }
 import ../orders
 import ../port { train_name }
 import ../status { ShipStatus }
@@ -144,17 +144,26 @@ view LabNote(id: Size) {
   if console.expected.lab_wait(console.port, id) is some(wait) {
     percent = (100 * wait.tons).ceil_div(console.expected.ships[id].cargo.sum(lot => lot.tons))
     <p class="note lab">
-      "{percent}% of the ore is an estimate until {ticks.label(wait.last_due)}."
-      if @ship.sailed is none and console.expected.ships[id].sails is not none {
-        if wait.cost is some(cost) {
-          if cost > 0 { " Waiting for the lab would add {format.dollars(cost)}." }
-        } else {
-          " Stopping for the lab would give up {format.pile(@ship.pile)}, which could change this cargo."
+      if wait.last_due > ticks.shift_end {
+        "{percent}% of the ore is an estimate for the rest of the shift."
+      } else {
+        "{percent}% of the ore is an estimate until {ticks.label(wait.last_due)}."
+        if @ship.sailed is none and console.expected.ships[id].sails is not none {
+          {price_of_waiting(wait, @ship.pile)}
         }
       }
     </p>
   } else if not console.expected.ships[id].cargo.is_empty() {
     <p class="note lab">"The lab has reported on all of this ore."</p>
+  }
+}
+
+fn price_of_waiting(wait: LabWait, pile: PileId) -> Text {
+  match wait.cost {
+    some(0) => ""
+    some(cost) => " Waiting for the lab would add {format.dollars(cost)}."
+    none =>
+      " Stopping for the lab would give up {format.pile(pile)}, which could change this cargo."
   }
 }
 
