@@ -1,5 +1,5 @@
 import ./equipment { Mine }
-import ./helpers { add_ship, add_train, empty_port, stack }
+import ./helpers { add_ship, add_train, empty_port, send, stack }
 import ./orders
 
 fn now(port: Port) -> List<Alert> { of(port, forecast.of(port)) }
@@ -30,4 +30,15 @@ test "a ship that has emptied its pile needs ore, and one that has sailed needs 
   expect now(port) == [:off_grade(0)]
   port.tick()
   expect now(port) == [:needs_ore(1)]
+}
+
+test "a train that was promised a ship's room is raised if the ship goes to another pile" {
+  var port = empty_port()
+  stack(edit port, :karri, 120_000, 0)
+  for mine in [Mine.karri, :karri, :dingo, :wattle] { stack(edit port, mine, 10_000, 1) }
+  add_ship(edit port, :standard, 30_000, 0)
+  orders.give(edit port, :start_loading(0))
+  send(edit port, add_train(edit port, :dingo, 20_000), :one, 0)
+  orders.give(edit port, :choose_pile(0, 1))
+  expect now(port).size == 1
 }
