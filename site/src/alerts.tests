@@ -1,5 +1,5 @@
-import ./equipment { Mine }
-import ./helpers { add_ship, add_train, empty_port, send, stack }
+import ./equipment { Mine, PileId, Route }
+import ./helpers { add_ship, add_train, empty_port, run, send, stack }
 import ./orders
 
 fn now(port: Port) -> List<Alert> { of(port, forecast.of(port)) }
@@ -41,4 +41,37 @@ test "a train that was promised a ship's room is raised if the ship goes to anot
   send(edit port, add_train(edit port, :dingo, 20_000), :one, 0)
   orders.give(edit port, :choose_pile(0, 1))
   expect now(port).size == 1
+}
+
+type TrainId = Int where 5 <= it < 8
+type ShipId = Int where 0 <= it < 2
+type Pause = Int where 1 <= it <= 16
+type Step = wait(Pause) | route(TrainId, Route) | pile(ShipId, PileId) | load(ShipId) | hold(ShipId)
+
+// The page says "Nothing needs you now" when there's no alert.
+test "whenever the port stands still while a train or a ship is paying, something is raised" (
+  steps: List<Step>,
+) {
+  var port = empty_port()
+  stack(edit port, :karri, 120_000, 0)
+  for mine in [Mine.karri, :karri, :dingo, :wattle] { stack(edit port, mine, 20_000, 1) }
+  for pile in 0..2 { add_ship(edit port, :standard, 30_000, pile) }
+  for ship in 0..2 { orders.give(edit port, :start_loading(ship)) }
+  for pile in 0..3 {
+    send(edit port, add_train(edit port, :dingo, 20_000), :one, pile)
+  }
+
+  for step in steps + [:wait(16), :wait(16), :wait(16)] {
+    _ = match step {
+      :wait(count) => run(edit port, count)
+      :route(train, route) => orders.give(edit port, :route(train, route))
+      :pile(ship, pile) => orders.give(edit port, :choose_pile(ship, pile))
+      :load(ship) => orders.give(edit port, :start_loading(ship))
+      :hold(ship) => orders.give(edit port, :hold(ship))
+    } catch _ {}
+
+    is_paying =
+      port.trains.any(train => train.emptied is none) or port.ships.any(ship => ship.sailed is none)
+    if is_paying and port.jobs().all(job => job == :idle) { expect not now(port).is_empty() }
+  }
 }
