@@ -31,6 +31,7 @@ These are **only tested**. "Generated games" are shifts that are played by a mix
 - In generated games, the bill, the log and the timeline's history are what someone would write down who watched each tick.
 - If no order or grade changes, the forecast comes true, and a ship that's ready or loading, and waits for the lab, pays what it was quoted if it can still have a berth. A loading ship is given a warning in place of a price, if stopping would let a train or another ship at its pile.
 - A corrective train does what it was said to. In generated games, each proposal is played out, both taken and turned down, and its cargo, fees, added waiting and saving are set beside the two bills. The search for one isn't exhaustive. It tries a few likely plans of one train or two, and if none of those pays, every single extra train.
+- The port never stands still, with a train or a ship waiting, unless something is raised that stops the clock.
 - The planner loads every ship, even when it takes over from random orders.
 - Saving, Undo and two tabs at once. One old save is kept, and has to play back as it did.
 - The page. No claim covers a view. The figures on the cards, lists, tables and timeline are read back at nine moments from the middle of shifts (site/src/ui/moments.tests), and those in the dialogs and the report at one or a few. Positions, sizes and colors are only spot-checked.

@@ -7,6 +7,7 @@ import ./status
 pub type Alert =
   | off_grade(ship: Size)
   | needs_route(train: Size)
+  | needs_room(train: Size)
   | ready(ship: Size, is_all_assayed: Bool)
   | needs_ore(ship: Size)
 
@@ -22,6 +23,10 @@ pub fn of(port: Port, expected: Forecast) -> List<Alert> {
   }
 
   jobs = port.jobs()
+  for id in 0..port.trains.size {
+    if status.of_train(port, jobs, id) == :pile_is_full { found.push(:needs_room(id)) }
+  }
+
   for id in 0..port.ships.size {
     match status.of_ship(port, jobs, id) {
       :ready => found.push(:ready(id, expected.lab_wait(port, id) is none))

@@ -40,7 +40,7 @@ test "a train that was promised a ship's room is raised if the ship goes to anot
   orders.give(edit port, :start_loading(0))
   send(edit port, add_train(edit port, :dingo, 20_000), :one, 0)
   orders.give(edit port, :choose_pile(0, 1))
-  expect now(port).size == 1
+  expect now(port) == [:needs_room(5)]
 }
 
 type TrainId = Int where 5 <= it < 8

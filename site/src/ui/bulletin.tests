@@ -1,6 +1,8 @@
 import test_tabs { css, open_tab }
 import ../costs
+import ../equipment { Route }
 import ../forecast
+import ../shift { Shift }
 import ./format
 import ./moments { Moment, open_with, shift_at }
 import ./playing { clock, open_at_bad_result, run_on }
@@ -67,6 +69,7 @@ test "the first three alerts are shown and the rest are counted, under the time 
   raised = alerts.of(port, forecast.of(port)).map(alert => match alert {
     :off_grade(id) => "{port.ships[id].name} is heading off grade."
     :needs_route(id) => "T{id + 1} needs an unloader and a pile."
+    :needs_room(id) => "T{id + 1} has no room on its pile."
     :ready(id, true) => "{port.ships[id].name} is ready to load, with every lab result in."
     :ready(id, false) => "{port.ships[id].name} can load now, or wait for the lab."
     :needs_ore(id) => "{port.ships[id].name} needs more ore."
@@ -96,4 +99,25 @@ test "an alert about a ship leads to that ship's card" {
   tab.click("Log")
   tab.click("{played.port.ships[ship].name} needs more ore.")
   expect ship > 0 and tab.is_focused(css("#ship-{ship}"))
+}
+
+test "the clock stops for a train that finds its pile full, and the alert opens that train" {
+  set_time_limit(120s)
+  var played = Shift(1)
+  route = Route { unloader: :one, pile: 0 }
+  played.give_all([:route(5, route), :route(6, route), :route(7, route)])
+  for train in 8..10 {
+    played.give(:route(train, Route { unloader: :two, pile: 2 }))
+  }
+
+  played.run_until(ticks.shift_start + 48)
+  due = played.port.trains[10].arrives
+  played.give_all([:start_loading(0), :route(10, route), :hold(0)])
+  played.run_until(due - 1)
+
+  tab = open_with(played)
+  run_on(tab)
+  expect clock(tab) == ticks.label(due)
+  tab.click("T11 has no room on its pile.")
+  expect tab.attribute("Route T11", "aria-expanded") == "true"
 }

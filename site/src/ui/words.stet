@@ -34,6 +34,7 @@ pub fn alert(port: Port, raised: Alert) -> Text {
   match raised {
     :off_grade(ship) => "{port.ships[ship].name} is heading off grade."
     :needs_route(train) => "{train_name(train)} needs an unloader and a pile."
+    :needs_room(train) => "{train_name(train)} has no room on its pile."
     :ready(ship, true) => "{port.ships[ship].name} is ready to load, with every lab result in."
     :ready(ship, false) => "{port.ships[ship].name} can load now, or wait for the lab."
     :needs_ore(ship) => "{port.ships[ship].name} needs more ore."
