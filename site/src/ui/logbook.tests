@@ -1,4 +1,4 @@
-import test_tabs { css }
+import test_tabs { css, open_tab }
 import ./moments { Moment, attributes, open_with, shift_at }
 import ./playing { open_at_bad_result, run_on }
 import ./format
@@ -54,4 +54,18 @@ test "every entry has its time and names its own train or ship, and only surpris
     is_surprise = entry.event is :assayed(made) and journal.surprise(made.was, made.now) is not none
     expect (classes[at] == "surprise") == is_surprise
   }
+}
+
+test "a correction that leaves the iron alone is logged with what it did change" {
+  set_time_limit(120s)
+  tab = open_tab("/")
+  tab.click("Lab")
+  tab.click("Trace T4")
+  tab.type("Silica %", "6.70")
+  tab.click("Record result")
+  tab.click("Log")
+
+  // T4 is 35% of the pile, so its 40 steps make 14 there.
+  expect tab.texts(css(".log span"))[0]
+    == "By hand: T4 has 6.70% silica, not 6.30%. That takes pile A from 4.09% to 4.23%."
 }
