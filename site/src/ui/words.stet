@@ -12,9 +12,10 @@ pub fn place(port: Port, found: Place) -> Text {
   }
 }
 
-// It speaks of the element that was a surprise, or else of iron.
+// It speaks of the element that was a surprise, or else of the first that changed.
 pub fn correction(port: Port, made: Correction) -> Text {
-  element = journal.surprise(made.was, made.now) else Element.iron
+  changed = Element.all.first_where(each => made.was.level(each) != made.now.level(each))
+  element = journal.surprise(made.was, made.now) else (changed else Element.iron)
   (was, now) = (format.percent(made.was, element), format.percent(made.now, element))
   result = "{train_name(made.train)} has {now} {element.label.lower_ascii()}"
   if was == now { return "{result}, as expected." }
