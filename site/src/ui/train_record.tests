@@ -105,3 +105,17 @@ test "each of the three levels that are typed is recorded, for that train alone"
   expect tab.texts(css(".log span"))[0]
     == "By hand: T4 has 0.093% phosphorus, not 0.053%. That takes pile A from 0.082% to 0.092% and Indian Osprey from 0.082% to 0.092%."
 }
+
+test "a record that's left open doesn't put the estimate back over the lab's result" {
+  set_time_limit(120s)
+  tab = open_tab("/")
+  tab.click("Lab")
+  tab.click("Trace T4")
+
+  // In the other tab, the lab finds 58.65% iron where 61.53% was expected.
+  _ = open_at_bad_result()
+  tab.type("Phosphorus %", "0.060")
+  tab.click("Record result")
+  tab.click("Trace T4")
+  expect tab.texts(css(".grades dd"))[1] == "58.65 Fe 6.45 SiO₂ 0.060 P"
+}
