@@ -1,4 +1,7 @@
-import test_tabs { css, open_tab, wait }
+import json
+import test_tabs { BrowserTab, css, open_tab, wait }
+import ../saving
+import ../shift { Shift }
 import ./moments { levels, open_with, places_of, shift_at }
 import ./playing { clock, open_at_bad_result }
 
@@ -118,4 +121,31 @@ test "a record that's left open doesn't put the estimate back over the lab's res
   tab.click("Record result")
   tab.click("Trace T4")
   expect tab.texts(css(".grades dd"))[1] == "58.65 Fe 6.45 SiO₂ 0.060 P"
+}
+
+type Elsewhere = lab_result | entered_by_hand | new_shift | unrelated_order
+
+test "whatever another tab does, an open record is the same as one that's opened afterward" {
+  set_time_limit(120s)
+  var played = Shift(1)
+  tab = open_with(played)
+  tab.click("Lab")
+  tab.click("Trace T4")
+  match each(Elsewhere.all) {
+    :lab_result => played.run_until(100)
+    :entered_by_hand => played.give(:correct(3, Grade { iron: 6001, silica: 702, phosphorus: 93 }))
+    :new_shift => played = Shift(2)
+    :unrelated_order => played.give(:call_extra(:karri, :short))
+  }
+
+  tab.store(:local, "shift", json.encode(saving.save(played)))
+  followed = read_record(tab)
+  tab.click("Close")
+  tab.click("Trace T4")
+  expect followed == read_record(tab)
+}
+
+fn read_record(tab: BrowserTab) -> List<Text> {
+  fields = ["Iron %", "Silica %", "Phosphorus %"]
+  tab.texts(css(".record")) + fields.map(field => tab.value(field))
 }
