@@ -40,7 +40,9 @@ pub view TrainRecord() {
           }
         </dd>
       </dl>
-      <CorrectionForm key={id} id={id} known={console.port.stock.loads[id].grade}/>
+      // Another tab can change the grade while this is open, and then the form starts over.
+      known = console.port.stock.loads[id].grade
+      <CorrectionForm key={(id, known)} id={id} known={known}/>
     </dialog.Dialog>
   }
 }
