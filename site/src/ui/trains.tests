@@ -167,3 +167,20 @@ test "a train that's corrected before it comes is listed with its new grade" {
   tab = open_with(played)
   expect tab.texts(css("#train-6 .grade")) == ["60.01 Fe 7.02 SiO₂ 0.093 P"]
 }
+
+test "a pile whose two unloaders would make different cargoes shows both" {
+  set_time_limit(120s)
+  played = shift_at(:unloader_changes_cargo)
+  (port, tab) = (played.port, open_with(played))
+  train = routing.unrouted(port)[0]
+  for pile in 1..=2 {
+    [one, two] = Unloader.all.map(unloader => effect(port, train, Route { unloader, pile }))[..]
+      else panic("there are two")
+    if one == two { continue }
+    expect tab.texts(css(".effect")).has("By unloader 1: {one}")
+    expect tab.texts(css(".effect")).has("By unloader 2: {two}")
+    return
+  }
+
+  panic("the moment no longer has such a pile")
+}
