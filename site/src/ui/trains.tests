@@ -105,6 +105,7 @@ test "the next train's choices are those that the port accepts, with what would 
   choices = routing.choices(port, train)
   var effects = List<Text>()
   for pile in equipment.piles {
+    var outcomes = List<Text>()
     for unloader in Unloader.all {
       button = "Send T{train + 1} to {format.pile(pile)} by unloader {unloader.number}"
       ahead = forecast.after(port, [:route(train, Route { unloader, pile })])
@@ -112,11 +113,15 @@ test "the next train's choices are those that the port accepts, with what would 
       if ahead is some(routed) {
         expect tab.attribute(button, "data-tip")
           == routed.future.trains[train].emptied.map(at => "Unloaded by {ticks.label(at)}")
+        outcomes.push(effect(port, train, Route { unloader, pile }))
       }
     }
 
-    best = choices.filter(choice => choice.route.pile == pile).max_by(choice => choice.gain)
-    effects.push(best.map(choice => effect(port, train, choice.route)) else "No room")
+    if outcomes is [one, two] and one != two {
+      effects.extend(["By unloader 1: {one}", "By unloader 2: {two}"])
+    } else {
+      effects.push(outcomes.first() else "No room")
+    }
   }
 
   expect tab.texts(css(".effect")) == effects
