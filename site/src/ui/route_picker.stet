@@ -23,11 +23,7 @@ pub view RoutePicker(train: Size, on.route) {
     for pile in equipment.piles {
       <div class="pile" class.suggested={@suggested?.pile == pile}>
         <b>{equipment.letter(pile)}</b>
-        <Effect
-          choice={@choices
-            .filter(choice => choice.route.pile == pile)
-            .max_by(choice => choice.gain)}
-        />
+        <Effects choices={@choices.filter(choice => choice.route.pile == pile)}/>
         for unloader in Unloader.all {
           route = Route { unloader, pile }
           if @choices.first_where(choice => choice.route == route) is some(choice) {
@@ -59,13 +55,31 @@ pub view RoutePicker(train: Size, on.route) {
   </div>
 }
 
-view Effect(choice: Choice?) {
+// An unloader that's slower or busy can let another train or a ship have the pile first, so the two
+// don't always make the same cargo.
+view Effects(choices: [Choice]) {
+  <div>
+    if choices is [one, two] and not have_same_effect(one, two) {
+      <Effect choice={one} names_unloader={true}/>
+      <Effect choice={two} names_unloader={true}/>
+    } else if choices.first() is some(choice) {
+      <Effect choice={choice}/>
+    } else {
+      <div class="effect"><span class="muted">"No room"</span></div>
+    }
+  </div>
+}
+
+fn have_same_effect(one: Choice, two: Choice) -> Bool {
+  one.ship == two.ship
+    and one.outlook?.grade == two.outlook?.grade
+    and one.outlook?.tons_short == two.outlook?.tons_short
+}
+
+view Effect(choice: Choice, names_unloader: Bool = false) {
   <div class="effect">
-    if choice is none {
-      <span class="muted">"No room"</span>
-    } else if choice?.ship is some(id)
-        and choice?.outlook is some(outlook)
-        and outlook.grade is some(found) {
+    if names_unloader { <small>"By unloader {choice.route.unloader.number}: "</small> }
+    if choice.ship is some(id) and choice.outlook is some(outlook) and outlook.grade is some(found) {
       ship = console.port.ships[id]
       <span>
         "{ship.name} "
