@@ -45,3 +45,13 @@ test "every panel fits a phone" {
     expect not tab.overflows_horizontally(css("html"))
   }
 }
+
+test "the parts of the bill can be read with the keyboard" {
+  set_time_limit(120s)
+  tab = open_tab("/")
+  tab.focus("3×")
+  tab.press("tab")
+  wait(1s)
+  expect tab.texts(css("[role='tooltip']"))
+    == ["Ships waiting $0 · Trains waiting $0 · Extra trains $0 · Penalties $0"]
+}
