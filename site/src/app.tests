@@ -55,3 +55,17 @@ test "the parts of the bill can be read with the keyboard" {
   expect tab.texts(css("[role='tooltip']"))
     == ["Ships waiting $0 · Trains waiting $0 · Extra trains $0 · Penalties $0"]
 }
+
+// The picture only repeats the panels. A band's tip is repeated by the bar that it's in.
+test "whatever a tip tells the mouse, the keyboard can get to" {
+  set_time_limit(120s)
+  tab = open_tab("/")
+  for panel in ["Stockpiles", "Timeline", "Lab", "Log", "Ships"] {
+    tab.click(panel)
+    unreachable = "[data-tip]:not(button):not([tabindex='0']):not(.layer)"
+    expect tab.count(css(unreachable)) == tab.count(css(".bands[tabindex='0'] > [data-tip]"))
+  }
+
+  expect tab.attribute(css("#ship-0 .bands"), "data-tip")
+    == "20,592 t from T1, 18,713 t from T2 and 21,102 t from T4"
+}
