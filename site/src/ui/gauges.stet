@@ -40,9 +40,13 @@ pub view Gauges(product: Product, found: Grade?) {
   </div>
 }
 
-// A bar that's `whole` tons long, with a band for each train.
+// A bar that's `whole` tons long, with a band for each train. Its own tip has all of the bands', so
+// that the keyboard needs only one stop.
 pub view Bands(port: Port, heap: [Lot], whole: Int) {
-  <div class="bands">
+  shares = heap.map(lot => "{format.tons(lot.tons)} from {train_name(lot.train)}")
+  tip = if heap.is_empty() { none } else { some(format.list(shares)) }
+
+  <div class="bands" tabindex={tip.map(_ => 0)} data-tip={tip}>
     for lot in heap key lot.train {
       train = port.trains.get(lot.train) else continue
       <span

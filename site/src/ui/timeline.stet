@@ -105,6 +105,7 @@ view Bar(from: Tick, to: Tick, label: Str, what: Str, ...span) {
     }
     <span
       class="bar"
+      tabindex="0"
       style.left="{left}%"
       style.width="{(right - left).round_to(2)}%"
       data-tip="{what}, {when}"

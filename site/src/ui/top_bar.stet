@@ -55,7 +55,7 @@ pub view TopBar() {
         }
       </div>
     </div>
-    <p class="spent" data-tip={itemize(console.bill)}>
+    <p class="spent" tabindex="0" data-tip={itemize(console.bill)}>
       <small>"Cost so far"</small><strong>{format.dollars(console.bill.total())}</strong>
     </p>
   </header>
