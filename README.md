@@ -7,6 +7,15 @@ You're the controller of an iron ore port for one shift. Trains come from three 
     stet test           # runs the tests, some of them in Chromium
     stet release        # writes the site to site/dist
 
+## Questions for the owner
+The brief doesn't settle these. Each says what the page does today, and what it could do.
+1. **Should a correction be charged with a later ship's penalty?** It is, if its ore happens to complete that ship's cargo off grade. On shift 33, played by the planner to Tue 14:00, a $45,000 fix for a $90,000 penalty "costs $566,200 more than it saves", since the next ship on the pile was 8,975 t short of a bad cargo. Leaving that out would read better, but then the planner pays more on 19 of shifts 1 to 3000 and less on 12. The offer could name the other ship.
+2. **Should an offer to finish a short cargo give its penalty?** It marks the levels that miss, and gives just the fees and the waiting. On shift 186 at Wed 05:45, two offers have the same sums, and lead to penalties of $101,120 and $521,400.
+3. **Should the price of waiting for the lab allow for losing a berth?** It supposes that one will be free. On shift 175 at Wed 10:15 it says $11,200, and the wait costs $32,800 if the other ships are started meanwhile.
+4. **Should a result that's entered by hand be possible to withdraw?** Once the clock has moved it can only be typed over, and the lab never reports on that train. It's shown as the "Lab result", and one that equals the known grade can't be entered.
+5. **What should happen when the six days run out?** A cargo that's at sea is billed on its estimates, with no word of that in the report. Orders are still taken, though nothing moves, so a card can say "Loading".
+6. **Should a save that can't be played back be kept?** The shift starts again with no notice, and the next order overwrites the save. Only a change to the rules, or editing it by hand, leads to one.
+
 ## Using it
 1. **Route each train** to an unloader and a pile. Each choice shows the cargo that it would make, and one is suggested.
 2. **Run the clock.** It stops when something new needs you.
@@ -21,7 +30,7 @@ These are **proved**, for every input, of calls that return. They hold of the sh
 - **Ore only goes from a train to a pile to a ship, and stays in that ship.** In a tick, a pile gains just what one train loses, or one ship gains just what the pile loses, or the pile is left alone. That train has arrived and was routed there, or that ship was told to load from there, and as much moves as the rate and the room allow. Whose turn it is, and that anyone gets a turn, are only tested.
 - **A pile is never filled and drawn from at once.** In any tick of the clock, which is a quarter of an hour, each pile only takes ore in or only gives it out. No unloader fills two piles at once, and no two ships have one berth.
 - **Blends are weighted by tonnage.** The grade of a pile or a cargo is the weighted mean of its trains' grades. It's rounded against the seller, iron down and impurities up, so rounding never passes a cargo that misses its limits, or fails one that meets them.
-- **A lab correction reaches every pile and cargo** that has the train's ore, even at sea. At every moment of a shift, a train's grade is the last that was entered by hand, or else the lab's from the tick when that falls due, or else the mine's estimate. When a result is recorded, what each pile or cargo holds of an element changes by just its tons from that train, times the correction. No ore moves, and no other train's grade changes. What the lab finds, what the log says of it, and that a shift doesn't end before it's in, are only tested.
+- **A lab correction reaches every pile and cargo** that has the train's ore, even at sea. At every moment of a shift, a train's grade is the last that was entered by hand, or else the lab's from the tick when that falls due, or else the mine's estimate. When a result is recorded, what each pile or cargo holds of an element changes by just its tons from that train, times the correction. No ore moves, and no other train's grade changes. What the lab finds, what the log says of it, and that a shift waits for it until the six days are up, are only tested.
 - **A penalty is for the ore that's in the cargo.** A ship only sails full. The bill's penalties are the contracts' charges for what's in the holds of the ships that have sailed, at the latest grades, and the forecast gives those ships' cards the same figures. A charge is zero just when a cargo is on grade, is otherwise at least $1 a ton, and is never higher for better ore. The rest of the bill is only tested.
 - **An expected cargo** has all that's aboard already, and its grade is the blend of its ore. Once it's complete, its penalty is the charge for that ore. It counts as fully reported on just when every train in it has its result. That the ship goes on to get that cargo is only tested.
 - **An order that's refused** leaves the whole shift as it was. If it's one of several that are given together, as a proposal's are, none of them is carried out. No order moves ore or the clock, or changes a train or a ship that it doesn't name. Which orders are refused is only tested.
@@ -31,10 +40,10 @@ These are **only tested**. "Generated games" are shifts that are played by a mix
 - In generated games, the bill, the log and the timeline's history are what someone would write down who watched each tick.
 - If no order or grade changes, the forecast comes true, and a ship that's ready or loading, and waits for the lab, pays what it was quoted if it can still have a berth. A loading ship is given a warning in place of a price, if stopping would let a train or another ship at its pile.
 - A corrective train does what it was said to. In generated games, each proposal is played out, both taken and turned down, and its cargo, fees, added waiting and saving are set beside the two bills. The search for one isn't exhaustive. It tries a few likely plans of one train or two, and if none of those pays, every single extra train.
-- The port never stands still, with a train or a ship waiting, unless something is raised that stops the clock.
+- With no train still to come, the port never stands still at a cost without an alert. A train that finds its pile full raises one, and that stops the clock.
 - The planner loads every ship, even when it takes over from random orders.
-- Saving, Undo and two tabs at once. One old save is kept, and has to play back as it did.
-- The page. No claim covers a view. The figures on the cards, lists, tables and timeline are read back at nine moments from the middle of shifts (site/src/ui/moments.tests), and those in the dialogs and the report at one or a few. Positions, sizes and colors are only spot-checked.
+- Saving, Undo and two tabs at once, even with a train's record open. One old save is kept, and has to play back as it did.
+- The page. No claim covers a view. The figures on the cards, lists, tables and timeline are read back at nine moments from the middle of shifts (site/src/ui/moments.tests), and those in the dialogs and the report at one or a few. Outside the picture, the keyboard can get to every tip. Positions, sizes and colors are only spot-checked.
 
 These are **checked at run time**, by a panic that ends just that event: that the port accepts the orders which the forecast and the planner have chosen, that a waiting train has a reason to wait, and any index or sum that the compiler couldn't prove safe. Nothing proves that a call ends, or never panics.
 

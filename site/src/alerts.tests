@@ -48,7 +48,8 @@ type ShipId = Int where 0 <= it < 2
 type Pause = Int where 1 <= it <= 16
 type Step = wait(Pause) | route(TrainId, Route) | pile(ShipId, PileId) | load(ShipId) | hold(ShipId)
 
-// The page says "Nothing needs you now" when there's no alert.
+// The page says "Nothing needs you now" when there's no alert. Every train here has arrived, so
+// there's nothing else to wait for.
 test "whenever the port stands still while a train or a ship is paying, something is raised" (
   steps: List<Step>,
 ) {
