@@ -2,6 +2,7 @@ import test_tabs { css, open_tab }
 import ../costs
 import ../equipment { Route }
 import ../forecast
+import ../moves { Game }
 import ../shift { Shift }
 import ./format
 import ./moments { Moment, open_with, shift_at }
@@ -91,7 +92,9 @@ test "the first three alerts are shown and the rest are counted, under the time 
 
 test "an alert about a ship leads to that ship's card" {
   set_time_limit(120s)
-  played = shift_at(:sailed_off_grade)
+
+  // The second ship has just arrived, and is sent to a pile that has too little.
+  played = moves.reach(Game { number: 1, opening: 70, moves: [:choose_pile(0, 3)] })
   tab = open_with(played)
   alert =
     alerts.of(played.port, forecast.of(played.port)).first_where(each => each is :needs_ore(_))
