@@ -9,7 +9,7 @@ You're the controller of an iron ore port for one shift. Trains come from three 
 
 ## Questions for the owner
 The brief doesn't settle these. Each says what the page does today, and what it could do.
-1. **Should a correction be charged with a later ship's penalty?** It is, if its ore happens to complete that ship's cargo off grade. On shift 33, played by the planner to Tue 14:00, a $45,000 fix for a $90,000 penalty "costs $566,200 more than it saves", since the next ship on the pile was 8,975 t short of a bad cargo. Leaving that out would read better, but then the planner pays more on 19 of shifts 1 to 3000 and less on 12. The offer could name the other ship.
+1. **Should a correction be charged with a later ship's penalty?** It is, if its ore happens to complete that ship's cargo off grade. On shift 33, played by the planner to Tue 14:00, a $45,000 fix for a $90,000 penalty "costs $566,200 more than it saves", since the next ship on the pile was 8,975 t short of a bad cargo. Leaving that out would read better, but then the planner pays more on 22 of shifts 1 to 3000 and less on 9. The offer could name the other ship.
 2. **Should an offer to finish a short cargo give its penalty?** It marks the levels that miss, and gives just the fees and the waiting. On shift 186 at Wed 05:45, two offers have the same sums, and lead to penalties of $101,120 and $521,400.
 3. **Should the price of waiting for the lab allow for losing a berth?** It supposes that one will be free. On shift 175 at Wed 10:15 it says $11,200, and the wait costs $32,800 if the other ships are started meanwhile.
 4. **Should a result that's entered by hand be possible to withdraw?** Once the clock has moved it can only be typed over, and the lab never reports on that train. It's shown as the "Lab result", and one that equals the known grade can't be entered.
