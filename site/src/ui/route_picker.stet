@@ -78,8 +78,12 @@ fn have_same_effect(one: Choice, two: Choice) -> Bool {
 
 view Effect(choice: Choice, names_unloader: Bool = false) {
   <div class="effect">
-    if names_unloader { <small>"By unloader {choice.route.unloader.number}: "</small> }
-    if choice.ship is some(id) and choice.outlook is some(outlook) and outlook.grade is some(found) {
+    if names_unloader {
+      <small>"By unloader {choice.route.unloader.number}: "</small>
+    }
+    if choice.ship is some(id)
+        and choice.outlook is some(outlook)
+        and outlook.grade is some(found) {
       ship = console.port.ships[id]
       <span>
         "{ship.name} "
