@@ -12,9 +12,6 @@ The brief doesn't settle these. Each says what the page does today, and what it 
 1. **Should a correction be charged with a later ship's penalty?** It is, if its ore happens to complete that ship's cargo off grade. On shift 33, played by the planner to Tue 14:00, a $45,000 fix for a $90,000 penalty "costs $566,200 more than it saves", since the next ship on the pile was 8,975 t short of a bad cargo. Leaving that out would read better, but then the planner pays more on 22 of shifts 1 to 3000 and less on 9. The offer could name the other ship.
 2. **Should an offer to finish a short cargo give its penalty?** It marks the levels that miss, and gives just the fees and the waiting. On shift 186 at Wed 05:45, two offers have the same sums, and lead to penalties of $101,120 and $521,400.
 3. **Should the price of waiting for the lab allow for losing a berth?** It supposes that one will be free. On shift 175 at Wed 10:15 it says $11,200, and the wait costs $32,800 if the other ships are started meanwhile.
-4. **Should a result that's entered by hand be possible to withdraw?** Once the clock has moved it can only be typed over, and the lab never reports on that train. It's shown as the "Lab result", and one that equals the known grade can't be entered.
-5. **What should happen when the six days run out?** A cargo that's at sea is billed on its estimates, with no word of that in the report. Orders are still taken, though nothing moves, so a card can say "Loading".
-6. **Should a save that can't be played back be kept?** The shift starts again with no notice, and the next order overwrites the save. Only a change to the rules, or editing it by hand, leads to one.
 
 ## Using it
 1. **Route each train** to an unloader and a pile. Each choice shows the cargo that it would make, and one is suggested.
@@ -53,10 +50,12 @@ These are **checked at run time**, by a panic that ends just that event: that th
 - A ship that has been told to load comes before a train that's waiting for the same pile.
 - A penalty falls due when the ship sails, and a later result can still change it.
 - A proposal's added waiting runs from now, so what a train has already waited isn't counted again. It leaves out a ship or a train with no end in sight, and the saving counts the penalty of every cargo that would be complete, even if its ship is stuck behind another.
-- The lab reports once on a train. A result that's entered by hand takes its place, can be changed again, and is noted in the report.
+- The lab reports once on a train. A result that's entered by hand takes its place, even if the lab had already reported. It's marked "Entered by hand" in the train's record and "By hand" in the Lab tab, and is noted in the report. It can be typed over, but not withdrawn once the clock has moved.
 - There are eight extra trains to a shift. Each takes four hours to come, and its grade is never far from its estimate.
 - Undo only goes back to the last tick, since otherwise it would show the lab's results early.
-- A shift ends when every ship has sailed and the lab has reported on their ore, or else after six days.
+- A shift ends when every ship has sailed and the lab has reported on their ore, or else after six days. From then on, no ship can be started, stopped or given another pile. A result can still be entered by hand, and still changes the bill. The report counts the cargoes that have sailed with ore that has no result, since those are billed on estimates.
+- A save that has orders from after its shift ended still plays back with them, since the page used to take those.
+- If a save can't be read or played back, the shift starts again. The page says so until that's dismissed, an order is given, the clock runs or another shift is started. The bad save isn't kept.
 - With two tabs open, the one that acted last has the shift, and the other pauses and follows it.
 
 ## The code
