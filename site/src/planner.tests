@@ -48,3 +48,14 @@ test "the planner gives no orders once time has run out" {
   take_turn(edit shift)
   expect shift.given.is_empty()
 }
+
+// Players are measured against these bills, so a change to what the page says mustn't move them. On
+// shifts 25 and 33, the planner turns down a correction for the sake of a later ship.
+test "the planner gives as many orders as it did, for the same bill" {
+  set_time_limit(120s)
+  numbers: List<ShiftNumber> = [1, 3, 25, 33, 175, 186]
+  played = numbers.map(play)
+  expect played.map(each => each.given.size) == [28, 34, 42, 46, 42, 40]
+  expect played.map(each => costs.so_far(each.port).total())
+    == [88_200, 372_360, 406_020, 726_900, 569_220, 438_160]
+}
