@@ -2,7 +2,7 @@ import test_tabs { css, open_tab }
 import ../costs
 import ../forecast
 import ../port { Port }
-import ./moments { Moment, levels, open_with, orders_since, readings, shift_at }
+import ./moments { Moment, levels, open_with, orders_since, planner_to, readings, shift_at }
 import ./playing { clock, open_at_bad_result, run_on }
 
 with test_tabs
@@ -48,6 +48,21 @@ test "a short cargo is offered the train that finishes it, with the wait for tha
   expect tab.texts(css("#ship-0 .what"))[0] == "Add T6 from Wattle Creek"
   expect tab.texts(css("#ship-0 .sums"))[0]
     == "$0 in fees. Sails Mon 19:45, after $6,600 of waiting."
+}
+
+test "an offer names the other ship that it would complete off grade, outside its saving" {
+  set_time_limit(120s)
+  tab = open_with(planner_to(33, "Tue 14:00"))
+  card = "[aria-label='Iron Petrel']"
+  expect tab.texts(css("{card} .badge")) == ["Off grade: $90,000"]
+  expect tab.texts(css("{card} .what"))[0]
+    == "Stop loading, and add an extra 18,000 t from Wattle Creek"
+  other = "It would complete Timor Dawn's cargo off grade, with a penalty of $611,200."
+  expect tab.texts(css("{card} .sums")) == [
+    "$30,000 in fees, $15,000 more waiting. Saves $45,000. {other}",
+    "$42,000 in fees, $15,900 more waiting. Saves $32,100. {other}",
+  ]
+  expect tab.count(css("{card} .offer .primary")) == 0
 }
 
 fn trains_in(port: Port, offer: Proposal) -> Text {

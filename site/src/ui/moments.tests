@@ -8,11 +8,13 @@ import ../grade { Grade }
 import ../lots { Lot }
 import ../moves { Game, Move }
 import ../orders { Order }
+import ../planner
 import ../port { Port }
 import ../proposals
 import ../saving { Saved }
 import ../shift { Shift, ShiftNumber }
 import ../status
+import ../ticks
 
 // Each is named for what it was chosen for.
 pub type Moment =
@@ -51,6 +53,18 @@ pub fn shift_at(moment: Moment) -> Shift {
       :extra(:karri, :medium),
     ])
   }
+}
+
+// The planner has driven from the start, and has given no order at this time yet.
+pub fn planner_to(number: ShiftNumber, time: Str) -> Shift {
+  var played = Shift(number)
+  while ticks.label(played.port.now) != time {
+    if played.is_over() { panic("the shift ended first") }
+    planner.take_turn(edit played)
+    played.tick()
+  }
+
+  played
 }
 
 fn play(number: ShiftNumber, opening: u8, made: [Move]) -> Shift {
