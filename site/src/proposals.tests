@@ -1,13 +1,14 @@
-import ./grade { Element, Grade }
+import ./contract { Product }
+import ./grade { Element, Grade, Tons }
 import ./helpers { add_ship, add_train, empty_port, run, stack }
 import ./moves { Game }
 
 // A pile of standard fines, whose bottom layer turns out to be 3 points low in iron. That takes the
 // pile from 62.12% to 61.37%, where the ship needs 61.60%.
-fn spoiled() -> Port {
+fn spoiled(ship_tons: Tons = 78_000) -> Port {
   var port = empty_port()
   for mine in [Mine.wattle, :karri, :dingo, :karri] { stack(edit port, mine, 20_000, 0) }
-  add_ship(edit port, :standard, 78_000, 0)
+  add_ship(edit port, :standard, ship_tons, 0)
   port.record_assay(0, Grade { ..Mine.wattle.usual_grade(), iron: 5500 })
   port
 }
@@ -135,7 +136,15 @@ fn check_against_the_bill(port: Port, ship: Size, proposal: Proposal) {
   expect proposal.fees == is_now.extra_trains - was.extra_trains
   expect proposal.added_waiting
     == is_now.ships_waiting + is_now.trains_waiting - was.ships_waiting - was.trains_waiting
-  expect proposal.saving == was.total() - is_now.total()
+
+  // A cargo that's complete in just one of the bills has no penalty to compare.
+  var avoided = 0
+  for id in 0..port.ships.size {
+    if without.ships[id].sailed is none or with_it.ships[id].sailed is none { continue }
+    avoided += costs.penalty(without, id) - costs.penalty(with_it, id)
+  }
+
+  expect proposal.saving == avoided - proposal.fees - proposal.added_waiting
 }
 
 fn check_every_proposal(game: Game, spoiled_by: Element) -> ignorable Int {
@@ -174,6 +183,24 @@ test "every proposal's cargo, fees, waiting and saving are those of the bill tha
 ) {
   set_time_limit(120s)
   check_every_proposal(game, spoiled_by)
+}
+
+type Thousands = Int where 1 <= it <= 12
+data Follower { product: Product, thousands: Thousands }
+type Followers = List<Follower> where 1 <= it.size <= 3
+
+// The first ship would leave 2,000 t, or else is 8,000 t short. So a train for it may complete the
+// small ships that follow it on the pile, on grade or off.
+test "an offer's figures are those of the bill, whichever later cargoes it completes" (
+  is_short: Bool,
+  followers: Followers,
+) {
+  set_time_limit(120s)
+  var port = spoiled(ship_tons: if is_short { 88_000 } else { 78_000 })
+  for each in followers { add_ship(edit port, each.product, 1000 * each.thousands, 0) }
+  offers = proposed(port)
+  expect not offers.is_empty()
+  for offer in offers { check_against_the_bill(port, 0, offer) }
 }
 
 test "freeing a berth isn't blamed for the penalty of the ship that gets it" {
