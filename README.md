@@ -9,7 +9,6 @@ You're the controller of an iron ore port for one shift. Trains come from three 
 
 ## Questions for the owner
 The brief doesn't settle these. Each says what the page does today, and what it could do.
-1. **Should a correction be charged with a later ship's penalty?** It is, if its ore happens to complete that ship's cargo off grade. On shift 33, played by the planner to Tue 14:00, a $45,000 fix for a $90,000 penalty "costs $566,200 more than it saves", since the next ship on the pile was 8,975 t short of a bad cargo. Leaving that out would read better, but then the planner pays more on 22 of shifts 1 to 3000 and less on 9. The offer could name the other ship.
 2. **Should an offer to finish a short cargo give its penalty?** It marks the levels that miss, and gives just the fees and the waiting. On shift 186 at Wed 05:45, two offers have the same sums, and lead to penalties of $101,120 and $521,400.
 3. **Should the price of waiting for the lab allow for losing a berth?** It supposes that one will be free. On shift 175 at Wed 10:15 it says $11,200, and the wait costs $32,800 if the other ships are started meanwhile.
 
@@ -49,7 +48,8 @@ These are **checked at run time**, by a panic that ends just that event: that th
 - A ship only starts when it's told to. The forecast supposes that it starts as soon as its pile has enough, and every train that's routed there is in.
 - A ship that has been told to load comes before a train that's waiting for the same pile.
 - A penalty falls due when the ship sails, and a later result can still change it.
-- A proposal's added waiting runs from now, so what a train has already waited isn't counted again. It leaves out a ship or a train with no end in sight, and the saving counts the penalty of every cargo that would be complete, even if its ship is stuck behind another.
+- A proposal's added waiting runs from now, so what a train has already waited isn't counted again. It leaves out a ship or a train with no end in sight.
+- A proposal's saving counts its fees, its added waiting, and the penalties of just the cargoes that are complete both with it and without it, even if a ship is stuck behind another. If it would complete another ship's cargo off grade, it names that ship and its penalty. That penalty does count in which proposals appear, their order, which is highlighted and what the planner takes, so one can show a saving and not be highlighted.
 - The lab reports once on a train. A result that's entered by hand takes its place, even if the lab had already reported. It's marked "Entered by hand" in the train's record and "By hand" in the Lab tab, and is noted in the report. It can be typed over, but not withdrawn once the clock has moved.
 - There are eight extra trains to a shift. Each takes four hours to come, and its grade is never far from its estimate.
 - Undo only goes back to the last tick, since otherwise it would show the lab's results early.

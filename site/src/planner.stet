@@ -20,7 +20,7 @@ pub fn next_orders(port: Port) -> List<Order>? {
   expected = forecast.of(port)
   for ship, outlook in expected.ships {
     best = proposals.for_ship(port, expected, ship).first() else continue
-    if best.saving > 0 or outlook.tons_short > 0 { return best.orders }
+    if best.net_gain > 0 or outlook.tons_short > 0 { return best.orders }
   }
 
   for ship in 0..port.ships.size {

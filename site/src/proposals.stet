@@ -13,9 +13,13 @@ import ./ticks
 
 pub type Source = timetabled(train: Size) | extra(mine: Mine, consist: Consist)
 
-// `saving` is the penalties that are avoided, less the fees and the added waiting. It leaves out
-// that another ship may have been counting on a timetabled train, which `takes_needed_ore` warns
-// of.
+pub data Penalty { ship: Size, dollars: Int }
+
+// `saving` is the figure that's shown: the penalties that are avoided on cargoes that are complete
+// either way, less the fees and the added waiting. `other_penalties` has each other ship whose
+// cargo the proposal would complete off grade. Proposals are judged by `net_gain`, which counts
+// every complete cargo's penalty. Both sums leave out that another ship may have been counting on a
+// timetabled train, which `takes_needed_ore` warns of.
 pub data Proposal {
   sources: List<Source>,
   orders: List<Order>,
@@ -23,6 +27,8 @@ pub data Proposal {
   fees: Int,
   added_waiting: Int,
   saving: Int,
+  other_penalties: List<Penalty>,
+  net_gain: Int,
   takes_needed_ore: Bool,
 }
 
@@ -42,7 +48,7 @@ pub fn for_ship(port: Port, expected: Forecast, ship: Size) -> List<Proposal> {
 
   // The quick sum knows nothing of other ships or of the shift's end, so it can miss a train that
   // pays. Each extra train is tried before anyone is left to take a penalty.
-  if expected.ships[ship].is_off_grade() and found.all(proposal => proposal.saving <= 0) {
+  if expected.ships[ship].is_off_grade() and found.all(proposal => proposal.net_gain <= 0) {
     found.append(extras_that_pay(port, expected, ship))
   }
 
@@ -70,7 +76,7 @@ fn extras_that_pay(port: Port, expected: Forecast, ship: Size) -> List<Proposal>
   all_plans(port)
     .filter(plan => plan is [:extra(_, _)])
     .filter_map(plan => best_way(port, expected, ship, plan))
-    .filter(proposal => proposal.outlook.sails is not none and proposal.saving > 0)
+    .filter(proposal => proposal.outlook.sails is not none and proposal.net_gain > 0)
 }
 
 fn is_worth_showing(port: Port, before: Outlook, proposal: Proposal) -> Bool {
@@ -78,13 +84,13 @@ fn is_worth_showing(port: Port, before: Outlook, proposal: Proposal) -> Bool {
   if proposal.outlook.penalty == 0 { return true }
 
   // A short cargo is only finished off grade as a last resort.
-  if before.tons_short > 0 { routing.unrouted(port).is_empty() } else { proposal.saving > 0 }
+  if before.tons_short > 0 { routing.unrouted(port).is_empty() } else { proposal.net_gain > 0 }
 }
 
 // What the ship and the rest of the port would pay, for ranking.
 fn cost(port: Port, expected: Forecast, ship: Size, proposal: Proposal) -> Int {
   own_waiting = if expected.ships[ship].sails is none { proposal.outlook.waiting_cost } else { 0 }
-  own_waiting - proposal.saving + replacement_cost(port, expected, ship, proposal.sources)
+  own_waiting - proposal.net_gain + replacement_cost(port, expected, ship, proposal.sources)
 }
 
 // A timetabled train that's only used to correct a grade may leave a later ship short.
@@ -193,14 +199,16 @@ fn propose(port: Port, before: Forecast, ship: Size, plan: [Source], route: Rout
   given = orders_for(port, ship, plan, route)
   after = try forecast.after(port, given)
   added_waiting = routing.added_waiting(port, before, after)
-  avoided = penalties(before) - penalties(after)
+  outlay = fees(plan) + added_waiting
   Proposal {
     sources: plan,
     orders: given,
     outlook: after.ships[ship],
     fees: fees(plan),
     added_waiting,
-    saving: avoided - fees(plan) - added_waiting,
+    saving: avoided_penalties(before, after) - outlay,
+    other_penalties: other_penalties(before, after, ship),
+    net_gain: penalties(before) - penalties(after) - outlay,
     takes_needed_ore: plan.any(source => source is :timetabled(_))
       and after.ships.any(outlook => outlook.tons_short > 0),
   }
@@ -208,6 +216,27 @@ fn propose(port: Port, before: Forecast, ship: Size, plan: [Source], route: Rout
 
 fn penalties(expected: Forecast) -> Int {
   expected.ships.filter(outlook => outlook.is_off_grade()).sum(outlook => outlook.penalty)
+}
+
+fn avoided_penalties(before: Forecast, after: Forecast) -> Int {
+  var total = 0
+  for id, was in before.ships {
+    becomes = after.ships[id]
+    if was.tons_short == 0 and becomes.tons_short == 0 { total += was.penalty - becomes.penalty }
+  }
+
+  total
+}
+
+fn other_penalties(before: Forecast, after: Forecast, ship: Size) -> List<Penalty> {
+  var found = List<Penalty>()
+  for id, becomes in after.ships {
+    if id != ship and before.ships[id].tons_short > 0 and becomes.is_off_grade() {
+      found.push(Penalty { ship: id, dollars: becomes.penalty })
+    }
+  }
+
+  found
 }
 
 fn orders_for(port: Port, ship: Size, plan: [Source], route: Route) -> List<Order> {

@@ -138,13 +138,20 @@ fn check_against_the_bill(port: Port, ship: Size, proposal: Proposal) {
     == is_now.ships_waiting + is_now.trains_waiting - was.ships_waiting - was.trains_waiting
 
   // A cargo that's complete in just one of the bills has no penalty to compare.
-  var avoided = 0
+  var avoided = 0, named = List<Penalty>()
   for id in 0..port.ships.size {
-    if without.ships[id].sailed is none or with_it.ships[id].sailed is none { continue }
-    avoided += costs.penalty(without, id) - costs.penalty(with_it, id)
+    if with_it.ships[id].sailed is none { continue }
+    dollars = costs.penalty(with_it, id)
+    if without.ships[id].sailed is not none {
+      avoided += costs.penalty(without, id) - dollars
+    } else if id != ship and dollars > 0 {
+      named.push(Penalty { ship: id, dollars })
+    }
   }
 
   expect proposal.saving == avoided - proposal.fees - proposal.added_waiting
+  expect proposal.other_penalties == named
+  expect proposal.net_gain == was.total() - is_now.total()
 }
 
 fn check_every_proposal(game: Game, spoiled_by: Element) -> ignorable Int {
@@ -155,11 +162,11 @@ fn check_every_proposal(game: Game, spoiled_by: Element) -> ignorable Int {
   for ship in 0..port.ships.size {
     found = for_ship(port, expected, ship)
 
-    // With no timetabled train to allow for, the one that saves more comes first.
+    // With no timetabled train to allow for, the one that gains more comes first.
     if expected.ships[ship].sails is not none
         and found is [first, second]
         and (first.sources + second.sources).all(source => source is :extra(_, _)) {
-      expect first.saving >= second.saving
+      expect first.net_gain >= second.net_gain
     }
 
     for proposal in found {
@@ -167,7 +174,7 @@ fn check_every_proposal(game: Game, spoiled_by: Element) -> ignorable Int {
 
       // Nobody is offered a plan that loses money and still leaves a full cargo off grade.
       if expected.ships[ship].is_off_grade() {
-        expect proposal.outlook.penalty == 0 or proposal.saving > 0
+        expect proposal.outlook.penalty == 0 or proposal.net_gain > 0
       }
 
       count += 1
@@ -267,7 +274,7 @@ test "if the bill would be lower for one extra train, something that pays is off
   if neighbor == :loading { orders.give(edit port, :start_loading(1)) }
 
   declined = costs.so_far(played_out(port, [])).total()
-  is_offered = proposed(port).any(proposal => proposal.saving > 0)
+  is_offered = proposed(port).any(proposal => proposal.net_gain > 0)
   for mine in Mine.all {
     for consist in Consist.all {
       route = Route { unloader: :one, pile: 0 }

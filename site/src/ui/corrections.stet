@@ -5,6 +5,7 @@ import ../ticks
 import ./console
 import ./format
 import ./parts { Levels }
+import ./words
 
 pub view Corrections(ship: Size) {
   live found = proposals.for_ship(console.port, console.expected, ship)
@@ -61,10 +62,13 @@ view Offer(ship: Size, proposal: Proposal, is_best: Bool) {
       } else if proposal.outlook.sails is some(sails) {
         "{format.dollars(proposal.fees)} in fees. Sails {ticks.label(sails)}, after {format.dollars(proposal.outlook.waiting_cost)} of waiting."
       }
+      if not proposal.other_penalties.is_empty() {
+        " " <b class="bad">{words.other_penalties(console.port, proposal.other_penalties)}</b>
+      }
     </p>
     <button
       class="small"
-      class.primary={is_best and @before.is_off_grade() and proposal.saving > 0}
+      class.primary={is_best and @before.is_off_grade() and proposal.net_gain > 0}
       aria-label="Send {@trains} for {console.port.ships[ship].name}"
       on.click={if event.click_count < 2 { console.give(proposal.orders) }}
     >

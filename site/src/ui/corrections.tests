@@ -1,7 +1,10 @@
 import test_tabs { css, open_tab }
 import ../costs
+import ../equipment { Route }
 import ../forecast
+import ../grade { Grade }
 import ../port { Port }
+import ../shift { Shift }
 import ./moments { Moment, levels, open_with, orders_since, planner_to, readings, shift_at }
 import ./playing { clock, open_at_bad_result, run_on }
 
@@ -17,6 +20,7 @@ test "a corrective train does what it was said to" {
   expect tab.texts(css("#ship-0 .offer .levels"))[0] == "61.71 Fe 3.82 SiO₂ 0.087 P"
   expect tab.texts(css("#ship-0 .sums"))[0]
     == "$0 in fees, $11,400 more waiting. Saves $137,120, but a later ship may need this ore."
+  expect tab.is_visible(css("#ship-0 h4 + .offer .primary"))
 
   tab.click("Send T9 from Mt Karri for Indian Osprey")
   expect tab.texts(css("#ship-0 .state")) == ["Waiting for T9 · 40,000 t aboard"]
@@ -65,6 +69,30 @@ test "an offer names the other ship that it would complete off grade, outside it
   expect tab.count(css("{card} .offer .primary")) == 0
 }
 
+test "an offer to finish a cargo names another that it would complete off grade too" {
+  set_time_limit(120s)
+
+  // Kashima Maru takes all but 1,000 t from pile B, and then queues for pile A.
+  var played = Shift(1)
+  route = Route { unloader: :one, pile: 1 }
+  poor = Grade { iron: 5000, silica: 300, phosphorus: 50 }
+  played.give_all([:route(6, route), :route(7, route), :correct(6, poor)])
+  played.run_until(140)
+  played.give(:start_loading(1))
+  played.run_until(170)
+  played.give_all([:hold(1), :choose_pile(1, 0)])
+
+  tab = open_with(played)
+  expect tab.texts(css("#ship-1 .badge")) == ["1,000 t short"]
+  expect tab.texts(css("#ship-0 .sums .bad"))[0]
+    == "It would complete Kashima Maru's cargo off grade, with a penalty of $544,160."
+  tab.click(css("#ship-0 h4 + .offer button"))
+
+  // It's 308 steps low in iron, which is $7.16 on each of 76,000 t.
+  expect tab.texts(css("#ship-1 .gauge strong"))[0] == "58.52% (misses)"
+  expect tab.texts(css("#ship-1 .badge")) == ["Off grade: $544,160"]
+}
+
 fn trains_in(port: Port, offer: Proposal) -> Text {
   names = offer.sources.map(source => match source {
     :timetabled(train) => "T{train + 1} from {port.trains[train].mine.label}"
@@ -87,6 +115,16 @@ fn sums(offer: Proposal, is_off_grade: Bool) -> Text {
   "{fees}, {format.dollars(offer.added_waiting)} more waiting. {worth}{warning}."
 }
 
+fn others(port: Port, offer: Proposal) -> Text {
+  var said = ""
+  for at, other in offer.other_penalties {
+    said += if at == 0 { " It would complete " } else { ", and " }
+    said += "{port.ships[other.ship].name}'s cargo off grade, with a penalty of {format.dollars(other.dollars)}"
+  }
+
+  if said.is_empty() { "" } else { "{said}." }
+}
+
 test "every offer is shown with its own trains, grade and sums" {
   set_time_limit(120s)
   played = shift_at(each(Moment.all))
@@ -102,12 +140,13 @@ test "every offer is shown with its own trains, grade and sums" {
       == offers
         .filter_map(offer => offer.outlook.grade)
         .map(found => levels(found, product: ship.product))
-    expect tab.texts(css("#ship-{id} .sums")) == offers.map(offer => sums(offer, is_off_grade))
+    expect tab.texts(css("#ship-{id} .sums"))
+      == offers.map(offer => sums(offer, is_off_grade) + others(port, offer))
     heading = if is_off_grade { "Corrective trains" } else { "To finish the cargo" }
     expect tab.texts(css("#ship-{id} h4")) == if offers.is_empty() { [] } else { [heading] }
 
     // Only the first offer is urged, and only if it pays.
-    is_urged = is_off_grade and offers.first() is some(best) and best.saving > 0
+    is_urged = is_off_grade and offers.first() is some(best) and best.net_gain > 0
     expect tab.count(css("#ship-{id} .offer .primary")) == if is_urged { 1 } else { 0 }
     expect tab.is_visible(css("#ship-{id} h4 + .offer .primary")) == is_urged
     expect tab.is_visible(css("#ship-{id} .no-help"))

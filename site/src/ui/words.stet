@@ -3,6 +3,7 @@ import ../alerts { Alert }
 import ../grade { Element }
 import ../journal { Correction, Event, Place }
 import ../port { Port, train_name }
+import ../proposals { Penalty }
 import ./format
 
 pub fn place(port: Port, found: Place) -> Text {
@@ -29,6 +30,14 @@ pub fn correction(port: Port, made: Correction) -> Text {
   } else {
     "{result}, not {was}. That takes {format.list(moves)}."
   }
+}
+
+pub fn other_penalties(port: Port, penalties: [Penalty]) -> Text {
+  cargoes = penalties.map(each => {
+    "{port.ships[each.ship].name}'s cargo off grade, with a penalty of {format.dollars(each.dollars)}"
+  })
+
+  "It would complete {cargoes.join(", and ")}."
 }
 
 pub fn alert(port: Port, raised: Alert) -> Text {
