@@ -93,6 +93,31 @@ test "an offer to finish a cargo names another that it would complete off grade 
   expect tab.texts(css("#ship-1 .badge")) == ["Off grade: $544,160"]
 }
 
+test "two offers that finish a cargo off grade each give its penalty" {
+  set_time_limit(120s)
+  tab = open_with(planner_to(186, "Wed 05:45"))
+  card = "[aria-label='Iron Petrel']"
+  expect tab.texts(css("{card} .what")) == [
+    "Add an extra 18,000 t from Mt Karri and an extra 18,000 t from Mt Karri",
+    "Add an extra 18,000 t from Dingo Range and an extra 18,000 t from Dingo Range",
+  ]
+  same = "$60,000 in fees. Sails Wed 22:15, after $6,000 of waiting."
+  expect tab.texts(css("{card} .sums")) == [
+    "{same} The cargo would be off grade, with a penalty of $101,120.",
+    "{same} The cargo would be off grade, with a penalty of $521,400.",
+  ]
+}
+
+test "an offer that finishes a cargo on grade says so" {
+  set_time_limit(120s)
+  tab = open_with(planner_to(1, "Tue 01:30"))
+  card = "[aria-label='Bohai Spirit']"
+  expect tab.texts(css("{card} .what"))[0]
+    == "Add T13 from Wattle Creek and an extra 18,000 t from Mt Karri"
+  expect tab.texts(css("{card} .sums"))[0]
+    == "$30,000 in fees. Sails Tue 15:30, after $900 of waiting. The cargo would be on grade."
+}
+
 fn trains_in(port: Port, offer: Proposal) -> Text {
   names = offer.sources.map(source => match source {
     :timetabled(train) => "T{train + 1} from {port.trains[train].mine.label}"
