@@ -1,11 +1,11 @@
-import test_tabs { css, open_tab }
+import test_tabs { BrowserTab, css, open_tab }
 import ../costs
 import ../equipment { Route }
 import ../forecast
 import ../grade { Grade }
 import ../port { Port }
 import ../shift { Shift }
-import ./moments { Moment, levels, open_with, orders_since, planner_to, readings, shift_at }
+import ./moments { Moment, ids, levels, open_with, orders_since, planner_to, readings, shift_at }
 import ./playing { clock, open_at_bad_result, run_on }
 
 with test_tabs
@@ -194,4 +194,32 @@ test "each offer's button sends that offer, and its fees go on the bill" {
   found = offer.outlook.grade else panic("no cargo")
   expect tab.texts(css("#ship-{ship} .gauge strong"))
     == readings(found, port.ships[ship].product, ["%", "%", "%"])
+}
+
+fn verdicts(tab: BrowserTab) -> List<Text> {
+  ids(5).map(id => tab.texts(css("#ship-{id} .badge"))[0])
+}
+
+// This goes by the page alone, so it doesn't matter which kind of offer it is, or whose cargo.
+test "no penalty appears on a cargo that an offer completes, unless the offer gave it" {
+  set_time_limit(120s)
+  tab = open_with(shift_at(each(Moment.all)))
+  before = verdicts(tab)
+  for ship in ids(5) {
+    for at, said in tab.texts(css("#ship-{ship} .sums")) {
+      tab.click(css("#ship-{ship} .offer:nth-of-type({at + 1}) button"))
+      for id, verdict in verdicts(tab) {
+        if not before[id].ends_with("short") { continue }
+        if verdict.strip_prefix("Off grade: ") is some(penalty) {
+          expect said.contains("a penalty of {penalty}")
+        }
+
+        if id == ship {
+          expect said.contains("be on grade") == (verdict == "On grade")
+        }
+      }
+
+      tab.click("Undo")
+    }
+  }
 }

@@ -27,6 +27,8 @@ pub type Moment =
   | surprise
   | no_pile_suits
   | unloader_changes_cargo
+  | completes_another
+  | finished_off_grade
 
 pub fn shift_at(moment: Moment) -> Shift {
   match moment {
@@ -52,6 +54,8 @@ pub fn shift_at(moment: Moment) -> Shift {
       :wait(23), :choose_pile(1, 1), :extra(:karri, :medium), :hold(0), :follow_advice(20),
       :extra(:karri, :medium),
     ])
+    :completes_another => planner_to(33, "Tue 14:00")
+    :finished_off_grade => planner_to(186, "Wed 05:45")
   }
 }
 
