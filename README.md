@@ -9,7 +9,6 @@ You're the controller of an iron ore port for one shift. Trains come from three 
 
 ## Questions for the owner
 The brief doesn't settle these. Each says what the page does today, and what it could do.
-2. **Should an offer to finish a short cargo give its penalty?** It marks the levels that miss, and gives just the fees and the waiting. On shift 186 at Wed 05:45, two offers have the same sums, and lead to penalties of $101,120 and $521,400.
 3. **Should the price of waiting for the lab allow for losing a berth?** It supposes that one will be free. On shift 175 at Wed 10:15 it says $11,200, and the wait costs $32,800 if the other ships are started meanwhile.
 
 ## Using it
@@ -50,6 +49,7 @@ These are **checked at run time**, by a panic that ends just that event: that th
 - A penalty falls due when the ship sails, and a later result can still change it.
 - A proposal's added waiting runs from now, so what a train has already waited isn't counted again. It leaves out a ship or a train with no end in sight.
 - A proposal's saving counts its fees, its added waiting, and the penalties of just the cargoes that are complete both with it and without it, even if a ship is stuck behind another. If it would complete another ship's cargo off grade, it names that ship and its penalty. That penalty does count in which proposals appear, their order, which is highlighted and what the planner takes, so one can show a saving and not be highlighted.
+- A proposal to finish a short cargo gives the penalty that the cargo would have, or says that it would be on grade.
 - The lab reports once on a train. A result that's entered by hand takes its place, even if the lab had already reported. It's marked "Entered by hand" in the train's record and "By hand" in the Lab tab, and is noted in the report. It can be typed over, but not withdrawn once the clock has moved.
 - There are eight extra trains to a shift. Each takes four hours to come, and its grade is never far from its estimate.
 - Undo only goes back to the last tick, since otherwise it would show the lab's results early.

@@ -60,7 +60,14 @@ view Offer(ship: Size, proposal: Proposal, is_best: Bool) {
         if proposal.takes_needed_ore { ", but a later ship may need this ore" }
         "."
       } else if proposal.outlook.sails is some(sails) {
-        "{format.dollars(proposal.fees)} in fees. Sails {ticks.label(sails)}, after {format.dollars(proposal.outlook.waiting_cost)} of waiting."
+        "{format.dollars(proposal.fees)} in fees. Sails {ticks.label(sails)}, after {format.dollars(proposal.outlook.waiting_cost)} of waiting. "
+        if proposal.outlook.is_off_grade() {
+          <b class="bad">
+            "The cargo would be off grade, with a penalty of {format.dollars(proposal.outlook.penalty)}."
+          </b>
+        } else {
+          "The cargo would be on grade."
+        }
       }
       if not proposal.other_penalties.is_empty() {
         " " <b class="bad">{words.other_penalties(console.port, proposal.other_penalties)}</b>

@@ -51,7 +51,7 @@ test "a short cargo is offered the train that finishes it, with the wait for tha
   // It's 09:00, so the ship waits 11 ticks while T6 unloads, and then loads for 32.
   expect tab.texts(css("#ship-0 .what"))[0] == "Add T6 from Wattle Creek"
   expect tab.texts(css("#ship-0 .sums"))[0]
-    == "$0 in fees. Sails Mon 19:45, after $6,600 of waiting."
+    == "$0 in fees. Sails Mon 19:45, after $6,600 of waiting. The cargo would be on grade."
 }
 
 test "an offer names the other ship that it would complete off grade, outside its saving" {
@@ -84,8 +84,9 @@ test "an offer to finish a cargo names another that it would complete off grade 
 
   tab = open_with(played)
   expect tab.texts(css("#ship-1 .badge")) == ["1,000 t short"]
-  expect tab.texts(css("#ship-0 .sums .bad"))[0]
-    == "It would complete Kashima Maru's cargo off grade, with a penalty of $544,160."
+  expect tab.texts(css("#ship-0 .sums"))[0].ends_with(
+    "The cargo would be on grade. It would complete Kashima Maru's cargo off grade, with a penalty of $544,160."
+  )
   tab.click(css("#ship-0 h4 + .offer button"))
 
   // It's 308 steps low in iron, which is $7.16 on each of 76,000 t.
@@ -131,7 +132,14 @@ fn sums(offer: Proposal, is_off_grade: Bool) -> Text {
   fees = "{format.dollars(offer.fees)} in fees"
   if not is_off_grade {
     sails = ticks.label(offer.outlook.sails else panic("it never sails"))
-    return "{fees}. Sails {sails}, after {format.dollars(offer.outlook.waiting_cost)} of waiting."
+    penalty = offer.outlook.penalty
+    verdict = if penalty == 0 {
+      "on grade"
+    } else {
+      "off grade, with a penalty of {format.dollars(penalty)}"
+    }
+
+    return "{fees}. Sails {sails}, after {format.dollars(offer.outlook.waiting_cost)} of waiting. The cargo would be {verdict}."
   }
 
   amount = format.dollars(offer.saving.abs())
