@@ -1,6 +1,8 @@
 // Shift 1's first ship is Indian Osprey, which is due at 09:00 for 79,000 t from pile A.
 import test_tabs { css, open_tab, wait }
-import ./moments { Moment, attributes, levels, open_with, orders_since, readings, shift_at }
+import ./moments {
+  Moment, attributes, levels, open_with, orders_since, planner_to, readings, shift_at,
+}
 import ./playing { open_at_bad_result, run_on }
 import ../shift
 
@@ -261,6 +263,27 @@ test "a ship isn't given a price for stopping for the lab, if that would let a t
   tab.click("Send T7 to pile A by unloader 1")
   expect tab.texts(css("#ship-0 .lab"))
     == ["{estimate} Stopping for the lab would give up pile A, which could change this cargo."]
+}
+
+test "the price of waiting for the lab says when it supposes a free berth" {
+  set_time_limit(120s)
+  tab = open_with(planner_to(175, "Wed 10:15"))
+  expect tab.texts(css("[aria-label='Cape Heron'] .lab")) == [
+    "14% of the ore is an estimate until Wed 13:45. Waiting for the lab would add $11,200, if a berth is still free.",
+  ]
+
+  // Bohai Spirit has ore aboard, so it keeps its berth. Southern Tern's wait would cost nothing.
+  expect tab.texts(css("[aria-label='Bohai Spirit'] .lab"))
+    == ["13% of the ore is an estimate until Wed 17:30. Waiting for the lab would add $9,600."]
+  expect tab.texts(css("[aria-label='Southern Tern'] .lab"))
+    == ["64% of the ore is an estimate until Wed 17:30."]
+}
+
+test "the price of waiting for the lab is flat when only one other ship is left" {
+  set_time_limit(120s)
+  tab = open_with(planner_to(186, "Wed 05:45"))
+  expect tab.texts(css("[aria-label='Ocean Banksia'] .lab"))
+    == ["53% of the ore is an estimate until Wed 12:00. Waiting for the lab would add $21,000."]
 }
 
 test "ore that's still being tipped when the shift ends isn't said to have been reported on" {
