@@ -4,6 +4,7 @@ import ./moments {
   Moment, attributes, levels, open_with, orders_since, planner_to, readings, shift_at,
 }
 import ./playing { open_at_bad_result, run_on }
+import ../helpers { add_ship, empty_port, run, stack }
 import ../shift
 
 with test_tabs
@@ -284,6 +285,40 @@ test "the price of waiting for the lab is flat when only one other ship is left"
   tab = open_with(planner_to(186, "Wed 05:45"))
   expect tab.texts(css("[aria-label='Ocean Banksia'] .lab"))
     == ["53% of the ore is an estimate until Wed 12:00. Waiting for the lab would add $21,000."]
+}
+
+// The result is due at tick 20, so a rival comes just before it, with it or just after.
+type Near = Int where 19 <= it <= 21
+type Rival = here | due(Near) | sailed
+type Progress = waiting | told_to_load | has_ore
+
+test "a price is flat just when the ship has a berth after the wait, whoever else was started" (
+  rivals: (Rival, Rival, Rival),
+  progress: Progress,
+) {
+  var port = empty_port()
+  stack(edit port, :karri, 40_000, 0)
+  add_ship(edit port, :standard, 30_000, 0)
+  for rival in [rivals.0, rivals.1, rivals.2] {
+    add_ship(edit port, :standard, 30_000, 1, due: if rival is :due(at) { at } else { 0 })
+    if rival == :sailed { port.ships[port.ships.size - 1].sailed = port.now }
+  }
+
+  if progress != :waiting { orders.give(edit port, :start_loading(0)) }
+  if progress == :has_ore { run(edit port, 1) }
+  quote = forecast.of(port).lab_wait(port, 0) else panic("nothing has been assayed")
+
+  // The rivals' pile is empty, so one that gets a berth stays there.
+  orders.give(edit port, :hold(0))
+  run(edit port, quote.last_due - port.now)
+  for id in 1..port.ships.size {
+    _ = orders.give(edit port, :start_loading(id)) catch _ {}
+  }
+
+  has_berth = orders.refusal(port, :start_loading(0)) is none
+  price = if progress == :has_ore { "$19,000" } else { "$20,000" }
+  expect price_of_waiting(quote, 0)
+    == " Waiting for the lab would add {price}{if has_berth { "" } else { ", if a berth is still free" }}."
 }
 
 test "ore that's still being tipped when the shift ends isn't said to have been reported on" {
