@@ -7,10 +7,6 @@ You're the controller of an iron ore port for one shift. Trains come from three 
     stet test           # runs the tests, some of them in Chromium
     stet release        # writes the site to site/dist
 
-## Questions for the owner
-The brief doesn't settle these. Each says what the page does today, and what it could do.
-3. **Should the price of waiting for the lab allow for losing a berth?** It supposes that one will be free. On shift 175 at Wed 10:15 it says $11,200, and the wait costs $32,800 if the other ships are started meanwhile.
-
 ## Using it
 1. **Route each train** to an unloader and a pile. Each choice shows the cargo that it would make, and one is suggested.
 2. **Run the clock.** It stops when something new needs you.
@@ -46,6 +42,7 @@ These are **checked at run time**, by a panic that ends just that event: that th
 - A ship takes a slice through every layer of its pile, as a reclaimer does, so a bad layer can be diluted but not skipped.
 - A ship only starts when it's told to. The forecast supposes that it starts as soon as its pile has enough, and every train that's routed there is in.
 - A ship that has been told to load comes before a train that's waiting for the same pile.
+- The price of waiting for the lab supposes that a berth will be free afterward, and doesn't count any wait for one. So it ends ", if a berth is still free" when the ship has no ore aboard, and at least two other ships that haven't sailed will have arrived by the time its last result is due. No price is shown if it's nothing.
 - A penalty falls due when the ship sails, and a later result can still change it.
 - A proposal's added waiting runs from now, so what a train has already waited isn't counted again. It leaves out a ship or a train with no end in sight.
 - A proposal's saving counts its fees, its added waiting, and the penalties of just the cargoes that are complete both with it and without it, even if a ship is stuck behind another. If it would complete another ship's cargo off grade, it names that ship and its penalty. That penalty does count in which proposals appear, their order, which is highlighted and what the planner takes, so one can show a saving and not be highlighted.

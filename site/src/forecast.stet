@@ -1,6 +1,7 @@
 // Looks ahead by running a copy of the port. It supposes that the routes and the known grades
 // stand, and that each ship starts to load as soon as it's ready.
 import ./costs
+import ./equipment
 import ./grade { Grade }
 import ./lots { Lot }
 import ./orders { Order }
@@ -166,7 +167,8 @@ fn outlook(port: Port, future: Port, id: Size, cargo: [Lot]) -> Outlook {
 
 // The part of a cargo that the lab hasn't reported on, and what it would cost to wait until it has.
 // There's no cost to give if the ship would lose its pile meanwhile, since that changes the cargo.
-pub data LabWait { trains: List<Size>, tons: Int, last_due: Tick, cost: Int? }
+// The cost supposes that it has a berth afterward.
+pub data LabWait { trains: List<Size>, tons: Int, last_due: Tick, cost: Int?, may_lose_berth: Bool }
 
 pub fn Forecast.lab_wait(self, port: Port, id: Size) -> LabWait? {
   // There's nothing to wait for just when every train in the cargo has its result.
@@ -186,6 +188,7 @@ pub fn Forecast.lab_wait(self, port: Port, id: Size) -> LabWait? {
     tons: lots.tons(pending),
     last_due,
     cost: if cost > 0 and would_lose_pile(port, id, last_due) { none } else { cost },
+    may_lose_berth: may_lose_berth(port, id, last_due),
   }
 }
 
@@ -198,4 +201,14 @@ fn would_lose_pile(port: Port, id: Size, until: Tick) -> Bool {
   ship_ahead(port, id) is not none
     or awaited_trains(port, id)
       .any(train => not port.has_begun(train) and port.trains[train].arrives < until)
+}
+
+// Whether other ships could have every berth by then. A ship with ore aboard keeps its own.
+fn may_lose_berth(port: Port, id: Size, until: Tick) -> Bool {
+  var rivals = 0
+  for other_id, other in port.ships {
+    if other_id != id and other.sailed is none and other.arrives <= until { rivals += 1 }
+  }
+
+  port.stock.holds[id].lots.is_empty() and rivals >= equipment.berth_count
 }

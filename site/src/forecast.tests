@@ -44,7 +44,13 @@ test "a second ship on a pile gets what the first leaves, and is short" {
 test "waiting for the lab costs the time from when the ship could start" {
   port = half_built()
   wait = of(port).lab_wait(port, 0)
-  expect wait == LabWait { trains: [0, 1, 2], tons: 30_000, last_due: port.now + 38, cost: 20_000 }
+  expect wait == LabWait {
+    trains: [0, 1, 2],
+    tons: 30_000,
+    last_due: port.now + 38,
+    cost: 20_000,
+    may_lose_berth: false,
+  }
 }
 
 test "if no order or grade changes, the forecast comes true" (

@@ -161,6 +161,8 @@ view LabNote(id: Size) {
 fn price_of_waiting(wait: LabWait, pile: PileId) -> Text {
   match wait.cost {
     some(0) => ""
+    some(cost) if wait.may_lose_berth =>
+      " Waiting for the lab would add {format.dollars(cost)}, if a berth is still free."
     some(cost) => " Waiting for the lab would add {format.dollars(cost)}."
     none =>
       " Stopping for the lab would give up {format.pile(pile)}, which could change this cargo."

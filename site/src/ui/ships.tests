@@ -166,6 +166,11 @@ test "every card has the cost of its own ship's waiting, and of waiting for the 
       cost = rate * (due - max(span.from, port.now)) / 4
       note += if forecast.after(port, [:hold(id)]) is some(held) and held.ships[id].cargo != cargo {
         " Stopping for the lab would give up {format.pile(ship.pile)}, which could change this cargo."
+      } else if port.stock.holds[id].tons() == 0
+          and port.ships.count(
+            other => other.name != ship.name and other.sailed is none and other.arrives <= due
+          ) >= 2 {
+        " Waiting for the lab would add {format.dollars(cost)}, if a berth is still free."
       } else {
         " Waiting for the lab would add {format.dollars(cost)}."
       }
