@@ -160,6 +160,11 @@ pub fn Shift.surprises(self) -> List<Correction> {
   found
 }
 
+// Whether the train's grade is one that was entered by hand, and so not the lab's.
+pub fn Shift.is_entered_by_hand(self, train: Size) -> Bool {
+  @given.any(each => each.order is :correct(id, _) and id == train)
+}
+
 // It's over when every ship has sailed, and the lab has reported on all that they carry.
 pub fn Shift.is_over(self) -> Bool {
   if @port.now >= ticks.shift_end { return true }

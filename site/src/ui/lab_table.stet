@@ -3,7 +3,8 @@ import fields
 import extra/data_table
 import ../grade { Element }
 import ../journal
-import ../port { Port, train_name }
+import ../port { train_name }
+import ../shift { Shift }
 import ../ticks
 import ./console
 import ./format
@@ -24,9 +25,12 @@ data Row {
 
 Row is fields.Fields
 
-fn row_for(port: Port, id: Size) -> Row {
+fn row_for(played: Shift, id: Size) -> Row {
+  port = played.port
   (train, load) = (port.trains[id], port.stock.loads[id])
-  result = if train.is_assayed {
+  result = if played.is_entered_by_hand(id) {
+    "By hand"
+  } else if train.is_assayed {
     if journal.surprise(train.estimate, load.grade) is none { "Confirmed" } else { "Surprise" }
   } else {
     train.lab_due().map(due => "Due {ticks.label(due)}") else "Estimate"
@@ -47,7 +51,7 @@ fn row_for(port: Port, id: Size) -> Row {
 pub view LabTable() {
   // A shift has at most 30 trains, so they all fit on one page.
   var query = data_table.Query { page_size: 50 }
-  live rows = List.filled_by(console.port.trains.size, id => row_for(console.port, id))
+  live rows = List.filled_by(console.port.trains.size, id => row_for(console.shift, id))
   live columns = [
     data_table.column("train", "Train"),
     data_table.column("mine", "Mine"),

@@ -42,7 +42,11 @@ test "every train has a row, with its own result and places" {
     is_surprise = (known.iron - estimate.iron).abs() > 50
       or (known.silica - estimate.silica).abs() > 40
       or (known.phosphorus - estimate.phosphorus).abs() > 6
-    result = if train.is_assayed {
+    is_by_hand =
+      played.log.any(entry => entry.event is :corrected_by_hand(made) and made.train == id)
+    result = if is_by_hand {
+      "By hand"
+    } else if train.is_assayed {
       if is_surprise { "Surprise" } else { "Confirmed" }
     } else {
       train.emptied.map(at => "Due {ticks.label(at + train.lab_delay)}") else "Estimate"

@@ -29,7 +29,9 @@ pub view TrainRecord() {
       <dl class="grades">
         <dt>"Mine's estimate"</dt>
         <dd><Levels found={train.estimate}/></dd>
-        <dt>"Lab result"</dt>
+        <dt>
+          if console.shift.is_entered_by_hand(id) { "Entered by hand" } else { "Lab result" }
+        </dt>
         <dd>
           if train.is_assayed {
             <Levels found={console.port.stock.loads[id].grade}/>

@@ -109,6 +109,59 @@ test "each of the three levels that are typed is recorded, for that train alone"
     == "By hand: T4 has 0.093% phosphorus, not 0.053%. That takes pile A from 0.082% to 0.092% and Indian Osprey from 0.082% to 0.092%."
 }
 
+fn lab_says(tab: BrowserTab, train: Str) -> Text {
+  tab.texts(css("tbody tr:has([aria-label='Trace {train}']) td"))[6]
+}
+
+fn enter_silica(tab: BrowserTab, train: Str, typed: Str) {
+  tab.click("Trace {train}")
+  tab.type("Silica %", typed)
+  tab.click("Record result")
+}
+
+test "a result that's entered by hand is marked so, also after a reload" {
+  set_time_limit(120s)
+  tab = open_tab("/")
+  tab.click("Lab")
+  enter_silica(tab, "T4", "6.70")
+  if each(false, true) {
+    tab.reload()
+    tab.click("Lab")
+  }
+
+  expect lab_says(tab, "T4") == "By hand" and lab_says(tab, "T1") == "Confirmed"
+  tab.click("Trace T4")
+  expect tab.texts(css(".grades > *"))[2..] == ["Entered by hand", "61.53 Fe 6.70 SiO₂ 0.055 P"]
+  tab.click("Close")
+  tab.click("Trace T1")
+  expect tab.texts(css(".grades dt")) == ["Mine's estimate", "Lab result"]
+}
+
+test "an entry that's undone leaves the lab's result due again" {
+  set_time_limit(120s)
+  tab = open_tab("/")
+  tab.click("Lab")
+  enter_silica(tab, "T4", "6.70")
+  tab.click("Undo")
+  expect lab_says(tab, "T4") == "Due Mon 13:00"
+  tab.click("Trace T4")
+  expect tab.texts(css(".grades > *"))[2..] == ["Lab result", "Due Mon 13:00"]
+}
+
+test "an entry that replaces the lab's result is marked too, even if it's typed back again" {
+  set_time_limit(120s)
+  tab = open_at_bad_result()
+  tab.click("Lab")
+  for typed in ["6.70", "6.45"] {
+    enter_silica(tab, "T4", typed)
+    expect lab_says(tab, "T4") == "By hand"
+    tab.click("Trace T4")
+    expect tab.texts(css(".grades > *"))[2..]
+      == ["Entered by hand", "58.65 Fe {typed} SiO₂ 0.053 P"]
+    tab.click("Close")
+  }
+}
+
 test "a record that's left open doesn't put the estimate back over the lab's result" {
   set_time_limit(120s)
   tab = open_tab("/")
