@@ -39,6 +39,7 @@ pub table Refusal | reason: Str {
   at_sea          | "That ship hasn't arrived yet."
   sailed          | "That ship has sailed."
   no_berth        | "Both berths are taken."
+  shift_over      | "The shift is over."
 }
 
 // No order moves ore or the clock.

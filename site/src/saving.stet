@@ -15,7 +15,7 @@ pub fn restore(saved: Saved) -> Shift? {
   var played = Shift(saved.number)
   for given in saved.given {
     played.run_until(given.at)
-    played.give(given.order) catch _ { return none }
+    played.replay(given.order) catch _ { return none }
   }
 
   played.run_until(saved.now)

@@ -1,7 +1,10 @@
 import ./costs
+import ./equipment { Route }
 import ./moves { Game }
+import ./orders { Order }
 import ./planner
 import ./grade
+import ./ticks
 
 test "a shift comes back as it was, at any point" (number: ShiftNumber, length: u8) {
   set_time_limit(120s)
@@ -60,4 +63,20 @@ test "an old save still plays back to the same port" {
     extra_trains: 18_000,
     penalties: 89_100,
   }
+}
+
+fn given_after_the_end(late: [Order]) -> Saved {
+  Saved { now: ticks.shift_end, given: late.map(order => Given { at: ticks.shift_end, order }) }
+}
+
+test "orders from after a shift's end play back as they did, and can be saved again" {
+  // Pile A only has room for the last of these trains because the ship has been started.
+  var late: List<Order> = [:choose_pile(1, 3), :start_loading(1), :hold(1), :start_loading(0)]
+  for train in 5..9 { late.push(:route(train, Route { unloader: :one, pile: 0 })) }
+  expect restore(given_after_the_end(late[4..])) is none
+
+  saved = given_after_the_end(late[..] + [:call_extra(:karri, :short)])
+  played = restore(saved) else panic("it was refused")
+  expect costs.so_far(played.port).total() == 4_135_100 + 18_000
+  expect save(played) == saved
 }

@@ -5,7 +5,7 @@ import ./forecast
 import ./grade { Grade }
 import ./journal { Correction, Entry }
 import ./lab
-import ./orders { Order }
+import ./orders { Order, Refusal }
 import ./port { Port, Train }
 import ./stock
 import ./ticks { Tick }
@@ -84,8 +84,32 @@ pub fn Shift.new(number: ShiftNumber) -> Shift {
   shift
 }
 
-// Fails with a Refusal if the port won't do it.
+// Why the order would be refused, or none if it would be carried out.
+pub fn Shift.refusal(self, order: Order) -> Refusal? {
+  if orders.refusal(@port, order) is some(why) { return why }
+  is_for_ship = order is :choose_pile(_, _) | :start_loading(_) | :hold(_)
+  if is_for_ship and @is_over() { :shift_over } else { none }
+}
+
+// Fails with a Refusal if the port won't do it, or it's too late.
 pub fn Shift.give(edit self, order: Order) {
+  claim fails == ((old self).refusal(order) is not none)
+  claim if fails { identical(self, old self) }
+  claim if succeeds { @given == old @given + [Given { at: @port.now, order }] }
+  claim if succeeds { orders.is_obeyed(old @port, @port, order) }
+  claim orders.moves_nothing(old @port, @port)
+
+  // Once a shift is over, it stays over and its ships are left alone. A result is always taken.
+  claim if old @is_over() { @is_over() and @port.ships == old @port.ships }
+  claim if order is :correct(train, _) and train < old @port.trains.size { succeeds }
+
+  if @refusal(order) is some(why) { fail why }
+  @replay(order)
+}
+
+// Gives an order from a save, even if the shift is over. The page used to take such orders, and one
+// that's skipped could get a later one refused.
+pub fn Shift.replay(edit self, order: Order) {
   claim fails == (orders.refusal(old @port, order) is not none)
   claim if fails { identical(self, old self) }
   claim if succeeds { @given == old @given + [Given { at: @port.now, order }] }
@@ -112,6 +136,7 @@ pub fn Shift.give_all(edit self, batch: [Order]) {
   }
 
   claim orders.moves_nothing(old @port, @port)
+  claim if old @is_over() { @port.ships == old @port.ships }
 
   var next = self
   for order in batch { next.give(order) }

@@ -133,6 +133,17 @@ test "a shift that's left alone stops after six days" {
   expect shift.is_over() and shift.port.now == ticks.shift_end
 }
 
+test "a ship takes orders until the last tick, and none after it" {
+  order: Order = each(:start_loading(0), :hold(0), :choose_pile(0, 1))
+  var shift = Shift(1)
+  shift.run_until(ticks.shift_end - 1)
+  expect shift.give(order) succeeds
+  shift.tick()
+  before = copy shift
+  expect shift.give(order) fails Refusal.shift_over
+  expect shift == before
+}
+
 test "a train keeps its route when a new one is refused for want of room" {
   var shift = Shift(1)
   for train in 5..8 { shift.give(:route(train, Route { unloader: :one, pile: 0 })) }

@@ -22,7 +22,8 @@ pub view Corrections(ship: Size) {
     </section>
   } else if @is_off_grade and console.port.ships[ship].sailed is none {
     <p class="no-help">
-      "No corrective train was found that would pay. Try another pile, or take the penalty."
+      "No corrective train was found that would pay."
+      if not console.is_over { " Try another pile, or take the penalty." }
     </p>
   }
 }

@@ -1,4 +1,4 @@
-import test_tabs { css, open_tab, wait }
+import test_tabs { css, open_blank_tab, open_tab, wait }
 import ../grade { Grade }
 import ../shift { Shift }
 import ./moments { open_with }
@@ -100,4 +100,17 @@ test "a shift that costs less than the planner's says by how much, and can be tr
 
   tab.click("Try this one again")
   expect tab.texts(css("h1 small")) == ["Shift 3"] and clock(tab) == "Mon 06:00"
+}
+
+test "a save whose ship was started after time ran out opens at the report" {
+  set_time_limit(120s)
+  tab = open_blank_tab()
+  tab.store(
+    :local,
+    "shift",
+    `{"number":1,"now":640,"given":[{"at":640,"order":{"start_loading":0}}]}`,
+  )
+  tab.visit("/")
+  expect clock(tab) == "Sun 06:00" and tab.texts(css("dd.yours"))[4] == "You: $4,135,100"
+  expect tab.texts(css(".bulletin p")) == ["The shift is over."]
 }

@@ -2,7 +2,6 @@
 import ../costs
 import ../equipment { PileId }
 import ../forecast { LabWait, Outlook }
-import ../orders
 import ../port { train_name }
 import ../status { ShipStatus }
 import ../ticks
@@ -51,7 +50,7 @@ view ShipCard(id: Size) {
     <Corrections ship={id}/>
     <Waiting id={id}/>
     <LabNote id={id}/>
-    if @state is :awaiting_trains(_) { <EarlyStart id={id}/> }
+    if @state is :awaiting_trains(_) and not console.is_over { <EarlyStart id={id}/> }
   </article>
 }
 
@@ -96,6 +95,7 @@ view Controls(id: Size, state: ShipStatus) {
           class="small"
           aria-pressed={@ship.pile == pile}
           aria-label="Load {@ship.name} from {format.pile(pile)}"
+          disabled={console.is_over}
           on.click={console.give([:choose_pile(id, pile)])}
         >
           {equipment.letter(pile)}
@@ -106,7 +106,7 @@ view Controls(id: Size, state: ShipStatus) {
       class="small go"
       class.primary={state == :ready and not console.expected.ships[id].is_off_grade()}
       aria-label="{if @ship.is_cleared { "Stop" } else { "Start" }} loading {@ship.name}"
-      disabled={orders.refusal(console.port, :start_loading(id)) is not none}
+      disabled={console.shift.refusal(:start_loading(id)) is not none}
       on.click={
         if event.click_count < 2 {
           console.give([if @ship.is_cleared { :hold(id) } else { :start_loading(id) }])

@@ -5,7 +5,9 @@ import ./moments {
 }
 import ./playing { open_at_bad_result, run_on }
 import ../helpers { add_ship, empty_port, run, stack }
+import ../orders
 import ../shift
+import ../grade
 
 with test_tabs
 
@@ -336,4 +338,34 @@ test "ore that's still being tipped when the shift ends isn't said to have been 
   // An hour of T6 is 8,000 t, on top of the 60,407 t that the lab has reported on.
   expect tab.texts(css("#ship-0 .lab"))
     == ["12% of the ore is an estimate for the rest of the shift."]
+}
+
+test "once the shift is over, no ship can be started, stopped or given another pile" {
+  set_time_limit(120s)
+  var played = shift.Shift(1)
+  played.run_until(ticks.shift_end - 1)
+  played.give(:start_loading(0))
+  tab = open_with(played)
+  expect tab.count(css(".ship .controls button")) == 25
+  expect tab.count(css(".ship .controls button:disabled")) == 0
+  run_on(tab)
+  expect tab.is_disabled("Stop loading Indian Osprey")
+  expect tab.count(css(".ship .controls button:disabled")) == 25
+}
+
+test "once the shift is over, a card doesn't advise starting its ship or changing its pile" {
+  set_time_limit(120s)
+  var played = shift.Shift(1)
+  route = equipment.Route { unloader: :one, pile: 0 }
+  played.give(:route(5, route))
+  played.run_until(ticks.shift_end - 1)
+  played.give(:route(6, route))
+  played.give(:correct(0, grade.Grade { iron: 5000, silica: 300, phosphorus: 50 }))
+  tab = open_with(played)
+  no_help = "No corrective train was found that would pay."
+  expect tab.texts(css("#ship-0 .no-help")) == ["{no_help} Try another pile, or take the penalty."]
+  expect tab.is_visible(css("#ship-0 .early"))
+  run_on(tab)
+  expect tab.texts(css("#ship-0 .no-help")) == [no_help]
+  expect not tab.is_visible(css("#ship-0 .early"))
 }
