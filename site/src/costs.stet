@@ -85,3 +85,14 @@ pub fn so_far(port: Port) -> Bill {
 
   bill
 }
+
+// How many ships have sailed with ore that has no result.
+pub fn cargoes_on_estimates(port: Port) -> Int {
+  var count = 0
+  for id, ship in port.ships {
+    has_estimate = port.stock.holds[id].lots.any(lot => not port.trains[lot.train].is_assayed)
+    if ship.sailed is not none and has_estimate { count += 1 }
+  }
+
+  count
+}

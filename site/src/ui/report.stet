@@ -14,6 +14,7 @@ pub view Report(number: ShiftNumber) {
   live on_grade = List
     .filled_by(@ships.size, id => id)
     .count(id => console.port.ships[id].sailed is not none and @ships[id].penalty == 0)
+  live on_estimates = costs.cargoes_on_estimates(console.port)
   live longest = max(1, max(@bill.total(), @par.total()))
 
   <section class="report" aria-labelledby="report-title">
@@ -23,6 +24,9 @@ pub view Report(number: ShiftNumber) {
         "Time ran out with {(@ships.size - @sailed).with_noun("ship", "ships")} still to load."
       } else {
         {compare(@bill, @par)}
+      }
+      if @on_estimates > 0 {
+        " {@on_estimates.with_noun("cargo is", "cargoes are")} billed on estimates."
       }
       if console.shift.given.any(given => given.order is :correct(_, _)) {
         " Some lab results were entered by hand."

@@ -1,8 +1,10 @@
 import test_tabs { css, open_blank_tab, open_tab, wait }
+import ../equipment { Route }
 import ../grade { Grade }
 import ../shift { Shift }
+import ../ticks
 import ./moments { open_with }
-import ./playing { clock }
+import ./playing { clock, run_on }
 
 with test_tabs
 
@@ -113,4 +115,49 @@ test "a save whose ship was started after time ran out opens at the report" {
   tab.visit("/")
   expect clock(tab) == "Sun 06:00" and tab.texts(css("dd.yours"))[4] == "You: $4,135,100"
   expect tab.texts(css(".bulletin p")) == ["The shift is over."]
+}
+
+test "a cargo is said to be billed on estimates, until its last result is entered" {
+  set_time_limit(120s)
+  var played = Shift(1)
+  played.run_until(ticks.shift_start + 3 * ticks.per_hour)
+  played.give(:start_loading(0))
+  played.run_until(ticks.shift_end - 6 * ticks.per_hour)
+  tab = open_with(played)
+  expect clock(tab) == "Sun 00:00"
+  tab.click("Send T6 to pile A by unloader 1")
+  while tab.is_enabled("Run") { run_on(tab) }
+
+  expect tab.texts(css("#ship-0 .state")) == ["Sailed Sun 04:45"]
+  expect tab.texts(css("#ship-0 .badge")) == ["Off grade: $131,140"]
+  expect tab.texts(css("dd.yours"))[4] == "You: $4,236,240"
+  ran_out = "Time ran out with 4 ships still to load."
+  expect tab.texts(css(".verdict")) == ["{ran_out} 1 cargo is billed on estimates."]
+  expect tab.is_disabled("Start loading Kashima Maru")
+  expect tab.is_disabled("Load Kashima Maru from pile C")
+
+  // This puts the cargo on grade, which takes its penalty off the bill.
+  tab.click("Lab")
+  tab.click("Trace T6")
+  tab.type("Iron %", "62")
+  tab.click("Record result")
+  expect tab.texts(css(".verdict")) == ["{ran_out} Some lab results were entered by hand."]
+  expect tab.texts(css("dd.yours"))[4] == "You: $4,105,100"
+}
+
+test "each cargo that has sailed on estimates is counted, and not one that's still in port" {
+  set_time_limit(120s)
+  (ticks_left, said) = each((24, "2 cargoes are"), (20, "1 cargo is"))
+
+  // Both ships take what their piles have, and then wait for one more train each.
+  var played = Shift(1)
+  to_b = Route { unloader: :two, pile: 1 }
+  played.give(:route(6, to_b))
+  played.run_until(200)
+  played.give_all([:start_loading(0), :start_loading(1)])
+  played.run_until(ticks.shift_end - ticks_left)
+  played.give_all([:route(5, Route { unloader: :one, pile: 0 }), :route(7, to_b)])
+  played.run_until(ticks.shift_end)
+  expect played.port.stock.holds[1].lots.any(lot => lot.train == 7)
+  expect open_with(played).texts(css(".verdict"))[0].ends_with(". {said} billed on estimates.")
 }
