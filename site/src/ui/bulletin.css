@@ -12,6 +12,7 @@
 
 p { margin: 0; }
 .result { display: flex; align-items: center; gap: 0.4rem; color: var(--sea); font-weight: 600; }
+.lost-save { display: flex; flex-basis: 100%; align-items: center; gap: 0.7rem; color: var(--notice); font-weight: 600; }
 .item { width: auto; padding: 0.25rem 0.7rem; border-radius: 1rem; background: #f5c4511f; color: var(--notice); font-weight: 600; text-align: left; }
 .item.grave { background: #ff807824; color: var(--bad); }
 

@@ -18,6 +18,12 @@ fn go_to(raised: Alert) {
 
 pub view Bulletin() {
   <div class="bulletin" role="status">
+    if console.is_save_lost {
+      <div class="lost-save">
+        <p>"Your saved shift couldn't be played back, so it has started again."</p>
+        <button class="small" on.click={console.dismiss_lost_save()}>"Dismiss"</button>
+      </div>
+    }
     for made in console.shift.surprises() key made.train {
       <p class="result">
         <Icon name={icons.flask_conical}/><span>{words.correction(console.port, made)}</span>

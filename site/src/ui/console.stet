@@ -18,6 +18,7 @@ pub table Speed | label: Str | tick: Duration {
 live slot = storage.slot("shift", Saved {}, on.outside_change: follow_other_tab())
 
 pub var shift = restore(@slot.value)
+pub var is_save_lost = has_lost_save()
 var history = undo.History<Shift>.new()
 pub var is_running = false
 pub var speed = Speed.slow
@@ -36,10 +37,26 @@ pub live can_undo = @history.can_undo()
 
 fn restore(saved: Saved) -> Shift { saving.restore(saved) else Shift(saved.number) }
 
-fn save() { @slot.set(saving.save(@shift)) }
+// A shift that has just had to start again has none of the save's orders.
+fn has_lost_save() -> Bool {
+  @slot.is_unreadable or @shift.given.size < @slot.value.given.size
+}
+
+fn save() {
+  @slot.set(saving.save(@shift))
+  @is_save_lost = false
+}
+
+// This writes over the bad save, so that a reload doesn't bring the notice back.
+pub fn dismiss_lost_save() {
+  if @is_save_lost { save() }
+}
 
 // The tab that acted last has the shift, so two clocks never run it at once.
-fn follow_other_tab() { switch_to(restore(@slot.value)) }
+fn follow_other_tab() {
+  switch_to(restore(@slot.value))
+  @is_save_lost = has_lost_save()
+}
 
 pub fn start(number: ShiftNumber) {
   switch_to(Shift(number))
@@ -87,6 +104,7 @@ pub fn let_planner_drive(is_on: Bool) {
 task keep_time {
   run while @is_running
 
+  dismiss_lost_save()
   loop {
     await sleep(@speed.tick)
     advance()

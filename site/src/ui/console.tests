@@ -1,4 +1,4 @@
-import test_tabs { css, open_tab, wait }
+import test_tabs { BrowserTab, css, open_blank_tab, open_tab, wait }
 import ./playing { clock, open_at_bad_result, run_on }
 
 with test_tabs
@@ -32,6 +32,82 @@ test "a save that can't be used starts the shift again" {
   tab.store(:local, "shift", text)
   tab.reload()
   expect clock(tab) == "Mon 06:00" and tab.texts(css("#train-5 .state")) == ["Needs a route"]
+  expect tab.is_visible(notice)
+}
+
+const notice = "Your saved shift couldn't be played back, so it has started again."
+const stops_no_ship = `{"number":7,"now":90,"given":[{"at":64,"order":{"hold":77}}]}`
+
+fn open_with_text(saved: Str) -> BrowserTab {
+  tab = open_blank_tab()
+  tab.store(:local, "shift", saved)
+  tab.visit("/")
+  tab
+}
+
+test "a first visit has no notice of a lost save, and nor has a good save" {
+  set_time_limit(120s)
+  tab = open_tab("/")
+  expect not tab.is_visible(notice)
+  tab.press("s")
+  tab.reload()
+  expect tab.count(css("#train-5 .route")) == 1 and not tab.is_visible(notice)
+}
+
+test "the notice of a lost save stays while someone only looks around" {
+  set_time_limit(120s)
+  tab = open_with_text(stops_no_ship)
+  expect tab.texts(css("h1 small")) == ["Shift 7"] and clock(tab) == "Mon 06:00"
+  for target in ["Stockpiles", "Route T7", "3×"] { tab.click(target) }
+  wait(10m)
+  expect tab.is_visible(notice)
+}
+
+type Answer = dismiss | route | run | let_planner_drive | new_shift
+
+test "the notice of a lost save goes for good once it's dismissed, or play goes on" {
+  set_time_limit(120s)
+  tab = open_with_text(each(stops_no_ship, "nonsense"))
+  expect tab.is_visible(notice)
+  match each(Answer.all) {
+    :dismiss => tab.click("Dismiss")
+    :route => tab.click("Send T6 to pile A by unloader 1")
+    :run => tab.click("Run")
+    :let_planner_drive => tab.click("Let the planner drive")
+    :new_shift => for target in ["New shift", "Start"] { tab.click(target) }
+  }
+
+  expect not tab.is_visible(notice)
+  tab.reload()
+  expect clock(tab) == "Mon 06:00" and not tab.is_visible(notice)
+}
+
+test "full storage neither keeps the notice up nor raises it" {
+  set_time_limit(120s)
+  tab = open_with_text(each(stops_no_ship, "nonsense"))
+  tab.set_storage_full(true)
+  tab.click("Dismiss")
+  expect not tab.is_visible(notice)
+
+  tab.set_storage_full(false)
+  tab.press("s")
+  tab.set_storage_full(true)
+  tab.click("Undo")
+  expect not tab.is_visible(notice)
+}
+
+test "another tab's save raises the notice just when it makes this one start again" {
+  set_time_limit(120s)
+  tab = open_tab("/")
+  tab.press("s")
+
+  // An open page keeps its shift if what's saved can't be read at all.
+  tab.store(:local, "shift", "nonsense")
+  expect not tab.is_visible(notice) and tab.count(css("#train-5 .route")) == 1
+  tab.store(:local, "shift", stops_no_ship)
+  expect tab.is_visible(notice) and tab.count(css("#train-5 .route")) == 0
+  open_tab("/").press("s")
+  expect not tab.is_visible(notice) and tab.count(css("#train-5 .route")) == 1
 }
 
 test "Undo takes back a whole proposal, for good" {
