@@ -195,7 +195,22 @@ fn best_way(port: Port, expected: Forecast, ship: Size, plan: [Source]) -> Propo
     .min_by(proposal => cost(port, expected, ship, proposal))
 }
 
+// Each other ship whose short cargo would be completed off grade is named, with its penalty.
+spec fn hides_no_penalty(named: [Penalty], before: Forecast, after: Forecast, ship: Size) -> Bool {
+  every id, becomes in after.ships {
+    was_short = before.ships.get(id) is some(was) and was.tons_short > 0
+    if id != ship and was_short and becomes.tons_short == 0 and becomes.penalty > 0 {
+      any each in named { each.ship == id and each.dollars == becomes.penalty }
+    }
+  }
+}
+
 fn propose(port: Port, before: Forecast, ship: Size, plan: [Source], route: Route) -> Proposal? {
+  claim if result is some(offer) and forecast.after(port, offer.orders) returns some(ahead) {
+    offer.outlook == ahead.ships[ship]
+      and hides_no_penalty(offer.other_penalties, before, ahead, ship)
+  }
+
   given = orders_for(port, ship, plan, route)
   after = try forecast.after(port, given)
   added_waiting = routing.added_waiting(port, before, after)
@@ -229,6 +244,8 @@ fn avoided_penalties(before: Forecast, after: Forecast) -> Int {
 }
 
 fn other_penalties(before: Forecast, after: Forecast, ship: Size) -> List<Penalty> {
+  claim hides_no_penalty(result, before, after, ship)
+
   var found = List<Penalty>()
   for id, becomes in after.ships {
     if id != ship and before.ships[id].tons_short > 0 and becomes.is_off_grade() {

@@ -84,6 +84,11 @@ pub fn Shift.new(number: ShiftNumber) -> Shift {
   shift
 }
 
+// This is true of every shift that's over, and of one that's only waiting for the lab.
+spec fn is_past_loading(port: Port) -> Bool {
+  port.now >= ticks.shift_end or every ship in port.ships { ship.sailed is not none }
+}
+
 // Why the order would be refused, or none if it would be carried out.
 pub fn Shift.refusal(self, order: Order) -> Refusal? {
   if orders.refusal(@port, order) is some(why) { return why }
@@ -99,8 +104,8 @@ pub fn Shift.give(edit self, order: Order) {
   claim if succeeds { orders.is_obeyed(old @port, @port, order) }
   claim orders.moves_nothing(old @port, @port)
 
-  // Once a shift is over, it stays over and its ships are left alone. A result is always taken.
-  claim if old @is_over() { @is_over() and @port.ships == old @port.ships }
+  // Once a shift is over, its ships are left alone. A result is always taken.
+  claim if is_past_loading(old @port) { @port.ships == old @port.ships }
   claim if order is :correct(train, _) and train < old @port.trains.size { succeeds }
 
   if @refusal(order) is some(why) { fail why }
@@ -136,7 +141,7 @@ pub fn Shift.give_all(edit self, batch: [Order]) {
   }
 
   claim orders.moves_nothing(old @port, @port)
-  claim if old @is_over() { @port.ships == old @port.ships }
+  claim if is_past_loading(old @port) { @port.ships == old @port.ships }
 
   var next = self
   for order in batch { next.give(order) }
@@ -187,6 +192,8 @@ pub fn Shift.surprises(self) -> List<Correction> {
 
 // Whether the train's grade is one that was entered by hand, and so not the lab's.
 pub fn Shift.is_entered_by_hand(self, train: Size) -> Bool {
+  claim result == (entered_by_hand(@given, train) is not none)
+
   @given.any(each => each.order is :correct(id, _) and id == train)
 }
 
