@@ -29,6 +29,7 @@ pub type Moment =
   | unloader_changes_cargo
   | completes_another
   | finished_off_grade
+  | losing_correction
 
 pub fn shift_at(moment: Moment) -> Shift {
   match moment {
@@ -56,6 +57,7 @@ pub fn shift_at(moment: Moment) -> Shift {
     ])
     :completes_another => planner_to(33, "Tue 14:00")
     :finished_off_grade => planner_to(186, "Wed 05:45")
+    :losing_correction => play(71, 70, [:choose_pile(1, 0)])
   }
 }
 
