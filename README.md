@@ -21,7 +21,7 @@ These are **proved**, for every input, of calls that return. They hold of the sh
 - **Ore only goes from a train to a pile to a ship, and stays in that ship.** In a tick, a pile gains just what one train loses, or one ship gains just what the pile loses, or the pile is left alone. That train has arrived and was routed there, or that ship was told to load from there, and as much moves as the rate and the room allow. Whose turn it is, and that anyone gets a turn, are only tested.
 - **A pile is never filled and drawn from at once.** In any tick of the clock, which is a quarter of an hour, each pile only takes ore in or only gives it out. No unloader fills two piles at once, and no two ships have one berth.
 - **Blends are weighted by tonnage.** The grade of a pile or a cargo is the weighted mean of its trains' grades. It's rounded against the seller, iron down and impurities up, so rounding never passes a cargo that misses its limits, or fails one that meets them.
-- **A lab correction reaches every pile and cargo** that has the train's ore, even at sea. At every moment of a shift, a train's grade is the last that was entered by hand, or else the lab's from the tick when that falls due, or else the mine's estimate. It counts as entered by hand just when it's the first of those. When a result is recorded, what each pile or cargo holds of an element changes by just its tons from that train, times the correction. No ore moves, and no other train's grade changes. What the lab finds, what the log says of it, and that a shift waits for it until the six days are up, are only tested.
+- **A lab correction reaches every pile and cargo** that has the train's ore, even at sea. At every moment of a shift, a train's grade is the last that was entered by hand, or else the lab's from the tick when that falls due, or else the mine's estimate. A grade counts as entered by hand just when it was. When a result is recorded, what each pile or cargo holds of an element changes by just its tons from that train, times the correction. No ore moves, and no other train's grade changes. What the lab finds, what the log says of it, and that a shift waits for it until the six days are up, are only tested.
 - **A penalty is for the ore that's in the cargo.** A ship only sails full. The bill's penalties are the contracts' charges for what's in the holds of the ships that have sailed, at the latest grades, and the forecast gives those ships' cards the same figures. A charge is zero just when a cargo is on grade, is otherwise at least $1 a ton, and is never higher for better ore. The rest of the bill is only tested.
 - **An expected cargo** has all that's aboard already, and its grade is the blend of its ore. Once it's complete, its penalty is the charge for that ore. It counts as fully reported on just when every train in it has its result. That the ship goes on to get that cargo is only tested.
 - **An order that's refused** leaves the whole shift as it was. If it's one of several that are given together, as a proposal's are, none of them is carried out. No order moves ore or the clock, or changes a train or a ship that it doesn't name. Once a shift is over, no new order changes a ship, and a result for any of its trains is still taken. Which other orders are refused is only tested.
@@ -30,7 +30,7 @@ These are **proved**, for every input, of calls that return. They hold of the sh
 These are **only tested**. "Generated games" are shifts that are played by a mix of the planner and random orders.
 - A train that has begun isn't interrupted, a ship comes before a train, and trains go in the order that they arrived. In generated games, a ship's slice has each layer in proportion, to within a ton.
 - In generated games, the bill, the log and the timeline's history are what someone would write down who watched each tick.
-- If no order or grade changes, the forecast comes true, and a ship that's ready or loading, and waits for the lab, pays what it was quoted if it can still have a berth. Its price has no condition just when other ships couldn't take both. A loading ship is given a warning in place of a price, if stopping would let a train or another ship at its pile.
+- If no order or grade changes, the forecast comes true, and a ship that's ready or loading, and waits for the lab, pays what it was quoted if it can still have a berth. The price is given flatly just when other ships couldn't take both berths. A loading ship is given a warning in place of a price, if stopping would let a train or another ship at its pile.
 - A corrective train does what it was said to. In generated games, each proposal is played out, both taken and turned down, and its cargo, fees, added waiting, saving and the other ships that it names are set beside the two bills. The search for one isn't exhaustive. It tries a few likely plans of one train or two, and if none of those pays, every single extra train.
 - With no train still to come, the port never stands still at a cost without an alert. A train that finds its pile full raises one, and that stops the clock.
 - The planner loads every ship, even when it takes over from random orders. Its bills on six shifts are kept, and have to stay the same.
