@@ -11,9 +11,19 @@ You're the controller of an iron ore port for one shift. Trains come from three 
 1. **Route each train** to an unloader and a pile. Each choice shows the cargo that it would make, and one is suggested.
 2. **Run the clock.** It stops when something new needs you.
 3. **Start loading** a ship when its pile is ready, or pay to wait for the lab. Its card has the expected grade and the cost of waiting.
-4. **When a result spoils a cargo,** send one of the corrective trains that are proposed, load from another pile, or take the penalty.
+4. **When a result spoils a cargo,** top it up from a second pile, send one of the corrective trains that are proposed, load from another pile, or take the penalty.
 
 Click a layer, or a train in the Lab tab, to trace its ore or to enter a result by hand. At the end, your costs are set beside those of a planner that just takes the page's advice. You can also let it drive, and watch. The shift is saved in the browser, and a shift's number always gives the same trains, ships and results.
+
+## Top-ups
+- **The order.** On its card, a ship that hasn't sailed can be given one top-up: another pile, and a whole number of tons. The card previews the cargo first. A top-up can be replaced or removed until the shift is over, and choosing its pile as the ship's own removes it. It's refused if it names the ship's own pile, is under 1 t, exceeds the ship's room, or exceeds what the pile holds now, less what's set aside there for other ships.
+- **Its tons are set aside** until they're aboard, and no other ship may take them. A ship whose pile has only such ore stops, and raises the alert for an empty pile. Trains may still be added, and the top-up is a slice of the pile as it is when drawn.
+- **It's loaded last.** The ship draws on its own pile until its room is just the top-up's tons, and on the other from the next tick. There it waits for a train that has begun, and goes before one that hasn't. If two ships want one pile, the earlier arrival has it.
+- **To be ready,** a ship's own pile need only supply the rest, and it doesn't wait for trains that are bound for the top-up's pile. Once it needs nothing more from its own pile, it neither waits for anything there nor holds anyone up.
+- **One top-up is offered** whenever trains are looked for, if any would do. It comes first, it's the only offer that's highlighted, and the planner takes it.
+  - An amount would do if the ship would sail on grade, no other complete cargo would become short or have a higher penalty, and none would be completed off grade. For an off-grade cargo, it must also save money.
+  - Each pile's amount is the fewest whole thousands of tons that would do, with a margin of 2,000 t, or else 1,000 t, if that would do too. A pile that's no unsailed ship's own is preferred, then fewer tons, then the earlier letter.
+  - A short cargo gets none if its first offer of trains has no fees and is on grade.
 
 ## The rules
 These are **proved**, for every input, of calls that return. They hold of the shift that the page and the planner play, and not only of the ledger under it. Where a proof stops short, that's said.
@@ -47,11 +57,11 @@ These are **checked at run time**, by a panic that ends just that event: that th
 - A penalty falls due when the ship sails, and a later result can still change it.
 - A proposal's added waiting runs from now, so what a train has already waited isn't counted again. It leaves out a ship or a train with no end in sight.
 - A proposal's saving counts its fees, its added waiting, and the penalties of just the cargoes that are complete both with it and without it, even if a ship is stuck behind another. If it would complete another ship's cargo off grade, it names that ship and its penalty. That penalty does count in which proposals appear, their order, which is highlighted and what the planner takes, so one can show a saving and not be highlighted.
-- A proposal to finish a short cargo gives the penalty that the cargo would have, or says that it would be on grade.
+- Every proposal gives any penalty that its own cargo would still have, and names any other complete cargo whose penalty it would raise. One that finishes a short cargo on grade says so.
 - The lab reports once on a train. A result that's entered by hand takes its place, even if the lab had already reported. It's marked "Entered by hand" in the train's record and "By hand" in the Lab tab, and is noted in the report. It can be typed over, but not withdrawn once the clock has moved.
 - There are eight extra trains to a shift. Each takes four hours to come, and its grade is never far from its estimate.
 - Undo only goes back to the last tick, since otherwise it would show the lab's results early.
-- A shift ends when every ship has sailed and the lab has reported on their ore, or else after six days. From then on, no ship can be started, stopped or given another pile. A result can still be entered by hand, and still changes the bill. The report counts the cargoes that have sailed with ore that has no result, since those are billed on estimates.
+- A shift ends when every ship has sailed and the lab has reported on their ore, or else after six days. From then on, no ship can be started, stopped or given another pile, and no top-up can be changed. A result can still be entered by hand, and still changes the bill. The report counts the cargoes that have sailed with ore that has no result, since those are billed on estimates.
 - A save that has orders from after its shift ended still plays back with them, since the page used to take those.
 - If a save can't be read or played back, the shift starts again. The page says so until that's dismissed, an order is given, the clock runs or another shift is started. The bad save is then written over.
 - With two tabs open, the one that acted last has the shift, and the other pauses and follows it.
