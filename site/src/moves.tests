@@ -2,6 +2,7 @@
 // still in play, so that most orders are accepted.
 import ./equipment { Mine, PileId, Route }
 import ./grade { Element }
+import ./old_planner
 import ./orders { Consist, Order }
 import ./planner
 import ./shift { Shift, ShiftNumber }
@@ -22,18 +23,20 @@ pub type Move =
 // The planner has the first `opening` ticks, and then the moves are made.
 pub data Game { number: ShiftNumber, opening: u8, moves: List<Move> } where moves.size <= 10
 
-pub fn reach(game: Game) -> Shift {
-  watch(game, (_, _) => {})
+pub type Adviser = planner | old_planner | nobody
+
+pub fn reach(game: Game, adviser: Adviser = :planner) -> Shift {
+  watch(game, (_, _) => {}, adviser: adviser)
 }
 
 // Plays the game, and shows `look` the shift before and after each tick.
-pub fn watch<E>(game: Game, look: fn(Shift, Shift) fails E) -> Shift {
+pub fn watch<E>(game: Game, look: fn(Shift, Shift) fails E, adviser: Adviser = :planner) -> Shift {
   var played = Shift(game.number)
-  pass_time(edit played, game.opening, true, look)
+  pass_time(edit played, game.opening, adviser, look)
   for move in game.moves {
     make(edit played, move)
-    if move is :wait(count) { pass_time(edit played, count, false, look) }
-    if move is :follow_advice(count) { pass_time(edit played, count, true, look) }
+    if move is :wait(count) { pass_time(edit played, count, :nobody, look) }
+    if move is :follow_advice(count) { pass_time(edit played, count, adviser, look) }
   }
 
   played
@@ -45,10 +48,15 @@ pub fn make(edit played: Shift, move: Move) {
   _ = played.give(order) catch _ {}
 }
 
-fn pass_time<E>(edit played: Shift, count: Int, is_advised: Bool, look: fn(Shift, Shift) fails E) {
+fn pass_time<E>(edit played: Shift, count: Int, adviser: Adviser, look: fn(Shift, Shift) fails E) {
   for _ in 0..count {
     if played.is_over() { return }
-    if is_advised { planner.take_turn(edit played) }
+    match adviser {
+      :planner => planner.take_turn(edit played)
+      :old_planner => old_planner.take_turn(edit played)
+      :nobody => {}
+    }
+
     before = copy played
     played.tick()
     look(before, played)

@@ -3,9 +3,10 @@ import ../costs
 import ../equipment { Route }
 import ../forecast
 import ../grade { Grade }
+import ../old_planner { old_planner_to }
 import ../port { Port }
 import ../shift { Shift }
-import ./moments { Moment, ids, levels, open_with, orders_since, planner_to, readings, shift_at }
+import ./moments { Moment, ids, levels, open_with, orders_since, readings, shift_at }
 import ./playing { clock, open_at_bad_result, run_on }
 
 with test_tabs
@@ -56,7 +57,7 @@ test "a short cargo is offered the train that finishes it, with the wait for tha
 
 test "an offer names the other ship that it would complete off grade, outside its saving" {
   set_time_limit(120s)
-  tab = open_with(planner_to(33, "Tue 14:00"))
+  tab = open_with(old_planner_to(33, "Tue 14:00"))
   card = "[aria-label='Iron Petrel']"
   expect tab.texts(css("{card} .badge")) == ["Off grade: $90,000"]
   expect tab.texts(css("{card} .what"))[0]
@@ -96,7 +97,7 @@ test "an offer to finish a cargo names another that it would complete off grade 
 
 test "two offers that finish a cargo off grade each give its penalty" {
   set_time_limit(120s)
-  tab = open_with(planner_to(186, "Wed 05:45"))
+  tab = open_with(old_planner_to(186, "Wed 05:45"))
   card = "[aria-label='Iron Petrel']"
   expect tab.texts(css("{card} .what")) == [
     "Add an extra 18,000 t from Mt Karri and an extra 18,000 t from Mt Karri",
@@ -111,7 +112,7 @@ test "two offers that finish a cargo off grade each give its penalty" {
 
 test "an offer that finishes a cargo on grade says so" {
   set_time_limit(120s)
-  tab = open_with(planner_to(1, "Tue 01:30"))
+  tab = open_with(old_planner_to(1, "Tue 01:30"))
   card = "[aria-label='Bohai Spirit']"
   expect tab.texts(css("{card} .what"))[0]
     == "Add T13 from Wattle Creek and an extra 18,000 t from Mt Karri"

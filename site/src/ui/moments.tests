@@ -7,14 +7,13 @@ import ../forecast
 import ../grade { Grade }
 import ../lots { Lot }
 import ../moves { Game, Move }
+import ../old_planner { old_planner_to }
 import ../orders { Order }
-import ../planner
 import ../port { Port }
 import ../proposals
 import ../saving { Saved }
 import ../shift { Shift, ShiftNumber }
 import ../status
-import ../ticks
 
 // Each is named for what it was chosen for.
 pub type Moment =
@@ -55,26 +54,14 @@ pub fn shift_at(moment: Moment) -> Shift {
       :wait(23), :choose_pile(1, 1), :extra(:karri, :medium), :hold(0), :follow_advice(20),
       :extra(:karri, :medium),
     ])
-    :completes_another => planner_to(33, "Tue 14:00")
-    :finished_off_grade => planner_to(186, "Wed 05:45")
+    :completes_another => old_planner_to(33, "Tue 14:00")
+    :finished_off_grade => old_planner_to(186, "Wed 05:45")
     :losing_correction => play(71, 70, [:choose_pile(1, 0)])
   }
 }
 
-// The planner has driven from the start, and has given no order at this time yet.
-pub fn planner_to(number: ShiftNumber, time: Str) -> Shift {
-  var played = Shift(number)
-  while ticks.label(played.port.now) != time {
-    if played.is_over() { panic("the shift ended first") }
-    planner.take_turn(edit played)
-    played.tick()
-  }
-
-  played
-}
-
 fn play(number: ShiftNumber, opening: u8, made: [Move]) -> Shift {
-  moves.reach(Game { number, opening, moves: made })
+  moves.reach(Game { number, opening, moves: made }, adviser: :old_planner)
 }
 
 pub fn open_with(played: Shift) -> BrowserTab {

@@ -1,10 +1,9 @@
 // Shift 1's first ship is Indian Osprey, which is due at 09:00 for 79,000 t from pile A.
 import test_tabs { css, open_tab, wait }
-import ./moments {
-  Moment, attributes, levels, open_with, orders_since, planner_to, readings, shift_at,
-}
+import ./moments { Moment, attributes, levels, open_with, orders_since, readings, shift_at }
 import ./playing { open_at_bad_result, run_on }
 import ../helpers { add_ship, empty_port, run, stack }
+import ../old_planner { old_planner_to }
 import ../orders
 import ../shift
 import ../grade
@@ -275,7 +274,7 @@ test "a ship isn't given a price for stopping for the lab, if that would let a t
 
 test "the price of waiting for the lab says when it supposes a free berth" {
   set_time_limit(120s)
-  tab = open_with(planner_to(175, "Wed 10:15"))
+  tab = open_with(old_planner_to(175, "Wed 10:15"))
   expect tab.texts(css("[aria-label='Cape Heron'] .lab")) == [
     "14% of the ore is an estimate until Wed 13:45. Waiting for the lab would add $11,200, if a berth is still free.",
   ]
@@ -289,7 +288,7 @@ test "the price of waiting for the lab says when it supposes a free berth" {
 
 test "the price of waiting for the lab is flat when only one other ship is left" {
   set_time_limit(120s)
-  tab = open_with(planner_to(186, "Wed 05:45"))
+  tab = open_with(old_planner_to(186, "Wed 05:45"))
   expect tab.texts(css("[aria-label='Ocean Banksia'] .lab"))
     == ["53% of the ore is an estimate until Wed 12:00. Waiting for the lab would add $21,000."]
 }
