@@ -2,7 +2,7 @@
 import json { Json }
 import ./equipment { Mine, PileId, Route }
 import ./grade { Grade, Tons }
-import ./port { Port, Ship, Train }
+import ./port { Port, Ship, TopUp, Train }
 import ./stock
 import ./ticks
 
@@ -27,8 +27,19 @@ pub type Order =
   | start_loading(ship: Size)
   | hold(ship: Size)
   | correct(train: Size, found: Grade)
+  | top_up(ship: Size, pile: PileId, tons: Int)
+  | remove_top_up(ship: Size)
 
 pub Order is Json
+
+// The ship that the order is for, if it's for one.
+pub fn Order.ship(self) -> Size? {
+  match self {
+    :choose_pile(ship, _) | :start_loading(ship) | :hold(ship) => ship
+    :top_up(ship, _, _) | :remove_top_up(ship) => ship
+    :route(_, _) | :unroute(_) | :call_extra(_, _) | :correct(_, _) => none
+  }
+}
 
 pub table Refusal | reason: Str {
   unknown         | "There's no such train or ship."
@@ -39,6 +50,10 @@ pub table Refusal | reason: Str {
   at_sea          | "That ship hasn't arrived yet."
   sailed          | "That ship has sailed."
   no_berth        | "Both berths are taken."
+  own_pile        | "A top-up has to come from a pile that isn't the ship's own."
+  under_a_ton     | "A top-up has to be at least 1 t."
+  over_room       | "That's more than the ship has room for."
+  over_stock      | "That's more than the pile holds, less what's set aside there for other ships."
   shift_over      | "The shift is over."
 }
 
@@ -71,7 +86,16 @@ pub spec fn is_obeyed(before: Port, after: Port, order: Order) -> Bool {
     and every id, ship in before.ships {
       berth = after.ships[id].berth
       after.ships[id] == match order {
-        :choose_pile(named, pile) if named == id => Ship { ..ship, pile }
+        :choose_pile(named, pile) if named == id => Ship {
+          ..ship,
+          pile,
+          top_up: if ship.top_up?.pile == pile { none } else { ship.top_up },
+        }
+        :top_up(named, pile, tons) if named == id => Ship {
+          ..ship,
+          top_up: Tons.of(tons).map(whole => TopUp { pile, tons: whole }),
+        }
+        :remove_top_up(named) if named == id => Ship { ..ship, top_up: none }
         :start_loading(named) if named == id => Ship { ..ship, is_cleared: true, berth }
         :hold(named) if named == id => Ship { ..ship, is_cleared: false, berth }
         else => ship
@@ -91,7 +115,12 @@ pub fn give(edit port: Port, order: Order) {
     :route(train, route) => port.trains[train].route = route
     :unroute(train) => port.trains[train].route = none
     :call_extra(mine, consist) => port.add_train(extra_train(port, mine), consist.tons)
-    :choose_pile(ship, pile) => port.ships[ship].pile = pile
+    :choose_pile(ship, pile) => {
+      port.ships[ship].pile = pile
+      if port.ships[ship].top_up?.pile == pile { port.ships[ship].top_up = none }
+    }
+    :top_up(ship, pile, tons) => port.ships[ship].top_up = TopUp { pile, tons }
+    :remove_top_up(ship) => port.ships[ship].top_up = none
     :start_loading(ship) => {
       port.ships[ship].berth = berth_for(port, ship)
       port.ships[ship].is_cleared = true
@@ -108,18 +137,23 @@ pub fn give(edit port: Port, order: Order) {
 
 // Why the order would be refused, or none if it would be carried out.
 pub fn refusal(port: Port, order: Order) -> Refusal? {
+  if order.ship() is some(ship) {
+    if ship >= port.ships.size { return :unknown }
+    if port.ships[ship].sailed is not none { return :sailed }
+  }
+
   match order {
     :route(train, _) | :unroute(train) | :correct(train, _) if train >= port.trains.size => :unknown
     :route(train, _) | :unroute(train) if port.has_begun(train) => :begun
     :route(_, route) if not route.unloader.reaches(route.pile) => :out_of_reach
     :route(train, route) if not has_room(port, train, route.pile) => :no_room
     :call_extra(_, _) if extras_left(port) == 0 => :no_spare_train
-    :choose_pile(ship, _) | :start_loading(ship) | :hold(ship) if ship >= port.ships.size =>
-      :unknown
-    :choose_pile(ship, _) | :start_loading(ship) | :hold(ship)
-      if port.ships[ship].sailed is not none => :sailed
     :start_loading(ship) if port.now < port.ships[ship].arrives => :at_sea
     :start_loading(ship) if berth_for(port, ship) is none => :no_berth
+    :top_up(ship, pile, _) if pile == port.ships[ship].pile => :own_pile
+    :top_up(_, _, tons) if tons < 1 => :under_a_ton
+    :top_up(ship, _, tons) if tons > port.stock.holds[ship].room() => :over_room
+    :top_up(ship, pile, tons) if tons > port.tons_open_to(ship, pile) => :over_stock
     else => none
   }
 }
@@ -146,17 +180,19 @@ pub fn berth_for(port: Port, ship: Size) -> Int? {
   none
 }
 
-// This allows for the other trains that are bound for the pile, and for a ship that's loading from
-// it.
+// This allows for the other trains that are bound for the pile, and for what the ships that are
+// loading will take from it.
 fn has_room(port: Port, train: Size, pile: PileId) -> Bool {
-  var coming = 0, going = 0
+  var coming = 0, own_needs = 0, top_ups = 0
   for id, other in port.trains {
     if id == train or other.route?.pile == pile { coming += port.stock.loads[id].left }
   }
 
   for id, ship in port.ships {
-    if ship.is_cleared and ship.pile == pile { going += port.stock.holds[id].room() }
+    if not ship.is_cleared { continue }
+    if ship.pile == pile { own_needs += port.own_need(id) }
+    top_ups += port.set_aside_for(id, pile)
   }
 
-  coming <= port.stock.piles[pile].room() + min(going, port.stock.piles[pile].tons())
+  coming <= port.stock.piles[pile].room() + min(own_needs, port.free_tons(pile)) + top_ups
 }

@@ -74,3 +74,42 @@ test "an extra train has its own mine's grade, and its result takes four hours" 
   run(edit port, 19)
   expect port.trains[0].lab_due() == port.now + 16
 }
+
+test "a top-up can have all of a ship's room and no more, until the ship sails" {
+  var port = empty_port()
+  for pile in 0..2 { stack(edit port, :karri, 20_000, pile) }
+  add_ship(edit port, :standard, 5000, 0)
+  give(edit port, :start_loading(0))
+  run(edit port, 1)
+  expect give(edit port, :top_up(0, 1, each(2501, Int.max_value()))) fails Refusal.over_room
+  expect give(edit port, :top_up(0, 1, each(0, -1))) fails Refusal.under_a_ton
+  expect give(edit port, each(:top_up(1, 1, 1), :remove_top_up(1))) fails Refusal.unknown
+  for tons in [1, 2500] { give(edit port, :top_up(0, 1, tons)) }
+  give(edit port, :choose_pile(0, 2))
+  run(edit port, 1)
+  expect give(edit port, each(:top_up(0, 1, 1), :remove_top_up(0))) fails Refusal.sailed
+}
+
+test "a loading ship makes room in each pile by what it will take from that one" {
+  var port = empty_port()
+  for pile in 0..2 { stack(edit port, :karri, 125_000, pile) }
+  add_ship(edit port, :standard, 30_000, 0)
+  give(edit port, :top_up(0, 1, 10_000))
+  train = add_train(edit port, :dingo, 1)
+  expect send(edit port, train, :one, 1) fails Refusal.no_room
+
+  give(edit port, :start_loading(0))
+  send(edit port, add_train(edit port, :dingo, 20_000), :one, 0)
+  send(edit port, add_train(edit port, :dingo, 10_000), :one, 1)
+  expect send(edit port, train, :one, each(0, 1)) fails Refusal.no_room
+}
+
+test "a loading ship makes no room out of ore that's set aside for another" {
+  var port = empty_port()
+  stack(edit port, :karri, 10_000, 0)
+  for pile in 0..2 { add_ship(edit port, :standard, 30_000, pile) }
+  give(edit port, :top_up(1, 0, 4000))
+  give(edit port, :start_loading(0))
+  send(edit port, add_train(edit port, :dingo, 121_000), :one, 0)
+  expect send(edit port, add_train(edit port, :dingo, 1), :one, 0) fails Refusal.no_room
+}

@@ -19,12 +19,16 @@ pub data Train {
   ticks_waited: Int = 0,
 }
 
+// The last tons of a cargo, which come from a second pile.
+pub data TopUp { pile: PileId, tons: Tons }
+
 pub data Ship {
   name: Text,
   product: Product,
   arrives: Tick,
   dollars_per_hour: Int,
   pile: PileId,
+  top_up: TopUp? = none,
   berth: Int? = none,
   is_cleared: Bool = false,
   sailed: Tick? = none,
@@ -94,8 +98,54 @@ pub fn Port.fits(self, train: Size, pile: PileId) -> Bool {
   @stock.loads[train].left <= @stock.piles[pile].room()
 }
 
+// A top-up is loaded last, so what's left of it is as much of it as the ship has room for.
+pub fn Port.top_up_left(self, ship: Size) -> Int {
+  top_up = @ships[ship].top_up else return 0
+  min(top_up.tons, @stock.holds[ship].room())
+}
+
+// What the ship has still to take from its own pile.
+pub fn Port.own_need(self, ship: Size) -> Int { @stock.holds[ship].room() - @top_up_left(ship) }
+
+// Whether it has come to its top-up, and so needs nothing more from its own pile.
+pub fn Port.is_topping_up(self, ship: Size) -> Bool {
+  @ships[ship].top_up is not none and @own_need(ship) == 0
+}
+
+pub fn Port.pile_in_use(self, ship: Size) -> PileId {
+  if @ships[ship].top_up is some(top_up) and @is_topping_up(ship) { return top_up.pile }
+  @ships[ship].pile
+}
+
+pub fn Port.set_aside_for(self, ship: Size, pile: PileId) -> Int {
+  if @ships[ship].top_up?.pile == pile { @top_up_left(ship) } else { 0 }
+}
+
+// What the pile holds that isn't set aside.
+pub fn Port.free_tons(self, pile: PileId) -> Int {
+  var free = @stock.piles[pile].tons()
+  for ship in 0..@ships.size { free -= @set_aside_for(ship, pile) }
+  free
+}
+
+// What the pile holds, less what's set aside there for other ships.
+pub fn Port.tons_open_to(self, ship: Size, pile: PileId) -> Int {
+  @free_tons(pile) + @set_aside_for(ship, pile)
+}
+
+// What the ship would draw in the next tick, if it had its pile in use to itself.
+fn Port.next_draw(self, ship: Size) -> Int {
+  wanted = if @is_topping_up(ship) {
+    @top_up_left(ship)
+  } else {
+    min(@own_need(ship), @free_tons(@ships[ship].pile))
+  }
+
+  min(wanted, equipment.ship_loading_rate)
+}
+
 // What each pile does in the next tick. A train that has begun is never interrupted. After that a
-// ship comes before a train, and trains go in the order that they arrived.
+// ship comes before a train, and ships and trains each go in the order that they arrived.
 pub fn Port.jobs(self) -> List<Job> {
   claim result.size == equipment.pile_count
   claim every pile, job in result { @is_ordered(pile, job) }
@@ -108,9 +158,9 @@ pub fn Port.jobs(self) -> List<Job> {
   }
 
   for id, ship in @ships {
-    if ship.is_cleared and jobs[ship.pile] == :idle and @stock.piles[ship.pile].tons() > 0 {
-      jobs[ship.pile] = :draw(id, equipment.ship_loading_rate)
-    }
+    if not ship.is_cleared { continue }
+    (pile, tons) = (@pile_in_use(id), @next_draw(id))
+    if jobs[pile] == :idle and tons > 0 { jobs[pile] = :draw(id, tons) }
   }
 
   for (train, route) in queue {
@@ -228,8 +278,11 @@ pub fn Port.tick(edit self) {
 }
 
 fn record(edit history: List<Span>, jobs: [Job], now: Tick) {
-  for pile, job in jobs {
-    if job == :idle { continue }
+  for pile, done in jobs {
+    if done == :idle { continue }
+
+    // A ship's last draw on a pile is often a small one, which belongs in the same span.
+    job: Job = if done is :draw(ship, _) { :draw(ship, equipment.ship_loading_rate) } else { done }
     latest = history.find_last_where(span => span.pile == pile)
     if latest is some(at) and history[at].job == job and history[at].to == now {
       history[at].to += 1

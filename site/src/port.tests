@@ -71,7 +71,11 @@ test "the history has each pile's job at each tick, in as few spans as will do" 
   for (at, jobs) in done {
     for pile, job in jobs {
       spans = history.filter(span => span.pile == pile and span.from <= at < span.to)
-      expect spans.map(span => span.job) == if job == :idle { [] } else { [job] }
+      expect spans.map(span => span.job) == match job {
+        :idle => []
+        :fill(_, _) => [job]
+        :draw(ship, _) => [Job.draw(ship, 2500)]
+      }
     }
   }
 
@@ -108,4 +112,67 @@ test "each layer gives a ship its share of every slice, to within a ton" (game: 
       }
     }
   })
+}
+
+// The first ship wants 6,000 t from pile A, and then a top-up of 4,000 t from pile B's 9,000.
+fn with_top_up() -> Port {
+  var port = empty_port()
+  stack(edit port, :karri, 9000, 0)
+  stack(edit port, :dingo, 9000, 1)
+  add_ship(edit port, :standard, 10_000, 0)
+  orders.give(edit port, :top_up(0, 1, 4000))
+  port
+}
+
+test "a top-up is loaded last, from the tick after the ship's own pile has given the rest" {
+  var port = with_top_up(), aboard = List<Int>()
+  orders.give(edit port, :start_loading(0))
+  for _ in 0..5 {
+    port.tick()
+    aboard.push(port.stock.holds[0].tons())
+  }
+
+  expect aboard == [2500, 5000, 6000, 8500, 10_000] and port.ships[0].sailed == port.now
+  expect port.stock.holds[0].lots.map(lot => (lot.train, lot.tons)) == [(0, 6000), (1, 4000)]
+  expect port.history[2..].map(span => (span.pile, span.to - span.from)) == [(0, 3), (1, 2)]
+  expect port.free_tons(1) == 5000
+}
+
+test "a ship leaves what's set aside for another, and lets a train in" {
+  var port = with_top_up()
+  add_ship(edit port, :standard, 7000, 1)
+  orders.give(edit port, :start_loading(1))
+  run(edit port, 9)
+  expect (port.stock.holds[1].tons(), port.stock.piles[1].tons()) == (5000, 4000)
+
+  // It's tons that are set aside, so the ship's next slice goes through both layers.
+  send(edit port, add_train(edit port, :wattle, 4000), :one, 1)
+  run(edit port, 3)
+  expect port.stock.holds[1].lots.map(lot => (lot.train, lot.tons)) == [(1, 6000), (2, 1000)]
+}
+
+test "of two ships that want one pile, the earlier has it, whichever is topping up" {
+  var port = empty_port()
+  stack(edit port, :dingo, 20_000, 1)
+  topped_up: Size = each(0, 1)
+  for ship in 0..2 {
+    add_ship(edit port, :standard, 5000, if ship == topped_up { 0 } else { 1 })
+  }
+
+  orders.give(edit port, :top_up(topped_up, 1, 5000))
+  orders.give(edit port, :start_loading(1))
+  run(edit port, 1)
+  orders.give(edit port, :start_loading(0))
+  run(edit port, 3)
+  expect port.ships.map(ship => ship.sailed) == [some(port.now - 1), some(port.now)]
+}
+
+test "a top-up that's replaced halfway starts over, and the ship goes back to its own pile" {
+  var port = with_top_up()
+  orders.give(edit port, :start_loading(0))
+  run(edit port, 4)
+  expect port.top_up_left(0) == 1500
+  orders.give(edit port, :top_up(0, 1, 1000))
+  run(edit port, 2)
+  expect port.stock.holds[0].lots.map(lot => (lot.train, lot.tons)) == [(0, 6500), (1, 3500)]
 }

@@ -92,8 +92,7 @@ spec fn is_past_loading(port: Port) -> Bool {
 // Why the order would be refused, or none if it would be carried out.
 pub fn Shift.refusal(self, order: Order) -> Refusal? {
   if orders.refusal(@port, order) is some(why) { return why }
-  is_for_ship = order is :choose_pile(_, _) | :start_loading(_) | :hold(_)
-  if is_for_ship and @is_over() { :shift_over } else { none }
+  if order.ship() is not none and @is_over() { :shift_over } else { none }
 }
 
 // Fails with a Refusal if the port won't do it, or it's too late.

@@ -134,7 +134,8 @@ test "a shift that's left alone stops after six days" {
 }
 
 test "a ship takes orders until the last tick, and none after it" {
-  order: Order = each(:start_loading(0), :hold(0), :choose_pile(0, 1))
+  order: Order =
+    each(:start_loading(0), :hold(0), :choose_pile(0, 1), :top_up(0, 1, 1000), :remove_top_up(0))
   var shift = Shift(1)
   shift.run_until(ticks.shift_end - 1)
   expect shift.give(order) succeeds
