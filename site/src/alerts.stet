@@ -30,7 +30,8 @@ pub fn of(port: Port, expected: Forecast) -> List<Alert> {
   for id in 0..port.ships.size {
     match status.of_ship(port, jobs, id) {
       :ready => found.push(:ready(id, expected.lab_wait(port, id) is none))
-      :needs_ore | :pile_is_empty if expected.ships[id].tons_short > 0 => found.push(:needs_ore(id))
+      :needs_ore | :pile_is_empty | :rest_is_set_aside if expected.ships[id].tons_short > 0 =>
+        found.push(:needs_ore(id))
       else => {}
     }
   }

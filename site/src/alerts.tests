@@ -46,7 +46,15 @@ test "a train that was promised a ship's room is raised if the ship goes to anot
 type TrainId = Int where 5 <= it < 8
 type ShipId = Int where 0 <= it < 2
 type Pause = Int where 1 <= it <= 16
-type Step = wait(Pause) | route(TrainId, Route) | pile(ShipId, PileId) | load(ShipId) | hold(ShipId)
+type Thousands = Int where 1 <= it <= 30
+
+type Step =
+  | wait(Pause)
+  | route(TrainId, Route)
+  | pile(ShipId, PileId)
+  | load(ShipId)
+  | hold(ShipId)
+  | top_up(ShipId, PileId, Thousands)
 
 // The page says "Nothing needs you now" when there's no alert. Every train here has arrived, so
 // there's nothing else to wait for.
@@ -69,10 +77,23 @@ test "whenever the port stands still while a train or a ship is paying, somethin
       :pile(ship, pile) => orders.give(edit port, :choose_pile(ship, pile))
       :load(ship) => orders.give(edit port, :start_loading(ship))
       :hold(ship) => orders.give(edit port, :hold(ship))
+      :top_up(ship, pile, count) => orders.give(edit port, :top_up(ship, pile, 1000 * count))
     } catch _ {}
 
     is_paying =
       port.trains.any(train => train.emptied is none) or port.ships.any(ship => ship.sailed is none)
     if is_paying and port.jobs().all(job => job == :idle) { expect not now(port).is_empty() }
   }
+}
+
+test "a ship that has taken all that isn't set aside needs ore" {
+  var port = empty_port()
+  stack(edit port, :dingo, 5000, 0)
+  add_ship(edit port, :standard, 5000, 0)
+  add_ship(edit port, :standard, 5000, 1, due: 9)
+  orders.give(edit port, :top_up(1, 0, 2500))
+  orders.give(edit port, :start_loading(0))
+  expect now(port).is_empty()
+  port.tick()
+  expect now(port) == [:needs_ore(0)]
 }

@@ -1,12 +1,12 @@
 // Looks ahead by running a copy of the port. It supposes that the routes and the known grades
 // stand, and that each ship starts to load as soon as it's ready.
 import ./costs
-import ./equipment
-import ./grade { Grade }
+import ./equipment { PileId }
+import ./grade { Grade, Tons }
 import ./lots { Lot }
 import ./orders { Order }
 import ./port { Port, Ship, Train }
-import ./stock { Hold, Job }
+import ./stock { Hold, Job, Stock }
 import ./ticks { Tick }
 
 // What's expected for one ship. If too little ore is bound for its pile, the cargo is what there is
@@ -68,7 +68,8 @@ pub fn after(port: Port, given: [Order]) -> Forecast? {
   of(changed)
 }
 
-// A ship is ready when its pile has all that it needs, and no train is still to be added to it.
+// A ship is ready when its own pile has all that it needs from there, and no train is still to be
+// added to that pile.
 pub fn is_ready(port: Port, id: Size) -> Bool {
   ship = port.ships[id]
   not ship.is_cleared
@@ -79,21 +80,24 @@ pub fn is_ready(port: Port, id: Size) -> Bool {
 }
 
 fn is_stocked(port: Port, id: Size) -> Bool {
-  port.stock.piles[port.ships[id].pile].tons() >= port.stock.holds[id].room()
+  port.free_tons(port.ships[id].pile) >= port.own_need(id)
 }
 
-// Another ship that has first call on this one's pile.
+// Another ship that has first call on this one's own pile.
 pub fn ship_ahead(port: Port, id: Size) -> Size? {
+  if port.is_topping_up(id) { return none }
   for other_id, other in port.ships {
     shares_pile = other_id != id and other.sailed is none and other.pile == port.ships[id].pile
-    if shares_pile and (other_id < id or other.is_cleared) { return other_id }
+    if not shares_pile or port.is_topping_up(other_id) { continue }
+    if other_id < id or other.is_cleared { return other_id }
   }
 
   none
 }
 
-// The trains that are bound for the ship's pile. One that won't fit there is for a later cargo.
+// The trains that are bound for the ship's own pile. One that won't fit there is for a later cargo.
 pub fn awaited_trains(port: Port, id: Size) -> List<Size> {
+  if port.is_topping_up(id) { return [] }
   pile = port.ships[id].pile
   var awaited = List<Size>()
   for train_id, train in port.trains {
@@ -124,22 +128,32 @@ fn has_more_to_do(port: Port) -> Bool {
   port.jobs().any(job => job != :idle)
 }
 
-// Each ship's cargo, once those that are still waiting have taken what their piles have left.
+// Each ship's cargo, once those that are still waiting have taken what their own piles have left
+// for them, and their top-ups.
 fn fill_short_ships(future: Port) -> List<List<Lot>> {
   claim result.size >= future.stock.holds.size and every id, hold in future.stock.holds {
     stock.is_kept(hold, Hold { ..hold, lots: result[id] })
       and lots.weight(result[id]) <= hold.capacity
   }
 
-  var ledger = copy future.stock
+  var ledger = copy future.stock, free = equipment.piles.map(pile => future.free_tons(pile))
   for id, ship in future.ships {
     if ship.sailed is not none { continue }
-    var jobs = List.filled(ledger.piles.size, Job.idle)
-    jobs[ship.pile] = :draw(id, ledger.holds[id].capacity)
-    ledger.work(jobs)
+    tons = min(future.own_need(id), free[ship.pile])
+    free[ship.pile] -= tons
+    draw_at_once(edit ledger, id, ship.pile, tons)
+    if ship.top_up is some(top_up) {
+      draw_at_once(edit ledger, id, top_up.pile, future.top_up_left(id))
+    }
   }
 
   ledger.holds.map(hold => hold.lots)
+}
+
+fn draw_at_once(edit ledger: Stock, ship: Size, pile: PileId, tons: Tons) {
+  var jobs = List.filled(ledger.piles.size, Job.idle)
+  jobs[pile] = :draw(ship, tons)
+  ledger.work(jobs)
 }
 
 fn outlook(port: Port, future: Port, id: Size, cargo: [Lot]) -> Outlook {

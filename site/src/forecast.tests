@@ -161,3 +161,14 @@ test "a ship that's loading, and stops for the lab, gets the cargo and the price
   expect outcome.cargo == expected.ships[0].cargo
   expect quote.cost == outcome.waiting_cost - expected.ships[0].waiting_cost
 }
+
+test "a short cargo has its top-up, and none of what's set aside for another ship" {
+  var port = empty_port()
+  stack(edit port, :karri, 10_000, 0)
+  stack(edit port, :dingo, 10_000, 1)
+  for pile in [0, 1, 0] { add_ship(edit port, :standard, 30_000, pile) }
+  orders.give(edit port, :top_up(0, 1, 3000))
+  orders.give(edit port, :top_up(1, 0, 1000))
+  expect of(port).ships.map(outlook => outlook.cargo.map(lot => (lot.train, lot.tons)))
+    == [[(0, 9000), (1, 3000)], [(1, 7000), (0, 1000)], []]
+}

@@ -46,3 +46,15 @@ test "nothing is suggested for a train that would spoil every pile" {
   wattle = add_train(edit port, :wattle, 20_000)
   expect suggest(choices(port, wattle)) is none
 }
+
+test "a choice names a ship that would get the ore in its top-up" {
+  var port = two_piles()
+  stack(edit port, :karri, 20_000, 0)
+  orders.give(edit port, :top_up(0, 0, 20_000))
+  dingo = add_train(edit port, :dingo, 20_000)
+  choice = choices(port, dingo)[0]
+
+  // Half of the top-up would be this train's, which is an eighth of the cargo.
+  expect (choice.route.pile, choice.ship) == (0, some(0))
+  expect choice.outlook?.grade?.iron == 6412 and choice.outlook?.tons_short == 0
+}

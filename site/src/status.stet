@@ -45,6 +45,7 @@ pub type ShipStatus =
   | locked_out(train: Size)
   | loading
   | pile_is_empty
+  | rest_is_set_aside
   | sailed
 
 pub fn of_ship(port: Port, jobs: [Job], id: Size) -> ShipStatus {
@@ -53,10 +54,11 @@ pub fn of_ship(port: Port, jobs: [Job], id: Size) -> ShipStatus {
   if ship.arrives > port.now { return :at_sea }
   if is_loading(jobs, id) { return :loading }
   if ship.is_cleared {
-    return match jobs[ship.pile] {
+    pile = port.pile_in_use(id)
+    return match jobs[pile] {
       :fill(train, _) => :locked_out(train)
-      :draw(other, _) => :behind_ship(other)
-      :idle => :pile_is_empty
+      :draw(other, _) if port.tons_open_to(id, pile) > 0 => :behind_ship(other)
+      else => if port.stock.piles[pile].tons() == 0 { :pile_is_empty } else { :rest_is_set_aside }
     }
   }
 

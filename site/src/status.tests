@@ -50,3 +50,42 @@ test "a ship says what it's waiting for" {
   for ship in [2, 3] { orders.give(edit port, :start_loading(ship)) }
   expect ships(port)[2..5] == [:locked_out(2), :pile_is_empty, :needs_berth]
 }
+
+test "a ship's own pile need only supply the rest, out of what isn't set aside" {
+  var port = empty_port()
+  for pile in 0..2 { stack(edit port, :karri, 6000, pile) }
+  send(edit port, add_train(edit port, :karri, 9000, due: 9), :one, 1)
+  add_ship(edit port, :standard, 9000, 0)
+  add_ship(edit port, :standard, 9000, 2)
+  orders.give(edit port, :top_up(0, 1, 2999))
+  expect ships(port)[0] == :needs_ore
+  orders.give(edit port, :top_up(0, 1, 3000))
+  expect ships(port)[0] == :ready
+  orders.give(edit port, :top_up(1, 0, 1))
+  expect ships(port)[0] == :needs_ore
+}
+
+test "a ship that needs nothing from its own pile neither waits there nor holds anyone up" {
+  var port = empty_port()
+  for pile in 0..2 { stack(edit port, :karri, 10_000, pile) }
+  for _ in 0..3 { add_ship(edit port, :standard, 5000, 0) }
+  for ship in [0, 2] { orders.give(edit port, :top_up(ship, 1, 4999)) }
+  expect ships(port) == [:ready, :behind_ship(0), :behind_ship(0)]
+  for ship in [0, 2] { orders.give(edit port, :top_up(ship, 1, 5000)) }
+  expect ships(port) == [:ready, :ready, :ready]
+  send(edit port, add_train(edit port, :karri, 9000), :one, 0)
+  expect ships(port) == [:ready, :awaiting_trains([2]), :ready]
+}
+
+test "a ship whose pile is all set aside says so, even while that ore is being drawn" {
+  var port = empty_port()
+  stack(edit port, :karri, 5000, 0)
+  for pile in 0..2 { add_ship(edit port, :standard, 5000, pile) }
+  orders.give(edit port, :top_up(1, 0, 5000))
+  orders.give(edit port, :start_loading(0))
+  expect ships(port) == [:rest_is_set_aside, :ready]
+  orders.give(edit port, :start_loading(1))
+  expect ships(port) == [:rest_is_set_aside, :loading]
+  run(edit port, 2)
+  expect ships(port) == [:pile_is_empty, :sailed]
+}

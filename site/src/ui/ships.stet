@@ -66,7 +66,7 @@ view Verdict(outlook: Outlook) {
 
 fn describe(id: Size, state: ShipStatus) -> Text {
   ship = console.port.ships[id]
-  pile = format.pile(ship.pile)
+  pile = format.pile(console.port.pile_in_use(id))
   aboard = console.port.stock.holds[id].tons()
   doing = match state {
     :at_sea => "At sea, due {ticks.label(ship.arrives)}"
@@ -78,6 +78,7 @@ fn describe(id: Size, state: ShipStatus) -> Text {
     :locked_out(train) => "Can't draw while {train_name(train)} is filling {pile}"
     :loading => "Loading"
     :pile_is_empty => "Stopped, since {pile} is empty"
+    :rest_is_set_aside => "Stopped, since the rest of {pile} is set aside"
     :sailed => return "Sailed {ticks.label(ship.sailed else console.port.now)}"
   }
 

@@ -204,6 +204,7 @@ test "every card says what its ship is doing, and has the controls for that" {
       :locked_out(train) => "Can't draw while T{train + 1} is filling pile {letter}"
       :loading => "Loading"
       :pile_is_empty => "Stopped, since pile {letter} is empty"
+      :rest_is_set_aside => "Stopped, since the rest of pile {letter} is set aside"
       :sailed => panic("it hasn't sailed")
     }
 
