@@ -1,6 +1,6 @@
 import ./equipment { Mine, PileId }
 import ./helpers { add_ship, add_train, empty_port, run, send, stack }
-import ./moves { Game }
+import ./moves { Adviser, Game }
 import ./shift { Shift, ShiftNumber }
 
 // The pile has 20,000 t of Mt Karri, and the two trains that finish the blend come in 8 ticks.
@@ -104,8 +104,8 @@ test "from the middle of a game too, the forecast comes true" (game: Game) {
   }
 }
 
-test "a ship that's ready, and waits for the lab, pays what it was quoted" (game: Game) {
-  set_time_limit(120s)
+// A price is what the wait would add to the waiting that the ship's card already expects.
+fn check_lab_prices(game: Game, adviser: Adviser = :planner) {
   _ = moves.watch(game, (_, after) => {
     port = after.port
     for id, ship in port.ships {
@@ -120,9 +120,18 @@ test "a ship that's ready, and waits for the lab, pays what it was quoted" (game
 
       expect held.port.now == quote.last_due
       expect quote.cost
-        == ship.dollars_per_hour * (held.port.ships[id].ticks_waited - ship.ticks_waited) / 4
+        == ship.dollars_per_hour * (held.port.ships[id].ticks_waited - expected.future.ships[id].ticks_waited) / 4
     }
-  })
+  }, adviser: adviser)
+}
+
+test "a ship that's ready, and waits for the lab, pays what it was quoted" (game: Game) {
+  set_time_limit(120s)
+  check_lab_prices(game)
+}
+
+test "the second of two ships that are ready for one berth isn't quoted its wait for that again" {
+  check_lab_prices(Game { number: 9998, opening: 194, moves: [:wait(14)] }, adviser: :old_planner)
 }
 
 type Due = Int where 0 <= it <= 40

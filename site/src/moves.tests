@@ -5,10 +5,12 @@ import ./grade { Element }
 import ./old_planner
 import ./orders { Consist, Order }
 import ./planner
+import ./port { Port }
 import ./shift { Shift, ShiftNumber }
 
 pub type Nth = Int where 0 <= it < 3
 pub type Pause = Int where 1 <= it <= 24
+pub type Sevenths = Int where 1 <= it <= 7
 
 pub type Move =
   | wait(Pause)
@@ -19,6 +21,8 @@ pub type Move =
   | load(Nth)
   | hold(Nth)
   | spoil(Nth, Element)
+  | top_up(Nth, Nth, Sevenths)
+  | remove_top_up(Nth)
 
 // The planner has the first `opening` ticks, and then the moves are made.
 pub data Game { number: ShiftNumber, opening: u8, moves: List<Move> } where moves.size <= 10
@@ -76,6 +80,8 @@ fn order_for(played: Shift, move: Move) -> Order? {
     :choose_pile(nth, pile) => :choose_pile(try ships.get(nth), pile)
     :load(nth) => :start_loading(try ships.get(nth))
     :hold(nth) => :hold(try ships.get(nth))
+    :top_up(nth, pile, share) => top_up(port, try ships.get(nth), pile, share)
+    :remove_top_up(nth) => :remove_top_up(try ships.get(nth))
     :spoil(nth, element) => {
       id = try tipped.get(nth)
       var found = port.trains[id].estimate
@@ -88,4 +94,14 @@ fn order_for(played: Shift, move: Move) -> Order? {
       :correct(id, found)
     }
   }
+}
+
+// Some of the most that the ship could be given, from one of the other piles that have any ore.
+pub fn top_up(port: Port, ship: Size, nth: Nth, share: Sevenths) -> Order? {
+  piles = equipment.piles.filter(
+    pile => pile != port.ships[ship].pile and port.tons_open_to(ship, pile) > 0
+  )
+  if piles.is_empty() { return none }
+  pile = piles[nth % piles.size]
+  :top_up(ship, pile, min(port.tons_open_to(ship, pile), port.stock.holds[ship].room()) * share / 7)
 }

@@ -32,13 +32,13 @@ pub fn next_orders(port: Port) -> List<Order>? {
   if is_stalled { last_resort(port) } else { none }
 }
 
-// Loads the first ship that can have a berth with whatever ore there is.
+// Loads the first ship that can have a berth with whatever ore it may take.
 fn last_resort(port: Port) -> List<Order>? {
   ship = try List
     .filled_by(port.ships.size, id => id)
     .first_where(id => orders.refusal(port, :start_loading(id)) is none)
-  fullest = try equipment.piles.max_by(pile => port.stock.piles[pile].tons())
-  if port.stock.piles[fullest].tons() > 0 {
+  fullest = try equipment.piles.max_by(pile => port.tons_open_to(ship, pile))
+  if port.tons_open_to(ship, fullest) > 0 {
     return [:choose_pile(ship, fullest), :start_loading(ship)]
   }
 

@@ -1,4 +1,5 @@
 import ./costs
+import ./moves { Game, Nth, Sevenths }
 
 test "the planner loads every ship, with every ton accounted for" (number: ShiftNumber) {
   set_time_limit(120s)
@@ -58,4 +59,24 @@ test "the planner gives as many orders as it did, for the same bill" {
   expect played.map(each => each.given.size) == [28, 34, 42, 46, 42, 40]
   expect played.map(each => costs.so_far(each.port).total())
     == [88_200, 372_360, 406_020, 726_900, 569_220, 438_160]
+}
+
+test "the planner loads every ship when it takes over with top-ups given to any of them" (
+  game: Game,
+  top_ups: [(Nth, Sevenths)?; 5],
+) {
+  set_time_limit(120s)
+  var shift = moves.reach(game)
+  for ship, wanted in reverse top_ups {
+    (nth, share) = wanted else continue
+    order = moves.top_up(shift.port, ship, nth, share) else continue
+    _ = shift.give(order) catch _ {}
+  }
+
+  while not shift.is_over() {
+    take_turn(edit shift)
+    shift.tick()
+  }
+
+  expect shift.port.ships.all(ship => ship.sailed is not none)
 }

@@ -1,5 +1,5 @@
 import ./helpers { add_ship, add_train, empty_port, run, send, stack }
-import ./moves { Game }
+import ./moves { Game, Move, Nth, Sevenths }
 import ./orders
 import ./lots
 
@@ -175,4 +175,47 @@ test "a top-up that's replaced halfway starts over, and the ship goes back to it
   orders.give(edit port, :top_up(0, 1, 1000))
   run(edit port, 2)
   expect port.stock.holds[0].lots.map(lot => (lot.train, lot.tons)) == [(0, 6500), (1, 3500)]
+}
+
+// This keeps its own count of each top-up, from the orders and from the ore that's seen to move.
+test "a top-up's tons stay in its pile, and just those go aboard from there, last" (
+  game: Game,
+  first: (Nth, Nth, Sevenths),
+) {
+  set_time_limit(120s)
+  made = [Move.top_up(first.0, first.1, first.2)][..]
+    + game.moves[..min(7, game.moves.size)]
+    + [:follow_advice(24), :follow_advice(24)]
+  var owed = Map<Size, TopUp>(), orders_seen = 0
+  _ = moves.watch(Game { ..game, moves: made }, (before, after) => {
+    for given in before.given[orders_seen..] {
+      match given.order {
+        :top_up(ship, pile, tons) => owed[ship] = TopUp { pile, tons }
+        :remove_top_up(ship) => _ = owed.swap_remove(ship)
+        :choose_pile(ship, pile) if owed.get(ship)?.pile == pile => _ = owed.swap_remove(ship)
+        else => {}
+      }
+    }
+
+    orders_seen = before.given.size
+    (was, now) = (before.port.stock, after.port.stock)
+    for ship, edit top_up in owed {
+      room = was.holds[ship].room()
+      gained = room - now.holds[ship].room()
+      if gained == 0 { continue }
+      is_last = room == top_up.tons
+      pile = if is_last { top_up.pile } else { before.port.ships[ship].pile }
+      expect was.piles[pile].tons() - now.piles[pile].tons() == gained
+      if is_last {
+        expect gained == min(2500, room)
+        top_up.tons -= gained
+      }
+
+      expect top_up.tons <= room - gained
+    }
+
+    for id, pile in now.piles {
+      expect pile.tons() >= owed.values().filter(each => each.pile == id).sum(each => each.tons)
+    }
+  })
 }

@@ -91,12 +91,17 @@ fn played_out(port: Port, given: [Order]) -> Port {
 
 // A ship whose cargo is all there will owe its penalty, even if it's still stuck behind another.
 fn free_stuck_ships(take port: Port) -> Port {
-  for id, edit ship in port.ships {
+  for id, ship in copy port.ships {
     if ship.sailed is not none { continue }
-    var jobs = List.filled(4, stock.Job.idle)
-    jobs[ship.pile] = :draw(id, 1_000_000)
-    port.stock.work(jobs)
-    if port.stock.holds[id].room() == 0 { ship.sailed = port.now }
+    draws = [(ship.pile, min(port.own_need(id), port.free_tons(ship.pile))), (ship.top_up?.pile else ship.pile, port.top_up_left(id))]
+    for (pile, tons) in draws {
+      var jobs = List.filled(4, stock.Job.idle)
+      jobs[pile] = :draw(id, tons)
+      port.stock.work(jobs)
+    }
+
+    port.ships[id].top_up = none
+    if port.stock.holds[id].room() == 0 { port.ships[id].sailed = port.now }
   }
 
   port

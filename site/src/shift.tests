@@ -5,6 +5,7 @@ import ./status
 type TrainId = Int where 0 <= it < 14
 type ShipId = Int where 0 <= it < 3
 type Pause = Int where 1 <= it <= 30
+type Thousands = Int where 1 <= it <= 40
 
 type Step =
   | wait(Pause)
@@ -15,6 +16,8 @@ type Step =
   | load(ShipId)
   | hold(ShipId)
   | correct(TrainId, Grade)
+  | top_up(ShipId, PileId, Thousands)
+  | remove_top_up(ShipId)
 
 fn order_for(step: Step) -> Order? {
   match step {
@@ -26,6 +29,8 @@ fn order_for(step: Step) -> Order? {
     :load(ship) => :start_loading(ship)
     :hold(ship) => :hold(ship)
     :correct(train, found) => :correct(train, found)
+    :top_up(ship, pile, count) => :top_up(ship, pile, 1000 * count)
+    :remove_top_up(ship) => :remove_top_up(ship)
   }
 }
 
@@ -49,7 +54,7 @@ fn check_tick(before: Port, after: Port) {
   for id, ship in before.ships {
     if after.stock.holds[id] == before.stock.holds[id] { continue }
     expect ship.is_cleared and ship.berth is not none and ship.arrives <= before.now
-    expect tipping.all(route => route.pile != ship.pile)
+    expect tipping.all(route => route.pile != before.pile_in_use(id))
   }
 
   berths = after.ships.filter_map(ship => ship.berth)
