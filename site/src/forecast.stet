@@ -74,9 +74,11 @@ pub fn is_ready(port: Port, id: Size) -> Bool {
   ship = port.ships[id]
   not ship.is_cleared
     and orders.refusal(port, :start_loading(id)) is none
-    and is_stocked(port, id)
-    and ship_ahead(port, id) is none
-    and awaited_trains(port, id).is_empty()
+    and is_pile_ready(port, id)
+}
+
+fn is_pile_ready(port: Port, id: Size) -> Bool {
+  is_stocked(port, id) and ship_ahead(port, id) is none and awaited_trains(port, id).is_empty()
 }
 
 fn is_stocked(port: Port, id: Size) -> Bool {
@@ -109,11 +111,11 @@ pub fn awaited_trains(port: Port, id: Size) -> List<Size> {
   awaited
 }
 
-pub fn start_ready_ships(edit port: Port) {
+pub fn start_ready_ships(edit port: Port, held: Size? = none) {
   claim orders.moves_nothing(old port, port) and has_same_contracts(old port, port)
 
   for id in 0..port.ships.size {
-    if is_ready(port, id) {
+    if held != id and is_ready(port, id) {
       orders.give(edit port, :start_loading(id)) catch _ { panic("not ready") }
     }
   }
@@ -179,10 +181,18 @@ fn outlook(port: Port, future: Port, id: Size, cargo: [Lot]) -> Outlook {
   }
 }
 
-// The part of a cargo that the lab hasn't reported on, and what it would cost to wait until it has.
-// There's no cost to give if the ship would lose its pile meanwhile, since that changes the cargo.
-// The cost supposes that it has a berth afterward.
-pub data LabWait { trains: List<Size>, tons: Int, last_due: Tick, cost: Int?, may_lose_berth: Bool }
+// What a wait would add to a ship's costs, supposing that it has a berth afterward. There's no sum
+// to give if the ship would lose one of its piles meanwhile, since that changes the cargo.
+pub type Price = dollars(Int) | gives_up(PileId)
+
+// The part of a cargo that the lab hasn't reported on, and the price of waiting until it has.
+pub data LabWait {
+  trains: List<Size>,
+  tons: Int,
+  last_due: Tick,
+  price: Price,
+  may_lose_berth: Bool,
+}
 
 pub fn Forecast.lab_wait(self, port: Port, id: Size) -> LabWait? {
   // There's nothing to wait for just when every train in the cargo has its result.
@@ -193,23 +203,66 @@ pub fn Forecast.lab_wait(self, port: Port, id: Size) -> LabWait? {
   expected = @ships[id]
   pending = expected.cargo.filter(lot => not port.trains[lot.train].is_assayed)
   last_due = try pending.map(lot => result_due(@future.trains[lot.train])).max()
-  ship = port.ships[id]
-  still_to_wait = @future.ships[id].ticks_waited - ship.ticks_waited
-  starts = max(port.now, ship.arrives) + still_to_wait
-  cost = costs.of_ship_waiting(ship, max(0, last_due - starts))
   LabWait {
     trains: pending.map(lot => lot.train).sorted(),
     tons: lots.tons(pending),
     last_due,
-    cost: if cost > 0 and would_lose_pile(port, id, last_due) { none } else { cost },
+    price: @price_of_waiting(port, id, last_due),
     may_lose_berth: may_lose_berth(port, id, last_due),
   }
+}
+
+fn Forecast.price_of_waiting(self, port: Port, id: Size, until: Tick) -> Price {
+  (ship, expected) = (port.ships[id], @ships[id])
+  var would_wait = ship.ticks_waited + until - max(port.now, ship.arrives)
+
+  // With a top-up, a ship can have to wait partway through its loading, and a later start changes
+  // who's at a pile when it gets there. So that wait is played out.
+  if meets_a_top_up(port, id) and expected.sails is not none {
+    held = held_until(port, id, until)
+    added = held.ships[id].cargo.first_where(
+      lot => lots.tons_from(expected.cargo, lot.train) == 0 and not port.has_begun(lot.train)
+    )
+    if added is some(lot) and port.trains[lot.train].route is some(route) {
+      return :gives_up(route.pile)
+    }
+
+    would_wait = held.future.ships[id].ticks_waited
+  }
+
+  cost = costs.of_ship_waiting(ship, max(0, would_wait - @future.ships[id].ticks_waited))
+  if cost > 0 and would_lose_pile(port, id, until) { :gives_up(ship.pile) } else { :dollars(cost) }
+}
+
+// Whether the ship has a top-up still to load, or another ship has one to load from its pile.
+fn meets_a_top_up(port: Port, id: Size) -> Bool {
+  pile = port.ships[id].pile
+  port.top_up_left(id) > 0
+    or (port.own_need(id) > 0 and port.free_tons(pile) < port.stock.piles[pile].tons())
+}
+
+// The forecast if this ship took no ore until then, and didn't have to wait for a berth after that.
+fn held_until(port: Port, id: Size, until: Tick) -> Forecast {
+  var future = port
+  orders.give(edit future, :hold(id)) catch _ { panic("it has sailed") }
+  while future.now < min(until, ticks.shift_end) {
+    start_ready_ships(edit future, held: id)
+    future.tick()
+  }
+
+  ship = port.ships[id]
+  if ship.is_cleared or (ship.arrives <= future.now and is_pile_ready(future, id)) {
+    future.ships[id].berth = orders.berth_for(future, id)
+    future.ships[id].is_cleared = true
+  }
+
+  of(future)
 }
 
 // A forecast stops at the shift's end, so a train that's still tipping then is sampled no sooner.
 fn result_due(train: Train) -> Tick { train.lab_due() else (ticks.shift_end + train.lab_delay) }
 
-// Whether a train or another ship could get the pile, if this ship stopped loading until then.
+// Whether a train or another ship could get this one's own pile, if it stopped loading until then.
 fn would_lose_pile(port: Port, id: Size, until: Tick) -> Bool {
   if not port.ships[id].is_cleared { return false }
   ship_ahead(port, id) is not none

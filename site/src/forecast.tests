@@ -48,7 +48,7 @@ test "waiting for the lab costs the time from when the ship could start" {
     trains: [0, 1, 2],
     tons: 30_000,
     last_due: port.now + 38,
-    cost: 20_000,
+    price: :dollars(20_000),
     may_lose_berth: false,
   }
 }
@@ -104,34 +104,60 @@ test "from the middle of a game too, the forecast comes true" (game: Game) {
   }
 }
 
-// A price is what the wait would add to the waiting that the ship's card already expects.
-fn check_lab_prices(game: Game, adviser: Adviser = :planner) {
-  _ = moves.watch(game, (_, after) => {
-    port = after.port
-    for id, ship in port.ships {
-      if not is_ready(port, id) { continue }
-      expected = of(port)
-      quote = expected.lab_wait(port, id) else continue
-      var held = copy after
-      while expected.ships[id].cargo.any(lot => not held.port.trains[lot.train].is_assayed) {
-        if held.is_over() { return }
-        held.tick()
-      }
-
-      expect held.port.now == quote.last_due
-      expect quote.cost
-        == ship.dollars_per_hour * (held.port.ships[id].ticks_waited - expected.future.ships[id].ticks_waited) / 4
+// Holds the ship until its last result is due, while the others start when they're ready. Its price
+// is what that adds to the waiting that its card already expects.
+fn check_price(take port: Port, id: Size, quote: LabWait) {
+  expected = of(port).ships[id]
+  orders.give(edit port, :hold(id))
+  while port.now < quote.last_due {
+    for other in 0..port.ships.size {
+      if other != id and is_ready(port, other) { orders.give(edit port, :start_loading(other)) }
     }
-  }, adviser: adviser)
+
+    port.tick()
+  }
+
+  // The price supposes a berth, so the ship loads even if there's none.
+  orders.give(edit port, :start_loading(id)) catch _ {
+    expect quote.may_lose_berth
+    port.ships[id].is_cleared = true
+  }
+
+  outcome = of(port)
+  added = outcome.ships[id].cargo.filter(lot => lots.tons_from(expected.cargo, lot.train) == 0)
+  if added.first() is some(lot) {
+    expect quote.price is :gives_up(pile) and port.trains[lot.train].route?.pile == pile
+  } else {
+    paid = port.ships[id].dollars_per_hour * outcome.future.ships[id].ticks_waited / 4
+    expect quote.price == :dollars(paid - expected.waiting_cost)
+  }
+}
+
+fn check_ready_ships(played: Shift) {
+  port = played.port
+  for id in 0..port.ships.size {
+    if not is_ready(port, id) { continue }
+    expected = of(port)
+    quote = expected.lab_wait(port, id) else continue
+    var held = copy played
+    while expected.ships[id].cargo.any(lot => not held.port.trains[lot.train].is_assayed) {
+      if held.is_over() { return }
+      held.tick()
+    }
+
+    expect held.port.now == quote.last_due
+    check_price(port, id, quote)
+  }
 }
 
 test "a ship that's ready, and waits for the lab, pays what it was quoted" (game: Game) {
   set_time_limit(120s)
-  check_lab_prices(game)
+  _ = moves.watch(game, (_, played) => check_ready_ships(played))
 }
 
 test "the second of two ships that are ready for one berth isn't quoted its wait for that again" {
-  check_lab_prices(Game { number: 9998, opening: 194, moves: [:wait(14)] }, adviser: :old_planner)
+  game = Game { number: 9998, opening: 194, moves: [:wait(14)] }
+  check_ready_ships(moves.reach(game, adviser: :old_planner))
 }
 
 type Due = Int where 0 <= it <= 40
@@ -163,12 +189,12 @@ test "a ship that's loading, and stops for the lab, gets the cargo and the price
   while port.now < quote.last_due { port.tick() }
 
   // There's no price just when someone else does get the pile.
-  expect (quote.cost is none) == (port.stock.piles[1] != untouched)
-  if quote.cost is none { return }
+  expect (quote.price == :gives_up(1)) == (port.stock.piles[1] != untouched)
+  if quote.price is :gives_up(_) { return }
   orders.give(edit port, :start_loading(0))
   outcome = of(port).ships[0]
   expect outcome.cargo == expected.ships[0].cargo
-  expect quote.cost == outcome.waiting_cost - expected.ships[0].waiting_cost
+  expect quote.price == :dollars(outcome.waiting_cost - expected.ships[0].waiting_cost)
 }
 
 test "a short cargo has its top-up, and none of what's set aside for another ship" {
@@ -180,4 +206,32 @@ test "a short cargo has its top-up, and none of what's set aside for another shi
   orders.give(edit port, :top_up(1, 0, 1000))
   expect of(port).ships.map(outlook => outlook.cargo.map(lot => (lot.train, lot.tons)))
     == [[(0, 9000), (1, 3000)], [(1, 7000), (0, 1000)], []]
+}
+
+// Each ship has its own pile, and one has a top-up from the other's, which trains may be bound for.
+test "with a top-up on either side, a ship pays what it was quoted, or is told which pile it loses" (
+  is_first: Bool,
+  is_ours: Bool,
+  is_loading: Bool,
+  other_due: Due,
+  trains_due: [Due?; 2],
+) {
+  var port = empty_port()
+  (id, other): (PileId, PileId) = if is_first { (0, 1) } else { (1, 0) }
+  for pile in 0..2 { stack(edit port, :karri, 50_000, pile) }
+  for pile in 0..2 {
+    add_ship(edit port, :standard, 30_000, pile, due: if pile == id { 0 } else { other_due })
+  }
+
+  if is_ours {
+    orders.give(edit port, :top_up(id, other, 11_000))
+    for due in trains_due.filter_map(each => each) {
+      send(edit port, add_train(edit port, :dingo, 20_000, due: due), :one, other)
+    }
+  } else {
+    orders.give(edit port, :top_up(other, id, 11_000))
+  }
+
+  if is_loading { orders.give(edit port, :start_loading(id)) }
+  check_price(port, id, of(port).lab_wait(port, id) else panic("nothing has been assayed"))
 }

@@ -1,6 +1,6 @@
 // A card for each ship, with the cargo that it can expect and what its waiting costs.
 import ../costs
-import ../equipment { PileId }
+import ../equipment
 import ../forecast { LabWait, Outlook }
 import ../port { train_name }
 import ../status { ShipStatus }
@@ -150,7 +150,7 @@ view LabNote(id: Size) {
       } else {
         "{percent}% of the ore is an estimate until {ticks.label(wait.last_due)}."
         if @ship.sailed is none and console.expected.ships[id].sails is not none {
-          {price_of_waiting(wait, @ship.pile)}
+          {price_of_waiting(wait, @ship.is_cleared)}
         }
       }
     </p>
@@ -159,14 +159,13 @@ view LabNote(id: Size) {
   }
 }
 
-fn price_of_waiting(wait: LabWait, pile: PileId) -> Text {
-  match wait.cost {
-    some(0) => ""
-    some(cost) if wait.may_lose_berth =>
+fn price_of_waiting(wait: LabWait, is_loading: Bool) -> Text {
+  match wait.price {
+    :dollars(0) => ""
+    :dollars(cost) if wait.may_lose_berth =>
       " Waiting for the lab would add {format.dollars(cost)}, if a berth is still free."
-    some(cost) => " Waiting for the lab would add {format.dollars(cost)}."
-    none =>
-      " Stopping for the lab would give up {format.pile(pile)}, which could change this cargo."
+    :dollars(cost) => " Waiting for the lab would add {format.dollars(cost)}."
+    :gives_up(pile) => " {if is_loading { "Stopping" } else { "Waiting" }} for the lab would give up {format.pile(pile)}, which could change this cargo."
   }
 }
 

@@ -324,7 +324,7 @@ test "a price is flat just when the ship has a berth after the wait, whoever els
 
   has_berth = orders.refusal(port, :start_loading(0)) is none
   price = if progress == :has_ore { "$19,000" } else { "$20,000" }
-  expect price_of_waiting(quote, 0)
+  expect price_of_waiting(quote, progress != :waiting)
     == " Waiting for the lab would add {price}{if has_berth { "" } else { ", if a berth is still free" }}."
 }
 
