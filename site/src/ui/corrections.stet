@@ -64,10 +64,10 @@ view Offer(ship: Size, proposal: Proposal, is_best: Bool) {
         "{format.dollars(proposal.fees)} in fees. Sails {ticks.label(sails)}, after {format.dollars(proposal.outlook.waiting_cost)} of waiting. "
         if proposal.outlook.is_off_grade() {
           <b class="bad">
-            "The cargo would be off grade, with a penalty of {format.dollars(proposal.outlook.penalty)}."
+            {words.verdict(proposal.outlook)}
           </b>
         } else {
-          "The cargo would be on grade."
+          {words.verdict(proposal.outlook)}
         }
       }
       if not proposal.other_penalties.is_empty() {

@@ -7,6 +7,16 @@ pub fn run_on(tab: BrowserTab) {
   while tab.is_visible("Pause") { wait(400ms) }
 }
 
+// Runs the clock to that time, past anything that stops it.
+pub fn run_to(tab: BrowserTab, time: Str) {
+  while clock(tab) != time {
+    if not tab.is_visible("Pause") { tab.click("Run") }
+    wait(200ms)
+  }
+
+  if tab.is_visible("Pause") { tab.click("Pause") }
+}
+
 pub fn clock(tab: BrowserTab) -> Text { tab.texts(css(".clock time"))[0] }
 
 // Plays shift 1 up to 13:00, when the lab finds that T4 is low in iron. By then it's buried under

@@ -10,6 +10,7 @@ import ./corrections { Corrections }
 import ./format
 import ./gauges { Bands, Gauges }
 import ./parts { Levels }
+import ./top_up { TopUp }
 
 pub view Ships() {
   live ships = console.port.ships
@@ -41,7 +42,10 @@ view ShipCard(id: Size) {
       <Verdict outlook={@outlook}/>
     </header>
     <p class="state" class.ready={@state == :ready}>{describe(id, @state)}</p>
-    if @state != :sailed { <Controls id={id} state={@state}/> }
+    if @state != :sailed {
+      <Controls id={id} state={@state}/>
+      <TopUp id={id}/>
+    }
     <p class="caption">
       if @state == :sailed { "Cargo" } else { "Expected cargo" }
     </p>

@@ -1,5 +1,6 @@
 // Sentences about what has happened, and what needs doing.
 import ../alerts { Alert }
+import ../forecast { Outlook }
 import ../grade { Element }
 import ../journal { Correction, Event, Place }
 import ../port { Port, train_name }
@@ -30,6 +31,12 @@ pub fn correction(port: Port, made: Correction) -> Text {
   } else {
     "{result}, not {was}. That takes {format.list(moves)}."
   }
+}
+
+pub fn verdict(cargo: Outlook) -> Text {
+  if cargo.tons_short > 0 { return "The cargo would be {format.tons(cargo.tons_short)} short." }
+  if cargo.penalty == 0 { return "The cargo would be on grade." }
+  "The cargo would be off grade, with a penalty of {format.dollars(cargo.penalty)}."
 }
 
 pub fn other_penalties(port: Port, penalties: [Penalty]) -> Text {
