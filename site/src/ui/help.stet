@@ -36,6 +36,10 @@ pub view Help() {
           <b>"Watch the lab. "</b>
           "Striped ore is only an estimate, and about one train in five turns out badly. A corrective train can often save the cargo, until it sails."
         </li>
+        <li>
+          <b>"Top up a cargo. "</b>
+          "On its card, a ship can be given some tons from a second pile. They're set aside, so no other ship can take them, and they're loaded last, as a slice of that pile as it is then."
+        </li>
       </ol>
       <div class="columns">
         <section>

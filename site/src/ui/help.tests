@@ -17,3 +17,9 @@ test "the help has each mine's grade, each contract's limits, and the rates" {
   expect tab.is_visible("Unloader 1 reaches piles A to C, at 8,000 t/h.")
   expect tab.has_text(css(".help"), "A waiting train costs $1,200/h.")
 }
+
+test "the help explains top-ups" {
+  tab = open_tab("/")
+  tab.click("How it works")
+  expect tab.texts(css(".help ol li"))[3].starts_with("Top up a cargo. On its card,")
+}

@@ -10,3 +10,4 @@ h3 { margin: 0; font-size: 1.05rem; }
 .total { border-bottom: 1px solid var(--border); font-weight: 600; }
 .layer:hover { background: var(--muted); }
 .tons { text-align: right; white-space: nowrap; }
+.set-aside { color: var(--sea); }

@@ -25,11 +25,18 @@ fn doing(id: PileId) -> Text {
   match console.jobs[id] {
     :fill(train, _) => "Being filled by {train_name(train)}"
     :draw(ship, _) => "Being drawn by {console.port.ships[ship].name}"
-    :idle => {
-      next = console.port.ships.first_where(ship => ship.pile == id and ship.sailed is none)
-      next.map(ship => "Next for {ship.name}") else "Not for any ship"
-    }
+    :idle =>
+      next_ship(id).map(ship => "Next for {console.port.ships[ship].name}") else "Not for any ship"
   }
+}
+
+// The first ship that would draw on the pile if it were loading, or else that will top up from it.
+fn next_ship(pile: PileId) -> Size? {
+  waiting = List
+    .filled_by(console.port.ships.size, id => id)
+    .filter(id => console.port.ships[id].sailed is none)
+  if waiting.first_where(id => console.port.pile_in_use(id) == pile) is some(id) { return id }
+  waiting.first_where(id => console.port.set_aside_for(id, pile) > 0)
 }
 
 view PileCard(id: PileId) {
@@ -38,6 +45,12 @@ view PileCard(id: PileId) {
   <article class="pile" id="pile-{id}">
     <header><h3>"Pile {equipment.letter(id)}"</h3><span class="doing">{doing(id)}</span></header>
     <Bands port={console.port} heap={@pile.layers} whole={stock.pile_capacity}/>
+    for ship_id, ship in console.port.ships key ship_id {
+      tons = console.port.set_aside_for(ship_id, id)
+      if tons > 0 {
+        <p class="set-aside">"{format.tons(tons)} set aside for {ship.name}"</p>
+      }
+    }
     if console.port.stock.blend(@pile.layers) is some(found) {
       <p class="total">
         <span>"All"</span>

@@ -1,4 +1,5 @@
 import test_tabs { css, open_tab }
+import ../shift { Shift }
 import ./moments { Moment, attributes, levels, open_with, shift_at }
 import ./playing { open_at_bad_result }
 
@@ -66,4 +67,29 @@ test "a pile's bands are as wide as their share of a full pile" {
 
   // T1 has 20,592 t of the 125,000.
   expect (tab.attribute(css("#pile-0 .bands span", text: "T1"), "style") else "").contains("16.5%")
+}
+
+test "a pile shows what's still set aside in it, and for whom" {
+  set_time_limit(120s)
+  var played = Shift(1)
+  played.give_all([:top_up(0, 1, 18_600), :top_up(2, 1, 500), :choose_pile(1, 2)])
+  played.run_until(76)
+  played.give(:start_loading(0))
+
+  // Indian Osprey has finished with pile A, and has had one tick at pile B.
+  played.run_until(102)
+  played.give(:hold(0))
+  tab = open_with(played)
+  tab.click("Stockpiles")
+  expect tab.texts(css("#pile-1 .set-aside"))
+    == ["16,100 t set aside for Indian Osprey", "500 t set aside for Bohai Spirit"]
+  expect tab.count(css(".set-aside")) == 2
+  expect tab.texts(css(".doing"))[..2]
+    == ["Next for {played.port.ships[4].name}", "Next for Indian Osprey"]
+
+  tab.click("Ships")
+  tab.click("Remove the top-up for Indian Osprey")
+  tab.click("Stockpiles")
+  expect tab.texts(css(".set-aside")) == ["500 t set aside for Bohai Spirit"]
+  expect tab.texts(css(".doing"))[..2] == ["Next for Indian Osprey", "Next for Bohai Spirit"]
 }
