@@ -121,12 +121,13 @@ pub fn Port.set_aside_for(self, ship: Size, pile: PileId) -> Int {
   if @ships[ship].top_up?.pile == pile { @top_up_left(ship) } else { 0 }
 }
 
-// What the pile holds that isn't set aside.
-pub fn Port.free_tons(self, pile: PileId) -> Int {
-  var free = @stock.piles[pile].tons()
-  for ship in 0..@ships.size { free -= @set_aside_for(ship, pile) }
-  free
+pub fn Port.set_aside(self, pile: PileId) -> Int {
+  var tons = 0
+  for ship in 0..@ships.size { tons += @set_aside_for(ship, pile) }
+  tons
 }
+
+pub fn Port.free_tons(self, pile: PileId) -> Int { @stock.piles[pile].tons() - @set_aside(pile) }
 
 // What the pile holds, less what's set aside there for other ships.
 pub fn Port.tons_open_to(self, ship: Size, pile: PileId) -> Int {

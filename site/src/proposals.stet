@@ -41,7 +41,7 @@ const notice = 6 * ticks.per_hour
 // The best one or two proposals for this ship, cheapest first. `expected` is the port's own
 // forecast.
 pub fn for_ship(port: Port, expected: Forecast, ship: Size) -> List<Proposal> {
-  if not needs_help(port, expected, ship) { return [] }
+  if not needs_help(port, expected, ship) or port.is_topping_up(ship) { return [] }
   var found =
     likely_plans(port, expected, ship).filter_map(plan => best_way(port, expected, ship, plan))
   found.retain(proposal => is_worth_showing(port, expected.ships[ship], proposal))
@@ -145,10 +145,11 @@ fn likely_plans(port: Port, expected: Forecast, ship: Size) -> List<List<Source>
     pile.push(Part { tons: port.stock.loads[train].left, grade: port.stock.loads[train].grade })
   }
 
+  settled = parts_of(port, settled_ore(port, expected, ship))
   var ranked = List<(Int, List<Source>)>()
   for plan in all_plans(port) {
-    penalty =
-      rough_penalty(port, ship, pile[..] + plan.map(source => part(port, source))) else continue
+    penalty = rough_penalty(port, ship, settled, pile[..] + plan.map(source => part(port, source)))
+      else continue
     outlay =
       fees(plan) + rough_waiting(port, ship, plan) + replacement_cost(port, expected, ship, plan)
     ranked.push((penalty + outlay, plan))
@@ -163,13 +164,23 @@ fn parts_of(port: Port, heap: [Lot]) -> List<Part> {
   heap.map(lot => Part { tons: lot.tons, grade: port.stock.loads[lot.train].grade })
 }
 
+// The part of the cargo that won't come from the ship's own pile: what's aboard, and its top-up.
+fn settled_ore(port: Port, expected: Forecast, ship: Size) -> List<Lot> {
+  aboard = port.stock.holds[ship].lots
+  top_up = port.ships[ship].top_up else return aboard
+  aboard
+    + expected.ships[ship].cargo
+      .filter(lot => port.trains[lot.train].route?.pile == top_up.pile)
+      .map(lot => Lot { ..lot, tons: lot.tons - lots.tons_from(aboard, lot.train) })
+}
+
 // The penalty if the rest of the cargo came from this pile, or none if that's too small or too big.
-fn rough_penalty(port: Port, ship: Size, pile: [Part]) -> Int? {
-  hold = port.stock.holds[ship]
-  if not (hold.room() <= pile.sum(each => each.tons) <= stock.pile_capacity) { return none }
-  rest = Part { tons: hold.room(), grade: try grade.blend(pile) }
-  cargo = try grade.blend(parts_of(port, hold.lots) + [rest])
-  port.ships[ship].product.penalty(cargo, hold.capacity)
+fn rough_penalty(port: Port, ship: Size, settled: [Part], pile: [Part]) -> Int? {
+  (need, set_aside) = (port.own_need(ship), port.set_aside(port.ships[ship].pile))
+  if not (need + set_aside <= pile.sum(each => each.tons) <= stock.pile_capacity) { return none }
+  rest = Part { tons: need, grade: try grade.blend(pile) }
+  cargo = try grade.blend(settled + [rest])
+  port.ships[ship].product.penalty(cargo, port.stock.holds[ship].capacity)
 }
 
 fn rough_waiting(port: Port, ship: Size, plan: [Source]) -> Int {

@@ -93,7 +93,10 @@ fn played_out(port: Port, given: [Order]) -> Port {
 fn free_stuck_ships(take port: Port) -> Port {
   for id, ship in copy port.ships {
     if ship.sailed is not none { continue }
-    draws = [(ship.pile, min(port.own_need(id), port.free_tons(ship.pile))), (ship.top_up?.pile else ship.pile, port.top_up_left(id))]
+    draws = [
+      (ship.pile, min(port.own_need(id), port.free_tons(ship.pile))),
+      (ship.top_up?.pile else ship.pile, port.top_up_left(id)),
+    ]
     for (pile, tons) in draws {
       var jobs = List.filled(4, stock.Job.idle)
       jobs[pile] = :draw(id, tons)
@@ -288,4 +291,30 @@ test "if the bill would be lower for one extra train, something that pays is off
       expect is_offered or costs.so_far(taken).total() >= declined
     }
   }
+}
+
+test "the trains that are proposed allow for the ship's top-up" {
+  var port = spoiled()
+  stack(edit port, :karri, 3000, 1)
+  orders.give(edit port, :top_up(0, 1, 3000))
+  best = proposed(port)[0]
+  expect best.sources == [:extra(:karri, :short)] and best.outlook.penalty == 0
+  check_against_the_bill(port, 0, best)
+}
+
+test "the trains that are proposed make up for what's set aside for another ship" {
+  var port = spoiled()
+  add_ship(edit port, :standard, 50_000, 1, due: 200)
+  orders.give(edit port, :top_up(1, 0, 35_000))
+  best = proposed(port)[0]
+  expect best.fees == 60_000 and best.outlook.penalty == 0
+  check_against_the_bill(port, 0, best)
+}
+
+test "no train is proposed for a pile that the ship has finished with" {
+  var port = spoiled()
+  stack(edit port, :wattle, 78_000, 1)
+  add_ship(edit port, :standard, 78_000, 0)
+  orders.give(edit port, :top_up(0, 1, 78_000))
+  expect forecast.of(port).ships[0].is_off_grade() and proposed(port).is_empty()
 }
