@@ -17,7 +17,7 @@ pub data Penalty { ship: Size, dollars: Int }
 
 // `saving` is the figure that's shown: the penalties that are avoided on cargoes that are complete
 // either way, less the fees and the added waiting. `other_penalties` has each other ship whose
-// cargo the proposal would complete off grade. Proposals are judged by `net_gain`, which counts
+// cargo the proposal would complete off grade, and `raised_penalties` each whose complete cargo's penalty it would raise. Proposals are judged by `net_gain`, which counts
 // every complete cargo's penalty. Both sums leave out that another ship may have been counting on a
 // timetabled train, which `takes_needed_ore` warns of.
 pub data Proposal {
@@ -28,6 +28,7 @@ pub data Proposal {
   added_waiting: Int,
   saving: Int,
   other_penalties: List<Penalty>,
+  raised_penalties: List<Penalty>,
   net_gain: Int,
   takes_needed_ore: Bool,
 }
@@ -234,6 +235,7 @@ fn propose(port: Port, before: Forecast, ship: Size, plan: [Source], route: Rout
     added_waiting,
     saving: avoided_penalties(before, after) - outlay,
     other_penalties: other_penalties(before, after, ship),
+    raised_penalties: raised_penalties(before, after, ship),
     net_gain: penalties(before) - penalties(after) - outlay,
     takes_needed_ore: plan.any(source => source is :timetabled(_))
       and after.ships.any(outlook => outlook.tons_short > 0),
@@ -260,6 +262,18 @@ fn other_penalties(before: Forecast, after: Forecast, ship: Size) -> List<Penalt
   var found = List<Penalty>()
   for id, becomes in after.ships {
     if id != ship and before.ships[id].tons_short > 0 and becomes.is_off_grade() {
+      found.push(Penalty { ship: id, dollars: becomes.penalty })
+    }
+  }
+
+  found
+}
+
+fn raised_penalties(before: Forecast, after: Forecast, ship: Size) -> List<Penalty> {
+  var found = List<Penalty>()
+  for id, becomes in after.ships {
+    was = before.ships[id]
+    if id != ship and was.tons_short == 0 and becomes.tons_short == 0 and becomes.penalty > was.penalty {
       found.push(Penalty { ship: id, dollars: becomes.penalty })
     }
   }

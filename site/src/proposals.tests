@@ -146,19 +146,20 @@ fn check_against_the_bill(port: Port, ship: Size, proposal: Proposal) {
     == is_now.ships_waiting + is_now.trains_waiting - was.ships_waiting - was.trains_waiting
 
   // A cargo that's complete in just one of the bills has no penalty to compare.
-  var avoided = 0, named = List<Penalty>()
+  var avoided = 0, named = List<Penalty>(), raised = List<Penalty>()
   for id in 0..port.ships.size {
     if with_it.ships[id].sailed is none { continue }
     dollars = costs.penalty(with_it, id)
     if without.ships[id].sailed is not none {
       avoided += costs.penalty(without, id) - dollars
+      if id != ship and dollars > costs.penalty(without, id) { raised.push(Penalty { ship: id, dollars }) }
     } else if id != ship and dollars > 0 {
       named.push(Penalty { ship: id, dollars })
     }
   }
 
   expect proposal.saving == avoided - proposal.fees - proposal.added_waiting
-  expect proposal.other_penalties == named
+  expect proposal.other_penalties == named and proposal.raised_penalties == raised
   expect proposal.net_gain == was.total() - is_now.total()
 }
 

@@ -60,18 +60,23 @@ view Offer(ship: Size, proposal: Proposal, is_best: Bool) {
         }
         if proposal.takes_needed_ore { ", but a later ship may need this ore" }
         "."
+        if proposal.outlook.is_off_grade() {
+          " "
+          <b class="bad">"A penalty of {format.dollars(proposal.outlook.penalty)} would remain."</b>
+        }
       } else if proposal.outlook.sails is some(sails) {
         "{format.dollars(proposal.fees)} in fees. Sails {ticks.label(sails)}, after {format.dollars(proposal.outlook.waiting_cost)} of waiting. "
         if proposal.outlook.is_off_grade() {
-          <b class="bad">
-            {words.verdict(proposal.outlook)}
-          </b>
+          <b class="bad">{words.verdict(proposal.outlook)}</b>
         } else {
           {words.verdict(proposal.outlook)}
         }
       }
       if not proposal.other_penalties.is_empty() {
         " " <b class="bad">{words.other_penalties(console.port, proposal.other_penalties)}</b>
+      }
+      if not proposal.raised_penalties.is_empty() {
+        " " <b class="bad">{words.raised_penalties(console.port, proposal.raised_penalties)}</b>
       }
     </p>
     <button

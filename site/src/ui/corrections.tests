@@ -146,7 +146,9 @@ fn sums(offer: Proposal, is_off_grade: Bool) -> Text {
   amount = format.dollars(offer.saving.abs())
   worth = if offer.saving > 0 { "Saves {amount}" } else { "Costs {amount} more than it saves" }
   warning = if offer.takes_needed_ore { ", but a later ship may need this ore" } else { "" }
-  "{fees}, {format.dollars(offer.added_waiting)} more waiting. {worth}{warning}."
+  left = offer.outlook.penalty
+  remains = if left > 0 { " A penalty of {format.dollars(left)} would remain." } else { "" }
+  "{fees}, {format.dollars(offer.added_waiting)} more waiting. {worth}{warning}.{remains}"
 }
 
 fn others(port: Port, offer: Proposal) -> Text {
@@ -156,7 +158,13 @@ fn others(port: Port, offer: Proposal) -> Text {
     said += "{port.ships[other.ship].name}'s cargo off grade, with a penalty of {format.dollars(other.dollars)}"
   }
 
-  if said.is_empty() { "" } else { "{said}." }
+  if not said.is_empty() { said += "." }
+  for at, other in offer.raised_penalties {
+    said += if at == 0 { " It would raise " } else { ", and " }
+    said += "{port.ships[other.ship].name}'s penalty to {format.dollars(other.dollars)}"
+  }
+
+  if offer.raised_penalties.is_empty() { said } else { "{said}." }
 }
 
 test "every offer is shown with its own trains, grade and sums" {
@@ -209,8 +217,13 @@ fn verdicts(tab: BrowserTab) -> List<Text> {
   ids(5).map(id => tab.texts(css("#ship-{id} .badge"))[0])
 }
 
+fn penalty_in(verdict: Str) -> Int {
+  figure = verdict.strip_prefix("Off grade: $") else return 0
+  figure.replace(",", "").to_int() else panic("it isn't a sum")
+}
+
 // This goes by the page alone, so it doesn't matter which kind of offer it is, or whose cargo.
-test "no penalty appears on a cargo that an offer completes, unless the offer gave it" {
+test "no penalty appears, rises or stays on an offer's own cargo, unless the offer gave it" {
   set_time_limit(120s)
   tab = open_with(shift_at(each(Moment.all)))
   before = verdicts(tab)
@@ -218,12 +231,19 @@ test "no penalty appears on a cargo that an offer completes, unless the offer ga
     for at, said in tab.texts(css("#ship-{ship} .sums")) {
       tab.click(css("#ship-{ship} .offer:nth-of-type({at + 1}) button"))
       for id, verdict in verdicts(tab) {
-        if not before[id].ends_with("short") { continue }
+        was_short = before[id].ends_with("short")
         if verdict.strip_prefix("Off grade: ") is some(penalty) {
-          expect said.contains("a penalty of {penalty}")
+          if was_short {
+            expect said.contains("a penalty of {penalty}")
+          } else if id == ship {
+            expect said.contains("A penalty of {penalty} would remain.")
+          } else {
+            expect said.contains("'s penalty to {penalty}")
+              == (penalty_in(verdict) > penalty_in(before[id]))
+          }
         }
 
-        if id == ship {
+        if id == ship and was_short {
           expect said.contains("be on grade") == (verdict == "On grade")
         }
       }
@@ -231,4 +251,34 @@ test "no penalty appears on a cargo that an offer completes, unless the offer ga
       tab.click("Undo")
     }
   }
+}
+
+test "an offer that leaves its cargo off grade gives the penalty that would remain" {
+  set_time_limit(120s)
+  tab = open_with(old_planner_to(3, "Tue 04:30"))
+  card = "[aria-label='Southern Tern']"
+  expect tab.texts(css("{card} .what")) == ["Add an extra 12,000 t from Mt Karri"]
+  expect tab.texts(css("{card} .sums"))[0]
+    .ends_with("Saves $1,140. A penalty of $109,020 would remain.")
+}
+
+test "an offer names another complete cargo whose penalty it would raise" {
+  set_time_limit(120s)
+
+  // Indian Osprey's pile is too high in phosphorus, and Kashima Maru needs its iron for a top-up.
+  var played = Shift(1)
+  played.give_all([
+    :route(5, Route { unloader: :one, pile: 0 }),
+    :route(6, Route { unloader: :one, pile: 0 }),
+    :route(7, Route { unloader: :two, pile: 1 }),
+    :correct(0, Grade { iron: 6450, silica: 300, phosphorus: 130 }),
+    :correct(2, Grade { iron: 5500, silica: 360, phosphorus: 45 }),
+    :top_up(1, 0, 20_000),
+  ])
+  tab = open_with(played)
+  expect tab.texts(css("#ship-1 .badge")) == ["Off grade: $158,080"]
+  expect tab.texts(css("#ship-0 .sums"))[0]
+    == "$18,000 in fees, $1,800 more waiting. Saves $73,480. It would raise Kashima Maru's penalty to $159,600."
+  tab.click(css("#ship-0 h4 + .offer button"))
+  expect tab.texts(css("#ship-1 .badge")) == ["Off grade: $159,600"]
 }

@@ -47,6 +47,11 @@ pub fn other_penalties(port: Port, penalties: [Penalty]) -> Text {
   "It would complete {cargoes.join(", and ")}."
 }
 
+pub fn raised_penalties(port: Port, penalties: [Penalty]) -> Text {
+  rises = penalties.map(each => "{port.ships[each.ship].name}'s penalty to {format.dollars(each.dollars)}")
+  "It would raise {rises.join(", and ")}."
+}
+
 pub fn alert(port: Port, raised: Alert) -> Text {
   match raised {
     :off_grade(ship) => "{port.ships[ship].name} is heading off grade."
