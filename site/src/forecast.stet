@@ -236,8 +236,7 @@ fn Forecast.price_of_waiting(self, port: Port, id: Size, until: Tick) -> Price {
 
 // Whether the ship has a top-up still to load, or another ship has one to load from its pile.
 fn meets_a_top_up(port: Port, id: Size) -> Bool {
-  port.top_up_left(id) > 0
-    or (port.own_need(id) > 0 and port.set_aside(port.ships[id].pile) > 0)
+  port.top_up_left(id) > 0 or (port.own_need(id) > 0 and port.set_aside(port.ships[id].pile) > 0)
 }
 
 // The forecast if this ship took no ore until then, and didn't have to wait for a berth after that.

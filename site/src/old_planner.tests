@@ -19,7 +19,7 @@ fn next_orders(port: Port) -> List<Order>? {
 
   expected = forecast.of(port)
   for ship, outlook in expected.ships {
-    best = proposals.for_ship(port, expected, ship).first() else continue
+    best = proposals.trains_for(port, expected, ship).first() else continue
     if best.net_gain > 0 or outlook.tons_short > 0 { return best.orders }
   }
 

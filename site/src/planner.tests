@@ -50,15 +50,14 @@ test "the planner gives no orders once time has run out" {
   expect shift.given.is_empty()
 }
 
-// Players are measured against these bills, so a change to what the page says mustn't move them. On
-// shifts 25 and 33, the planner turns down a correction for the sake of a later ship.
+// Players are measured against these bills, so a change to what the page says mustn't move them.
 test "the planner gives as many orders as it did, for the same bill" {
   set_time_limit(120s)
   numbers: List<ShiftNumber> = [1, 3, 25, 33, 175, 186]
   played = numbers.map(play)
-  expect played.map(each => each.given.size) == [28, 34, 42, 46, 42, 40]
+  expect played.map(each => each.given.size) == [28, 34, 25, 45, 35, 48]
   expect played.map(each => costs.so_far(each.port).total())
-    == [88_200, 372_360, 406_020, 726_900, 569_220, 438_160]
+    == [88_200, 372_360, 206_960, 656_900, 527_120, 320_700]
 }
 
 test "the planner loads every ship when it takes over with top-ups given to any of them" (
@@ -79,4 +78,12 @@ test "the planner loads every ship when it takes over with top-ups given to any 
   }
 
   expect shift.port.ships.all(ship => ship.sailed is not none)
+}
+
+// With trains alone they came to $45,157,900.
+test "the planner's bills on the first 200 shifts come to less than $38,000,000" {
+  set_time_limit(300s)
+  ports = List.filled_by(200, at => play(at + 1).port)
+  expect ports.all(port => port.ships.all(ship => ship.sailed is not none))
+  expect ports.sum(port => costs.so_far(port).total()) < 38_000_000
 }

@@ -1,15 +1,17 @@
-// Proposes corrective trains for a cargo that's off grade or short. A quick sum picks the likely
-// plans, and then each is put through the forecast, which gives the figures that are shown.
+// Proposes a top-up and corrective trains for a cargo that's off grade or short. A quick sum picks
+// the likely plans of trains, and then each is put through the forecast, which gives the figures
+// that are shown.
 import ./costs
 import ./equipment { Mine, Route, Unloader }
 import ./forecast { Forecast, Outlook }
 import ./grade { Part }
 import ./lots { Lot }
 import ./orders { Consist, Order }
-import ./port { Port }
+import ./port { Port, TopUp }
 import ./routing
 import ./stock
 import ./ticks
+import ./top_ups
 
 pub type Source = timetabled(train: Size) | extra(mine: Mine, consist: Consist)
 
@@ -17,9 +19,10 @@ pub data Penalty { ship: Size, dollars: Int }
 
 // `saving` is the figure that's shown: the penalties that are avoided on cargoes that are complete
 // either way, less the fees and the added waiting. `other_penalties` has each other ship whose
-// cargo the proposal would complete off grade, and `raised_penalties` each whose complete cargo's penalty it would raise. Proposals are judged by `net_gain`, which counts
-// every complete cargo's penalty. Both sums leave out that another ship may have been counting on a
-// timetabled train, which `takes_needed_ore` warns of.
+// cargo the proposal would complete off grade, and `raised_penalties` each whose complete cargo's
+// penalty it would raise. Proposals are judged by `net_gain`, which counts every complete cargo's
+// penalty. Both sums leave out that another ship may have been counting on a timetabled train,
+// which `takes_needed_ore` warns of.
 pub data Proposal {
   sources: List<Source>,
   orders: List<Order>,
@@ -33,15 +36,35 @@ pub data Proposal {
   takes_needed_ore: Bool,
 }
 
+// A proposal of a top-up has just that order, and no trains.
+pub fn Proposal.top_up(self) -> TopUp? {
+  if @orders is [:top_up(_, pile, tons)] { TopUp { pile, tons } } else { none }
+}
+
 const timetabled_to_try = 5
 const plans_to_forecast = 4
 
 // A ship that's short gets proposals from this long before it arrives.
 const notice = 6 * ticks.per_hour
 
-// The best one or two proposals for this ship, cheapest first. `expected` is the port's own
+// Any top-up that would do for this ship, and then its trains. `expected` is the port's own
 // forecast.
 pub fn for_ship(port: Port, expected: Forecast, ship: Size) -> List<Proposal> {
+  if not needs_help(port, expected, ship) { return [] }
+  var found = trains_for(port, expected, ship)
+  is_free_to_finish = expected.ships[ship].tons_short > 0
+    and found.first() is some(best)
+    and best.fees == 0
+    and best.outlook.penalty == 0
+  if not is_free_to_finish and top_ups.offer(port, expected, ship) is some(top_up) {
+    found.insert(0, top_up)
+  }
+
+  found
+}
+
+// The best one or two proposals of trains for this ship's own pile, cheapest first.
+pub fn trains_for(port: Port, expected: Forecast, ship: Size) -> List<Proposal> {
   if not needs_help(port, expected, ship) or port.is_topping_up(ship) { return [] }
   var found =
     likely_plans(port, expected, ship).filter_map(plan => best_way(port, expected, ship, plan))
@@ -64,7 +87,7 @@ pub fn for_ship(port: Port, expected: Forecast, ship: Size) -> List<Proposal> {
   [best]
 }
 
-fn needs_help(port: Port, expected: Forecast, id: Size) -> Bool {
+pub fn needs_help(port: Port, expected: Forecast, id: Size) -> Bool {
   ship = port.ships[id]
   if ship.sailed is not none { return false }
   if expected.ships[id].is_off_grade() { return true }
@@ -161,7 +184,7 @@ fn likely_plans(port: Port, expected: Forecast, ship: Size) -> List<List<Source>
   ranked.map(((_, plan)) => plan)
 }
 
-fn parts_of(port: Port, heap: [Lot]) -> List<Part> {
+pub fn parts_of(port: Port, heap: [Lot]) -> List<Part> {
   heap.map(lot => Part { tons: lot.tons, grade: port.stock.loads[lot.train].grade })
 }
 
@@ -224,7 +247,18 @@ fn propose(port: Port, before: Forecast, ship: Size, plan: [Source], route: Rout
   }
 
   given = orders_for(port, ship, plan, route)
-  after = try forecast.after(port, given)
+  compare(port, before, try forecast.after(port, given), ship, plan, given)
+}
+
+// A proposal's figures, from the forecasts without its orders and with them.
+pub fn compare(
+  port: Port,
+  before: Forecast,
+  after: Forecast,
+  ship: Size,
+  plan: [Source],
+  given: [Order],
+) -> Proposal {
   added_waiting = routing.added_waiting(port, before, after)
   outlay = fees(plan) + added_waiting
   Proposal {
@@ -273,7 +307,10 @@ fn raised_penalties(before: Forecast, after: Forecast, ship: Size) -> List<Penal
   var found = List<Penalty>()
   for id, becomes in after.ships {
     was = before.ships[id]
-    if id != ship and was.tons_short == 0 and becomes.tons_short == 0 and becomes.penalty > was.penalty {
+    if id != ship
+        and was.tons_short == 0
+        and becomes.tons_short == 0
+        and becomes.penalty > was.penalty {
       found.push(Penalty { ship: id, dollars: becomes.penalty })
     }
   }

@@ -152,7 +152,9 @@ fn check_against_the_bill(port: Port, ship: Size, proposal: Proposal) {
     dollars = costs.penalty(with_it, id)
     if without.ships[id].sailed is not none {
       avoided += costs.penalty(without, id) - dollars
-      if id != ship and dollars > costs.penalty(without, id) { raised.push(Penalty { ship: id, dollars }) }
+      if id != ship and dollars > costs.penalty(without, id) {
+        raised.push(Penalty { ship: id, dollars })
+      }
     } else if id != ship and dollars > 0 {
       named.push(Penalty { ship: id, dollars })
     }

@@ -1,7 +1,8 @@
-// The corrective trains that are proposed for one ship.
-import ../port { train_name }
+// The top-up and the corrective trains that are proposed for one ship.
+import ../port { TopUp, train_name }
 import ../proposals { Proposal, Source }
 import ../ticks
+import ../top_ups
 import ./console
 import ./format
 import ./parts { Levels }
@@ -14,7 +15,13 @@ pub view Corrections(ship: Size) {
   if not @found.is_empty() {
     <section class="corrections">
       <h4>
-        if @is_off_grade { "Corrective trains" } else { "To finish the cargo" }
+        if not @is_off_grade {
+          "To finish the cargo"
+        } else if @found.any(proposal => proposal.top_up() is not none) {
+          "To correct the cargo"
+        } else {
+          "Corrective trains"
+        }
       </h4>
       for at, proposal in @found key at {
         <Offer ship={ship} proposal={proposal} is_best={at == 0}/>
@@ -35,13 +42,22 @@ fn name(source: Source) -> Text {
   }
 }
 
+fn amount(top_up: TopUp) -> Text { "{format.tons(top_up.tons)} from {format.pile(top_up.pile)}" }
+
 view Offer(ship: Size, proposal: Proposal, is_best: Bool) {
   live before = console.expected.ships[ship]
   live trains = format.list(proposal.sources.map(source => name(source)))
+  live top_up = proposal.top_up()
 
   <div class="offer">
     <p class="what">
-      if console.port.ships[ship].is_cleared {
+      if @top_up is some(top_up) {
+        if console.port.ships[ship].top_up is none {
+          "Top up with {amount(top_up)}"
+        } else {
+          "Replace the top-up with {amount(top_up)}"
+        }
+      } else if console.port.ships[ship].is_cleared {
         "Stop loading, and add {@trains}"
       } else {
         "Add {@trains}"
@@ -78,14 +94,20 @@ view Offer(ship: Size, proposal: Proposal, is_best: Bool) {
       if not proposal.raised_penalties.is_empty() {
         " " <b class="bad">{words.raised_penalties(console.port, proposal.raised_penalties)}</b>
       }
+      if @top_up is some(top_up) {
+        owners = top_ups.owners(console.port, top_up.pile).map(owner => "{owner}'s")
+        if not owners.is_empty() { " That's {format.list(owners)} own pile." }
+      }
     </p>
     <button
       class="small"
-      class.primary={is_best and @before.is_off_grade() and proposal.net_gain > 0}
-      aria-label="Send {@trains} for {console.port.ships[ship].name}"
+      class.primary={
+        @top_up is not none or (is_best and @before.is_off_grade() and proposal.net_gain > 0)
+      }
+      aria-label="{@top_up.map(each => "Take {amount(each)}") else "Send {@trains}"} for {console.port.ships[ship].name}"
       on.click={if event.click_count < 2 { console.give(proposal.orders) }}
     >
-      "Send"
+      if @top_up is none { "Send" } else { "Take" }
     </button>
   </div>
 }

@@ -167,6 +167,13 @@ fn others(port: Port, offer: Proposal) -> Text {
   if offer.raised_penalties.is_empty() { said } else { "{said}." }
 }
 
+fn owners(port: Port, offer: Proposal) -> Text {
+  [:top_up(_, pile, _)] = offer.orders else return ""
+  names =
+    port.ships.filter(ship => ship.sailed is none and ship.pile == pile).map(ship => ship.name)
+  if names.is_empty() { "" } else { " That's {names.join("'s and ")}'s own pile." }
+}
+
 test "every offer is shown with its own trains, grade and sums" {
   set_time_limit(120s)
   played = shift_at(each(Moment.all))
@@ -176,19 +183,24 @@ test "every offer is shown with its own trains, grade and sums" {
     offers = proposals.for_ship(port, expected, id)
     is_off_grade = expected.ships[id].is_off_grade()
     verb = if ship.is_cleared { "Stop loading, and add" } else { "Add" }
-    expect tab.texts(css("#ship-{id} .what"))
-      == offers.map(offer => "{verb} {trains_in(port, offer)}")
+    expect tab.texts(css("#ship-{id} .what")) == offers.map(offer => match offer.orders {
+      [:top_up(_, pile, tons)] => "Top up with {format.tons(tons)} from {format.pile(pile)}"
+      else => "{verb} {trains_in(port, offer)}"
+    })
+
     expect tab.texts(css("#ship-{id} .offer .levels"))
       == offers
         .filter_map(offer => offer.outlook.grade)
         .map(found => levels(found, product: ship.product))
     expect tab.texts(css("#ship-{id} .sums"))
-      == offers.map(offer => sums(offer, is_off_grade) + others(port, offer))
-    heading = if is_off_grade { "Corrective trains" } else { "To finish the cargo" }
+      == offers.map(offer => sums(offer, is_off_grade) + others(port, offer) + owners(port, offer))
+    has_top_up = offers.any(offer => offer.sources.is_empty())
+    correct = if has_top_up { "To correct the cargo" } else { "Corrective trains" }
+    heading = if is_off_grade { correct } else { "To finish the cargo" }
     expect tab.texts(css("#ship-{id} h4")) == if offers.is_empty() { [] } else { [heading] }
 
-    // Only the first offer is urged, and only if it pays.
-    is_urged = is_off_grade and offers.first() is some(best) and best.net_gain > 0
+    // Only the first offer is urged, and only if it's a top-up or it pays.
+    is_urged = has_top_up or (is_off_grade and offers.first() is some(best) and best.net_gain > 0)
     expect tab.count(css("#ship-{id} .offer .primary")) == if is_urged { 1 } else { 0 }
     expect tab.is_visible(css("#ship-{id} h4 + .offer .primary")) == is_urged
     expect tab.is_visible(css("#ship-{id} .no-help"))
@@ -202,9 +214,14 @@ test "each offer's button sends that offer, and its fees go on the bill" {
   port = played.port
   expected = forecast.of(port)
   ship = expected.ships.find_where(outlook => outlook.is_off_grade()) else panic("all on grade")
-  offer = proposals.for_ship(port, expected, ship)[each(0, 1)]
+  offer = proposals.for_ship(port, expected, ship)[each(0, 1, 2)]
   tab = open_with(played)
-  tab.click("Send {trains_in(port, offer)} for {port.ships[ship].name}")
+  what = match offer.orders {
+    [:top_up(_, pile, tons)] => "Take {format.tons(tons)} from {format.pile(pile)}"
+    else => "Send {trains_in(port, offer)}"
+  }
+
+  tab.click("{what} for {port.ships[ship].name}")
   expect orders_since(played, tab) == offer.orders
   expect tab.texts(css(".spent strong"))
     == [format.dollars(costs.so_far(port).total() + offer.fees)]
@@ -281,4 +298,56 @@ test "an offer names another complete cargo whose penalty it would raise" {
     == "$18,000 in fees, $1,800 more waiting. Saves $73,480. It would raise Kashima Maru's penalty to $159,600."
   tab.click(css("#ship-0 h4 + .offer button"))
   expect tab.texts(css("#ship-1 .badge")) == ["Off grade: $159,600"]
+}
+
+test "a top-up from a pile that's no ship's comes before the trains, and doesn't stop the ship" {
+  set_time_limit(120s)
+  played = old_planner_to(4, "Wed 01:00")
+  (tab, card) = (open_with(played), "[aria-label='Coral Venture']")
+  expect tab.texts(css("{card} .badge")) == ["Off grade: $113,880"]
+  expect tab.texts(css("{card} .what"))[0] == "Top up with 11,000 t from pile C"
+  expect tab.texts(css("{card} .offer .levels"))[0] == "60.05 Fe 4.07 SiO₂ 0.070 P"
+  said = tab.texts(css("{card} .sums"))
+  expect said.size == 3 and said[0] == "$0 in fees, $0 more waiting. Saves $113,880."
+  expect said[1].contains("Saves $83,880") and said[2].contains("Saves $67,080")
+  expect tab.texts(css("{card} .offer .primary")) == ["Take"]
+
+  tab.double_click("Take 11,000 t from pile C for Coral Venture")
+  expect orders_since(played, tab) is [:top_up(_, 2, 11_000)]
+  expect tab.texts(css("{card} .state"))[0].starts_with("Loading")
+  expect tab.texts(css("{card} .badge")) == ["On grade"]
+  expect tab.texts(css("{card} .waiting dt")).last() == "By sailing, Wed 05:00"
+}
+
+test "a top-up names the ship whose own pile it would come from" {
+  set_time_limit(120s)
+  tab = open_with(old_planner_to(33, "Mon 06:30"))
+  card = "[aria-label='Iron Petrel']"
+  expect tab.texts(css("{card} .what"))[0] == "Top up with 8,000 t from pile B"
+  expect tab.texts(css("{card} .offer .levels"))[0] == "60.09 Fe 4.59 SiO₂ 0.070 P"
+  expect tab.texts(css("{card} .sums"))[0]
+    .ends_with("Saves $114,000. That's Southern Tern's own pile.")
+}
+
+test "an offer says when it would replace the ship's top-up" {
+  set_time_limit(120s)
+  var played = old_planner_to(33, "Mon 06:30")
+  played.give(:top_up(0, 1, 1000))
+  expect open_with(played).texts(css("#ship-0 .what"))[0]
+    == "Replace the top-up with 8,000 t from pile B"
+}
+
+test "a short cargo is offered a top-up, unless a train would finish it on grade with no fees" {
+  set_time_limit(120s)
+  tab = open_with(old_planner_to(26, "Tue 22:45"))
+  card = "[aria-label='Coral Venture']"
+  expect tab.texts(css("{card} .badge")) == ["16,962 t short"]
+  expect tab.texts(css("{card} .what"))[0] == "Top up with 19,000 t from pile B"
+  expect tab.texts(css("{card} .offer .levels"))[0] == "62.14 Fe 3.54 SiO₂ 0.085 P"
+  said = tab.texts(css("{card} .sums"))
+  expect said[0].starts_with("$0 in fees. Sails Wed 12:45,") and said[0].contains("be on grade.")
+  expect said[1].starts_with("$30,000 in fees.")
+  expect tab.texts(css("{card} .offer .primary")) == ["Take"]
+
+  expect open_with(Shift(1)).texts(css("#ship-0 .what"))[0] == "Add T6 from Wattle Creek"
 }

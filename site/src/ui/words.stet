@@ -34,7 +34,10 @@ pub fn correction(port: Port, made: Correction) -> Text {
 }
 
 pub fn verdict(cargo: Outlook) -> Text {
-  if cargo.tons_short > 0 { return "The cargo would be {format.tons(cargo.tons_short)} short." }
+  if cargo.tons_short > 0 {
+    return "The cargo would be {format.tons(cargo.tons_short)} short."
+  }
+
   if cargo.penalty == 0 { return "The cargo would be on grade." }
   "The cargo would be off grade, with a penalty of {format.dollars(cargo.penalty)}."
 }
@@ -48,7 +51,9 @@ pub fn other_penalties(port: Port, penalties: [Penalty]) -> Text {
 }
 
 pub fn raised_penalties(port: Port, penalties: [Penalty]) -> Text {
-  rises = penalties.map(each => "{port.ships[each.ship].name}'s penalty to {format.dollars(each.dollars)}")
+  rises = penalties.map(
+    each => "{port.ships[each.ship].name}'s penalty to {format.dollars(each.dollars)}"
+  )
   "It would raise {rises.join(", and ")}."
 }
 

@@ -1,0 +1,112 @@
+// Finds the one top-up to offer for a cargo. A quick sum rules out the amounts that can't work, and
+// the rest are put through the forecast.
+import ./equipment { PileId }
+import ./forecast { Forecast }
+import ./grade { Element, Grade, Part, Tons }
+import ./orders { Order }
+import ./port { Port }
+import ./proposals { Proposal }
+
+const step = 1000
+
+// An offer has the first of these that would also do, on top of the least that would.
+const margins = [2000, 1000]
+
+// Slices are cut in whole tons, so a level can come out a little better than the quick sum has it.
+const rounding_steps = 2
+
+pub fn offer(port: Port, expected: Forecast, ship: Size) -> Proposal? {
+  equipment.piles
+    .filter(pile => pile != port.ships[ship].pile)
+    .filter_map(pile => from_pile(port, expected, ship, pile))
+    .min_by(proposal => {
+      top_up = proposal.top_up() else panic("it was made as one")
+      (not owners(port, top_up.pile).is_empty(), top_up.tons, top_up.pile)
+    })
+}
+
+// The names of the ships that haven't sailed, and whose own pile this is.
+pub fn owners(port: Port, pile: PileId) -> List<Text> {
+  port.ships.filter(ship => ship.pile == pile and ship.sailed is none).map(ship => ship.name)
+}
+
+// More tons can mend one level and spoil another, so the amounts are tried in turn.
+fn from_pile(port: Port, expected: Forecast, ship: Size, pile: PileId) -> Proposal? {
+  for tons in likely_amounts(port, ship, pile) {
+    least = would_do(port, expected, ship, pile, tons) else continue
+    for margin in margins {
+      if would_do(port, expected, ship, pile, tons + margin) is some(safer) { return safer }
+    }
+
+    return least
+  }
+
+  none
+}
+
+// The proposal for this amount, if it would do.
+fn would_do(port: Port, before: Forecast, ship: Size, pile: PileId, tons: Int) -> Proposal? {
+  given: List<Order> = [:top_up(ship, pile, tons)]
+  after = try forecast.after(port, given)
+  if after.ships[ship].sails is none or after.ships[ship].penalty > 0 { return none }
+  for id, was in before.ships {
+    becomes = after.ships[id]
+    is_harmed = if was.tons_short > 0 {
+      becomes.is_off_grade()
+    } else {
+      becomes.tons_short > 0 or becomes.penalty > was.penalty
+    }
+
+    if is_harmed { return none }
+  }
+
+  proposal = proposals.compare(port, before, after, ship, [], given)
+  if before.ships[ship].is_off_grade() and proposal.saving <= 0 { none } else { proposal }
+}
+
+// The whole thousands of tons that would fill the ship on grade, if both piles were at their best.
+fn likely_amounts(port: Port, ship: Size, pile: PileId) -> List<Int> {
+  (hold, own_pile, product) =
+    (port.stock.holds[ship], port.ships[ship].pile, port.ships[ship].product)
+  other = best_grade(port, pile) else return []
+  own = best_grade(port, own_pile)
+  own_tons = port.free_tons(own_pile) + ore_bound_for(port, own_pile).sum(part => part.tons)
+  aboard = proposals.parts_of(port, hold.lots)
+  var amounts = List<Int>()
+  for count in 1..=min(hold.room(), port.tons_open_to(ship, pile)) / step {
+    tons = count * step
+    rest = hold.room() - tons
+    if rest > own_tons { continue }
+    var cargo = aboard[..] + [Part { tons, grade: other }]
+    if own is some(best) { cargo.push(Part { tons: rest, grade: best }) }
+    mixed = grade.blend(cargo) else panic("it has the top-up")
+    if Element.all.all(element => product.miss(mixed, element) <= rounding_steps) {
+      amounts.push(tons)
+    }
+  }
+
+  amounts
+}
+
+// A slice is some mix of the pile as it is and the trains that are bound for it, so none of its
+// levels is better than the best of theirs.
+fn best_grade(port: Port, pile: PileId) -> Grade? {
+  var grades = ore_bound_for(port, pile).map(part => part.grade)
+  if port.stock.blend(port.stock.piles[pile].layers) is some(mixed) { grades.push(mixed) }
+  Grade {
+    iron: try grades.map(each => each.iron).max(),
+    silica: try grades.map(each => each.silica).min(),
+    phosphorus: try grades.map(each => each.phosphorus).min(),
+  }
+}
+
+fn ore_bound_for(port: Port, pile: PileId) -> List<Part> {
+  var parts = List<Part>()
+  for id, load in port.stock.loads {
+    if load.left > 0 and port.trains[id].route?.pile == pile {
+      parts.push(Part { tons: load.left, grade: load.grade })
+    }
+  }
+
+  parts
+}
