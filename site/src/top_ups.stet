@@ -3,6 +3,7 @@
 import ./equipment { PileId }
 import ./forecast { Forecast }
 import ./grade { Element, Grade, Part, Tons }
+import ./lots { Lot }
 import ./orders { Order }
 import ./port { Port }
 import ./proposals { Proposal }
@@ -32,7 +33,7 @@ pub fn owners(port: Port, pile: PileId) -> List<Text> {
 
 // More tons can mend one level and spoil another, so the amounts are tried in turn.
 fn from_pile(port: Port, expected: Forecast, ship: Size, pile: PileId) -> Proposal? {
-  for tons in likely_amounts(port, ship, pile) {
+  for tons in likely_amounts(port, expected, ship, pile) {
     least = would_do(port, expected, ship, pile, tons) else continue
     for margin in margins {
       if would_do(port, expected, ship, pile, tons + margin) is some(safer) { return safer }
@@ -65,15 +66,15 @@ fn would_do(port: Port, before: Forecast, ship: Size, pile: PileId, tons: Int) -
 }
 
 // The whole thousands of tons that would fill the ship on grade, if both piles were at their best.
-fn likely_amounts(port: Port, ship: Size, pile: PileId) -> List<Int> {
+fn likely_amounts(port: Port, expected: Forecast, ship: Size, pile: PileId) -> List<Int> {
   (hold, own_pile, product) =
     (port.stock.holds[ship], port.ships[ship].pile, port.ships[ship].product)
-  other = best_grade(port, pile) else return []
-  own = best_grade(port, own_pile)
-  own_tons = port.free_tons(own_pile) + ore_bound_for(port, own_pile).sum(part => part.tons)
+  other = best_grade(port, ship, pile) else return []
+  own = best_grade(port, ship, own_pile)
+  own_tons = port.free_tons(own_pile) + lots.tons(ore_bound_for(port, own_pile))
   aboard = proposals.parts_of(port, hold.lots)
   var amounts = List<Int>()
-  for count in 1..=min(hold.room(), port.tons_open_to(ship, pile)) / step {
+  for count in 1..=min(hold.room(), spare_tons(port, expected, ship, pile)) / step {
     tons = count * step
     rest = hold.room() - tons
     if rest > own_tons { continue }
@@ -88,11 +89,29 @@ fn likely_amounts(port: Port, ship: Size, pile: PileId) -> List<Int> {
   amounts
 }
 
-// A slice is some mix of the pile as it is and the trains that are bound for it, so none of its
-// levels is better than the best of theirs.
-fn best_grade(port: Port, pile: PileId) -> Grade? {
-  var grades = ore_bound_for(port, pile).map(part => part.grade)
-  if port.stock.blend(port.stock.piles[pile].layers) is some(mixed) { grades.push(mixed) }
+// The most that the pile could give this ship, and still have enough for the complete cargoes.
+fn spare_tons(port: Port, expected: Forecast, ship: Size, pile: PileId) -> Int {
+  var needed = 0
+  for id, other in port.ships {
+    if other.pile == pile and expected.ships[id].tons_short == 0 { needed += port.own_need(id) }
+  }
+
+  port.tons_open_to(ship, pile) - max(0, needed - lots.tons(ore_bound_for(port, pile)))
+}
+
+// The ship's slice is some mix of the ore that's sure to be in the pile before anyone draws on it,
+// and the trains that may be. So none of its levels is better than the best of theirs.
+fn best_grade(port: Port, ship: Size, pile: PileId) -> Grade? {
+  var sure = copy port.stock.piles[pile].layers, grades = List<Grade>()
+  for lot in ore_bound_for(port, pile) {
+    if port.has_begun(lot.train) or is_filled_first(port, ship, pile) {
+      sure.push(lot)
+    } else {
+      grades.push(port.stock.loads[lot.train].grade)
+    }
+  }
+
+  if port.stock.blend(sure) is some(mixed) { grades.push(mixed) }
   Grade {
     iron: try grades.map(each => each.iron).max(),
     silica: try grades.map(each => each.silica).min(),
@@ -100,13 +119,22 @@ fn best_grade(port: Port, pile: PileId) -> Grade? {
   }
 }
 
-fn ore_bound_for(port: Port, pile: PileId) -> List<Part> {
-  var parts = List<Part>()
-  for id, load in port.stock.loads {
-    if load.left > 0 and port.trains[id].route?.pile == pile {
-      parts.push(Part { tons: load.left, grade: load.grade })
+// Whether all of the pile's trains fit, and every ship that would draw on it waits for them.
+fn is_filled_first(port: Port, ship: Size, pile: PileId) -> Bool {
+  port.ships[ship].pile == pile
+    and port.set_aside(pile) == 0
+    and not port.ships.any(each => each.is_cleared and each.pile == pile)
+    and lots.tons(ore_bound_for(port, pile)) <= port.stock.piles[pile].room()
+}
+
+// What's still in the wagons of the trains that are routed to the pile.
+fn ore_bound_for(port: Port, pile: PileId) -> List<Lot> {
+  var coming = List<Lot>()
+  for train, load in port.stock.loads {
+    if load.left > 0 and port.trains[train].route?.pile == pile {
+      coming.push(Lot { train, tons: load.left })
     }
   }
 
-  parts
+  coming
 }
