@@ -140,6 +140,8 @@ fn fill_short_ships(future: Port) -> List<List<Lot>> {
 
   var ledger = copy future.stock, free = equipment.piles.map(pile => future.free_tons(pile))
   for id, ship in future.ships {
+    invariant stock.never_back(future.stock, ledger)
+
     if ship.sailed is not none { continue }
     tons = min(future.own_need(id), free[ship.pile])
     free[ship.pile] -= tons
@@ -153,6 +155,8 @@ fn fill_short_ships(future: Port) -> List<List<Lot>> {
 }
 
 fn draw_at_once(edit ledger: Stock, ship: Size, pile: PileId, tons: Tons) {
+  claim stock.never_back(old ledger, ledger)
+
   var jobs = List.filled(ledger.piles.size, Job.idle)
   jobs[pile] = :draw(ship, tons)
   ledger.work(jobs)

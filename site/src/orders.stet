@@ -2,7 +2,7 @@
 import json { Json }
 import ./equipment { Mine, PileId, Route }
 import ./grade { Grade, Tons }
-import ./port { Port, Ship, TopUp, Train }
+import ./port { Port, Ship, TopUp, Train, owed_follows }
 import ./stock
 import ./ticks
 
@@ -75,6 +75,7 @@ pub spec fn is_obeyed(before: Port, after: Port, order: Order) -> Bool {
     and (if order is :correct(train, found) {
       stock.is_corrected(before.stock, after.stock, train, found)
     })
+    and (if order is :top_up(ship, pile, tons) { after.owes(ship, pile) == tons })
     and (every id, train in before.trains {
       after.trains[id] == match order {
         :route(named, route) if named == id => Train { ..train, route }
@@ -109,6 +110,7 @@ pub fn give(edit port: Port, order: Order) {
   claim if fails { identical(port, old port) }
   claim if succeeds { is_obeyed(old port, port, order) }
   claim moves_nothing(old port, port)
+  claim if (old port).has_its_top_ups() { port.has_its_top_ups() }
 
   if refusal(port, order) is some(why) { fail why }
   match order {
@@ -132,6 +134,14 @@ pub fn give(edit port: Port, order: Order) {
       if port.stock.holds[ship].lots.is_empty() { port.ships[ship].berth = none }
     }
     :correct(train, found) => port.record_assay(train, found)
+  }
+
+  spec named: Int = order.ship() else -1
+  prove every pile in 0..port.stock.piles.size {
+    port.owes_first(port.ships.size, pile) - port.owes(named, pile)
+      == (old port).owes_first(port.ships.size, pile) - (old port).owes(named, pile)
+  } by {
+    owed_follows(old port, port, port.ships.size, pile, named)
   }
 }
 

@@ -3,6 +3,7 @@
 import ./contract { Product }
 import ./equipment { Mine, PileId, Route, Unloader }
 import ./grade { Grade, Tons }
+import ./lots
 import ./stock { Job, Stock }
 import ./ticks { Tick }
 
@@ -64,6 +65,54 @@ pub spec fn Port.has_berths_apart(self) -> Bool {
   }
 }
 
+spec fn Port.room_in(self, id: Int) -> Int {
+  hold = @stock.holds.get(id) else return 0
+  hold.capacity - lots.weight(hold.lots)
+}
+
+// The tons of a ship's top-up that are still to come from this pile.
+pub spec fn Port.owes(self, id: Int, pile: Int) -> Int {
+  top_up = @ships.get(id)?.top_up else return 0
+  if top_up.pile == pile { min(top_up.tons, @room_in(id)) } else { 0 }
+}
+
+// The same, for that many of the first ships together.
+pub spec fn Port.owes_first(self, count: Int, pile: Int) -> Int {
+  claim if (every ship in @ships { ship.top_up is none }) { result == 0 }
+
+  if count <= 0 { 0 } else { @owes_first(count - 1, pile) + @owes(count - 1, pile) }
+}
+
+// No pile holds fewer tons than are set aside in it, and no ship's top-up is from its own pile.
+pub spec fn Port.has_its_top_ups(self) -> Bool {
+  (every id, pile in @stock.piles { @owes_first(@ships.size, id) <= lots.weight(pile.layers) })
+    and every ship in @ships { ship.top_up?.pile != ship.pile }
+}
+
+// If just one ship's top-up changes, what's set aside changes by as much.
+pub proof fn owed_follows(before: Port, after: Port, count: Int, pile: Int, ship: Int) {
+  require every id in 0..count { id == ship or after.owes(id, pile) == before.owes(id, pile) }
+  claim after.owes_first(count, pile) - before.owes_first(count, pile)
+    == if 0 <= ship < count { after.owes(ship, pile) - before.owes(ship, pile) } else { 0 }
+
+  if count > 0 { owed_follows(before, after, count - 1, pile, ship) }
+}
+
+// Each top-up went down by just what its ship took from its pile.
+pub spec fn loaded_top_ups(before: Port, after: Port, jobs: [Job]) -> Bool {
+  every id in 0..before.ships.size { loaded_top_up(before, after, jobs, id) }
+}
+
+spec fn loaded_top_up(before: Port, after: Port, jobs: [Job], id: Int) -> Bool {
+  given = before.ships.get(id)?.top_up
+  after.ships.get(id)?.top_up == given
+    and if given is some(top_up) {
+      is_there = jobs.get(top_up.pile) is some(:draw(drawer, _)) and drawer == id
+      before.owes(id, top_up.pile) - after.owes(id, top_up.pile)
+        == if is_there { before.room_in(id) - after.room_in(id) } else { 0 }
+    }
+}
+
 pub fn train_name(train: Int) -> Text { "T{train + 1}" }
 
 // The lab's sample is cut as the train is emptied.
@@ -122,8 +171,15 @@ pub fn Port.set_aside_for(self, ship: Size, pile: PileId) -> Int {
 }
 
 pub fn Port.set_aside(self, pile: PileId) -> Int {
+  claim result == @owes_first(@ships.size, pile)
+
   var tons = 0
-  for ship in 0..@ships.size { tons += @set_aside_for(ship, pile) }
+  for ship in 0..@ships.size {
+    invariant tons == @owes_first(ship, pile)
+
+    tons += @set_aside_for(ship, pile)
+  }
+
   tons
 }
 
@@ -175,7 +231,8 @@ pub fn Port.jobs(self) -> List<Job> {
 }
 
 // A train that's here tips where it was routed, at its unloader's rate. A ship that was told to
-// load draws from its own pile.
+// load draws on its own pile, but not on what's set aside there, until its room is just its top-up.
+// Then it draws on the other.
 pub spec fn Port.is_ordered(self, pile: Int, job: Job) -> Bool {
   match job {
     :idle => true
@@ -186,8 +243,17 @@ pub spec fn Port.is_ordered(self, pile: Int, job: Job) -> Bool {
       and rate == route.unloader.rate
     :draw(id, rate) => @ships.get(id) is some(ship)
       and ship.is_cleared
-      and ship.pile == pile
-      and rate == equipment.ship_loading_rate
+      and if ship.top_up is some(top_up) and @room_in(id) <= top_up.tons {
+        pile == top_up.pile and rate == min(equipment.ship_loading_rate, @room_in(id))
+      } else {
+        rest = @room_in(id) - (ship.top_up?.tons else 0)
+        pile == ship.pile
+          and @stock.piles.get(pile) is some(own)
+          and rate == min(
+            equipment.ship_loading_rate,
+            min(rest, lots.weight(own.layers) - @owes_first(@ships.size, pile)),
+          )
+      }
   }
 }
 
@@ -248,6 +314,10 @@ pub fn Port.tick(edit self) {
   claim stock.did_jobs(old @stock, @stock, old @jobs())
   claim @now == old @now + 1
   claim if (old self).has_sailed_full() { @has_sailed_full() }
+  claim if (old self).has_its_top_ups() {
+    @has_its_top_ups() and loaded_top_ups(old self, self, old @jobs())
+  }
+
   claim @stock.loads.size == old @stock.loads.size
     and every id, load in old @stock.loads { @stock.loads[id].grade == load.grade }
 
@@ -276,6 +346,52 @@ pub fn Port.tick(edit self) {
   record(edit @history, jobs, @now)
   @now += 1
   @send_off_finished()
+  proof top_ups_last(old self, self, jobs)
+}
+
+// A tick's jobs, if they were all ordered, take nothing that's set aside for another ship.
+proof fn top_ups_last(before: Port, after: Port, jobs: [Job]) {
+  require is_tick(before, after, jobs)
+  claim if before.has_its_top_ups() {
+    after.has_its_top_ups() and loaded_top_ups(before, after, jobs)
+  }
+
+  if not before.has_its_top_ups() { return }
+  prove every id in 0..before.ships.size { loaded_top_up(before, after, jobs, id) } by {
+    one_ship_loads(before, after, jobs, id)
+  }
+
+  prove every id, pile in after.stock.piles {
+    after.owes_first(after.ships.size, id) <= lots.weight(pile.layers)
+  } by {
+    one_pile_lasts(before, after, jobs, id)
+  }
+}
+
+spec fn is_tick(before: Port, after: Port, jobs: [Job]) -> Bool {
+  stock.did_jobs(before.stock, after.stock, jobs)
+    and stock.never_back(before.stock, after.stock)
+    and jobs.size == before.stock.piles.size
+    and (every pile, job in jobs { before.is_ordered(pile, job) })
+    and after.ships.size == before.ships.size
+    and every id, was in before.ships {
+      after.ships[id].pile == was.pile and after.ships[id].top_up == was.top_up
+    }
+}
+
+proof fn one_ship_loads(before: Port, after: Port, jobs: [Job], id: Int) {
+  require is_tick(before, after, jobs) and 0 <= id < before.ships.size
+  require before.ships[id].top_up?.pile != before.ships[id].pile
+  claim loaded_top_up(before, after, jobs, id)
+}
+
+proof fn one_pile_lasts(before: Port, after: Port, jobs: [Job], pile: Int) {
+  require is_tick(before, after, jobs) and 0 <= pile < jobs.size
+  require before.has_its_top_ups() and loaded_top_ups(before, after, jobs)
+  claim after.owes_first(after.ships.size, pile) <= lots.weight(after.stock.piles[pile].layers)
+
+  drawer: Int = if jobs[pile] is :draw(id, _) { id } else { -1 }
+  owed_follows(before, after, before.ships.size, pile, drawer)
 }
 
 fn record(edit history: List<Span>, jobs: [Job], now: Tick) {

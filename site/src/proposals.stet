@@ -240,10 +240,26 @@ spec fn hides_no_penalty(named: [Penalty], before: Forecast, after: Forecast, sh
   }
 }
 
+// So is each other ship whose complete cargo would have a higher penalty.
+spec fn hides_no_rise(named: [Penalty], before: Forecast, after: Forecast, ship: Size) -> Bool {
+  every id, becomes in after.ships {
+    is_raised =
+      before.ships.get(id) is some(was) and was.tons_short == 0 and becomes.penalty > was.penalty
+    if id != ship and is_raised and becomes.tons_short == 0 {
+      any each in named { each.ship == id and each.dollars == becomes.penalty }
+    }
+  }
+}
+
+pub spec fn Proposal.hides_nothing(self, before: Forecast, after: Forecast, ship: Size) -> Bool {
+  after.ships.get(ship) == @outlook
+    and hides_no_penalty(@other_penalties, before, after, ship)
+    and hides_no_rise(@raised_penalties, before, after, ship)
+}
+
 fn propose(port: Port, before: Forecast, ship: Size, plan: [Source], route: Route) -> Proposal? {
   claim if result is some(offer) and forecast.after(port, offer.orders) returns some(ahead) {
-    offer.outlook == ahead.ships[ship]
-      and hides_no_penalty(offer.other_penalties, before, ahead, ship)
+    offer.hides_nothing(before, ahead, ship)
   }
 
   given = orders_for(port, ship, plan, route)
@@ -304,6 +320,8 @@ fn other_penalties(before: Forecast, after: Forecast, ship: Size) -> List<Penalt
 }
 
 fn raised_penalties(before: Forecast, after: Forecast, ship: Size) -> List<Penalty> {
+  claim hides_no_rise(result, before, after, ship)
+
   var found = List<Penalty>()
   for id, becomes in after.ships {
     was = before.ships[id]

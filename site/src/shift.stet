@@ -6,7 +6,7 @@ import ./grade { Grade }
 import ./journal { Correction, Entry }
 import ./lab
 import ./orders { Order, Refusal }
-import ./port { Port, Train }
+import ./port { Port, Train, loaded_top_ups }
 import ./stock
 import ./ticks { Tick }
 import ./timetable
@@ -25,6 +25,7 @@ pub type Shift {
   claim every method { stock.never_back(old @port.stock, @port.stock) }
   claim every method { keeps_its_records(old @port, @port) }
   claim @port.has_sailed_full() and @port.has_berths_apart()
+  claim @port.has_its_top_ups()
   // Each train's ore has the latest grade that's been reported for it, wherever that ore now is.
   claim @port.stock.loads.size == @port.trains.size
   claim every id, train in @port.trains {
@@ -151,6 +152,7 @@ pub fn Shift.tick(edit self) {
   claim stock.never_both(old @port.stock.piles, @port.stock.piles)
   claim if old @is_over() { identical(self, old self) } else { @port.now == old @port.now + 1 }
   claim old @is_over() or stock.did_jobs(old @port.stock, @port.stock, old @port.jobs())
+  claim old @is_over() or loaded_top_ups(old @port, @port, old @port.jobs())
 
   if @is_over() { return }
   @port.tick()

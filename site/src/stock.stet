@@ -134,19 +134,23 @@ spec fn was_tipped(
   pile_after: Pile,
 ) -> Bool {
   tons = min(rate, min(load.left, pile_capacity - lots.weight(pile.layers)))
-  load_after.left == load.left - tons and every other: Int {
-    lots.share(pile_after.layers, other) - lots.share(pile.layers, other)
-      == if other == train { tons } else { 0 }
-  }
+  load_after.left == load.left - tons
+    and lots.weight(pile_after.layers) == lots.weight(pile.layers) + tons
+    and every other: Int {
+      lots.share(pile_after.layers, other) - lots.share(pile.layers, other)
+        == if other == train { tons } else { 0 }
+    }
 }
 
 // The ship took as much as it could, and of each train's ore it gained just what the pile lost.
 spec fn was_drawn(rate: Int, pile: Pile, pile_after: Pile, hold: Hold, hold_after: Hold) -> Bool {
   tons = min(rate, min(lots.weight(pile.layers), hold.capacity - lots.weight(hold.lots)))
-  lots.weight(hold_after.lots) == lots.weight(hold.lots) + tons and every train: Int {
-    lots.share(hold_after.lots, train) - lots.share(hold.lots, train)
-      == lots.share(pile.layers, train) - lots.share(pile_after.layers, train)
-  }
+  lots.weight(hold_after.lots) == lots.weight(hold.lots) + tons
+    and lots.weight(pile_after.layers) == lots.weight(pile.layers) - tons
+    and every train: Int {
+      lots.share(hold_after.lots, train) - lots.share(hold.lots, train)
+        == lots.share(pile.layers, train) - lots.share(pile_after.layers, train)
+    }
 }
 
 // Does one tick's work, given a job for each pile. Nothing else moves ore.

@@ -32,7 +32,7 @@ data Booking { mine: Mine, tons: Tons, ship: Int?, place: Int }
 
 // The port at tick 0, with routes for just the trains that come before the shift.
 pub fn make(number: Int) -> Port {
-  claim result.has_sailed_full() and result.has_berths_apart()
+  claim result.has_sailed_full() and result.has_berths_apart() and result.has_its_top_ups()
 
   var rng = random.new(number), port = Port {}
   var products = Product.all[..] + [Product.standard]

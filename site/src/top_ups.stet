@@ -17,6 +17,8 @@ const margins = [2000, 1000]
 const rounding_steps = 2
 
 pub fn offer(port: Port, expected: Forecast, ship: Size) -> Proposal? {
+  claim if result is some(found) { is_sound(found, port, expected, ship) }
+
   equipment.piles
     .filter(pile => pile != port.ships[ship].pile)
     .filter_map(pile => from_pile(port, expected, ship, pile))
@@ -45,8 +47,30 @@ fn from_pile(port: Port, expected: Forecast, ship: Size, pile: PileId) -> Propos
   none
 }
 
+// No complete cargo becomes short, and none that's complete afterward owes more than it did.
+spec fn harms_nobody(before: Forecast, after: Forecast) -> Bool {
+  every id, was in before.ships {
+    owed = if was.tons_short > 0 { 0 } else { was.penalty }
+    after.ships.get(id) is some(becomes)
+      and (was.tons_short > 0 or becomes.tons_short <= 0)
+      and (becomes.tons_short != 0 or becomes.penalty <= owed)
+  }
+}
+
+// By the forecast of its orders, the ship would sail with no penalty, and at no other's expense.
+spec fn is_sound(proposal: Proposal, port: Port, before: Forecast, ship: Size) -> Bool {
+  if forecast.after(port, proposal.orders) returns some(ahead) {
+    proposal.hides_nothing(before, ahead, ship)
+      and proposal.outlook.sails is not none
+      and proposal.outlook.penalty <= 0
+      and harms_nobody(before, ahead)
+  }
+}
+
 // The proposal for this amount, if it would do.
 fn would_do(port: Port, before: Forecast, ship: Size, pile: PileId, tons: Int) -> Proposal? {
+  claim if result is some(found) { is_sound(found, port, before, ship) }
+
   given: List<Order> = [:top_up(ship, pile, tons)]
   after = try forecast.after(port, given)
   if after.ships[ship].sails is none or after.ships[ship].penalty > 0 { return none }
