@@ -174,11 +174,7 @@ pub fn Port.set_aside(self, pile: PileId) -> Int {
   claim result == @owes_first(@ships.size, pile)
 
   var tons = 0
-  for ship in 0..@ships.size {
-    invariant tons == @owes_first(ship, pile)
-
-    tons += @set_aside_for(ship, pile)
-  }
+  for ship in 0..@ships.size { tons += @set_aside_for(ship, pile) }
 
   tons
 }
@@ -357,9 +353,7 @@ proof fn top_ups_last(before: Port, after: Port, jobs: [Job]) {
   }
 
   if not before.has_its_top_ups() { return }
-  prove every id in 0..before.ships.size { loaded_top_up(before, after, jobs, id) } by {
-    one_ship_loads(before, after, jobs, id)
-  }
+  prove every id in 0..before.ships.size { loaded_top_up(before, after, jobs, id) }
 
   prove every id, pile in after.stock.piles {
     after.owes_first(after.ships.size, id) <= lots.weight(pile.layers)
@@ -377,12 +371,6 @@ spec fn is_tick(before: Port, after: Port, jobs: [Job]) -> Bool {
     and every id, was in before.ships {
       after.ships[id].pile == was.pile and after.ships[id].top_up == was.top_up
     }
-}
-
-proof fn one_ship_loads(before: Port, after: Port, jobs: [Job], id: Int) {
-  require is_tick(before, after, jobs) and 0 <= id < before.ships.size
-  require before.ships[id].top_up?.pile != before.ships[id].pile
-  claim loaded_top_up(before, after, jobs, id)
 }
 
 proof fn one_pile_lasts(before: Port, after: Port, jobs: [Job], pile: Int) {
