@@ -42,9 +42,18 @@ fn last_resort(port: Port) -> List<Order>? {
     return [:choose_pile(ship, fullest), :start_loading(ship)]
   }
 
-  train = try routing.unrouted(port).first()
+  train = routing.unrouted(port).first() else return release_ore(port)
   choice = try routing.choices(port, train).max_by(each => each.gain)
   [:route(train, choice.route)]
+}
+
+// All the ore in the piles is set aside for ships that can't load, so the last of them gives way.
+fn release_ore(port: Port) -> List<Order>? {
+  for ship in reverse 0..port.ships.size {
+    if port.top_up_left(ship) > 0 { return [:remove_top_up(ship)] }
+  }
+
+  none
 }
 
 // Gives all the orders that are needed now.

@@ -1,4 +1,5 @@
 import ./costs
+import ./helpers { add_ship, add_train, empty_port, send, stack }
 import ./moves { Game, Nth, Sevenths }
 
 test "the planner loads every ship, with every ton accounted for" (number: ShiftNumber) {
@@ -86,4 +87,30 @@ test "the planner's bills on the first 200 shifts come to less than $38,000,000"
   ports = List.filled_by(200, at => play(at + 1).port)
   expect ports.all(port => port.ships.all(ship => ship.sailed is not none))
   expect ports.sum(port => costs.so_far(port).total()) < 38_000_000
+}
+
+test "the planner gets going when ore that's set aside keeps the last train out of its pile" {
+  var port = empty_port()
+  stack(edit port, :karri, 120_000, 0)
+  for pile in [1, 2, 3, 3] { add_ship(edit port, :standard, 60_000, pile) }
+  for ship in 2..4 {
+    orders.give(edit port, :top_up(ship, 0, 60_000))
+    orders.give(edit port, :start_loading(ship))
+  }
+
+  // The train is promised those ships' room, and then two ships with no ore get their berths.
+  send(edit port, add_train(edit port, :dingo, 120_000), :one, 0)
+  for order in [Order.hold(2), :hold(3), :start_loading(0), :start_loading(1)] {
+    orders.give(edit port, order)
+  }
+
+  for _ in 0..400 {
+    while next_orders(port) is some(given) {
+      for order in given { orders.give(edit port, order) }
+    }
+
+    port.tick()
+  }
+
+  expect port.ships.all(ship => ship.sailed is not none)
 }
