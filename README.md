@@ -28,32 +28,42 @@ Click a layer, or a train in the Lab tab, to trace its ore or to enter a result 
 ## The rules
 These are **proved**, for every input, of calls that return. They hold of the shift that the page and the planner play, and not only of the ledger under it. Where a proof stops short, that's said.
 - **Whole tons are conserved.** Every ton that has left a train is in a pile or a ship, train by train, and there's no other ore in either. No pile or ship is overfilled.
-- **Ore only goes from a train to a pile to a ship, and stays in that ship.** In a tick, a pile gains just what one train loses, or one ship gains just what the pile loses, or the pile is left alone. That train has arrived and was routed there, or that ship was told to load from there, and as much moves as the rate and the room allow. Whose turn it is, and that anyone gets a turn, are only tested.
+- **Ore only goes from a train to a pile to a ship, and stays in that ship.** In a tick, a pile gains just what one train loses, or one ship gains just what the pile loses, or the pile is left alone. That train has arrived and was routed there, or that ship was told to load and that's the pile that it has come to, and as much moves as the rate, the room and the top-ups allow. Whose turn it is, and that anyone gets a turn, are only tested.
 - **A pile is never filled and drawn from at once.** In any tick of the clock, which is a quarter of an hour, each pile only takes ore in or only gives it out. No unloader fills two piles at once, and no two ships have one berth.
+- **A pile never holds fewer tons than are set aside in it,** whatever is ordered.
+- **An unchanged top-up puts just its tons aboard from its pile.** When it's given, all of its tons are still to come. In each tick, that goes down by just what the ship takes from that pile, and it's zero once the ship is full. The ship only draws there once it has room for nothing else.
 - **Blends are weighted by tonnage.** The grade of a pile or a cargo is the weighted mean of its trains' grades. It's rounded against the seller, iron down and impurities up, so rounding never passes a cargo that misses its limits, or fails one that meets them.
 - **A lab correction reaches every pile and cargo** that has the train's ore, even at sea. At every moment of a shift, a train's grade is the last that was entered by hand, or else the lab's from the tick when that falls due, or else the mine's estimate. A grade counts as entered by hand just when it was. When a result is recorded, what each pile or cargo holds of an element changes by just its tons from that train, times the correction. No ore moves, and no other train's grade changes. What the lab finds, what the log says of it, and that a shift waits for it until the six days are up, are only tested.
 - **A penalty is for the ore that's in the cargo.** A ship only sails full. The bill's penalties are the contracts' charges for what's in the holds of the ships that have sailed, at the latest grades, and the forecast gives those ships' cards the same figures. A charge is zero just when a cargo is on grade, is otherwise at least $1 a ton, and is never higher for better ore. The rest of the bill is only tested.
 - **An expected cargo** has all that's aboard already, and its grade is the blend of its ore. Once it's complete, its penalty is the charge for that ore. It counts as fully reported on just when every train in it has its result. That the ship goes on to get that cargo is only tested.
 - **An order that's refused** leaves the whole shift as it was. If it's one of several that are given together, as a proposal's are, none of them is carried out. No order moves ore or the clock, or changes a train or a ship that it doesn't name. Once a shift is over, no new order changes a ship, and a result for any of its trains is still taken. Which other orders are refused is only tested.
-- **A proposal hides no penalty of a cargo that it completes.** It has the cargo and the penalty that the forecast gives its own ship once its orders are given. It also has each other ship whose short cargo they'd complete off grade, with that penalty. That it names no others, its saving, and that the page prints all this, are only tested.
+- **A proposal hides no penalty that it causes.** It has the cargo and the penalty that the forecast gives its own ship once its orders are given. It also has each other ship whose short cargo they'd complete off grade, or whose complete cargo's penalty they'd raise, with that penalty. That it names no others, its saving, and that the page prints all this, are only tested.
+- **A top-up that's offered harms no complete cargo.** By the forecast of its order, its ship would sail with no penalty, no complete cargo would become short or have a higher penalty, and none would be completed off grade. That it saves money, and that one is offered at all, are only tested.
 
 These are **only tested**. "Generated games" are shifts that are played by a mix of the planner and random orders.
 - A train that has begun isn't interrupted, a ship comes before a train, and trains go in the order that they arrived. In generated games, a ship's slice has each layer in proportion, to within a ton.
 - In generated games, the bill, the log and the timeline's history are what someone would write down who watched each tick.
 - If no order or grade changes, the forecast comes true, and a ship that's ready or loading, and waits for the lab, pays what it was quoted if it can still have a berth. The price is given flatly just when other ships couldn't take both berths. A loading ship is given a warning in place of a price, if stopping would let a train or another ship at its pile.
 - A corrective train does what it was said to. In generated games, each proposal is played out, both taken and turned down, and its cargo, fees, added waiting, saving and the other ships that it names are set beside the two bills. The search for one isn't exhaustive. It tries a few likely plans of one train or two, and if none of those pays, every single extra train.
+- In generated games, the top-up that's offered is the one that's found by forecasting every whole thousand of tons from every pile, and its sums are set beside the two bills as a train's are.
 - With no train still to come, the port never stands still at a cost without an alert. A train that finds its pile full raises one, and that stops the clock.
-- The planner loads every ship, even when it takes over from random orders. Its bills on six shifts are kept, and have to stay the same.
+- The planner loads every ship, even when it takes over from random orders that include top-ups. Its bills on six shifts are kept, and have to stay the same, as are those that it had before there were top-ups. On shifts 1 to 200 they come to less than $38,000,000.
 - Saving, Undo and two tabs at once, even with a train's record open. One old save is kept, and has to play back as it did, as do orders from after a shift's end. A save that can't be played back raises its notice.
-- The page. No claim covers a view. The figures on the cards, lists, tables and timeline are read back at twelve moments from the middle of shifts (site/src/ui/moments.tests), and those in the dialogs and the report at one or a few. Outside the picture, the keyboard can get to every tip. Positions, sizes and colors are only spot-checked.
+- The page. No claim covers a view. The figures on the cards, lists, tables and timeline are read back at twelve moments from the middle of shifts (site/src/ui/moments.tests), and those in the dialogs and the report, and of a ship that has a top-up, at one or a few. Outside the picture, the keyboard can get to every tip. Positions, sizes and colors are only spot-checked.
 
 These are **checked at run time**, by a panic that ends just that event: that the port accepts the orders which the forecast and the planner have chosen, that a waiting train has a reason to wait, and any index or sum that the compiler couldn't prove safe. Nothing proves that a call ends, or never panics.
 
 ## What was decided where the brief is silent
 - A ship takes a slice through every layer of its pile, as a reclaimer does, so a bad layer can be diluted but not skipped.
-- A ship only starts when it's told to. The forecast supposes that it starts as soon as its pile has enough, and every train that's routed there is in.
+- A ship only starts when it's told to. The forecast supposes that it starts as soon as its own pile has enough, and every train that's routed there is in.
 - A ship that has been told to load comes before a train that's waiting for the same pile.
 - The price of waiting for the lab supposes that a berth will be free afterward, and doesn't count any wait for one. So it ends ", if a berth is still free" when the ship has no ore aboard, and at least two other ships that haven't sailed will have arrived by the time its last result is due. No price is shown if it's nothing.
+- If a top-up is involved, and waiting for the lab would let another train's ore into the cargo, the card names the pile that would be given up, in place of a price. It does so whether or not the ship is loading.
+- A top-up that replaces another counts from then, whatever the first has put aboard. So a ship can go back to its own pile. An offer says when it would replace one.
+- A pile's room counts the top-up that a ship will take from it as soon as that ship has been told to load.
+- When piles are compared for an offer, "fewer tons" includes the margin. A top-up is highlighted for a short cargo too.
+- Trains are only proposed for a ship's own pile, so there are none once it needs nothing more from there.
+- The planner only removes a top-up when the port would otherwise stand still.
 - A penalty falls due when the ship sails, and a later result can still change it.
 - A proposal's added waiting runs from now, so what a train has already waited isn't counted again. It leaves out a ship or a train with no end in sight.
 - A proposal's saving counts its fees, its added waiting, and the penalties of just the cargoes that are complete both with it and without it, even if a ship is stuck behind another. If it would complete another ship's cargo off grade, it names that ship and its penalty. That penalty does count in which proposals appear, their order, which is highlighted and what the planner takes, so one can show a saving and not be highlighted.
@@ -75,9 +85,9 @@ The rules are in site/src, in files that have no vars or views, and the page is 
 | lots, stock | The ledger of every ton |
 | equipment, ticks, port, orders, costs | The port, its clock, and what it can be told |
 | timetable, lab, shift, journal, saving | One shift, from its number to its log |
-| forecast, routing, proposals, planner | Looking ahead. The advice is given only the port, which has no unreported results |
+| forecast, routing, proposals, top_ups, planner | Looking ahead. The advice is given only the port, which has no unreported results |
 | status, alerts | What each train and ship is waiting for |
 
 A shift is saved as its number and its orders, so a change to the timetable, the lab or the rates changes how old saves play back. A test in saving.tests notices most such changes.
 
-The page uses Stet's look, icons, dialog, tabs, toasts, tooltips, shortcuts, extra/data_table and extra/undo. It leaves extra/sortable, since trains are served in the order that they arrive, and a route is two choices and not a place in a list. The notice of a lost save isn't a toast, since the page can't take one of those down when an order is given. The lab's results are a data table. The short lists in the cards, the help and the report aren't, since their order is fixed and they have bars and buttons in place of columns.
+The page uses Stet's look, icons, dialog, tabs, toasts, tooltips, shortcuts, extra/data_table and extra/undo. It leaves extra/sortable, since trains are served in the order that they arrive, and a route is two choices and not a place in a list. A top-up's form isn't a dialog, since it belongs on the ship's card, beside the cargo that it would change. The notice of a lost save isn't a toast, since the page can't take one of those down when an order is given. The lab's results are a data table. The short lists in the cards, the help and the report aren't, since their order is fixed and they have bars and buttons in place of columns.
