@@ -49,7 +49,7 @@ These are **only tested**. "Generated games" are shifts that are played by a mix
 - With no train still to come, the port never stands still at a cost without an alert. A train that finds its pile full raises one, and that stops the clock.
 - The planner loads every ship, even when it takes over from random orders that include top-ups. Its bills on six shifts are kept, and have to stay the same, as are those that it had before there were top-ups. On shifts 1 to 200 they come to less than $38,000,000.
 - Saving, Undo and two tabs at once, even with a train's record open. One old save is kept, and has to play back as it did, as do orders from after a shift's end. A save that can't be played back raises its notice.
-- The page. No claim covers a view. The figures on the cards, lists, tables and timeline are read back at twelve moments from the middle of shifts (site/src/ui/moments.tests), and those in the dialogs and the report, and of a ship that has a top-up, at one or a few. Outside the picture, the keyboard can get to every tip. Positions, sizes and colors are only spot-checked.
+- The page. No claim covers a view. The figures on the cards, lists, tables and timeline are read back at thirteen moments from the middle of shifts (site/src/ui/moments.tests), and those in the dialogs and the report, and of a ship that has a top-up, at one or a few. Outside the picture, the keyboard can get to every tip. Positions, sizes and colors are only spot-checked.
 
 These are **checked at run time**, by a panic that ends just that event: that the port accepts the orders which the forecast and the planner have chosen, that a waiting train has a reason to wait, and any index or sum that the compiler couldn't prove safe. Nothing proves that a call ends, or never panics.
 

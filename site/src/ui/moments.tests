@@ -29,6 +29,7 @@ pub type Moment =
   | completes_another
   | finished_off_grade
   | losing_correction
+  | penalty_remains
 
 pub fn shift_at(moment: Moment) -> Shift {
   match moment {
@@ -57,6 +58,7 @@ pub fn shift_at(moment: Moment) -> Shift {
     :completes_another => old_planner_to(33, "Tue 14:00")
     :finished_off_grade => old_planner_to(186, "Wed 05:45")
     :losing_correction => play(71, 70, [:choose_pile(1, 0)])
+    :penalty_remains => old_planner_to(3, "Tue 04:30")
   }
 }
 
