@@ -61,6 +61,7 @@ These are **checked at run time**, by a panic that ends just that event: that th
 - If a top-up is involved, and waiting for the lab would let another train's ore into the cargo, the card names the pile that would be given up, in place of a price. It does so whether or not the ship is loading.
 - A top-up that replaces another counts from then, whatever the first has put aboard. So a ship can go back to its own pile. An offer says when it would replace one.
 - A pile's room counts the top-up that a ship will take from it as soon as that ship has been told to load.
+- A route's choice shows the first ship that would carry the train's ore, which may be one that's topping up from that pile. The suggestion weighs every ship's cargo.
 - When piles are compared for an offer, "fewer tons" includes the margin. A top-up is highlighted for a short cargo too.
 - Trains are only proposed for a ship's own pile, so there are none once it needs nothing more from there.
 - The planner only removes a top-up when the port would otherwise stand still.
