@@ -13,7 +13,7 @@ You're the controller of an iron ore port for one shift. Trains come from three 
 3. **Start loading** a ship when its pile is ready, or pay to wait for the lab. Its card has the expected grade and the cost of waiting.
 4. **When a result spoils a cargo,** top it up from a second pile, send one of the corrective trains that are proposed, load from another pile, or take the penalty.
 
-Click a layer, or a train in the Lab tab, to trace its ore or to enter a result by hand. At the end, your costs are set beside those of a planner that just takes the page's advice. You can also let it drive, and watch. The shift is saved in the browser, and a shift's number always gives the same trains, ships and results.
+Click a layer, or a train in the Lab tab, to trace its ore, to enter a result by hand or to withdraw one. At the end, your costs are set beside those of a planner that just takes the page's advice. You can also let it drive, and watch. The shift is saved in the browser, and a shift's number always gives the same trains, ships and results.
 
 ## Top-ups
 - **The order.** On its card, a ship that hasn't sailed can be given one top-up: another pile, and a whole number of tons. The card previews the cargo first. A top-up can be replaced or removed until the shift is over, and choosing its pile as the ship's own removes it. It's refused if it names the ship's own pile, is under 1 t, exceeds the ship's room, or exceeds what the pile holds now, less what's set aside there for other ships.
@@ -24,6 +24,12 @@ Click a layer, or a train in the Lab tab, to trace its ore or to enter a result 
   - An amount would do if the ship would sail on grade, no other complete cargo would become short or have a higher penalty, and none would be completed off grade. For an off-grade cargo, it must also save money.
   - Each pile's amount is the fewest whole thousands of tons that would do, with a margin of 2,000 t, or else 1,000 t, if that would do too. A pile that's no unsailed ship's own is preferred, then fewer tons, then the earlier letter.
   - A short cargo gets none if its first offer of trains has no fees and is on grade.
+
+## Withdrawing a result
+- A train's record has a Withdraw button just while its grade is one that was entered by hand. It drops all that has been typed for that train, and closes the record. A result can then be typed again.
+- **The train goes back to the grade that it would have now if nothing had been typed.** That's the lab's result if it has fallen due, even if it fell due after the typing. Otherwise it's the mine's estimate, and the lab reports when it was going to.
+- The log keeps its "By hand" lines, and adds one that begins "Withdrawn". A result that fell due in the meantime gets no "Lab" line as well.
+- It's undone and saved like any order, and works once the shift is over. If it leaves a cargo waiting for the lab before the six days are up, the shift is no longer over, and the clock can run on to that result.
 
 ## The rules
 These are **proved**, for every input, of calls that return. They hold of the shift that the page and the planner play, and not only of the ledger under it. Where a proof stops short, that's said.
@@ -61,7 +67,7 @@ These are **checked at run time**, by a panic that ends just that event: that th
 - If a top-up is involved, and waiting for the lab would let another train's ore into the cargo, the card names the pile that would be given up, in place of a price. It does so whether or not the ship is loading.
 - A top-up that replaces another counts from then, whatever the first has put aboard. So a ship can go back to its own pile. An offer says when it would replace one.
 - A pile's room counts the top-up that a ship will take from it as soon as that ship has been told to load.
-- A route's choice shows the first ship that would carry the train's ore, which may be one that's topping up from that pile. The suggestion weighs every ship's cargo.
+- A route's choice shows the first ship that would carry the train's ore, which may be one that's topping up from that pile. If so, under it is the first ship whose own pile that is and that would carry some too, if there is one. A pile's two unloaders are shown apart if they differ for either ship. The suggestion weighs every ship's cargo.
 - When piles are compared for an offer, "fewer tons" includes the margin. A top-up is highlighted for a short cargo too.
 - Trains are only proposed for a ship's own pile, so there are none once it needs nothing more from there.
 - The planner only removes a top-up when the port would otherwise stand still.
@@ -69,7 +75,7 @@ These are **checked at run time**, by a panic that ends just that event: that th
 - A proposal's added waiting runs from now, so what a train has already waited isn't counted again. It leaves out a ship or a train with no end in sight.
 - A proposal's saving counts its fees, its added waiting, and the penalties of just the cargoes that are complete both with it and without it, even if a ship is stuck behind another. If it would complete another ship's cargo off grade, it names that ship and its penalty. That penalty does count in which proposals appear, their order, which is highlighted and what the planner takes, so one can show a saving and not be highlighted.
 - Every proposal gives any penalty that its own cargo would still have, and names any other complete cargo whose penalty it would raise. One that finishes a short cargo on grade says so.
-- The lab reports once on a train. A result that's entered by hand takes its place, even if the lab had already reported. It's marked "Entered by hand" in the train's record and "By hand" in the Lab tab, and is noted in the report. It can be typed over, but not withdrawn once the clock has moved.
+- The lab reports once on a train. A result that's entered by hand takes its place, even if the lab had already reported. It's marked "Entered by hand" in the train's record and "By hand" in the Lab tab, and the report notes it for as long as it stands. It can be typed over, or withdrawn.
 - There are eight extra trains to a shift. Each takes four hours to come, and its grade is never far from its estimate.
 - Undo only goes back to the last tick, since otherwise it would show the lab's results early.
 - A shift ends when every ship has sailed and the lab has reported on their ore, or else after six days. From then on, no ship can be started, stopped or given another pile, and no top-up can be changed. A result can still be entered by hand, and still changes the bill. The report counts the cargoes that have sailed with ore that has no result, since those are billed on estimates.
