@@ -74,6 +74,7 @@ pub type Event =
   | sailed(ship: Size, grade: Grade)
   | assayed(Correction)
   | corrected_by_hand(Correction)
+  | withdrawn(Correction)
 
 pub data Entry { at: Tick, event: Event }
 

@@ -23,6 +23,7 @@ pub type Move =
   | spoil(Nth, Element)
   | top_up(Nth, Nth, Sevenths)
   | remove_top_up(Nth)
+  | withdraw(Nth)
 
 // The planner has the first `opening` ticks, and then the moves are made.
 pub data Game { number: ShiftNumber, opening: u8, moves: List<Move> } where moves.size <= 10
@@ -82,6 +83,10 @@ fn order_for(played: Shift, move: Move) -> Order? {
     :hold(nth) => :hold(try ships.get(nth))
     :top_up(nth, pile, share) => top_up(port, try ships.get(nth), pile, share)
     :remove_top_up(nth) => :remove_top_up(try ships.get(nth))
+    :withdraw(nth) => {
+      typed = trains.filter(id => played.is_entered_by_hand(id))
+      if typed.is_empty() { none } else { :withdraw(typed[nth % typed.size]) }
+    }
     :spoil(nth, element) => {
       id = try tipped.get(nth)
       var found = port.trains[id].estimate

@@ -29,6 +29,7 @@ pub type Order =
   | correct(train: Size, found: Grade)
   | top_up(ship: Size, pile: PileId, tons: Int)
   | remove_top_up(ship: Size)
+  | withdraw(train: Size)
 
 pub Order is Json
 
@@ -37,7 +38,7 @@ pub fn Order.ship(self) -> Size? {
   match self {
     :choose_pile(ship, _) | :start_loading(ship) | :hold(ship) => ship
     :top_up(ship, _, _) | :remove_top_up(ship) => ship
-    :route(_, _) | :unroute(_) | :call_extra(_, _) | :correct(_, _) => none
+    :route(_, _) | :unroute(_) | :call_extra(_, _) | :correct(_, _) | :withdraw(_) => none
   }
 }
 
@@ -54,6 +55,7 @@ pub table Refusal | reason: Str {
   under_a_ton     | "A top-up has to be at least 1 t."
   over_room       | "That's more than the ship has room for."
   over_stock      | "That's more than the pile holds, less what's set aside there for other ships."
+  not_by_hand     | "That train has no result that was entered by hand."
   shift_over      | "The shift is over."
 }
 
@@ -75,12 +77,21 @@ pub spec fn is_obeyed(before: Port, after: Port, order: Order) -> Bool {
     and (if order is :correct(train, found) {
       stock.is_corrected(before.stock, after.stock, train, found)
     })
+    // Which grade comes back depends on the lab, so it's the shift that has a claim about that.
+    and (if order is :withdraw(train) {
+      after.stock.loads.get(train) is some(load)
+        and stock.is_corrected(before.stock, after.stock, train, load.grade)
+    })
     and (if order is :top_up(ship, pile, tons) { after.owes(ship, pile) == tons })
     and (every id, train in before.trains {
       after.trains[id] == match order {
         :route(named, route) if named == id => Train { ..train, route }
         :unroute(named) if named == id => Train { ..train, route: none }
         :correct(named, _) if named == id => Train { ..train, is_assayed: true }
+        :withdraw(named) if named == id => Train {
+          ..train,
+          is_assayed: after.trains[id].is_assayed,
+        }
         else => train
       }
     })
@@ -134,6 +145,7 @@ pub fn give(edit port: Port, order: Order) {
       if port.stock.holds[ship].lots.is_empty() { port.ships[ship].berth = none }
     }
     :correct(train, found) => port.record_assay(train, found)
+    :withdraw(train) => port.restore_estimate(train)
   }
 
   spec named: Int = order.ship() else -1
@@ -154,6 +166,7 @@ pub fn refusal(port: Port, order: Order) -> Refusal? {
 
   match order {
     :route(train, _) | :unroute(train) | :correct(train, _) if train >= port.trains.size => :unknown
+    :withdraw(train) if train >= port.trains.size => :unknown
     :route(train, _) | :unroute(train) if port.has_begun(train) => :begun
     :route(_, route) if not route.unloader.reaches(route.pile) => :out_of_reach
     :route(train, route) if not has_room(port, train, route.pile) => :no_room

@@ -139,6 +139,11 @@ pub fn Port.record_assay(edit self, train: Size, found: Grade) {
   @trains[train].is_assayed = true
 }
 
+pub fn Port.restore_estimate(edit self, train: Size) {
+  @stock.correct(train, @trains[train].estimate)
+  @trains[train].is_assayed = false
+}
+
 pub fn Port.has_begun(self, train: Size) -> Bool {
   @stock.loads[train].left < @stock.loads[train].tons
 }

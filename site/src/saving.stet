@@ -10,7 +10,7 @@ pub fn save(played: Shift) -> Saved {
   Saved { number: played.number, now: played.port.now, given: played.given }
 }
 
-// This is none if the port refuses one of the orders.
+// This is none if one of the orders is refused.
 pub fn restore(saved: Saved) -> Shift? {
   var played = Shift(saved.number)
   for given in saved.given {

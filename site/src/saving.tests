@@ -29,6 +29,10 @@ test "an order that the port would refuse spoils the save" {
   expect restore(Saved { given: [Given { at: 64, order: :start_loading(4) }] }) is none
 }
 
+test "a save can't withdraw a result that wasn't entered by hand" {
+  expect restore(Saved { given: [Given { at: 64, order: :withdraw(0) }] }) is none
+}
+
 test "a shift with any kind of order in it comes back as it was" (game: Game) {
   set_time_limit(120s)
   played = moves.reach(game)

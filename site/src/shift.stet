@@ -54,8 +54,9 @@ spec fn keeps_its_records(before: Port, after: Port) -> Bool {
     }
 }
 
-// The latest grade is the last that was entered by hand, or else the lab's from the tick when that
-// falls due, or else the mine's estimate. Only that last is marked as an estimate.
+// The latest grade is the last that was entered by hand, unless that has been withdrawn, or else
+// the lab's from the tick when that falls due, or else the mine's estimate. Only that last is
+// marked as an estimate.
 spec fn is_latest(
   known: Grade,
   number: Int,
@@ -76,6 +77,7 @@ spec fn is_latest(
 spec fn entered_by_hand(given: [Given], id: Size) -> Grade? {
   latest = try given.last()
   if latest.order is :correct(train, found) and train == id { return found }
+  if latest.order is :withdraw(train) and train == id { return none }
   entered_by_hand(given[..given.size - 1], id)
 }
 
@@ -92,8 +94,14 @@ spec fn is_past_loading(port: Port) -> Bool {
 
 // Why the order would be refused, or none if it would be carried out.
 pub fn Shift.refusal(self, order: Order) -> Refusal? {
-  if orders.refusal(@port, order) is some(why) { return why }
+  if @replay_refusal(order) is some(why) { return why }
   if order.ship() is not none and @is_over() { :shift_over } else { none }
+}
+
+// Why the order would be refused even if it came from a save.
+fn Shift.replay_refusal(self, order: Order) -> Refusal? {
+  if orders.refusal(@port, order) is some(why) { return why }
+  if order is :withdraw(train) and not @is_entered_by_hand(train) { :not_by_hand } else { none }
 }
 
 // Fails with a Refusal if the port won't do it, or it's too late.
@@ -108,6 +116,11 @@ pub fn Shift.give(edit self, order: Order) {
   claim if is_past_loading(old @port) { @port.ships == old @port.ships }
   claim if order is :correct(train, _) and train < old @port.trains.size { succeeds }
 
+  // A result can be withdrawn just when it was entered by hand, however late that is.
+  claim if order is :withdraw(train) {
+    succeeds == (entered_by_hand(old @given, train) is not none)
+  }
+
   if @refusal(order) is some(why) { fail why }
   @replay(order)
 }
@@ -115,22 +128,41 @@ pub fn Shift.give(edit self, order: Order) {
 // Gives an order from a save, even if the shift is over. The page used to take such orders, and one
 // that's skipped could get a later one refused.
 pub fn Shift.replay(edit self, order: Order) {
-  claim fails == (orders.refusal(old @port, order) is not none)
+  claim fails == ((old self).replay_refusal(order) is not none)
   claim if fails { identical(self, old self) }
   claim if succeeds { @given == old @given + [Given { at: @port.now, order }] }
   claim if succeeds { orders.is_obeyed(old @port, @port, order) }
   claim orders.moves_nothing(old @port, @port)
 
-  if orders.refusal(@port, order) is some(why) { fail why }
+  if @replay_refusal(order) is some(why) { fail why }
   if order is :correct(train, found) {
     @log.push(Entry {
       at: @port.now,
       event: :corrected_by_hand(journal.correction(@port, train, found)),
     })
+  } else if order is :withdraw(train) {
+    restored = lab_result(@number, @port, train) else @port.trains[train].estimate
+    @log.push(Entry {
+      at: @port.now,
+      event: :withdrawn(journal.correction(@port, train, restored)),
+    })
   }
 
   orders.give(edit @port, order)
+
+  // The port can only go back to the estimate, since it doesn't keep a result that was typed over.
+  if order is :withdraw(train) and lab_result(@number, @port, train) is some(found) {
+    @port.record_assay(train, found)
+  }
+
   @given.push(Given { at: @port.now, order })
+}
+
+// What the lab finds in a train, or none if that hasn't fallen due.
+fn lab_result(number: ShiftNumber, port: Port, id: Size) -> Grade? {
+  train = port.trains[id]
+  if (try train.lab_due()) > port.now { return none }
+  lab.assay(number, id, train.estimate, train.is_extra)
 }
 
 // Gives all of the orders, or else fails with a Refusal and gives none.
@@ -195,7 +227,12 @@ pub fn Shift.surprises(self) -> List<Correction> {
 pub fn Shift.is_entered_by_hand(self, train: Size) -> Bool {
   claim result == (entered_by_hand(@given, train) is not none)
 
-  @given.any(each => each.order is :correct(id, _) and id == train)
+  for each in reverse @given {
+    if each.order is :correct(id, _) and id == train { return true }
+    if each.order is :withdraw(id) and id == train { return false }
+  }
+
+  false
 }
 
 // It's over when every ship has sailed, and the lab has reported on all that they carry.

@@ -18,6 +18,7 @@ type Step =
   | correct(TrainId, Grade)
   | top_up(ShipId, PileId, Thousands)
   | remove_top_up(ShipId)
+  | withdraw(TrainId)
 
 fn order_for(step: Step) -> Order? {
   match step {
@@ -31,6 +32,7 @@ fn order_for(step: Step) -> Order? {
     :correct(train, found) => :correct(train, found)
     :top_up(ship, pile, count) => :top_up(ship, pile, 1000 * count)
     :remove_top_up(ship) => :remove_top_up(ship)
+    :withdraw(train) => :withdraw(train)
   }
 }
 
@@ -190,4 +192,83 @@ test "a shift ends in the very tick that its last cargo is aboard and reported o
   })
 
   expect (sailings + results).max() == port.now
+}
+
+const mistake = Grade { iron: 5000, silica: 900, phosphorus: 10 }
+
+// In shift 1, T4's result is due at Mon 13:00, which is tick 92. T6 is never unloaded.
+test "a withdrawal leaves the port as if nothing had been typed, before or after the result is due" {
+  (train, typed_at) = (each(3, 5), each(64, 91, 92))
+  withdrawn_at = max(typed_at, each(64, 91, 92, 93, ticks.shift_end))
+  var shift = Shift(1), untouched = Shift(1)
+  expect shift.port.trains[3].lab_due() == 92
+  shift.run_until(typed_at)
+  shift.give_all([:correct(train, Mine.dingo.usual_grade()), :correct(train, mistake)])
+  shift.run_until(withdrawn_at)
+  untouched.run_until(withdrawn_at)
+  log = copy shift.log
+  shift.give(:withdraw(train))
+  expect shift.port == untouched.port and not shift.is_entered_by_hand(train)
+  expect shift.log[..log.size] == log
+  expect shift.log[log.size..] is [Entry { at, event: :withdrawn(made) }]
+    and (at, made.train, made.was) == (withdrawn_at, train, mistake)
+    and made.now == untouched.port.stock.loads[train].grade
+
+  shift.run_until(100)
+  untouched.run_until(100)
+  expect shift.port == untouched.port
+}
+
+test "whatever is ordered, the port is that of a shift which only had the results that stand" (
+  number: ShiftNumber,
+  steps: List<(Step, TrainId)>,
+) {
+  var shift = Shift(number), untyped = Shift(number), standing = Map<Size, Grade>()
+  for (step, withdrawn) in steps {
+    if step is :correct(train, found) {
+      shift.give(:correct(train, found))
+      standing[train] = found
+    } else if step is not :withdraw(_) and order_for(step) is some(order) {
+      _ = shift.give(order) catch _ {}
+      _ = untyped.give(order) catch _ {}
+    }
+
+    until = shift.port.now + (if step is :wait(count) { count } else { 2 })
+    shift.run_until(min(until, ticks.shift_end))
+    untyped.run_until(shift.port.now)
+    if standing.swap_remove(withdrawn) is none {
+      expect shift.give(:withdraw(withdrawn)) fails Refusal.not_by_hand
+    } else {
+      shift.give(:withdraw(withdrawn))
+    }
+
+    var expected = copy untyped.port
+    for train, found in standing { expected.record_assay(train, found) }
+    expect shift.port == expected
+  }
+}
+
+test "only a result that was entered by hand, and still stands, can be withdrawn" {
+  var shift = Shift(1)
+  shift.give_all([:correct(1, mistake), :correct(2, mistake), :withdraw(2)])
+  before = copy shift
+  expect shift.give(:withdraw(each(0, 2, 3))) fails Refusal.not_by_hand
+  expect shift.give(:withdraw(shift.port.trains.size)) fails Refusal.unknown
+  expect shift == before
+}
+
+// In shift 8, the last ship sails at tick 308 with ore from T23, whose result is due at 317.
+test "a shift that was ended by typing its last result waits for the lab if that's withdrawn" {
+  var shift = Shift(8)
+  while shift.port.now < 308 {
+    planner.take_turn(edit shift)
+    shift.tick()
+  }
+
+  shift.give(:correct(22, mistake))
+  expect shift.is_over()
+  shift.give(:withdraw(22))
+  expect not shift.is_over()
+  shift.run_until(ticks.shift_end)
+  expect shift.port.now == 317 and shift.port == planner.play(8).port
 }

@@ -48,7 +48,7 @@ test "every entry has its time and names its own train or ship, and only surpris
         expect lines[at] == "{name} sailed with {iron}% iron, {verdict} grade as far as was known."
       }
       :assayed(made) => expect lines[at].starts_with("Lab: T{made.train + 1} has ")
-      :corrected_by_hand(_) => panic("none was entered")
+      :corrected_by_hand(_) | :withdrawn(_) => panic("none was entered")
     }
 
     is_surprise = entry.event is :assayed(made) and journal.surprise(made.was, made.now) is not none

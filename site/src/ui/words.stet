@@ -78,5 +78,6 @@ pub fn event(port: Port, happened: Event) -> Text {
     }
     :assayed(made) => "Lab: {correction(port, made)}"
     :corrected_by_hand(made) => "By hand: {correction(port, made)}"
+    :withdrawn(made) => "Withdrawn: {correction(port, made)}"
   }
 }
