@@ -235,6 +235,16 @@ pub fn Shift.is_entered_by_hand(self, train: Size) -> Bool {
   false
 }
 
+pub fn Shift.has_results_by_hand(self) -> Bool {
+  claim result == any train in 0..@port.trains.size { entered_by_hand(@given, train) is not none }
+
+  for train in 0..@port.trains.size {
+    if @is_entered_by_hand(train) { return true }
+  }
+
+  false
+}
+
 // It's over when every ship has sailed, and the lab has reported on all that they carry.
 pub fn Shift.is_over(self) -> Bool {
   if @port.now >= ticks.shift_end { return true }

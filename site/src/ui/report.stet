@@ -28,9 +28,7 @@ pub view Report(number: ShiftNumber) {
       if @on_estimates > 0 {
         " {@on_estimates.with_noun("cargo is", "cargoes are")} billed on estimates."
       }
-      if console.shift.given.any(given => given.order is :correct(_, _)) {
-        " Some lab results were entered by hand."
-      }
+      if console.shift.has_results_by_hand() { " Some lab results were entered by hand." }
     </p>
     <p class="key">
       <span class="yours">"You"</span><span class="par">"The planner, on the same shift"</span>

@@ -12,3 +12,4 @@ del { opacity: 0.55; }
 del :global(span) { text-decoration: line-through; }
 .fields { display: grid; grid-template-columns: repeat(3, minmax(0, 1fr)); gap: 0.6rem; }
 input:invalid { border-color: var(--bad); }
+.withdraw { margin-inline-end: auto; }

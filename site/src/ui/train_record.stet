@@ -61,6 +61,11 @@ view CorrectionForm(id: Size, known: Grade) {
     @shown = none
   }
 
+  fn withdraw() {
+    console.give([:withdraw(id)])
+    @shown = none
+  }
+
   <Whereabouts id={id} found={@typed else known}/>
   <form on.submit={save()}>
     <h3>"Correct its grade"</h3>
@@ -73,6 +78,9 @@ view CorrectionForm(id: Size, known: Grade) {
       <label>"Phosphorus %" <input inputmode="decimal" required value={edit @phosphorus}/></label>
     </div>
     <footer>
+      if console.shift.is_entered_by_hand(id) {
+        <button type="button" class="withdraw" on.click={withdraw()}>"Withdraw"</button>
+      }
       <button type="button" on.click={@shown = none}>"Close"</button>
       <button class="primary" disabled={@typed == known}>"Record result"</button>
     </footer>

@@ -1,9 +1,10 @@
 import json
 import test_tabs { BrowserTab, css, open_tab, wait }
+import ../planner
 import ../saving
 import ../shift { Shift }
 import ./moments { levels, open_with, places_of, shift_at }
-import ./playing { clock, open_at_bad_result }
+import ./playing { clock, open_at_bad_result, run_on, run_to }
 
 with test_tabs
 
@@ -176,7 +177,7 @@ test "a record that's left open doesn't put the estimate back over the lab's res
   expect tab.texts(css(".grades dd"))[1] == "58.65 Fe 6.45 SiO₂ 0.060 P"
 }
 
-type Elsewhere = lab_result | entered_by_hand | new_shift | unrelated_order
+type Elsewhere = lab_result | entered_by_hand | withdrawn | new_shift | unrelated_order
 
 test "whatever another tab does, an open record is the same as one that's opened afterward" {
   set_time_limit(120s)
@@ -187,6 +188,12 @@ test "whatever another tab does, an open record is the same as one that's opened
   match each(Elsewhere.all) {
     :lab_result => played.run_until(100)
     :entered_by_hand => played.give(:correct(3, Grade { iron: 6001, silica: 702, phosphorus: 93 }))
+    :withdrawn => {
+      played.give(:correct(3, Grade { iron: 6001, silica: 702, phosphorus: 93 }))
+      tab.store(:local, "shift", json.encode(saving.save(played)))
+      expect tab.is_visible("Withdraw")
+      played.give(:withdraw(3))
+    }
     :new_shift => played = Shift(2)
     :unrelated_order => played.give(:call_extra(:karri, :short))
   }
@@ -201,4 +208,174 @@ test "whatever another tab does, an open record is the same as one that's opened
 fn read_record(tab: BrowserTab) -> List<Text> {
   fields = ["Iron %", "Silica %", "Phosphorus %"]
   tab.texts(css(".record")) + fields.map(field => tab.value(field))
+}
+
+fn open_record(tab: BrowserTab, train: Str) {
+  tab.click(css("[role='tab']", text: "Lab"))
+  tab.click("Trace {train}")
+}
+
+fn enter_iron(tab: BrowserTab, train: Str, typed: Str) {
+  open_record(tab, train)
+  tab.type("Iron %", typed)
+  tab.click("Record result")
+}
+
+fn withdraw(tab: BrowserTab, train: Str) {
+  open_record(tab, train)
+  tab.click("Withdraw")
+  expect tab.count(css(".record")) == 0
+}
+
+// What the Lab tab and the record say of a train's result. The button has to agree with them.
+fn result_of(tab: BrowserTab, train: Str) -> List<Text> {
+  open_record(tab, train)
+  recorded = tab.texts(css(".grades > *"))[2..]
+  expect tab.is_visible("Withdraw") == (recorded[0] == "Entered by hand")
+  tab.click("Close")
+  [lab_says(tab, train), recorded[0], recorded[1]]
+}
+
+fn pile_a(tab: BrowserTab) -> Text {
+  tab.click("Stockpiles")
+  tab.texts(css("#pile-0 .levels"))[0]
+}
+
+fn osprey(tab: BrowserTab, part: Str) -> List<Text> {
+  tab.click("Ships")
+  tab.texts(css("#ship-0 {part}"))
+}
+
+fn log_of(tab: BrowserTab) -> List<Text> {
+  tab.click("Log")
+  tab.texts(css(".log span"))
+}
+
+fn spent(tab: BrowserTab) -> Text { tab.texts(css(".spent strong"))[0] }
+
+test "a result that's withdrawn before the lab reports leaves the estimate, and is logged" {
+  set_time_limit(120s)
+  tab = open_tab("/")
+  expect result_of(tab, "T4") == ["Due Mon 13:00", "Lab result", "Due Mon 13:00"]
+  enter_iron(tab, "T4", "51.53")
+  expect pile_a(tab).starts_with("59.82 Fe")
+  run_to(tab, "Mon 07:00")
+  withdraw(tab, "T4")
+  expect result_of(tab, "T4") == ["Due Mon 13:00", "Lab result", "Due Mon 13:00"]
+  expect tab.texts(css("tbody tr:has([aria-label='Trace T4']) td"))[3] == "61.53"
+  expect pile_a(tab).starts_with("63.31 Fe")
+  expect log_of(tab).filter(line => line.contains("T4 has")) == [
+    "Withdrawn: T4 has 61.53% iron, not 51.53%. That takes pile A from 59.82% to 63.31%.",
+    "By hand: T4 has 51.53% iron, not 61.53%. That takes pile A from 63.31% to 59.82%.",
+  ]
+}
+
+test "one withdrawal drops every entry, is undone and saved, and can be typed over" {
+  set_time_limit(120s)
+  confirmed: List<Text> = ["Confirmed", "Lab result", "64.19 Fe 2.76 SiO₂ 0.115 P"]
+  tab = open_tab("/")
+  expect result_of(tab, "T1") == confirmed
+  enter_iron(tab, "T1", "60.00")
+  run_to(tab, "Mon 06:15")
+  open_record(tab, "T1")
+  tab.type("Iron %", "61.00")
+  tab.type("Phosphorus %", "0.150")
+  tab.click("Record result")
+  expect pile_a(tab) == "62.22 Fe 4.09 SiO₂ 0.107 P"
+  run_to(tab, "Mon 06:30")
+  withdraw(tab, "T1")
+  expect result_of(tab, "T1") == confirmed and pile_a(tab) == "63.31 Fe 4.09 SiO₂ 0.095 P"
+
+  tab.click("Undo")
+  expect result_of(tab, "T1") == ["By hand", "Entered by hand", "61.00 Fe 2.76 SiO₂ 0.150 P"]
+  withdraw(tab, "T1")
+  tab.reload()
+  expect result_of(tab, "T1") == confirmed
+  enter_iron(tab, "T1", "60.00")
+  expect lab_says(tab, "T1") == "By hand" and pile_a(tab).starts_with("61.88 Fe")
+}
+
+test "a withdrawal brings in the lab's result, if that fell due after the typing" {
+  set_time_limit(120s)
+  var played = Shift(1)
+  played.give(:correct(3, Grade { iron: 5153, silica: 630, phosphorus: 55 }))
+  played.run_until(92)
+  tab = open_with(played)
+  withdraw(tab, "T4")
+  expect result_of(tab, "T4") == ["Surprise", "Lab result", "58.65 Fe 6.45 SiO₂ 0.053 P"]
+  expect log_of(tab)[0].starts_with("Withdrawn: T4 has 58.65% iron, not 51.53%.")
+}
+
+test "a result can be withdrawn whatever is in the form, and Enter doesn't withdraw it" {
+  set_time_limit(120s)
+  tab = open_tab("/")
+  enter_iron(tab, "T1", "60.00")
+  open_record(tab, "T1")
+  tab.type("Iron %", "61.00")
+  tab.press_in("Iron %", "enter")
+  expect result_of(tab, "T1") == ["By hand", "Entered by hand", "61.00 Fe 2.76 SiO₂ 0.115 P"]
+  open_record(tab, "T1")
+  tab.type("Iron %", each("", "abc", "62.00"))
+  tab.click("Withdraw")
+  expect result_of(tab, "T1") == ["Confirmed", "Lab result", "64.19 Fe 2.76 SiO₂ 0.115 P"]
+}
+
+test "the offers that a mistake brought go when it's withdrawn" {
+  set_time_limit(120s)
+  tab = open_tab("/")
+  tab.click("Send T6 to pile A by unloader 1")
+  card = osprey(tab, "> *")
+  enter_iron(tab, "T4", "59.00")
+  expect not osprey(tab, ".corrections").is_empty()
+  withdraw(tab, "T4")
+  expect osprey(tab, ".corrections").is_empty() and osprey(tab, "> *") == card
+}
+
+test "a withdrawal takes the penalty off a cargo that has sailed" {
+  set_time_limit(120s)
+  var played = Shift(1)
+  played.give(:top_up(0, 1, 18_600))
+  played.run_until(ticks.shift_start + 3 * ticks.per_hour)
+  played.give(:start_loading(0))
+  tab = open_with(played)
+  run_to(tab, "Mon 17:15")
+  enter_iron(tab, "T3", "55.00")
+  expect osprey(tab, ".badge") == ["Off grade: $112,180"]
+  run_to(tab, "Mon 17:30")
+  expect spent(tab) == "$145,480"
+  withdraw(tab, "T3")
+  expect spent(tab) == "$33,300" and osprey(tab, ".badge") == ["On grade"]
+  expect osprey(tab, ".gauge strong") == ["61.77%", "4.34%", "0.085%"]
+  expect tab.texts(css(".stockpile .detail"))[1] == "60.02% Fe"
+}
+
+test "the report notes results that were entered by hand until the last is withdrawn" {
+  set_time_limit(120s)
+  tab = open_with(planner.play(1))
+  expect (clock(tab), spent(tab)) == ("Wed 19:45", "$88,200")
+  enter_iron(tab, "T1", "55.00")
+  enter_iron(tab, "T2", "65.00")
+  expect tab.texts(css("dd.yours"))[4] == "You: $440,540"
+  withdraw(tab, "T1")
+  expect tab.texts(css("dd.yours"))[4] == "You: $88,200"
+  expect osprey(tab, ".gauge strong")[0] == "61.81%"
+  expect tab.texts(css(".verdict"))
+    == ["You matched the planner. Some lab results were entered by hand."]
+  withdraw(tab, "T2")
+  expect osprey(tab, ".gauge strong")[0] == "61.69%"
+  expect tab.texts(css(".verdict")) == ["You matched the planner."]
+}
+
+// In shift 8, the last ship sails at tick 308 with ore from T23, whose result is still to come.
+test "the clock can run on to a result, if withdrawing one leaves the shift unfinished" {
+  set_time_limit(120s)
+  saved = saving.Saved { ..saving.save(planner.play(8)), now: 308 }
+  tab = open_with(saving.restore(saved) else panic("it was refused"))
+  enter_iron(tab, "T23", "55.00")
+  expect tab.is_visible("The shift is over.")
+  withdraw(tab, "T23")
+  expect not tab.is_visible("The shift is over.")
+  run_on(tab)
+  expect clock(tab) == ticks.label(317)
+  expect tab.texts(css(".verdict")) == ["You matched the planner."]
 }
