@@ -8,9 +8,18 @@ import ./orders
 import ./port { Port }
 import ./ticks { Tick }
 
-// What would come of one route. `ship` is the first that would carry some of the train's ore, and
-// `gain` is a rough worth in dollars, which is only for ranking.
-pub data Choice { route: Route, emptied: Tick?, ship: Size?, outlook: Outlook?, gain: Int }
+// What would come of one route. `ship` is the first that would carry some of the train's ore. If
+// that one is topping up from the pile, `own_ship` is the first of the pile's own that would carry
+// some too. `gain` is a rough worth in dollars, which is only for ranking.
+pub data Choice {
+  route: Route,
+  emptied: Tick?,
+  ship: Size?,
+  outlook: Outlook?,
+  own_ship: Size?,
+  own_outlook: Outlook?,
+  gain: Int,
+}
 
 // It's better to leave a train waiting than to do this much harm with it.
 const worst_gain = -30_000
@@ -26,17 +35,29 @@ pub fn choices(port: Port, train: Size) -> List<Choice> {
       route = Route { unloader, pile }
       routed = forecast.after(port, [:route(train, route)]) else continue
       ship = routed.ships.find_where(outlook => lots.tons_from(outlook.cargo, train) > 0)
+      is_topping_up = ship is some(id) and port.ships[id].top_up?.pile == pile
+      own_ship = if is_topping_up { first_own_ship(port, routed, train, pile) } else { none }
       found.push(Choice {
         route,
         emptied: routed.future.trains[train].emptied,
         ship,
         outlook: ship.map(id => routed.ships[id]),
+        own_ship,
+        own_outlook: own_ship.map(id => routed.ships[id]),
         gain: gain(port, without, routed),
       })
     }
   }
 
   found
+}
+
+fn first_own_ship(port: Port, routed: Forecast, train: Size, pile: PileId) -> Size? {
+  for id, outlook in routed.ships {
+    if port.ships[id].pile == pile and lots.tons_from(outlook.cargo, train) > 0 { return id }
+  }
+
+  none
 }
 
 pub fn suggest(among: [Choice]) -> Route? {

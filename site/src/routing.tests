@@ -58,3 +58,33 @@ test "a choice names a ship that would get the ore in its top-up" {
   expect (choice.route.pile, choice.ship) == (0, some(0))
   expect choice.outlook?.grade?.iron == 6412 and choice.outlook?.tons_short == 0
 }
+
+test "under a ship that's topping up is the first of the pile's own that would get the ore" {
+  var port = empty_port()
+  for pile in 0..2 { stack(edit port, :karri, 20_000, pile) }
+  add_ship(edit port, :standard, 25_000, 0, due: 60)
+  orders.give(edit port, :top_up(0, 1, 5000))
+
+  // The first of pile B's own ships is full before the train comes.
+  add_ship(edit port, :standard, 5000, 1)
+  orders.give(edit port, :start_loading(1))
+  dingo = add_train(edit port, :dingo, 20_000, due: 10)
+  expect choices(port, dingo).all(choice => choice.own_ship is none)
+
+  for _ in 0..2 { add_ship(edit port, :standard, 10_000, 1, due: 80) }
+  found = choices(port, dingo)
+  expect found[..3].map(choice => choice.ship) == [some(0), some(0), some(0)]
+  expect found.map(choice => choice.own_ship) == [none, some(2), some(2), none, none, none]
+
+  // By then the pile has 15,000 t at 64.50% iron, under the train's 20,000 t at 61.50%.
+  expect found[1].own_outlook?.grade?.iron == 6278
+}
+
+test "a choice whose first ship is the pile's own shows no other" {
+  var port = two_piles()
+  orders.give(edit port, :top_up(1, 1, 5000))
+  add_ship(edit port, :standard, 10_000, 1, due: 80)
+  dingo = add_train(edit port, :dingo, 40_000)
+  choice = choices(port, dingo)[1]
+  expect (choice.route.pile, choice.ship, choice.own_ship) == (1, some(0), none)
+}

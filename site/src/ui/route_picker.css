@@ -16,5 +16,5 @@
 .suggested b { color: var(--primary-text); }
 .pile button { padding-inline: 0; }
 .pile button[aria-pressed="true"] { background: var(--sea); color: #06222b; }
-.effect { display: grid; line-height: 1.35; }
+.effect { display: grid; padding-block: 0.15rem; line-height: 1.35; }
 .effect small:not(.good, .bad) { color: var(--muted-foreground); }

@@ -1,5 +1,6 @@
 // A row for each pile, with what this train would do to the cargo that's drawn from it.
 import ../equipment { Route, Unloader }
+import ../forecast { Outlook }
 import ../port { train_name }
 import ../routing { Choice }
 import ../ticks
@@ -72,8 +73,13 @@ view Effects(choices: [Choice]) {
 
 fn have_same_effect(one: Choice, two: Choice) -> Bool {
   one.ship == two.ship
-    and one.outlook?.grade == two.outlook?.grade
-    and one.outlook?.tons_short == two.outlook?.tons_short
+    and look_alike(one.outlook, two.outlook)
+    and one.own_ship == two.own_ship
+    and look_alike(one.own_outlook, two.own_outlook)
+}
+
+fn look_alike(one: Outlook?, two: Outlook?) -> Bool {
+  one?.grade == two?.grade and one?.tons_short == two?.tons_short
 }
 
 view Effect(choice: Choice, names_unloader: Bool = false) {
@@ -81,23 +87,30 @@ view Effect(choice: Choice, names_unloader: Bool = false) {
     if names_unloader {
       <small>"By unloader {choice.route.unloader.number}: "</small>
     }
-    if choice.ship is some(id)
-        and choice.outlook is some(outlook)
-        and outlook.grade is some(found) {
-      ship = console.port.ships[id]
-      <span>
-        "{ship.name} "
-        if outlook.tons_short > 0 {
-          <small>"still {format.tons(outlook.tons_short)} short"</small>
-        } else if outlook.is_off_grade() {
-          <small class="bad">"full, off grade"</small>
-        } else {
-          <small class="good">"full, on grade"</small>
-        }
-      </span>
-      <Levels found={found} product={ship.product}/>
+    if choice.ship is some(id) and choice.outlook is some(outlook) {
+      <Cargo id={id} outlook={outlook}/>
     } else {
       <span class="muted">"No ship would take it"</span>
     }
+    if choice.own_ship is some(id) and choice.own_outlook is some(outlook) {
+      <Cargo id={id} outlook={outlook}/>
+    }
   </div>
+}
+
+view Cargo(id: Size, outlook: Outlook) {
+  ship = console.port.ships[id]
+  found = outlook.grade else return
+
+  <span>
+    "{ship.name} "
+    if outlook.tons_short > 0 {
+      <small>"still {format.tons(outlook.tons_short)} short"</small>
+    } else if outlook.is_off_grade() {
+      <small class="bad">"full, off grade"</small>
+    } else {
+      <small class="good">"full, on grade"</small>
+    }
+  </span>
+  <Levels found={found} product={ship.product}/>
 }

@@ -5,8 +5,9 @@ import ../equipment { Route, Unloader }
 import ../forecast
 import ../grade { Grade }
 import ../lots
+import ../planner
 import ../port { Port }
-import ../shift { Shift }
+import ../shift { Shift, ShiftNumber }
 import ./moments { Moment, attributes, ids, levels, open_with, shift_at }
 
 with test_tabs
@@ -137,23 +138,27 @@ test "the next train's choices are those that the port accepts, with what would 
 
 fn effect(port: Port, train: Size, route: Route) -> Text {
   ahead = forecast.after(port, [:route(train, route)]) else panic("it was offered")
-  for id, ship in port.ships {
-    cargo = ahead.ships[id].cargo
-    if not cargo.any(lot => lot.train == train) { continue }
-    found = port.stock.blend(cargo) else panic("it has ore")
-    short = port.stock.holds[id].capacity - lots.tons(cargo)
-    verdict = if short > 0 {
-      "still {format.tons(short)} short"
-    } else if ship.product.accepts(found) {
-      "full, on grade"
-    } else {
-      "full, off grade"
-    }
+  carriers = ids(port.ships.size).filter(id => ahead.ships[id].cargo.any(lot => lot.train == train))
+  first = carriers.first() else return "No ship would take it"
+  var shown: List<Size> = [first]
+  own = carriers.first_where(id => port.ships[id].pile == route.pile)
+  if own is some(id) and id != first { shown.push(id) }
+  shown.map(id => cargo_lines(port, id, ahead.ships[id].cargo)).join(" ")
+}
 
-    return "{ship.name} {verdict} {levels(found, product: ship.product)}"
+fn cargo_lines(port: Port, id: Size, cargo: [lots.Lot]) -> Text {
+  ship = port.ships[id]
+  found = port.stock.blend(cargo) else panic("it has ore")
+  short = port.stock.holds[id].capacity - lots.tons(cargo)
+  verdict = if short > 0 {
+    "still {format.tons(short)} short"
+  } else if ship.product.accepts(found) {
+    "full, on grade"
+  } else {
+    "full, off grade"
   }
 
-  "No ship would take it"
+  "{ship.name} {verdict} {levels(found, product: ship.product)}"
 }
 
 test "a train that has a route shows that one as pressed, and not the one that's suggested" {
@@ -188,4 +193,38 @@ test "a pile whose two unloaders would make different cargoes shows both" {
   }
 
   panic("the moment no longer has such a pile")
+}
+
+test "a row that shows a ship topping up has the pile's own ship under it" {
+  set_time_limit(120s)
+  var played = Shift(1)
+  played.give(:top_up(0, 1, 18_600))
+  rows = open_with(played).texts(css(".effect"))
+  expect rows[0] == "Indian Osprey full, off grade 61.43 Fe (misses) 4.16 SiO₂ 0.075 P"
+  expect rows[1]
+    == "Indian Osprey full, on grade 62.34 Fe 4.16 SiO₂ 0.084 P "
+      + "Kashima Maru still 35,924 t short 59.17 Fe (misses) 4.38 SiO₂ 0.050 P"
+}
+
+// The planner has driven from the start, and has given no order at this time yet.
+fn planner_to(number: ShiftNumber, time: Str) -> Shift {
+  var played = Shift(number)
+  while ticks.label(played.port.now) != time {
+    if played.is_over() { panic("the shift ended first") }
+    planner.take_turn(edit played)
+    played.tick()
+  }
+
+  played
+}
+
+test "a row says when the train would suit a top-up and spoil the pile's own ship" {
+  set_time_limit(120s)
+  tab = open_with(planner_to(87, "Mon 11:30"))
+  expect tab.attribute("Route T8", "aria-expanded") == "true"
+  expect tab.texts(css(".pile:nth-of-type(2) .effect")) == [
+    "Bohai Spirit full, on grade 60.33 Fe 4.25 SiO₂ 0.071 P "
+      + "Timor Dawn full, off grade 60.60 Fe (misses) 5.56 SiO₂ (misses) 0.053 P",
+  ]
+  expect tab.is_visible("Suggested: pile C by unloader 1.")
 }
