@@ -39,10 +39,10 @@ These are **proved**, for every input, of calls that return. They hold of the sh
 - **A pile never holds fewer tons than are set aside in it,** whatever is ordered.
 - **An unchanged top-up puts just its tons aboard from its pile.** When it's given, all of its tons are still to come. In each tick, that goes down by just what the ship takes from that pile, and it's zero once the ship is full. The ship only draws there once it has room for nothing else.
 - **Blends are weighted by tonnage.** The grade of a pile or a cargo is the weighted mean of its trains' grades. It's rounded against the seller, iron down and impurities up, so rounding never passes a cargo that misses its limits, or fails one that meets them.
-- **A lab correction reaches every pile and cargo** that has the train's ore, even at sea. At every moment of a shift, a train's grade is the last that was entered by hand, or else the lab's from the tick when that falls due, or else the mine's estimate. A grade counts as entered by hand just when it was. When a result is recorded, what each pile or cargo holds of an element changes by just its tons from that train, times the correction. No ore moves, and no other train's grade changes. What the lab finds, what the log says of it, and that a shift waits for it until the six days are up, are only tested.
+- **A lab correction reaches every pile and cargo** that has the train's ore, even at sea. At every moment of a shift, a train's grade is the last that was entered by hand and not withdrawn, or else the lab's from the tick when that falls due, or else the mine's estimate. A grade counts as entered by hand just when it was, and hasn't been withdrawn. When a result is recorded or withdrawn, what each pile or cargo holds of an element changes by just its tons from that train, times the correction. No ore moves, and no other train's grade changes. What the lab finds, what the log says of it, and that a shift waits for it until the six days are up, are only tested.
 - **A penalty is for the ore that's in the cargo.** A ship only sails full. The bill's penalties are the contracts' charges for what's in the holds of the ships that have sailed, at the latest grades, and the forecast gives those ships' cards the same figures. A charge is zero just when a cargo is on grade, is otherwise at least $1 a ton, and is never higher for better ore. The rest of the bill is only tested.
 - **An expected cargo** has all that's aboard already, and its grade is the blend of its ore. Once it's complete, its penalty is the charge for that ore. It counts as fully reported on just when every train in it has its result. That the ship goes on to get that cargo is only tested.
-- **An order that's refused** leaves the whole shift as it was. If it's one of several that are given together, as a proposal's are, none of them is carried out. No order moves ore or the clock, or changes a train or a ship that it doesn't name. Once a shift is over, no new order changes a ship, and a result for any of its trains is still taken. Which other orders are refused is only tested.
+- **An order that's refused** leaves the whole shift as it was. If it's one of several that are given together, as a proposal's are, none of them is carried out. No order moves ore or the clock, or changes a train or a ship that it doesn't name. Once a shift is over, no new order changes a ship, and a result for any of its trains is still taken. At any time, a withdrawal is taken just when the train has a result that was entered by hand and still stands. Which other orders are refused is only tested.
 - **A proposal hides no penalty that it causes.** It has the cargo and the penalty that the forecast gives its own ship once its orders are given. It also has each other ship whose short cargo they'd complete off grade, or whose complete cargo's penalty they'd raise, with that penalty. That it names no others, its saving, and that the page prints all this, are only tested.
 - **A top-up that's offered harms no complete cargo.** By the forecast of its order, its ship would sail with no penalty, no complete cargo would become short or have a higher penalty, and none would be completed off grade. That it saves money, and that one is offered at all, are only tested.
 
@@ -54,6 +54,8 @@ These are **only tested**. "Generated games" are shifts that are played by a mix
 - In generated games, the top-up that's offered is the one that's found by forecasting every whole thousand of tons from every pile, and its sums are set beside the two bills as a train's are.
 - With no train still to come, the port never stands still at a cost without an alert. A train that finds its pile full raises one, and that stops the clock.
 - The planner loads every ship, even when it takes over from random orders that include top-ups. Its bills on six shifts are kept, and have to stay the same, as are those that it had before there were top-ups. On shifts 1 to 200 they come to less than $38,000,000.
+- A shift in which results were withdrawn has the same port as one in which they were never typed, given the same other orders.
+- Which ships a route's row shows.
 - Saving, Undo and two tabs at once, even with a train's record open. One old save is kept, and has to play back as it did, as do orders from after a shift's end. A save that can't be played back raises its notice.
 - The page. No claim covers a view. The figures on the cards, lists, tables and timeline are read back at thirteen moments from the middle of shifts (site/src/ui/moments.tests), and those in the dialogs and the report, and of a ship that has a top-up, at one or a few. Outside the picture, the keyboard can get to every tip. Positions, sizes and colors are only spot-checked.
 

@@ -128,7 +128,8 @@ pub fn Shift.give(edit self, order: Order) {
 // Gives an order from a save, even if the shift is over. The page used to take such orders, and one
 // that's skipped could get a later one refused.
 pub fn Shift.replay(edit self, order: Order) {
-  claim fails == ((old self).replay_refusal(order) is not none)
+  spec has_nothing_to_withdraw = order is :withdraw(id) and entered_by_hand(old @given, id) is none
+  claim fails == (orders.refusal(old @port, order) is not none or has_nothing_to_withdraw)
   claim if fails { identical(self, old self) }
   claim if succeeds { @given == old @given + [Given { at: @port.now, order }] }
   claim if succeeds { orders.is_obeyed(old @port, @port, order) }
