@@ -32,19 +32,22 @@ Click a layer, or a train in the Lab tab, to trace its ore, to enter a result by
 - It's undone and saved like any order, and works once the shift is over. If it leaves a cargo waiting for the lab before the six days are up, the shift is no longer over, and the clock can run on to that result.
 
 ## The rules
-These are **proved**, for every input, of calls that return. They hold of the shift that the page and the planner play, and not only of the ledger under it. Where a proof stops short, that's said.
+These are **proved** for every shift, whether you or the planner plays it. How the page shows the figures, and how it reads what you type, are only tested.
 - **Whole tons are conserved.** Every ton that has left a train is in a pile or a ship, train by train, and there's no other ore in either. No pile or ship is overfilled.
-- **Ore only goes from a train to a pile to a ship, and stays in that ship.** In a tick, a pile gains just what one train loses, or one ship gains just what the pile loses, or the pile is left alone. That train has arrived and was routed there, or that ship was told to load and that's the pile that it has come to, and as much moves as the rate, the room and the top-ups allow. Whose turn it is, and that anyone gets a turn, are only tested.
-- **A pile is never filled and drawn from at once.** In any tick of the clock, which is a quarter of an hour, each pile only takes ore in or only gives it out. No unloader fills two piles at once, and no two ships have one berth.
+- **Ore only goes from a train to a pile to a ship, and stays in that ship.** In each tick of the clock, which is a quarter of an hour, a pile gains just what one train loses, or loses just what one ship gains, or is left alone. The train has arrived and was routed there. The ship was told to load, and draws on its own pile or its top-up's. As much moves as the rate, the room and the top-ups allow. Whose turn it is, and that anyone gets a turn, are only tested.
+- **A pile is never filled and drawn from at once.** In any tick, each pile only takes ore in or only gives it out. No unloader fills two piles at once, and no two ships have one berth.
 - **A pile never holds fewer tons than are set aside in it,** whatever is ordered.
-- **An unchanged top-up puts just its tons aboard from its pile.** When it's given, all of its tons are still to come. In each tick, that goes down by just what the ship takes from that pile, and it's zero once the ship is full. The ship only draws there once it has room for nothing else.
+- **An unchanged top-up puts just its tons aboard from its pile.** From when it's given until the ship is full, the ship takes exactly that many tons from there, and takes them last.
 - **Blends are weighted by tonnage.** The grade of a pile or a cargo is the weighted mean of its trains' grades. It's rounded against the seller, iron down and impurities up, so rounding never passes a cargo that misses its limits, or fails one that meets them.
-- **A lab correction reaches every pile and cargo** that has the train's ore, even at sea. At every moment of a shift, a train's grade is the last that was entered by hand and not withdrawn, or else the lab's from the tick when that falls due, or else the mine's estimate. A grade counts as entered by hand just when it was, and hasn't been withdrawn. When a result is recorded or withdrawn, what each pile or cargo holds of an element changes by just its tons from that train, times the correction. No ore moves, and no other train's grade changes. What the lab finds, what the log says of it, and that a shift waits for it until the six days are up, are only tested.
+- **A lab correction reaches every pile and cargo** that has the train's ore, even at sea. When a result is recorded or withdrawn, each of them changes in proportion to its tons from that train. No ore moves, and no other train's grade changes.
+- **A train always has its latest grade.** That's the mine's estimate until the lab's result falls due, and then the lab's. A result that's entered by hand takes the place of both, and counts as entered by hand, until it's typed over or withdrawn. Withdrawing drops all that was typed for that train, and is allowed just while a typed result stands. What the lab finds, what the log says of it, and that a shift waits for it until the six days are up, are only tested.
 - **A penalty is for the ore that's in the cargo.** A ship only sails full. The bill's penalties are the contracts' charges for what's in the holds of the ships that have sailed, at the latest grades, and the forecast gives those ships' cards the same figures. A charge is zero just when a cargo is on grade, is otherwise at least $1 a ton, and is never higher for better ore. The rest of the bill is only tested.
-- **An expected cargo** has all that's aboard already, and its grade is the blend of its ore. Once it's complete, its penalty is the charge for that ore. It counts as fully reported on just when every train in it has its result. That the ship goes on to get that cargo is only tested.
-- **An order that's refused** leaves the whole shift as it was. If it's one of several that are given together, as a proposal's are, none of them is carried out. No order moves ore or the clock, or changes a train or a ship that it doesn't name. Once a shift is over, no new order changes a ship, and a result for any of its trains is still taken. At any time, a withdrawal is taken just when the train has a result that was entered by hand and still stands. Which other orders are refused is only tested.
-- **A proposal hides no penalty that it causes.** It has the cargo and the penalty that the forecast gives its own ship once its orders are given. It also has each other ship whose short cargo they'd complete off grade, or whose complete cargo's penalty they'd raise, with that penalty. That it names no others, its saving, and that the page prints all this, are only tested.
-- **A top-up that's offered harms no complete cargo.** By the forecast of its order, its ship would sail with no penalty, no complete cargo would become short or have a higher penalty, and none would be completed off grade. That it saves money, and that one is offered at all, are only tested.
+- **An order that's refused** leaves the whole shift as it was. If it's one of several that are given together, as a proposal's are, none of them is carried out. No order moves ore or the clock, or changes a train or a ship that it doesn't name. Once every ship has sailed or the six days are up, no new order changes a ship. A result for any train is always taken, even then. Which routes, extra trains and orders for ships are refused is only tested.
+
+The next three are **proved of the forecast**, which supposes that the routes and the known grades stand, and that each ship starts as soon as it's ready. That the forecast takes in a proposal's orders, and that it comes true, are only tested. None of them protects a cargo that's still short: a proposal may take or spoil ore that such a ship was going to need.
+- **An expected cargo** has all that's aboard already, and its grade is the blend of its ore. Once it's complete, its penalty is the charge for that ore. It counts as fully reported on just when every train in it has a result, from the lab or by hand.
+- **A proposal gives the penalties that it would cause on complete cargoes.** It has its own ship's cargo and penalty. It also has the penalty of each other ship whose cargo it would complete off grade, or whose complete cargo's penalty it would raise. Picking the proposals and passing them to the card, their savings, and that they name no other ships, are only tested.
+- **A top-up that's offered harms no complete cargo.** Its own ship would sail with no penalty. No complete cargo would become short or have a higher penalty, and none would be completed off grade. That it saves money, and that one is offered at all, are only tested.
 
 These are **only tested**. "Generated games" are shifts that are played by a mix of the planner and random orders.
 - A train that has begun isn't interrupted, a ship comes before a train, and trains go in the order that they arrived. In generated games, a ship's slice has each layer in proportion, to within a ton.
@@ -57,7 +60,7 @@ These are **only tested**. "Generated games" are shifts that are played by a mix
 - A shift in which results were withdrawn has the same port as one in which they were never typed, given the same other orders.
 - Which ships a route's row shows.
 - Saving, Undo and two tabs at once, even with a train's record open. One old save is kept, and has to play back as it did, as do orders from after a shift's end. A save that can't be played back raises its notice.
-- The page. No claim covers a view. The figures on the cards, lists, tables and timeline are read back at thirteen moments from the middle of shifts (site/src/ui/moments.tests), and those in the dialogs and the report, and of a ship that has a top-up, at one or a few. Outside the picture, the keyboard can get to every tip. Positions, sizes and colors are only spot-checked.
+- The page. The figures on the cards, lists, tables and timeline are read back at thirteen moments from the middle of shifts (site/src/ui/moments.tests), and those in the dialogs and the report, and of a ship that has a top-up, at one or a few. Outside the picture, the keyboard can get to every tip. Positions, sizes and colors are only spot-checked.
 
 These are **checked at run time**, by a panic that ends just that event: that the port accepts the orders which the forecast and the planner have chosen, that a waiting train has a reason to wait, and any index or sum that the compiler couldn't prove safe. Nothing proves that a call ends, or never panics.
 
