@@ -7,6 +7,7 @@ import ./orders { Consist, Order }
 import ./planner
 import ./port { Port }
 import ./shift { Shift, ShiftNumber }
+import ./ticks
 
 pub type Nth = Int where 0 <= it < 3
 pub type Pause = Int where 1 <= it <= 24
@@ -32,6 +33,18 @@ pub type Adviser = planner | old_planner | nobody
 
 pub fn reach(game: Game, adviser: Adviser = :planner) -> Shift {
   watch(game, (_, _) => {}, adviser: adviser)
+}
+
+// The planner has driven from the start, and has given no order at this time yet.
+pub fn planner_to(number: ShiftNumber, time: Str) -> Shift {
+  var played = Shift(number)
+  while ticks.label(played.port.now) != time {
+    if played.is_over() { panic("the shift ended first") }
+    planner.take_turn(edit played)
+    played.tick()
+  }
+
+  played
 }
 
 // Plays the game, and shows `look` the shift before and after each tick.

@@ -1,12 +1,12 @@
-import test_tabs { css, open_tab }
+import test_tabs { BrowserTab, css, open_tab }
 import ../costs
 import ../equipment { Route }
 import ../forecast
-import ../moves { Game }
+import ../moves { Game, planner_to }
 import ../shift { Shift }
 import ./format
 import ./moments { Moment, open_with, shift_at }
-import ./playing { clock, open_at_bad_result, run_on }
+import ./playing { clock, open_at_bad_result, run_on, run_to, take_suggestions }
 
 with test_tabs
 
@@ -123,4 +123,56 @@ test "the clock stops for a train that finds its pile full, and the alert opens 
   expect clock(tab) == ticks.label(due)
   tab.click("T11 has no room on its pile.")
   expect tab.attribute("Route T11", "aria-expanded") == "true"
+}
+
+const needs_berth = "Bohai Spirit is waiting for a berth, and no ship is loading."
+
+// Two stopped ships have both berths, and are waiting behind Bohai Spirit, which needs one.
+fn open_at_standstill() -> BrowserTab {
+  tab = open_with(planner_to(1, "Tue 07:00"))
+  take_suggestions(tab)
+  run_to(tab, "Wed 14:00")
+  names = ["Cape Heron", "Pacific Jarrah"]
+  for name in names { tab.click("Start loading {name}") }
+  run_to(tab, "Wed 14:15")
+  for name in names {
+    tab.click("Stop loading {name}")
+    tab.click("Load {name} from pile C")
+  }
+
+  tab
+}
+
+test "a ship that's waiting for a berth is raised until some ship is told to load" {
+  set_time_limit(120s)
+  tab = open_at_standstill()
+  expect tab.texts(css(".spent strong")) == ["$206,400"]
+  expect tab.texts(css(".bulletin .item")) == [needs_berth]
+  tab.click("Log")
+  tab.click(needs_berth)
+  expect tab.is_focused(css("[aria-label='Bohai Spirit']"))
+
+  for target in ["Extra train", "Mt Karri", "6,000 t", "Call it"] { tab.click(target) }
+  tab.click("Send T23 to pile A by unloader 1")
+  expect tab.texts(css(".bulletin .item")) == [needs_berth]
+
+  tab.click("Load Cape Heron from pile D")
+  tab.click("Start loading Cape Heron")
+  expect tab.texts(css("[aria-label='Bohai Spirit'] .state")) == ["Waiting for a berth"]
+  expect not tab.is_visible(needs_berth)
+}
+
+test "the clock stops for a ship that arrives to find both berths held by stopped ships" {
+  set_time_limit(120s)
+  var played = Shift(1)
+  played.run_until(played.port.ships[1].arrives)
+  played.give_all([:start_loading(0), :start_loading(1)])
+  played.tick()
+  played.give_all([:hold(0), :hold(1)])
+  due = played.port.ships[2].arrives
+  played.run_until(due - 1)
+
+  tab = open_with(played)
+  run_on(tab)
+  expect clock(tab) == ticks.label(due)
 }

@@ -17,6 +17,11 @@ pub fn run_to(tab: BrowserTab, time: Str) {
   if tab.is_visible("Pause") { tab.click("Pause") }
 }
 
+// Presses S until it routes no more trains.
+pub fn take_suggestions(tab: BrowserTab) {
+  while tab.is_visible(css(".picker .primary")) { tab.press("s") }
+}
+
 pub fn clock(tab: BrowserTab) -> Text { tab.texts(css(".clock time"))[0] }
 
 // Plays shift 1 up to 13:00, when the lab finds that T4 is low in iron. By then it's buried under

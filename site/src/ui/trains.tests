@@ -5,9 +5,9 @@ import ../equipment { Route, Unloader }
 import ../forecast
 import ../grade { Grade }
 import ../lots
-import ../planner
+import ../moves { planner_to }
 import ../port { Port }
-import ../shift { Shift, ShiftNumber }
+import ../shift { Shift }
 import ./moments { Moment, attributes, ids, levels, open_with, shift_at }
 
 with test_tabs
@@ -204,18 +204,6 @@ test "a row that shows a ship topping up has the pile's own ship under it" {
   expect rows[1]
     == "Indian Osprey full, on grade 62.34 Fe 4.16 SiO₂ 0.084 P "
       + "Kashima Maru still 35,924 t short 59.17 Fe (misses) 4.38 SiO₂ 0.050 P"
-}
-
-// The planner has driven from the start, and has given no order at this time yet.
-fn planner_to(number: ShiftNumber, time: Str) -> Shift {
-  var played = Shift(number)
-  while ticks.label(played.port.now) != time {
-    if played.is_over() { panic("the shift ended first") }
-    planner.take_turn(edit played)
-    played.tick()
-  }
-
-  played
 }
 
 test "a row says when the train would suit a top-up and spoil the pile's own ship" {
