@@ -80,9 +80,58 @@ test "whenever the port stands still while a train or a ship is paying, somethin
       :top_up(ship, pile, count) => orders.give(edit port, :top_up(ship, pile, 1000 * count))
     } catch _ {}
 
-    is_paying =
-      port.trains.any(train => train.emptied is none) or port.ships.any(ship => ship.sailed is none)
-    if is_paying and port.jobs().all(job => job == :idle) { expect not now(port).is_empty() }
+    check_standstill(port)
+  }
+}
+
+// An off-grade cargo doesn't count, since it's not what is holding the port up.
+fn check_standstill(port: Port) {
+  is_paying =
+    port.trains.any(train => train.emptied is none) or port.ships.any(ship => ship.sailed is none)
+  if is_paying and port.jobs().all(job => job == :idle) {
+    expect now(port).any(alert => alert is not :off_grade(_))
+  }
+}
+
+type Place = Int where 0 <= it < 4
+data Caller { pile: PileId, top_up: PileId?, is_told_to_load: Bool }
+
+// Any of the ships may have taken a berth and been stopped there, before they all got their orders.
+test "nor does it stand still unnoticed when there are more ships than berths" (
+  berthed: [Place; 3],
+  callers: [Caller; 4],
+  stocks: [Thousands; 4],
+) {
+  var port = empty_port()
+  for pile in equipment.piles {
+    stack(edit port, :karri, 3000 * stocks[pile], pile)
+    add_ship(edit port, :premium, 10_000, pile)
+  }
+
+  for ship in berthed {
+    _ = orders.give(edit port, :start_loading(ship)) catch _ {}
+  }
+
+  port.tick()
+  for ship in berthed { orders.give(edit port, :hold(ship)) }
+  for ship, caller in callers {
+    var given: List<orders.Order> = [:choose_pile(ship, caller.pile)]
+    if caller.top_up is some(pile) { given.push(:top_up(ship, pile, 5000)) }
+    for order in given {
+      _ = orders.give(edit port, order) catch _ {}
+    }
+  }
+
+  check_standstill(port)
+  for ship, caller in callers {
+    if caller.is_told_to_load {
+      _ = orders.give(edit port, :start_loading(ship)) catch _ {}
+    }
+  }
+
+  for _ in 0..16 {
+    check_standstill(port)
+    port.tick()
   }
 }
 
