@@ -31,6 +31,9 @@ Click a layer, or a train in the Lab tab, to trace its ore, to enter a result by
 - The log keeps its "By hand" lines, and adds one that begins "Withdrawn". A result that fell due in the meantime gets no "Lab" line as well.
 - It's undone and saved like any order, and works once the shift is over. If it leaves a cargo waiting for the lab before the six days are up, the shift is no longer over, and the clock can run on to that result.
 
+## Warnings
+- **A berth.** Each ship whose card says "Waiting for a berth" raises an alert while no ship is under orders to load, even with trains still to come.
+
 ## The rules
 These are **proved** for every shift, whether you or the planner plays it. How the page shows the figures, and how it reads what you type, are only tested.
 - **Whole tons are conserved.** Every ton that has left a train is in a pile or a ship, train by train, and there's no other ore in either. No pile or ship is overfilled.
@@ -55,7 +58,7 @@ These are **only tested**. "Generated games" are shifts that are played by a mix
 - If no order or grade changes, the forecast comes true, and a ship that's ready or loading, and waits for the lab, pays what it was quoted if it can still have a berth. The price is given flatly just when other ships couldn't take both berths. A loading ship is given a warning in place of a price, if stopping would let a train or another ship at its pile.
 - A corrective train does what it was said to. In generated games, each proposal is played out, both taken and turned down, and its cargo, fees, added waiting, saving and the other ships that it names are set beside the two bills. The search for one isn't exhaustive. It tries a few likely plans of one train or two, and if none of those pays, every single extra train.
 - In generated games, the top-up that's offered is the one that's found by forecasting every whole thousand of tons from every pile, and its sums are set beside the two bills as a train's are.
-- With no train still to come, the port never stands still at a cost without an alert. A train that finds its pile full raises one, and that stops the clock.
+- With no train still to come, the port never stands still at a cost without an alert. A train that finds its pile full raises one, and so does a ship that's waiting for a berth while no ship is loading. Both stop the clock.
 - The planner loads every ship, even when it takes over from random orders that include top-ups. Its bills on six shifts are kept, and have to stay the same, as are those that it had before there were top-ups. On shifts 1 to 200 they come to less than $38,000,000.
 - A shift in which results were withdrawn has the same port as one in which they were never typed, given the same other orders.
 - Which ships a route's row shows.

@@ -10,6 +10,7 @@ pub type Alert =
   | needs_room(train: Size)
   | ready(ship: Size, is_all_assayed: Bool)
   | needs_ore(ship: Size)
+  | needs_berth(ship: Size)
 
 // The most costly comes first.
 pub fn of(port: Port, expected: Forecast) -> List<Alert> {
@@ -32,6 +33,7 @@ pub fn of(port: Port, expected: Forecast) -> List<Alert> {
       :ready => found.push(:ready(id, expected.lab_wait(port, id) is none))
       :needs_ore | :pile_is_empty | :rest_is_set_aside if expected.ships[id].tons_short > 0 =>
         found.push(:needs_ore(id))
+      :needs_berth if not port.ships.any(ship => ship.is_cleared) => found.push(:needs_berth(id))
       else => {}
     }
   }

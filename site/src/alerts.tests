@@ -146,3 +146,20 @@ test "a ship that has taken all that isn't set aside needs ore" {
   port.tick()
   expect now(port) == [:needs_ore(0)]
 }
+
+test "each ship that's waiting for a berth is raised, unless a ship is under orders to load" {
+  var port = empty_port()
+  for pile in 0..4 {
+    stack(edit port, :karri, 2500, pile)
+    add_ship(edit port, :standard, 5000, pile)
+  }
+
+  for ship in 0..2 { orders.give(edit port, :start_loading(ship)) }
+  port.tick()
+
+  // The second ship has emptied its pile, but is still under orders.
+  orders.give(edit port, :hold(0))
+  expect now(port) == [:needs_ore(0), :needs_ore(1)]
+  orders.give(edit port, :hold(1))
+  expect now(port) == [:needs_ore(0), :needs_ore(1), :needs_berth(2), :needs_berth(3)]
+}

@@ -12,7 +12,8 @@ const most_shown = 3
 fn go_to(raised: Alert) {
   match raised {
     :needs_route(train) | :needs_room(train) => trains.show(train)
-    :off_grade(ship) | :ready(ship, _) | :needs_ore(ship) => panels.show_ship(ship)
+    :off_grade(ship) | :ready(ship, _) | :needs_ore(ship) | :needs_berth(ship) =>
+      panels.show_ship(ship)
   }
 }
 

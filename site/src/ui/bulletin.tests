@@ -74,6 +74,7 @@ test "the first three alerts are shown and the rest are counted, under the time 
     :ready(id, true) => "{port.ships[id].name} is ready to load, with every lab result in."
     :ready(id, false) => "{port.ships[id].name} can load now, or wait for the lab."
     :needs_ore(id) => "{port.ships[id].name} needs more ore."
+    :needs_berth(id) => "{port.ships[id].name} is waiting for a berth, and no ship is loading."
   })
 
   expect tab.texts(css(".bulletin .item")) == raised[..min(3, raised.size)]
@@ -153,7 +154,7 @@ test "a ship that's waiting for a berth is raised until some ship is told to loa
   expect tab.is_focused(css("[aria-label='Bohai Spirit']"))
 
   for target in ["Extra train", "Mt Karri", "6,000 t", "Call it"] { tab.click(target) }
-  tab.click("Send T23 to pile A by unloader 1")
+  tab.click("Send T24 to pile A by unloader 1")
   expect tab.texts(css(".bulletin .item")) == [needs_berth]
 
   tab.click("Load Cape Heron from pile D")

@@ -65,6 +65,7 @@ pub fn alert(port: Port, raised: Alert) -> Text {
     :ready(ship, true) => "{port.ships[ship].name} is ready to load, with every lab result in."
     :ready(ship, false) => "{port.ships[ship].name} can load now, or wait for the lab."
     :needs_ore(ship) => "{port.ships[ship].name} needs more ore."
+    :needs_berth(ship) => "{port.ships[ship].name} is waiting for a berth, and no ship is loading."
   }
 }
 
