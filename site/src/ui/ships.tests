@@ -1,8 +1,9 @@
 // Shift 1's first ship is Indian Osprey, which is due at 09:00 for 79,000 t from pile A.
 import test_tabs { css, open_tab, wait }
 import ./moments { Moment, attributes, levels, open_with, orders_since, readings, shift_at }
-import ./playing { open_at_bad_result, run_on }
+import ./playing { open_at_bad_result, run_on, run_to }
 import ../helpers { add_ship, empty_port, run, stack }
+import ../moves { planner_to }
 import ../old_planner { old_planner_to }
 import ../orders
 import ../shift
@@ -271,6 +272,69 @@ test "a ship isn't given a price for stopping for the lab, if that would let a t
   tab.click("Send T7 to pile A by unloader 1")
   expect tab.texts(css("#ship-0 .lab"))
     == ["{estimate} Stopping for the lab would give up pile A, which could change this cargo."]
+}
+
+fn gives_up(pile: Str) -> Text {
+  "Stopping for the lab would give up pile {pile}, which could change this cargo."
+}
+
+test "a loading ship is warned even if stopping for the lab would add no waiting" {
+  set_time_limit(120s)
+  tab = open_with(planner_to(28, "Tue 11:45"))
+  for target in ["Lab", "Trace T16"] { tab.click(target) }
+  tab.type("Iron %", "64.71")
+  for target in ["Record result", "Ships", "Start loading Coral Venture"] { tab.click(target) }
+  run_to(tab, "Tue 14:30")
+  expect tab.texts(css("[aria-label='Coral Venture'] .lab"))
+    == ["23% of the ore is an estimate until Tue 17:15. {gives_up("C")}"]
+}
+
+test "a loading ship that has its pile to itself is still given a price" {
+  set_time_limit(120s)
+  tab = open_with(planner_to(932, "Tue 04:45"))
+  card = "[aria-label='Kashima Maru']"
+  expect tab.texts(css("{card} .state"))[0].starts_with("Loading")
+  expect tab.texts(css("{card} .lab"))[0].ends_with("Waiting for the lab would add $5,400.")
+}
+
+test "a loading ship is warned of another ship when either of them is topping up" {
+  set_time_limit(120s)
+
+  // Indian Osprey is topping up from Bohai Spirit's pile, and Bohai Spirit is waiting for it.
+  tab = open_with(planner_to(12, "Mon 22:15"))
+  expect tab.texts(css("[aria-label='Indian Osprey'] .lab"))[0].ends_with(gives_up("B"))
+
+  // Ocean Banksia is about to come to its top-up, from Bohai Spirit's pile.
+  later = open_with(planner_to(42, "Tue 01:00"))
+  expect later.texts(css("[aria-label='Bohai Spirit'] .lab"))[0].ends_with(gives_up("A"))
+}
+
+test "a loading ship is warned even if its cargo is short" {
+  set_time_limit(120s)
+  var played = shift.Shift(1)
+  played.run_until(played.port.ships[0].arrives)
+  played.give_all([:choose_pile(0, 1), :start_loading(0)])
+  tab = open_with(played)
+  expect not tab.has_text(css("#ship-0 .lab"), "for the lab")
+  tab.click("Route T7")
+  tab.click("Send T7 to pile B by unloader 1")
+  expect tab.texts(css("#ship-0 .badge"))[0].ends_with("short")
+  expect tab.texts(css("#ship-0 .lab"))[0].ends_with(gives_up("B"))
+}
+
+test "a loading ship is warned even if the lab won't report in time, until the shift is over" {
+  set_time_limit(120s)
+  var played = shift.Shift(1)
+  route = equipment.Route { unloader: :one, pile: 0 }
+  played.run_until(ticks.shift_end - 12)
+  played.give(:route(5, route))
+  played.run_until(ticks.shift_end - 1)
+  played.give_all([:start_loading(0), :route(6, route)])
+  tab = open_with(played)
+  estimate = "27% of the ore is an estimate for the rest of the shift."
+  expect tab.texts(css("#ship-0 .lab")) == ["{estimate} {gives_up("A")}"]
+  run_on(tab)
+  expect tab.texts(css("#ship-0 .lab")) == [estimate]
 }
 
 test "the price of waiting for the lab says when it supposes a free berth" {
