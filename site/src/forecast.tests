@@ -197,6 +197,65 @@ test "a ship that's loading, and stops for the lab, gets the cargo and the price
   expect quote.price == :dollars(outcome.waiting_cost - expected.ships[0].waiting_cost)
 }
 
+// Plays the port both ways until then, a tick at a time. Someone is let in if they have the pile
+// while the ship is stopped, when they wouldn't have, or only once the ship had finished with it.
+fn stopping_lets_someone_in(port: Port, id: Size, until: Int) -> Bool {
+  pile = port.pile_in_use(id)
+  var loading = port, stopped = port
+  orders.give(edit stopped, :hold(id))
+  while stopped.now < min(until, ticks.shift_end) {
+    start_ready_ships(edit loading)
+    start_ready_ships(edit stopped, held: id)
+    job = stopped.jobs()[pile]
+    has_finished = loading.ships[id].sailed is not none or loading.pile_in_use(id) != pile
+    if job != :idle and (has_finished or job != loading.jobs()[pile]) { return true }
+    loading.tick()
+    stopped.tick()
+  }
+
+  false
+}
+
+fn check_loading_ships(port: Port) {
+  for id, ship in port.ships {
+    if not ship.is_cleared { continue }
+    expected = of(port)
+    quote = expected.lab_wait(port, id) else continue
+    if stopping_lets_someone_in(port, id, quote.last_due) { expect quote.price is :gives_up(_) }
+    has_price = expected.ships[id].sails is not none and quote.last_due <= ticks.shift_end
+    if has_price and quote.price is :dollars(_) { check_price(port, id, quote) }
+  }
+}
+
+test "a loading ship is warned whenever stopping would let someone at its pile, or else is priced" (
+  game: Game,
+) {
+  set_time_limit(120s)
+  _ = moves.watch(game, (_, played) => check_loading_ships(played.port))
+}
+
+type Thousands = Int where 30 <= it <= 90
+
+// The ship may need some of these trains' ore, and then its wait for them can outlast the lab's.
+test "so is one that will empty its pile, whether or not its trains have their results" (
+  thousands: Thousands,
+  trains: [(Due, Bool)?; 2],
+  loaded_for: Start,
+) {
+  var port = empty_port()
+  for mine in [Mine.karri, :dingo] { stack(edit port, mine, 20_000, 1) }
+  add_ship(edit port, :standard, 1000 * thousands, 1)
+  orders.give(edit port, :start_loading(0))
+  run(edit port, loaded_for)
+  for (due, has_result) in trains.filter_map(each => each) {
+    train = add_train(edit port, :wattle, 20_000, due: due)
+    send(edit port, train, :one, 1)
+    if has_result { port.record_assay(train, Mine.wattle.usual_grade()) }
+  }
+
+  check_loading_ships(port)
+}
+
 test "a short cargo has its top-up, and none of what's set aside for another ship" {
   var port = empty_port()
   stack(edit port, :karri, 10_000, 0)
@@ -213,6 +272,7 @@ test "with a top-up on either side, a ship pays what it was quoted, or is told w
   is_first: Bool,
   is_ours: Bool,
   is_loading: Bool,
+  is_whole_cargo: Bool,
   other_due: Due,
   trains_due: [Due?; 2],
 ) {
@@ -224,7 +284,7 @@ test "with a top-up on either side, a ship pays what it was quoted, or is told w
   }
 
   if is_ours {
-    orders.give(edit port, :top_up(id, other, 11_000))
+    orders.give(edit port, :top_up(id, other, if is_whole_cargo { 30_000 } else { 11_000 }))
     for due in trains_due.filter_map(each => each) {
       send(edit port, add_train(edit port, :dingo, 20_000, due: due), :one, other)
     }
@@ -233,5 +293,10 @@ test "with a top-up on either side, a ship pays what it was quoted, or is told w
   }
 
   if is_loading { orders.give(edit port, :start_loading(id)) }
-  check_price(port, id, of(port).lab_wait(port, id) else panic("nothing has been assayed"))
+  quote = of(port).lab_wait(port, id) else panic("nothing has been assayed")
+  if is_loading and stopping_lets_someone_in(port, id, quote.last_due) {
+    expect quote.price == :gives_up(port.pile_in_use(id))
+  } else {
+    check_price(port, id, quote)
+  }
 }
