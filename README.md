@@ -33,6 +33,7 @@ Click a layer, or a train in the Lab tab, to trace its ore, to enter a result by
 
 ## Warnings
 - **A berth.** Each ship whose card says "Waiting for a berth" raises an alert while no ship is under orders to load, even with trains still to come.
+- **Stopping for the lab.** A loading ship is warned whenever that would let a train or another ship at the pile that it's drawing on, which is its top-up's once it has come to that. The warning is given even if the wait would add no dollars, the cargo is short, or the result would come too late for the shift.
 
 ## The rules
 These are **proved** for every shift, whether you or the planner plays it. How the page shows the figures, and how it reads what you type, are only tested.
@@ -55,7 +56,7 @@ The next three are **proved of the forecast**, which supposes that the routes an
 These are **only tested**. "Generated games" are shifts that are played by a mix of the planner and random orders.
 - A train that has begun isn't interrupted, a ship comes before a train, and trains go in the order that they arrived. In generated games, a ship's slice has each layer in proportion, to within a ton.
 - In generated games, the bill, the log and the timeline's history are what someone would write down who watched each tick.
-- If no order or grade changes, the forecast comes true, and a ship that's ready or loading, and waits for the lab, pays what it was quoted if it can still have a berth. The price is given flatly just when other ships couldn't take both berths. A loading ship is given a warning in place of a price, if stopping would let a train or another ship at its pile.
+- If no order or grade changes, the forecast comes true, and a ship that's ready or loading, and waits for the lab, pays what it was quoted if it can still have a berth. The price is given flatly just when other ships couldn't take both berths. A loading ship is given a warning in place of a price whenever stopping would let a train or another ship at its pile. In generated games, each such stop is played out.
 - A corrective train does what it was said to. In generated games, each proposal is played out, both taken and turned down, and its cargo, fees, added waiting, saving and the other ships that it names are set beside the two bills. The search for one isn't exhaustive. It tries a few likely plans of one train or two, and if none of those pays, every single extra train.
 - In generated games, the top-up that's offered is the one that's found by forecasting every whole thousand of tons from every pile, and its sums are set beside the two bills as a train's are.
 - With no train still to come, the port never stands still at a cost without an alert. A train that finds its pile full raises one, and so does a ship that's waiting for a berth while no ship is loading. Both stop the clock.

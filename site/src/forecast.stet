@@ -222,7 +222,7 @@ fn Forecast.price_of_waiting(self, port: Port, id: Size, until: Tick) -> Price {
 
   // With a top-up, a ship can have to wait partway through its loading, and a later start changes
   // who's at a pile when it gets there. So that wait is played out.
-  if meets_a_top_up(port, id) and expected.sails is not none {
+  if meets_a_top_up(port, id) and (expected.sails is not none or ship.is_cleared) {
     held = held_until(port, id, until)
     added = held.ships[id].cargo.first_where(
       lot => lots.tons_from(expected.cargo, lot.train) == 0 and not port.has_begun(lot.train)
@@ -231,11 +231,27 @@ fn Forecast.price_of_waiting(self, port: Port, id: Size, until: Tick) -> Price {
       return :gives_up(route.pile)
     }
 
+    if ship.is_cleared and @lets_others_in(held, port, id, until) {
+      return :gives_up(port.pile_in_use(id))
+    }
+
     would_wait = held.future.ships[id].ticks_waited
   }
 
-  cost = costs.of_ship_waiting(ship, max(0, would_wait - @future.ships[id].ticks_waited))
-  if cost > 0 and would_lose_pile(port, id, until) { :gives_up(ship.pile) } else { :dollars(cost) }
+  if would_lose_pile(port, id, until) { return :gives_up(ship.pile) }
+  :dollars(costs.of_ship_waiting(ship, max(0, would_wait - @future.ships[id].ticks_waited)))
+}
+
+// Whether a train or another ship has this one's pile in use while it's held, other than for a turn
+// that they'd have had ahead of it anyway.
+fn Forecast.lets_others_in(self, held: Forecast, port: Port, id: Size, until: Tick) -> Bool {
+  pile = port.pile_in_use(id)
+  var turns = @future.history.filter(span => span.pile == pile)
+  last_draw = turns.find_last_where(span => span.job is :draw(ship, _) and ship == id)
+  if @ships[id].sails is not none and last_draw is some(at) { turns.truncate(at + 1) }
+  held.future.history.any(
+    span => span.pile == pile and span.to > port.now and span.from < until and not turns.has(span)
+  )
 }
 
 // Whether the ship has a top-up still to load, or another ship has one to load from its pile.

@@ -148,15 +148,18 @@ view LabNote(id: Size) {
 
   if console.expected.lab_wait(console.port, id) is some(wait) {
     percent = (100 * wait.tons).ceil_div(console.expected.ships[id].cargo.sum(lot => lot.tons))
+    is_in_time = wait.last_due <= ticks.shift_end
+    will_sail = @ship.sailed is none and console.expected.ships[id].sails is not none
+
+    // A wait with no end in sight has no price, but a loading ship can still lose its pile by it.
+    is_warned = @ship.is_cleared and wait.price is :gives_up(_) and not console.is_over
     <p class="note lab">
-      if wait.last_due > ticks.shift_end {
-        "{percent}% of the ore is an estimate for the rest of the shift."
-      } else {
+      if is_in_time {
         "{percent}% of the ore is an estimate until {ticks.label(wait.last_due)}."
-        if @ship.sailed is none and console.expected.ships[id].sails is not none {
-          {price_of_waiting(wait, @ship.is_cleared)}
-        }
+      } else {
+        "{percent}% of the ore is an estimate for the rest of the shift."
       }
+      if (is_in_time and will_sail) or is_warned { {price_of_waiting(wait, @ship.is_cleared)} }
     </p>
   } else if not console.expected.ships[id].cargo.is_empty() {
     <p class="note lab">"The lab has reported on all of this ore."</p>
