@@ -297,6 +297,21 @@ test "a loading ship that has its pile to itself is still given a price" {
   expect tab.texts(css("{card} .lab"))[0].ends_with("Waiting for the lab would add $5,400.")
 }
 
+test "the price of stopping isn't cut by a wait for a train that would come after it" {
+  set_time_limit(120s)
+  var played = shift.Shift(1)
+  played.run_until(played.port.ships[0].arrives)
+  played.give_all([
+    :route(8, equipment.Route { unloader: :one, pile: 0 }),
+    :correct(8, grade.Grade { iron: 5800, silica: 360, phosphorus: 45 }),
+    :start_loading(0),
+  ])
+
+  // Stopped or not, the ship empties pile A and then waits for T9, so all four hours are added.
+  expect open_with(played).texts(css("#ship-0 .lab"))
+    == ["27% of the ore is an estimate until Mon 13:00. Waiting for the lab would add $9,600."]
+}
+
 test "a loading ship is warned of another ship when either of them is topping up" {
   set_time_limit(120s)
 
