@@ -220,9 +220,9 @@ fn Forecast.price_of_waiting(self, port: Port, id: Size, until: Tick) -> Price {
   (ship, expected) = (port.ships[id], @ships[id])
   var would_wait = ship.ticks_waited + until - max(port.now, ship.arrives)
 
-  // With a top-up, a ship can have to wait partway through its loading, and a later start changes
-  // who's at a pile when it gets there. So that wait is played out.
-  if meets_a_top_up(port, id) and (expected.sails is not none or ship.is_cleared) {
+  // A ship that has been told to load, or that meets a top-up, can have to wait partway through its
+  // loading, and a later start changes who's at a pile when it gets there. So that's played out.
+  if ship.is_cleared or (meets_a_top_up(port, id) and expected.sails is not none) {
     held = held_until(port, id, until)
     added = held.ships[id].cargo.first_where(
       lot => lots.tons_from(expected.cargo, lot.train) == 0 and not port.has_begun(lot.train)
