@@ -1,7 +1,7 @@
 // The figures here were worked out by hand from shift 1. Pile A starts with T1 (20,592 t at 64.19%
 // iron), T2 (18,713 t at 64.37%) and T4 (21,102 t at 61.53%), and T6 has 21,298 t at 57.90%.
-import test_tabs { css, open_tab, wait }
-import ../equipment { Route, Unloader }
+import test_tabs { BrowserTab, css, open_tab, wait }
+import ../equipment { PileId, Route, Unloader }
 import ../forecast
 import ../grade { Grade }
 import ../lots
@@ -214,5 +214,33 @@ test "a row says when the train would suit a top-up and spoil the pile's own shi
     "Bohai Spirit full, on grade 60.33 Fe 4.25 SiO₂ 0.071 P "
       + "Timor Dawn full, off grade 60.60 Fe (misses) 5.56 SiO₂ (misses) 0.053 P",
   ]
+  expect tab.is_visible("Suggested: pile C by unloader 1.")
+}
+
+fn row(tab: BrowserTab, pile: PileId) -> List<Text> {
+  tab.texts(css(".pile:nth-of-type({pile + 1}) .effect"))
+}
+
+test "a row shows a second ship that's topping up from the pile, if the train would spoil it" {
+  set_time_limit(120s)
+  tab = open_with(planner_to(54, "Wed 02:15"))
+  expect tab.attribute("Route T22", "aria-expanded") == "true"
+  expect row(tab, 1) == [
+    "Kashima Maru full, on grade 61.60 Fe 3.94 SiO₂ 0.083 P "
+      + "Pohang Star full, off grade 62.78 Fe (misses) 3.64 SiO₂ 0.092 P",
+  ]
+  expect row(tab, 0).map(said => said.split_text("Pohang Star").list().size - 1) == [1]
+  expect row(tab, 2) + row(tab, 3) == ["No ship would take it", "No ship would take it"]
+}
+
+test "the suggested route's row shows the cargo that it would spoil, and is still suggested" {
+  set_time_limit(120s)
+  tab = open_with(planner_to(1433, "Tue 14:45"))
+  expect tab.attribute("Route T17", "aria-expanded") == "true"
+  expect tab.texts(css(".pile:nth-of-type(3) .effect > span:not(.levels)"))
+    == ["Cape Heron still 33,883 t short", "Coral Venture full, off grade"]
+  expect row(tab, 2)[0].ends_with("off grade 61.61 Fe 4.84 SiO₂ (misses) 0.079 P")
+  expect tab.count(css(".pile:nth-of-type(4) .levels")) == 1
+  expect row(tab, 3)[0].starts_with("Cape Brolga")
   expect tab.is_visible("Suggested: pile C by unloader 1.")
 }
