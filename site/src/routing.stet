@@ -26,8 +26,29 @@ const worst_gain = -30_000
 
 const usual_train = 20_000
 
+spec fn Choice.shows(self, id: Size, outlook: Outlook) -> Bool {
+  (@ship == id and @outlook == outlook) or (@own_ship == id and @own_outlook == outlook)
+}
+
+// Each cargo that would be full, and owe more than it does without the route, is shown as it would
+// be. One that's short owes nothing yet.
+spec fn Choice.hides_no_harm(self, without: Forecast, routed: Forecast) -> Bool {
+  every id, becomes in routed.ships {
+    if without.ships.get(id) is some(was) and becomes.tons_short == 0 {
+      becomes.penalty <= (if was.tons_short > 0 { 0 } else { was.penalty }) or @shows(id, becomes)
+    }
+  }
+}
+
 // Every route that the port would accept for this train.
 pub fn choices(port: Port, train: Size) -> List<Choice> {
+  claim every choice in result {
+    if forecast.after(port, [:unroute(train)]) returns some(without)
+        and forecast.after(port, [:route(train, choice.route)]) returns some(routed) {
+      choice.hides_no_harm(without, routed)
+    }
+  }
+
   without = forecast.after(port, [:unroute(train)]) else return []
   var found = List<Choice>()
   for pile in 0..equipment.pile_count {
