@@ -34,6 +34,10 @@ Click a layer, or a train in the Lab tab, to trace its ore, to enter a result by
 ## Warnings
 - **A berth.** Each ship whose card says "Waiting for a berth" raises an alert while no ship is under orders to load, even with trains still to come.
 - **Stopping for the lab.** A loading ship is warned whenever that would let a train or another ship at the pile that it's drawing on, which is its top-up's once it has come to that. The warning is given even if the wait would add no dollars, the cargo is short, or the result would come too late for the shift.
+- **A route's row** shows the first ship that would carry the train's ore, which may be one that's topping up from that pile. If so, under it is the first ship whose own pile that is and that would carry some too, if there is one.
+  - Under those is every other ship that the route would spoil, once each, in the order that they arrive. That goes for a row that says "No ship would take it" too, since a train can hold up an unloader.
+  - A route spoils a cargo that would be full, and either have a higher penalty or be completed off grade, compared with leaving the train without a route.
+  - A pile's two unloaders are shown apart if they differ for any ship that's shown. The suggestion weighs every ship's cargo, and can be a route that spoils one.
 
 ## The rules
 These are **proved** for every shift, whether you or the planner plays it. How the page shows the figures, and how it reads what you type, are only tested.
@@ -48,8 +52,9 @@ These are **proved** for every shift, whether you or the planner plays it. How t
 - **A penalty is for the ore that's in the cargo.** A ship only sails full. The bill's penalties are the contracts' charges for what's in the holds of the ships that have sailed, at the latest grades, and the forecast gives those ships' cards the same figures. A charge is zero just when a cargo is on grade, is otherwise at least $1 a ton, and is never higher for better ore. The rest of the bill is only tested.
 - **An order that's refused** leaves the whole shift as it was. If it's one of several that are given together, as a proposal's are, none of them is carried out. No order moves ore or the clock, or changes a train or a ship that it doesn't name. Once every ship has sailed or the six days are up, no new order changes a ship. A result for any train is always taken, even then. Which routes, extra trains and orders for ships are refused is only tested.
 
-The next three are **proved of the forecast**, which supposes that the routes and the known grades stand, and that each ship starts as soon as it's ready. That the forecast takes in a proposal's orders, and that it comes true, are only tested. None of them protects a cargo that's still short: a proposal may take or spoil ore that such a ship was going to need.
+The next four are **proved of the forecast**, which supposes that the routes and the known grades stand, and that each ship starts as soon as it's ready. That the forecast takes in a route or a proposal's orders, and that it comes true, are only tested. None of them protects a cargo that's still short: a route or a proposal may take or spoil ore that such a ship was going to need.
 - **An expected cargo** has all that's aboard already, and its grade is the blend of its ore. Once it's complete, its penalty is the charge for that ore. It counts as fully reported on just when every train in it has a result, from the lab or by hand.
+- **A route's choice has every cargo that the route would spoil,** as that cargo would be. That each route has a choice, that its row draws them all, their order, and which other ships it shows, are only tested.
 - **A proposal gives the penalties that it would cause on complete cargoes.** It has its own ship's cargo and penalty. It also has the penalty of each other ship whose cargo it would complete off grade, or whose complete cargo's penalty it would raise. Picking the proposals and passing them to the card, their savings, and that they name no other ships, are only tested.
 - **A top-up that's offered harms no complete cargo.** Its own ship would sail with no penalty. No complete cargo would become short or have a higher penalty, and none would be completed off grade. That it saves money, and that one is offered at all, are only tested.
 
@@ -62,7 +67,6 @@ These are **only tested**. "Generated games" are shifts that are played by a mix
 - With no train still to come, the port never stands still at a cost without an alert. A train that finds its pile full raises one, and so does a ship that's waiting for a berth while no ship is loading. Both stop the clock.
 - The planner loads every ship, even when it takes over from random orders that include top-ups. Its bills on six shifts are kept, and have to stay the same, as are those that it had before there were top-ups. On shifts 1 to 200 they come to less than $38,000,000.
 - A shift in which results were withdrawn has the same port as one in which they were never typed, given the same other orders.
-- Which ships a route's row shows.
 - Saving, Undo and two tabs at once, even with a train's record open. One old save is kept, and has to play back as it did, as do orders from after a shift's end. A save that can't be played back raises its notice.
 - The page. The figures on the cards, lists, tables and timeline are read back at thirteen moments from the middle of shifts (site/src/ui/moments.tests), and those in the dialogs and the report, and of a ship that has a top-up, at one or a few. Outside the picture, the keyboard can get to every tip. Positions, sizes and colors are only spot-checked.
 
@@ -76,7 +80,6 @@ These are **checked at run time**, by a panic that ends just that event: that th
 - If a top-up is involved, and waiting for the lab would let another train's ore into the cargo, the card names the pile that would be given up, in place of a price. It does so whether or not the ship is loading.
 - A top-up that replaces another counts from then, whatever the first has put aboard. So a ship can go back to its own pile. An offer says when it would replace one.
 - A pile's room counts the top-up that a ship will take from it as soon as that ship has been told to load.
-- A route's choice shows the first ship that would carry the train's ore, which may be one that's topping up from that pile. If so, under it is the first ship whose own pile that is and that would carry some too, if there is one. A pile's two unloaders are shown apart if they differ for either ship. The suggestion weighs every ship's cargo.
 - When piles are compared for an offer, "fewer tons" includes the margin. A top-up is highlighted for a short cargo too.
 - Trains are only proposed for a ship's own pile, so there are none once it needs nothing more from there.
 - The planner only removes a top-up when the port would otherwise stand still.

@@ -8,9 +8,12 @@ import ./orders
 import ./port { Port }
 import ./ticks { Tick }
 
+pub data Spoiled { ship: Size, outlook: Outlook }
+
 // What would come of one route. `ship` is the first that would carry some of the train's ore. If
 // that one is topping up from the pile, `own_ship` is the first of the pile's own that would carry
-// some too. `gain` is a rough worth in dollars, which is only for ranking.
+// some too. `spoiled` has the other ships whose cargoes it would spoil, in the order that they
+// arrive. `gain` is a rough worth in dollars, which is only for ranking.
 pub data Choice {
   route: Route,
   emptied: Tick?,
@@ -18,6 +21,7 @@ pub data Choice {
   outlook: Outlook?,
   own_ship: Size?,
   own_outlook: Outlook?,
+  spoiled: List<Spoiled>,
   gain: Int,
 }
 
@@ -26,16 +30,19 @@ const worst_gain = -30_000
 
 const usual_train = 20_000
 
-spec fn Choice.shows(self, id: Size, outlook: Outlook) -> Bool {
-  (@ship == id and @outlook == outlook) or (@own_ship == id and @own_outlook == outlook)
+// The cargo would be full, and owe more than it does now. One that's short owes nothing yet.
+spec fn is_harmed(without: Forecast, id: Size, becomes: Outlook) -> Bool {
+  without.ships.get(id) is some(was)
+    and becomes.tons_short == 0
+    and becomes.penalty > if was.tons_short > 0 { 0 } else { was.penalty }
 }
 
-// Each cargo that would be full, and owe more than it does without the route, is shown as it would
-// be. One that's short owes nothing yet.
 spec fn Choice.hides_no_harm(self, without: Forecast, routed: Forecast) -> Bool {
   every id, becomes in routed.ships {
-    if without.ships.get(id) is some(was) and becomes.tons_short == 0 {
-      becomes.penalty <= (if was.tons_short > 0 { 0 } else { was.penalty }) or @shows(id, becomes)
+    if is_harmed(without, id, becomes) {
+      (@ship == id and @outlook == becomes)
+        or (@own_ship == id and @own_outlook == becomes)
+        or @spoiled.has(Spoiled { ship: id, outlook: becomes })
     }
   }
 }
@@ -55,22 +62,30 @@ pub fn choices(port: Port, train: Size) -> List<Choice> {
     for unloader in Unloader.all {
       route = Route { unloader, pile }
       routed = forecast.after(port, [:route(train, route)]) else continue
-      ship = routed.ships.find_where(outlook => lots.tons_from(outlook.cargo, train) > 0)
-      is_topping_up = ship is some(id) and port.ships[id].top_up?.pile == pile
-      own_ship = if is_topping_up { first_own_ship(port, routed, train, pile) } else { none }
-      found.push(Choice {
-        route,
-        emptied: routed.future.trains[train].emptied,
-        ship,
-        outlook: ship.map(id => routed.ships[id]),
-        own_ship,
-        own_outlook: own_ship.map(id => routed.ships[id]),
-        gain: gain(port, without, routed),
-      })
+      found.push(compare(port, without, routed, train, route))
     }
   }
 
   found
+}
+
+// A route's choice, from the forecasts without it and with it.
+fn compare(port: Port, without: Forecast, routed: Forecast, train: Size, route: Route) -> Choice {
+  claim result.route == route and result.hides_no_harm(without, routed)
+
+  ship = routed.ships.find_where(outlook => lots.tons_from(outlook.cargo, train) > 0)
+  is_topping_up = ship is some(id) and port.ships[id].top_up?.pile == route.pile
+  own_ship = if is_topping_up { first_own_ship(port, routed, train, route.pile) } else { none }
+  Choice {
+    route,
+    emptied: routed.future.trains[train].emptied,
+    ship,
+    outlook: ship.map(id => routed.ships[id]),
+    own_ship,
+    own_outlook: own_ship.map(id => routed.ships[id]),
+    spoiled: spoiled(without, routed).filter(each => each.ship != ship and each.ship != own_ship),
+    gain: gain(port, without, routed),
+  }
 }
 
 fn first_own_ship(port: Port, routed: Forecast, train: Size, pile: PileId) -> Size? {
@@ -79,6 +94,22 @@ fn first_own_ship(port: Port, routed: Forecast, train: Size, pile: PileId) -> Si
   }
 
   none
+}
+
+// The cargoes that would be completed off grade, or are full and would have a higher penalty.
+fn spoiled(without: Forecast, routed: Forecast) -> List<Spoiled> {
+  claim every ship, outlook in routed.ships {
+    if is_harmed(without, ship, outlook) { result.has(Spoiled { ship, outlook }) }
+  }
+
+  var found = List<Spoiled>()
+  for ship, outlook in routed.ships {
+    was = without.ships[ship]
+    is_worse = if was.tons_short > 0 { outlook.penalty > 0 } else { outlook.penalty > was.penalty }
+    if outlook.tons_short == 0 and is_worse { found.push(Spoiled { ship, outlook }) }
+  }
+
+  found
 }
 
 pub fn suggest(among: [Choice]) -> Route? {

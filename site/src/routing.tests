@@ -1,3 +1,4 @@
+import ./contract { Product }
 import ./helpers { add_ship, add_train, empty_port, send, stack }
 
 // The first ship lacks only Dingo Range ore, and the second only Wattle Creek.
@@ -87,4 +88,22 @@ test "a choice whose first ship is the pile's own shows no other" {
   dingo = add_train(edit port, :dingo, 40_000)
   choice = choices(port, dingo)[1]
   expect (choice.route.pile, choice.ship, choice.own_ship) == (1, some(0), none)
+}
+
+test "each other cargo that a route would spoil is given once, against having no route" {
+  var port = empty_port()
+  for mine in [Mine.karri, :karri, :karri, :dingo] { stack(edit port, mine, 10_000, 0) }
+
+  // At 63.75% iron the pile suits only the premium ships, and with the train it suits only the
+  // standard one. The sinter ship's penalty falls, the next is completed, and the last stays short.
+  for product in [Product.premium, :premium, :standard, :sinter, :premium] {
+    add_ship(edit port, product, 7000, 0, due: 40)
+  }
+
+  for _ in 0..2 { add_ship(edit port, :premium, 15_000, 0, due: 40) }
+  wattle = add_train(edit port, :wattle, 15_000)
+  if each(false, true) { send(edit port, wattle, :one, 0) }
+  found = choices(port, wattle)
+  expect (found[0].ship, found[0].spoiled.map(other => other.ship)) == (some(0), [1, 4, 5])
+  expect found[1..].all(choice => choice.spoiled.is_empty())
 }

@@ -76,6 +76,8 @@ fn have_same_effect(one: Choice, two: Choice) -> Bool {
     and look_alike(one.outlook, two.outlook)
     and one.own_ship == two.own_ship
     and look_alike(one.own_outlook, two.own_outlook)
+    and one.spoiled.map(each => (each.ship, each.outlook.grade))
+      == two.spoiled.map(each => (each.ship, each.outlook.grade))
 }
 
 fn look_alike(one: Outlook?, two: Outlook?) -> Bool {
@@ -95,6 +97,7 @@ view Effect(choice: Choice, names_unloader: Bool = false) {
     if choice.own_ship is some(id) and choice.own_outlook is some(outlook) {
       <Cargo id={id} outlook={outlook}/>
     }
+    for each in choice.spoiled key each.ship { <Cargo id={each.ship} outlook={each.outlook}/> }
   </div>
 }
 

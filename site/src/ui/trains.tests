@@ -139,11 +139,20 @@ test "the next train's choices are those that the port accepts, with what would 
 fn effect(port: Port, train: Size, route: Route) -> Text {
   ahead = forecast.after(port, [:route(train, route)]) else panic("it was offered")
   carriers = ids(port.ships.size).filter(id => ahead.ships[id].cargo.any(lot => lot.train == train))
-  first = carriers.first() else return "No ship would take it"
-  var shown: List<Size> = [first]
+  var shown = List<Size>()
+  if carriers.first() is some(id) { shown.push(id) }
   own = carriers.first_where(id => port.ships[id].pile == route.pile)
-  if own is some(id) and id != first { shown.push(id) }
-  shown.map(id => cargo_lines(port, id, ahead.ships[id].cargo)).join(" ")
+  if own is some(id) and not shown.has(id) { shown.push(id) }
+  without = forecast.after(port, [:unroute(train)]) else panic("it hasn't begun")
+  for id in ids(port.ships.size).sorted_by(id => port.ships[id].arrives) {
+    (was, becomes) = (without.ships[id], ahead.ships[id])
+    is_worse = becomes.penalty > was.penalty or (was.tons_short > 0 and becomes.penalty > 0)
+    if becomes.tons_short == 0 and is_worse and not shown.has(id) { shown.push(id) }
+  }
+
+  var lines = shown.map(id => cargo_lines(port, id, ahead.ships[id].cargo))
+  if carriers.is_empty() { lines.insert(0, "No ship would take it") }
+  lines.join(" ")
 }
 
 fn cargo_lines(port: Port, id: Size, cargo: [lots.Lot]) -> Text {
@@ -239,8 +248,17 @@ test "the suggested route's row shows the cargo that it would spoil, and is stil
   expect tab.attribute("Route T17", "aria-expanded") == "true"
   expect tab.texts(css(".pile:nth-of-type(3) .effect > span:not(.levels)"))
     == ["Cape Heron still 33,883 t short", "Coral Venture full, off grade"]
-  expect row(tab, 2)[0].ends_with("off grade 61.61 Fe 4.84 SiO₂ (misses) 0.079 P")
+  expect row(tab, 2)[0].ends_with("off grade 61.61 Fe 4.84 SiO₂ 0.079 P (misses)")
   expect tab.count(css(".pile:nth-of-type(4) .levels")) == 1
   expect row(tab, 3)[0].starts_with("Cape Brolga")
   expect tab.is_visible("Suggested: pile C by unloader 1.")
+}
+
+test "a route that no ship would take can still spoil a cargo, by holding up one unloader" {
+  set_time_limit(120s)
+  expect row(open_with(planner_to(451, "Tue 07:30")), 1) == [
+    "By unloader 1: No ship would take it "
+      + "Iron Petrel full, off grade 59.97 Fe (misses) 4.40 SiO₂ 0.072 P",
+    "By unloader 2: No ship would take it",
+  ]
 }
