@@ -177,3 +177,37 @@ test "the clock stops for a ship that arrives to find both berths held by stoppe
   run_on(tab)
   expect clock(tab) == ticks.label(due)
 }
+
+test "the clock stops for a ship that's stopped by set-aside ore, though a train is on its way" {
+  set_time_limit(120s)
+  tab = open_with(planner_to(857, "Mon 11:00"))
+  take_suggestions(tab)
+  tab.click("Take 3,000 t from pile A for Iron Petrel")
+  run_on(tab)
+  expect clock(tab) == "Mon 14:45"
+  expect tab.is_visible("Kashima Maru needs more ore.")
+  expect tab.texts(css("[aria-label='Kashima Maru'] .state"))[0]
+    .starts_with("Stopped, since the rest of pile A is set aside")
+  expect tab.texts(css("#train-14 :is(.state, .route)")) == ["Due Tue 08:00", "Unloader 1 → pile A"]
+}
+
+test "a ship that has emptied its pile is raised, though a train is on its way" {
+  set_time_limit(120s)
+  tab = open_tab("/")
+  for route in [
+    "T6 to pile B by unloader 1", "T7 to pile C by unloader 1", "T8 to pile C by unloader 1",
+    "T9 to pile D by unloader 2", "T10 to pile A by unloader 1",
+  ] {
+    tab.click("Send {route}")
+  }
+
+  run_to(tab, "Mon 09:00")
+  tab.click("Start loading Indian Osprey")
+  run_to(tab, "Mon 15:00")
+  run_on(tab)
+  expect clock(tab) == "Mon 15:15"
+  expect tab.texts(css("#ship-0 .state")) == ["Stopped, since pile A is empty · 60,407 t aboard"]
+  expect tab.texts(css(".bulletin .item"))
+    == ["Indian Osprey is heading off grade.", "Indian Osprey needs more ore."]
+  expect tab.texts(css("#train-9 .state")) == ["Due Mon 18:45"]
+}
