@@ -12,8 +12,24 @@ pub type Alert =
   | needs_ore(ship: Size)
   | needs_berth(ship: Size)
 
+// The ship is here and has been told to load, but it isn't waiting for a turn at its pile. Either
+// nothing is happening there, or another ship is drawing and none of the ore is open to this one.
+spec fn is_starved(port: Port, id: Size) -> Bool {
+  ship = port.ships[id]
+  pile = port.pile_in_use(id)
+  ship.is_cleared and ship.arrives <= port.now and ship.sailed is none and match port.jobs()[pile] {
+    :idle => true
+    :draw(other, _) => other != id and port.tons_open_to(id, pile) <= 0
+    :fill(_, _) => false
+  }
+}
+
 // The most costly comes first.
 pub fn of(port: Port, expected: Forecast) -> List<Alert> {
+  claim every id in 0..port.ships.size {
+    if is_starved(port, id) { result.has(:needs_ore(id)) }
+  }
+
   var found = List<Alert>()
   for id, ship in port.ships {
     if ship.sailed is none and expected.ships[id].is_off_grade() { found.push(:off_grade(id)) }
