@@ -33,6 +33,7 @@ Click a layer, or a train in the Lab tab, to trace its ore, to enter a result by
 
 ## Warnings
 - **A berth.** Each ship whose card says "Waiting for a berth" raises an alert while no ship is under orders to load, even with trains still to come.
+- **Ore.** A ship that's stopped because its pile is empty, or because the rest is set aside, always raises the alert that it needs more ore, even if a train is on its way.
 - **Stopping for the lab.** A loading ship is warned whenever that would let a train or another ship at the pile that it's drawing on, which is its top-up's once it has come to that. The warning is given even if the wait would add no dollars, the cargo is short, or the result would come too late for the shift.
 - **A route's row** shows the first ship that would carry the train's ore, which may be one that's topping up from that pile. If so, under it is the first ship whose own pile that is and that would carry some too, if there is one.
   - Under those is every other ship that the route would spoil, once each, in the order that they arrive. That goes for a row that says "No ship would take it" too, since a train can hold up an unloader.
@@ -50,6 +51,7 @@ These are **proved** for every shift, whether you or the planner plays it. How t
 - **A lab correction reaches every pile and cargo** that has the train's ore, even at sea. When a result is recorded or withdrawn, each of them changes in proportion to its tons from that train. No ore moves, and no other train's grade changes.
 - **A train always has its latest grade.** That's the mine's estimate until the lab's result falls due, and then the lab's. A result that's entered by hand takes the place of both, and counts as entered by hand, until it's typed over or withdrawn. Withdrawing drops all that was typed for that train, and is allowed just while a typed result stands. What the lab finds, what the log says of it, and that a shift waits for it until the six days are up, are only tested.
 - **A penalty is for the ore that's in the cargo.** A ship only sails full. The bill's penalties are the contracts' charges for what's in the holds of the ships that have sailed, at the latest grades, and the forecast gives those ships' cards the same figures. A charge is zero just when a cargo is on grade, is otherwise at least $1 a ton, and is never higher for better ore. The rest of the bill is only tested.
+- **A ship that runs out of ore raises an alert.** That's one that has been told to load and isn't drawing, because its own pile has no ore that it may take, while no train is filling that pile. That the alert is shown and stops the clock, and all the other alerts, are only tested.
 - **An order that's refused** leaves the whole shift as it was. If it's one of several that are given together, as a proposal's are, none of them is carried out. No order moves ore or the clock, or changes a train or a ship that it doesn't name. Once every ship has sailed or the six days are up, no new order changes a ship. A result for any train is always taken, even then. Which routes, extra trains and orders for ships are refused is only tested.
 
 The next four are **proved of the forecast**, which supposes that the routes and the known grades stand, and that each ship starts as soon as it's ready. That the forecast takes in a route or a proposal's orders, and that it comes true, are only tested. None of them protects a cargo that's still short: a route or a proposal may take or spoil ore that such a ship was going to need.

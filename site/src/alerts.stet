@@ -12,22 +12,10 @@ pub type Alert =
   | needs_ore(ship: Size)
   | needs_berth(ship: Size)
 
-// The ship is here and has been told to load, but it isn't waiting for a turn at its pile. Either
-// nothing is happening there, or another ship is drawing and none of the ore is open to this one.
-spec fn is_starved(port: Port, id: Size) -> Bool {
-  ship = port.ships[id]
-  pile = port.pile_in_use(id)
-  ship.is_cleared and ship.arrives <= port.now and ship.sailed is none and match port.jobs()[pile] {
-    :idle => true
-    :draw(other, _) => other != id and port.tons_open_to(id, pile) <= 0
-    :fill(_, _) => false
-  }
-}
-
 // The most costly comes first.
 pub fn of(port: Port, expected: Forecast) -> List<Alert> {
   claim every id in 0..port.ships.size {
-    if is_starved(port, id) { result.has(:needs_ore(id)) }
+    if port.jobs() returns jobs and status.is_starved(port, jobs, id) { result.has(:needs_ore(id)) }
   }
 
   var found = List<Alert>()
@@ -45,10 +33,14 @@ pub fn of(port: Port, expected: Forecast) -> List<Alert> {
   }
 
   for id in 0..port.ships.size {
+    invariant every earlier in 0..id {
+      if status.is_starved(port, jobs, earlier) { found.has(:needs_ore(earlier)) }
+    }
+
     match status.of_ship(port, jobs, id) {
       :ready => found.push(:ready(id, expected.lab_wait(port, id) is none))
-      :needs_ore | :pile_is_empty | :rest_is_set_aside if expected.ships[id].tons_short > 0 =>
-        found.push(:needs_ore(id))
+      :pile_is_empty | :rest_is_set_aside => found.push(:needs_ore(id))
+      :needs_ore if expected.ships[id].tons_short > 0 => found.push(:needs_ore(id))
       :needs_berth if not port.ships.any(ship => ship.is_cleared) => found.push(:needs_berth(id))
       else => {}
     }

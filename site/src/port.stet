@@ -65,7 +65,7 @@ pub spec fn Port.has_berths_apart(self) -> Bool {
   }
 }
 
-spec fn Port.room_in(self, id: Int) -> Int {
+pub spec fn Port.room_in(self, id: Int) -> Int {
   hold = @stock.holds.get(id) else return 0
   hold.capacity - lots.weight(hold.lots)
 }

@@ -1,5 +1,6 @@
 // What each train and ship is doing, and if it's waiting, what for.
 import ./forecast
+import ./lots
 import ./orders
 import ./port { Port, is_loading, is_unloading }
 import ./stock { Job }
@@ -48,7 +49,26 @@ pub type ShipStatus =
   | rest_is_set_aside
   | sailed
 
+// The ship is here and has been told to load, but isn't drawing. It needs ore from its own pile,
+// which has only what's set aside for other ships, and which no train is filling.
+pub spec fn is_starved(port: Port, jobs: [Job], id: Int) -> Bool {
+  ship = port.ships.get(id) else return false
+  pile = port.stock.piles.get(ship.pile) else return false
+  for_others = port.owes_first(port.ships.size, ship.pile) - port.owes(id, ship.pile)
+  ship.is_cleared
+    and ship.arrives <= port.now
+    and ship.sailed is none
+    and (every job in jobs {
+      if job is :draw(drawer, _) { drawer != id }
+    })
+    and port.room_in(id) > (ship.top_up?.tons else 0)
+    and lots.weight(pile.layers) <= for_others
+    and jobs.get(ship.pile) is not some(:fill(_, _))
+}
+
 pub fn of_ship(port: Port, jobs: [Job], id: Size) -> ShipStatus {
+  claim if is_starved(port, jobs, id) { result is :pile_is_empty | :rest_is_set_aside }
+
   ship = port.ships[id]
   if ship.sailed is not none { return :sailed }
   if ship.arrives > port.now { return :at_sea }
