@@ -3,11 +3,12 @@ import ../costs
 import ../equipment { Route }
 import ../forecast
 import ../grade { Grade }
+import ../moves { planner_to }
 import ../old_planner { old_planner_to }
 import ../port { Port }
 import ../shift { Shift }
 import ./moments { Moment, ids, levels, open_with, orders_since, readings, shift_at }
-import ./playing { clock, open_at_bad_result, run_on }
+import ./playing { clock, open_at_bad_result, run_on, take_suggestions }
 
 with test_tabs
 
@@ -350,4 +351,28 @@ test "a short cargo is offered a top-up, unless a train would finish it on grade
   expect tab.texts(css("{card} .offer .primary")) == ["Take"]
 
   expect open_with(Shift(1)).texts(css("#ship-0 .what"))[0] == "Add T6 from Wattle Creek"
+}
+
+test "an offer to finish a cargo gives the waiting that it would cause, and then isn't urged" {
+  set_time_limit(120s)
+  tab = open_with(planner_to(857, "Mon 11:00"))
+  take_suggestions(tab)
+  card = "[aria-label='Iron Petrel']"
+  expect tab.texts(css("{card} .what"))[0] == "Top up with 3,000 t from pile A"
+  [top_up, first, second] = tab.texts(css("{card} .sums"))[..] else panic("there are three offers")
+  expect top_up
+    == "$0 in fees. Sails Tue 01:15, after $0 of waiting. "
+      + "It would add $55,300 of waiting for other ships and trains. "
+      + "The cargo would be on grade. That's Kashima Maru's and Southern Tern's own pile."
+  for train in [first, second] {
+    expect train.starts_with("$18,000 in fees.")
+    expect train.contains("of waiting. It would add $300 of waiting for other ships and trains.")
+  }
+
+  expect tab.count(css("{card} .offer .primary")) == 0
+}
+
+test "an offer to finish a cargo says nothing of others' waiting if it adds none" {
+  expect open_tab("/").texts(css("#ship-0 .sums"))[0]
+    == "$0 in fees. Sails Mon 17:00, after $0 of waiting. The cargo would be on grade."
 }
