@@ -271,6 +271,26 @@ test "no penalty appears, rises or stays on an offer's own cargo, unless the off
   }
 }
 
+// proposals.tests sets these sums beside the bill, so what's left is that the page gives them.
+test "no offer of any kind adds fees or waiting unsaid, and one that's urged is worth its waiting" {
+  set_time_limit(120s)
+  played = shift_at(each(Moment.all))
+  (port, tab) = (played.port, open_with(played))
+  expected = forecast.of(port)
+  for ship in ids(5) {
+    for at, offer in proposals.for_ship(port, expected, ship) {
+      said = tab.texts(css("#ship-{ship} .sums"))[at]
+      expect said.starts_with("{format.dollars(offer.fees)} in fees")
+      if offer.added_waiting <= 0 { continue }
+      added = format.dollars(offer.added_waiting)
+      expect said.contains("{added} more waiting") or said.contains("add {added} of waiting")
+      if tab.is_visible(css("#ship-{ship} .offer:nth-of-type({at + 1}) .primary")) {
+        expect expected.ships[ship].is_off_grade() and offer.net_gain > 0
+      }
+    }
+  }
+}
+
 test "an offer that leaves its cargo off grade gives the penalty that would remain" {
   set_time_limit(120s)
   tab = open_with(old_planner_to(3, "Tue 04:30"))

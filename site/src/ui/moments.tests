@@ -6,11 +6,12 @@ import ../equipment { Route }
 import ../forecast
 import ../grade { Grade }
 import ../lots { Lot }
-import ../moves { Game, Move }
+import ../moves { Game, Move, planner_to }
 import ../old_planner { old_planner_to }
 import ../orders { Order }
 import ../port { Port }
 import ../proposals
+import ../routing
 import ../saving { Saved }
 import ../shift { Shift, ShiftNumber }
 import ../status
@@ -30,6 +31,7 @@ pub type Moment =
   | finished_off_grade
   | losing_correction
   | penalty_remains
+  | holds_up_another
 
 pub fn shift_at(moment: Moment) -> Shift {
   match moment {
@@ -59,7 +61,17 @@ pub fn shift_at(moment: Moment) -> Shift {
     :finished_off_grade => old_planner_to(186, "Wed 05:45")
     :losing_correction => play(71, 70, [:choose_pile(1, 0)])
     :penalty_remains => old_planner_to(3, "Tue 04:30")
+    :holds_up_another => with_suggested_routes(planner_to(857, "Mon 11:00"))
   }
+}
+
+fn with_suggested_routes(take played: Shift) -> Shift {
+  for train in routing.unrouted(played.port) {
+    route = routing.suggest(routing.choices(played.port, train)) else break
+    played.give(:route(train, route)) catch _ { panic("it was suggested") }
+  }
+
+  played
 }
 
 fn play(number: ShiftNumber, opening: u8, made: [Move]) -> Shift {
