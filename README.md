@@ -20,7 +20,7 @@ Click a layer, or a train in the Lab tab, to trace its ore, to enter a result by
 - **Its tons are set aside** until they're aboard, and no other ship may take them. A ship whose pile has only such ore stops, and raises the alert for an empty pile. Trains may still be added, and the top-up is a slice of the pile as it is when drawn.
 - **It's loaded last.** The ship draws on its own pile until its room is just the top-up's tons, and on the other from the next tick. There it waits for a train that has begun, and goes before one that hasn't. If two ships want one pile, the earlier arrival has it.
 - **To be ready,** a ship's own pile need only supply the rest, and it doesn't wait for trains that are bound for the top-up's pile. Once it needs nothing more from its own pile, it neither waits for anything there nor holds anyone up.
-- **One top-up is offered** whenever trains are looked for, if any would do. It comes first, it's the only offer that's highlighted, and the planner takes it.
+- **One top-up is offered** whenever trains are looked for, if any would do. It comes first, and the planner takes it. It's highlighted, unless it would finish a short cargo and add to others' waiting, and no other offer is.
   - An amount would do if the ship would sail on grade, no other complete cargo would become short or have a higher penalty, and none would be completed off grade. For an off-grade cargo, it must also save money.
   - Each pile's amount is the fewest whole thousands of tons that would do, with a margin of 2,000 t, or else 1,000 t, if that would do too. A pile that's no unsailed ship's own is preferred, then fewer tons, then the earlier letter.
   - A short cargo gets none if its first offer of trains has no fees and is on grade.
@@ -39,6 +39,7 @@ Click a layer, or a train in the Lab tab, to trace its ore, to enter a result by
   - Under those is every other ship that the route would spoil, once each, in the order that they arrive. That goes for a row that says "No ship would take it" too, since a train can hold up an unloader.
   - A route spoils a cargo that would be full, and either have a higher penalty or be completed off grade, compared with leaving the train without a route.
   - A pile's two unloaders are shown apart if they differ for any ship that's shown. The suggestion weighs every ship's cargo, and can be a route that spoils one.
+- **An offer to finish a short cargo** gives, after its own ship's waiting, what it would add for other ships and trains. That's counted as an off-grade cargo's "more waiting" is, and is left out unless it's above $0. A top-up that gives such a sum isn't highlighted.
 
 ## The rules
 These are **proved** for every shift, whether you or the planner plays it. How the page shows the figures, and how it reads what you type, are only tested.
@@ -70,7 +71,7 @@ These are **only tested**. "Generated games" are shifts that are played by a mix
 - The planner loads every ship, even when it takes over from random orders that include top-ups. Its bills on six shifts are kept, and have to stay the same, as are those that it had before there were top-ups. On shifts 1 to 200 they come to less than $38,000,000.
 - A shift in which results were withdrawn has the same port as one in which they were never typed, given the same other orders.
 - Saving, Undo and two tabs at once, even with a train's record open. One old save is kept, and has to play back as it did, as do orders from after a shift's end. A save that can't be played back raises its notice.
-- The page. The figures on the cards, lists, tables and timeline are read back at thirteen moments from the middle of shifts (site/src/ui/moments.tests), and those in the dialogs and the report, and of a ship that has a top-up, at one or a few. Outside the picture, the keyboard can get to every tip. Positions, sizes and colors are only spot-checked.
+- The page. The figures on the cards, lists, tables and timeline are read back at fourteen moments from the middle of shifts (site/src/ui/moments.tests), and those in the dialogs and the report, and of a ship that has a top-up, at one or a few. Outside the picture, the keyboard can get to every tip. Positions, sizes and colors are only spot-checked.
 
 These are **checked at run time**, by a panic that ends just that event: that the port accepts the orders which the forecast and the planner have chosen, that a waiting train has a reason to wait, and any index or sum that the compiler couldn't prove safe. Nothing proves that a call ends, or never panics.
 
@@ -82,7 +83,7 @@ These are **checked at run time**, by a panic that ends just that event: that th
 - If a top-up is involved, and waiting for the lab would let another train's ore into the cargo, the card names the pile that would be given up, in place of a price. It does so whether or not the ship is loading.
 - A top-up that replaces another counts from then, whatever the first has put aboard. So a ship can go back to its own pile. An offer says when it would replace one.
 - A pile's room counts the top-up that a ship will take from it as soon as that ship has been told to load.
-- When piles are compared for an offer, "fewer tons" includes the margin. A top-up is highlighted for a short cargo too.
+- When piles are compared for an offer, "fewer tons" includes the margin.
 - Trains are only proposed for a ship's own pile, so there are none once it needs nothing more from there.
 - The planner only removes a top-up when the port would otherwise stand still.
 - A penalty falls due when the ship sails, and a later result can still change it.

@@ -49,6 +49,9 @@ view Offer(ship: Size, proposal: Proposal, is_best: Bool) {
   live trains = format.list(proposal.sources.map(source => name(source)))
   live top_up = proposal.top_up()
 
+  // A short cargo has no end in sight without the offer, so none of the added waiting is its own.
+  live holds_up_others = @before.tons_short > 0 and proposal.added_waiting > 0
+
   <div class="offer">
     <p class="what">
       if @top_up is some(top_up) {
@@ -82,6 +85,12 @@ view Offer(ship: Size, proposal: Proposal, is_best: Bool) {
         }
       } else if proposal.outlook.sails is some(sails) {
         "{format.dollars(proposal.fees)} in fees. Sails {ticks.label(sails)}, after {format.dollars(proposal.outlook.waiting_cost)} of waiting. "
+        if @holds_up_others {
+          <b class="bad">
+            "It would add {format.dollars(proposal.added_waiting)} of waiting for other ships and trains."
+          </b>
+          " "
+        }
         if proposal.outlook.is_off_grade() {
           <b class="bad">{words.verdict(proposal.outlook)}</b>
         } else {
@@ -102,7 +111,8 @@ view Offer(ship: Size, proposal: Proposal, is_best: Bool) {
     <button
       class="small"
       class.primary={
-        @top_up is not none or (is_best and @before.is_off_grade() and proposal.net_gain > 0)
+        (@top_up is not none and not @holds_up_others)
+          or (is_best and @before.is_off_grade() and proposal.net_gain > 0)
       }
       aria-label="{@top_up.map(each => "Take {amount(each)}") else "Send {@trains}"} for {console.port.ships[ship].name}"
       on.click={if event.click_count < 2 { console.give(proposal.orders) }}

@@ -104,7 +104,10 @@ test "two offers that finish a cargo off grade each give its penalty" {
     "Add an extra 18,000 t from Mt Karri and an extra 18,000 t from Mt Karri",
     "Add an extra 18,000 t from Dingo Range and an extra 18,000 t from Dingo Range",
   ]
-  same = "$60,000 in fees. Sails Wed 22:15, after $6,000 of waiting."
+
+  // The trains come together, so the second waits nine ticks for the first.
+  same = "$60,000 in fees. Sails Wed 22:15, after $6,000 of waiting. "
+    + "It would add $2,700 of waiting for other ships and trains."
   expect tab.texts(css("{card} .sums")) == [
     "{same} The cargo would be off grade, with a penalty of $101,120.",
     "{same} The cargo would be off grade, with a penalty of $521,400.",
@@ -141,7 +144,13 @@ fn sums(offer: Proposal, is_off_grade: Bool) -> Text {
       "off grade, with a penalty of {format.dollars(penalty)}"
     }
 
-    return "{fees}. Sails {sails}, after {format.dollars(offer.outlook.waiting_cost)} of waiting. The cargo would be {verdict}."
+    added = if offer.added_waiting > 0 {
+      " It would add {format.dollars(offer.added_waiting)} of waiting for other ships and trains."
+    } else {
+      ""
+    }
+
+    return "{fees}. Sails {sails}, after {format.dollars(offer.outlook.waiting_cost)} of waiting.{added} The cargo would be {verdict}."
   }
 
   amount = format.dollars(offer.saving.abs())
@@ -200,8 +209,14 @@ test "every offer is shown with its own trains, grade and sums" {
     heading = if is_off_grade { correct } else { "To finish the cargo" }
     expect tab.texts(css("#ship-{id} h4")) == if offers.is_empty() { [] } else { [heading] }
 
-    // Only the first offer is urged, and only if it's a top-up or it pays.
-    is_urged = has_top_up or (is_off_grade and offers.first() is some(best) and best.net_gain > 0)
+    // Only the first offer is urged, and only if it pays or is a top-up that adds no waiting.
+    is_urged = offers.first() is some(best)
+      and if is_off_grade {
+        has_top_up or best.net_gain > 0
+      } else {
+        has_top_up and best.added_waiting <= 0
+      }
+
     expect tab.count(css("#ship-{id} .offer .primary")) == if is_urged { 1 } else { 0 }
     expect tab.is_visible(css("#ship-{id} h4 + .offer .primary")) == is_urged
     expect tab.is_visible(css("#ship-{id} .no-help"))
