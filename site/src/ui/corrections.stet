@@ -86,10 +86,7 @@ view Offer(ship: Size, proposal: Proposal, is_best: Bool) {
       } else if proposal.outlook.sails is some(sails) {
         "{format.dollars(proposal.fees)} in fees. Sails {ticks.label(sails)}, after {format.dollars(proposal.outlook.waiting_cost)} of waiting. "
         if @holds_up_others {
-          <b class="bad">
-            "It would add {format.dollars(proposal.added_waiting)} of waiting for other ships and trains."
-          </b>
-          " "
+          "It would add {format.dollars(proposal.added_waiting)} of waiting for other ships and trains. "
         }
         if proposal.outlook.is_off_grade() {
           <b class="bad">{words.verdict(proposal.outlook)}</b>
