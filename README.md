@@ -20,7 +20,7 @@ Click a layer, or a train in the Lab tab, to trace its ore, to enter a result by
 - **Its tons are set aside** until they're aboard, and no other ship may take them. A ship whose pile has only such ore stops, and raises the alert for an empty pile. Trains may still be added, and the top-up is a slice of the pile as it is when drawn.
 - **It's loaded last.** The ship draws on its own pile until its room is just the top-up's tons, and on the other from the next tick. There it waits for a train that has begun, and goes before one that hasn't. If two ships want one pile, the earlier arrival has it.
 - **To be ready,** a ship's own pile need only supply the rest, and it doesn't wait for trains that are bound for the top-up's pile. Once it needs nothing more from its own pile, it neither waits for anything there nor holds anyone up.
-- **One top-up is offered** whenever trains are looked for, if any would do. It comes first, and the planner takes it. It's highlighted, unless it would finish a short cargo and add to others' waiting, and no other offer is.
+- **One top-up is offered** whenever trains are looked for, if any would do. It comes first, and the planner takes it. No offer under it is highlighted, and nor is the top-up if it would finish a short cargo and add to others' waiting.
   - An amount would do if the ship would sail on grade, no other complete cargo would become short or have a higher penalty, and none would be completed off grade. For an off-grade cargo, it must also save money.
   - Each pile's amount is the fewest whole thousands of tons that would do, with a margin of 2,000 t, or else 1,000 t, if that would do too. A pile that's no unsailed ship's own is preferred, then fewer tons, then the earlier letter.
   - A short cargo gets none if its first offer of trains has no fees and is on grade.
@@ -80,6 +80,7 @@ These are **checked at run time**, by a panic that ends just that event: that th
 - A ship only starts when it's told to. The forecast supposes that it starts as soon as its own pile has enough, and every train that's routed there is in.
 - A ship that has been told to load comes before a train that's waiting for the same pile.
 - The price of waiting for the lab supposes that a berth will be free afterward, and doesn't count any wait for one. So it ends ", if a berth is still free" when the ship has no ore aboard, and at least two other ships that haven't sailed will have arrived by the time its last result is due. No price is shown if it's nothing.
+- Letting another ship at a loading ship's pile counts even if that ship would only take its own top-up, so the warning takes the place of a price there too. That's unless it would have had its turn first anyway.
 - If a top-up is involved, and waiting for the lab would let another train's ore into the cargo, the card names the pile that would be given up, in place of a price. It does so whether or not the ship is loading.
 - A top-up that replaces another counts from then, whatever the first has put aboard. So a ship can go back to its own pile. An offer says when it would replace one.
 - A pile's room counts the top-up that a ship will take from it as soon as that ship has been told to load.

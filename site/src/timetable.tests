@@ -9,6 +9,7 @@ test "every product can be blended from its recipe, and none from one mine" (pro
 test "a timetable is in order, and brings enough ore for every ship" (number: u16) {
   port = make(number)
   expect port.trains.map(train => train.arrives) == port.trains.map(train => train.arrives).sorted()
+  expect port.ships.map(ship => ship.arrives) == port.ships.map(ship => ship.arrives).sorted()
   expect port.ships.all(ship => ship.arrives > ticks.shift_start)
   expect port.stock.loads.sum(load => load.tons) > port.stock.holds.sum(hold => hold.capacity)
   expect port.trains.all(train => (train.route is none) == (train.arrives >= ticks.shift_start))
