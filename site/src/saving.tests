@@ -39,9 +39,9 @@ test "a shift with any kind of order in it comes back as it was" (game: Game) {
   expect restore(json.decode<Saved>(json.encode(save(played)))) == played
 }
 
-// Saves like this are in people's browsers. It has every kind of order, and the figures are what it
-// played back to when it was written, so this fails if the format, the timetable or the lab
-// changes.
+// Saves like these two are in people's browsers. The figures are what they played back to when they
+// were written, so their tests fail if the format, the timetable or the lab changes. This one is
+// from before there were top-ups and withdrawals, and has every other kind of order.
 const old_save = `{"number":42,"now":140,"given":[`
   + `{"at":64,"order":{"route":[5,{"unloader":"one","pile":0}]}},`
   + `{"at":64,"order":{"route":[6,{"unloader":"one","pile":2}]}},`
@@ -67,6 +67,22 @@ test "an old save still plays back to the same port" {
     extra_trains: 18_000,
     penalties: 89_100,
   }
+}
+
+// This one has the three kinds of order that came later.
+pub const later_save = `{"number":1,"now":112,"given":[`
+  + `{"at":64,"order":{"top_up":[0,1,18600]}},`
+  + `{"at":64,"order":{"top_up":[2,1,500]}},`
+  + `{"at":70,"order":{"remove_top_up":2}},`
+  + `{"at":70,"order":{"correct":[2,{"iron":5500,"silica":360,"phosphorus":45}]}},`
+  + `{"at":76,"order":{"start_loading":0}},`
+  + `{"at":110,"order":{"withdraw":2}}]}`
+
+test "a save with top-ups and a withdrawal still plays back to the same port" {
+  port = (restore(json.decode<Saved>(later_save)) else panic("it was refused")).port
+  expect port.stock.piles.map(pile => pile.tons()) == [7, 18_778, 0, 0]
+  expect equipment.piles.all(pile => port.set_aside(pile) == 0)
+  expect costs.so_far(port).total() == 35_700
 }
 
 fn given_after_the_end(late: [Order]) -> Saved {

@@ -1,4 +1,5 @@
 import test_tabs { BrowserTab, css, open_blank_tab, open_tab, wait }
+import ../saving { later_save }
 import ./playing { clock, open_at_bad_result, run_on }
 
 with test_tabs
@@ -43,6 +44,19 @@ fn open_with_text(saved: Str) -> BrowserTab {
   tab.store(:local, "shift", saved)
   tab.visit("/")
   tab
+}
+
+test "a save with top-ups and a withdrawal opens as it was left" {
+  set_time_limit(120s)
+  tab = open_with_text(later_save)
+  expect clock(tab) == "Mon 18:00" and tab.texts(css(".spent strong")) == ["$35,700"]
+  expect tab.texts(css("#ship-0 :is(.badge, .state)")) == ["On grade", "Sailed Mon 17:15"]
+  expect tab.texts(css("#ship-0 .gauge strong")) == ["61.77%", "4.34%", "0.085%"]
+  expect tab.texts(css(".stockpile .name"))[..2] == ["A · 7 t", "B · 18,778 t"]
+  expect tab.count(css(".top-up .left")) == 0
+  tab.click("Lab")
+  cells = tab.texts(css("tbody tr:has([aria-label='Trace T3']) td"))
+  expect cells[3] == "+0.10 58.22" and cells[6] == "Confirmed"
 }
 
 test "a first visit has no notice of a lost save, and nor has a good save" {

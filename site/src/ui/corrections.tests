@@ -411,3 +411,41 @@ test "an offer to finish a cargo says nothing of others' waiting if it adds none
   expect open_tab("/").texts(css("#ship-0 .sums"))[0]
     == "$0 in fees. Sails Mon 17:00, after $0 of waiting. The cargo would be on grade."
 }
+
+test "an offer to finish a cargo names one that's on grade, if it would put that off grade" {
+  set_time_limit(120s)
+  tab = open_with(planner_to(12, "Mon 15:15"))
+  (card, other) = ("[aria-label='Bohai Spirit']", "[aria-label='Indian Osprey']")
+  expect tab.texts(css(":is({other}, {card}) .badge")) == ["On grade", "25,829 t short"]
+  trains = "T9 from Dingo Range and an extra 18,000 t from Wattle Creek"
+  expect tab.texts(css("{card} .what"))[0] == "Add {trains}"
+  expect tab.texts(css("{card} .sums"))[0]
+    == "$30,000 in fees. Sails Tue 06:30, after $3,500 of waiting. The cargo would be on grade. "
+      + "It would raise Indian Osprey's penalty to $88,480."
+  expect tab.count(css("{card} .offer .primary")) == 0
+  tab.click("Send {trains} for Bohai Spirit")
+  expect tab.texts(css("{other} .badge")) == ["Off grade: $88,480"]
+}
+
+test "a top-up that corrects a cargo is urged although it adds waiting, and no train under it is" {
+  set_time_limit(120s)
+  tab = open_with(planner_to(5, "Mon 11:45"))
+  card = "[aria-label='Southern Tern']"
+  expect tab.texts(css("{card} .badge")) == ["Off grade: $82,160"]
+  expect tab.texts(css("{card} .what"))[0] == "Top up with 2,000 t from pile B"
+  expect tab.texts(css("{card} .sums"))[0]
+    == "$0 in fees, $2,700 more waiting. Saves $79,460. That's Pacific Jarrah's own pile."
+  expect tab.texts(css("{card} .offer button")) == ["Take", "Send", "Send"]
+  expect tab.texts(css("{card} .offer .primary")) == ["Take"]
+}
+
+test "a top-up that would cut the waiting saves more than the penalty" {
+  set_time_limit(120s)
+  tab = open_with(planner_to(155, "Wed 07:30"))
+  card = "[aria-label='Cape Heron']"
+  expect tab.texts(css("{card} .badge")) == ["Off grade: $150,480"]
+  expect tab.texts(css("{card} .what"))[0] == "Top up with 11,000 t from pile D"
+  expect tab.texts(css("{card} .sums"))[0]
+    == "$0 in fees, −$3,000 more waiting. Saves $153,480. That's Southern Tern's own pile."
+  expect tab.texts(css("{card} .offer .primary")) == ["Take"]
+}

@@ -161,3 +161,12 @@ test "each cargo that has sailed on estimates is counted, and not one that's sti
   expect played.port.stock.holds[1].lots.any(lot => lot.train == 7)
   expect open_with(played).texts(css(".verdict"))[0].ends_with(". {said} billed on estimates.")
 }
+
+test "the shift after the last is the first" {
+  set_time_limit(120s)
+  tab = open_with(planner.play(9999))
+  expect clock(tab) == "Wed 20:45" and tab.texts(css(".spent strong")) == ["$244,000"]
+  expect tab.texts(css("#report-title")) == ["4 of 5 cargoes sailed on grade"]
+  tab.click("Next shift")
+  expect tab.texts(css("h1 small")) == ["Shift 1"] and clock(tab) == "Mon 06:00"
+}

@@ -324,6 +324,18 @@ test "a loading ship is warned of another ship when either of them is topping up
   expect later.texts(css("[aria-label='Bohai Spirit'] .lab"))[0].ends_with(gives_up("A"))
 }
 
+// T11 has unloader 1 until the lab reports, so T9 wouldn't really get the pile.
+test "a loading ship is warned of a train that's waiting for its pile, even behind another train" {
+  set_time_limit(120s)
+  tab = open_with(planner_to(65, "Mon 20:15"))
+  card = "[aria-label='Southern Tern']"
+  expect tab.texts(css("{card} .state"))[0].starts_with("Loading")
+  expect tab.texts(css(":is(#train-8, #train-10) .route"))
+    == ["Unloader 1 → pile A", "Unloader 1 → pile B"]
+  expect tab.texts(css("{card} .lab"))
+    == ["21% of the ore is an estimate until Mon 22:45. {gives_up("A")}"]
+}
+
 test "a loading ship is warned even if its cargo is short" {
   set_time_limit(120s)
   var played = shift.Shift(1)

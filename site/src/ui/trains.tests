@@ -262,3 +262,29 @@ test "a route that no ship would take can still spoil a cargo, by holding up one
     "By unloader 2: No ship would take it",
   ]
 }
+
+test "a row has the pile's own ship above a spoiled one that arrives sooner" {
+  set_time_limit(120s)
+  tab = open_with(planner_to(207, "Mon 23:45"))
+  expect tab.attribute("Route T13", "aria-expanded") == "true"
+  expect tab.texts(css(".ships h3"))[2..] == ["Iron Petrel", "Kashima Maru", "Bohai Spirit"]
+  expect row(tab, 0) == [
+    "Cape Heron full, off grade 61.97 Fe 3.89 SiO₂ 0.091 P (misses) "
+      + "Bohai Spirit still 59,672 t short 61.93 Fe 4.02 SiO₂ 0.085 P "
+      + "Iron Petrel full, off grade 63.55 Fe 3.78 SiO₂ 0.108 P (misses)",
+  ]
+}
+
+test "a row has the ship that would carry the ore above one that only one unloader would spoil" {
+  set_time_limit(120s)
+  tab = open_with(planner_to(872, "Mon 13:00"))
+  expect tab.attribute("Route T10", "aria-expanded") == "true"
+  expect tab.texts(css(".ships h3"))[..3] == ["Pohang Star", "Kashima Maru", "Indian Osprey"]
+  expect row(tab, 0) == ["No room"]
+  carrier = "Indian Osprey still 59,623 t short 61.44 Fe (misses) 6.10 SiO₂ (misses) 0.056 P"
+  expect row(tab, 2) == [
+    "By unloader 1: {carrier} Pohang Star full, off grade 61.81 Fe 3.89 SiO₂ 0.097 P (misses)",
+    "By unloader 2: {carrier}",
+  ]
+  expect tab.is_visible("Suggested: pile C by unloader 2.")
+}
