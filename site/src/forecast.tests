@@ -1,5 +1,5 @@
 import ./equipment { Mine, PileId }
-import ./helpers { add_ship, add_train, empty_port, run, send, stack }
+import ./helpers { add_ship, add_train, empty_port, played_out, run, send, stack }
 import ./moves { Adviser, Game }
 import ./shift { Shift, ShiftNumber }
 
@@ -63,11 +63,7 @@ test "if no order or grade changes, the forecast comes true" (
   }
 
   foreseen = of(port)
-  while port.now < ticks.shift_end {
-    start_ready_ships(edit port)
-    port.tick()
-  }
-
+  port = played_out(port)
   for id, ship in port.ships {
     expect foreseen.ships[id].sails == ship.sailed
     if ship.sailed is none { continue }
@@ -90,11 +86,7 @@ test "from the middle of a game too, the forecast comes true" (game: Game) {
   set_time_limit(120s)
   var port = moves.reach(game).port
   foreseen = of(port)
-  while port.now < ticks.shift_end {
-    start_ready_ships(edit port)
-    port.tick()
-  }
-
+  port = played_out(port)
   expect foreseen.future.stock == port.stock and foreseen.future.history == port.history
   for id, ship in port.ships {
     expect foreseen.ships[id].sails == ship.sailed

@@ -1,8 +1,9 @@
 // A small port to set up by hand, with round numbers.
 import ./contract { Product }
 import ./equipment { Mine, PileId, Route, Unloader }
+import ./forecast
 import ./grade { Tons }
-import ./orders
+import ./orders { Order }
 import ./port { Port, Ship, Train }
 import ./ticks
 
@@ -28,6 +29,18 @@ pub fn send(edit port: Port, train: Size, unloader: Unloader, pile: PileId) {
 
 pub fn run(edit port: Port, count: Int) {
   for _ in 0..count { port.tick() }
+}
+
+// The port when time runs out, if these orders are given now and each ship starts when it's ready.
+pub fn played_out(port: Port, given: [Order] = []) -> Port {
+  var future = port
+  for order in given { orders.give(edit future, order) }
+  while future.now < ticks.shift_end {
+    forecast.start_ready_ships(edit future)
+    future.tick()
+  }
+
+  future
 }
 
 // Lays a layer on a pile, and puts the clock back to where it was.

@@ -31,16 +31,24 @@ pub data Game { number: ShiftNumber, opening: u8, moves: List<Move> } where move
 
 pub type Adviser = planner | old_planner | nobody
 
+fn Adviser.take_turn(self, edit played: Shift) {
+  match self {
+    :planner => planner.take_turn(edit played)
+    :old_planner => old_planner.take_turn(edit played)
+    :nobody => {}
+  }
+}
+
 pub fn reach(game: Game, adviser: Adviser = :planner) -> Shift {
   watch(game, (_, _) => {}, adviser: adviser)
 }
 
-// The planner has driven from the start, and has given no order at this time yet.
-pub fn planner_to(number: ShiftNumber, time: Str) -> Shift {
+// The adviser has driven from the start, and has given no order at this time yet.
+pub fn planner_to(number: ShiftNumber, time: Str, adviser: Adviser = :planner) -> Shift {
   var played = Shift(number)
   while ticks.label(played.port.now) != time {
     if played.is_over() { panic("the shift ended first") }
-    planner.take_turn(edit played)
+    adviser.take_turn(edit played)
     played.tick()
   }
 
@@ -69,12 +77,7 @@ pub fn make(edit played: Shift, move: Move) {
 fn pass_time<E>(edit played: Shift, count: Int, adviser: Adviser, look: fn(Shift, Shift) fails E) {
   for _ in 0..count {
     if played.is_over() { return }
-    match adviser {
-      :planner => planner.take_turn(edit played)
-      :old_planner => old_planner.take_turn(edit played)
-      :nobody => {}
-    }
-
+    adviser.take_turn(edit played)
     before = copy played
     played.tick()
     look(before, played)

@@ -7,7 +7,6 @@ import ./port { Port }
 import ./proposals
 import ./routing
 import ./shift { Shift, ShiftNumber }
-import ./ticks
 
 fn next_orders(port: Port) -> List<Order>? {
   for train in routing.unrouted(port) {
@@ -34,18 +33,6 @@ pub fn take_turn(edit played: Shift) {
   while next_orders(played.port) is some(given) {
     played.give_all(given) catch _ { panic("the forecast accepted these orders") }
   }
-}
-
-// It has driven from the start, and has given no order at this time yet.
-pub fn old_planner_to(number: ShiftNumber, time: Str) -> Shift {
-  var played = Shift(number)
-  while ticks.label(played.port.now) != time {
-    if played.is_over() { panic("the shift ended first") }
-    take_turn(edit played)
-    played.tick()
-  }
-
-  played
 }
 
 // On shifts 25 and 33, it turns down a correction for the sake of a later ship.

@@ -1,6 +1,6 @@
 import ./contract { Product }
 import ./grade { Element, Grade, Tons }
-import ./helpers { add_ship, add_train, empty_port, run, stack }
+import ./helpers { add_ship, add_train, empty_port, played_out, run, stack }
 import ./moves { Game }
 
 // A pile of standard fines, whose bottom layer turns out to be 3 points low in iron. That takes the
@@ -77,18 +77,6 @@ test "nothing is proposed for a good cargo, or when there are no trains to be ha
   expect proposed(port).is_empty()
 }
 
-// The port when time runs out, if these orders are given now and each ship starts when it's ready.
-fn played_out(port: Port, given: [Order]) -> Port {
-  var future = port
-  for order in given { orders.give(edit future, order) }
-  while future.now < ticks.shift_end {
-    forecast.start_ready_ships(edit future)
-    future.tick()
-  }
-
-  future
-}
-
 // A ship whose cargo is all there will owe its penalty, even if it's still stuck behind another.
 fn free_stuck_ships(take port: Port) -> Port {
   for id, ship in copy port.ships {
@@ -113,7 +101,7 @@ fn free_stuck_ships(take port: Port) -> Port {
 // Sets each figure of a proposal beside the bill that follows it, and the bill that follows if it's
 // turned down.
 fn check_against_the_bill(port: Port, ship: Size, proposal: Proposal) {
-  (declined, taken) = (played_out(port, []), played_out(port, proposal.orders))
+  (declined, taken) = (played_out(port), played_out(port, given: proposal.orders))
   said = proposal.outlook
   expect said.sails == taken.ships[ship].sailed and said.sails is not none
   expect said.cargo == taken.stock.holds[ship].lots
@@ -284,12 +272,12 @@ test "if the bill would be lower for one extra train, something that pays is off
   if neighbor != :absent { add_ship(edit port, :low_phos, 2000, 0) }
   if neighbor == :loading { orders.give(edit port, :start_loading(1)) }
 
-  declined = costs.so_far(played_out(port, [])).total()
+  declined = costs.so_far(played_out(port)).total()
   is_offered = proposed(port).any(proposal => proposal.net_gain > 0)
   for mine in Mine.all {
     for consist in Consist.all {
       route = Route { unloader: :one, pile: 0 }
-      taken = played_out(port, [:call_extra(mine, consist), :route(4, route)])
+      taken = played_out(port, given: [:call_extra(mine, consist), :route(4, route)])
       if taken.ships.any(ship => ship.sailed is none) { continue }
       expect is_offered or costs.so_far(taken).total() >= declined
     }

@@ -4,7 +4,6 @@ import ../equipment { Route }
 import ../forecast
 import ../grade { Grade }
 import ../moves { planner_to }
-import ../old_planner { old_planner_to }
 import ../port { Port }
 import ../shift { Shift }
 import ./moments { Moment, ids, levels, open_with, orders_since, readings, shift_at }
@@ -58,7 +57,7 @@ test "a short cargo is offered the train that finishes it, with the wait for tha
 
 test "an offer names the other ship that it would complete off grade, outside its saving" {
   set_time_limit(120s)
-  tab = open_with(old_planner_to(33, "Tue 14:00"))
+  tab = open_with(shift_at(:completes_another))
   card = "[aria-label='Iron Petrel']"
   expect tab.texts(css("{card} .badge")) == ["Off grade: $90,000"]
   expect tab.texts(css("{card} .what"))[0]
@@ -98,7 +97,7 @@ test "an offer to finish a cargo names another that it would complete off grade 
 
 test "two offers that finish a cargo off grade each give its penalty" {
   set_time_limit(120s)
-  tab = open_with(old_planner_to(186, "Wed 05:45"))
+  tab = open_with(shift_at(:finished_off_grade))
   card = "[aria-label='Iron Petrel']"
   expect tab.texts(css("{card} .what")) == [
     "Add an extra 18,000 t from Mt Karri and an extra 18,000 t from Mt Karri",
@@ -116,7 +115,7 @@ test "two offers that finish a cargo off grade each give its penalty" {
 
 test "an offer that finishes a cargo on grade says so" {
   set_time_limit(120s)
-  tab = open_with(old_planner_to(1, "Tue 01:30"))
+  tab = open_with(planner_to(1, "Tue 01:30", adviser: :old_planner))
   card = "[aria-label='Bohai Spirit']"
   expect tab.texts(css("{card} .what"))[0]
     == "Add T13 from Wattle Creek and an extra 18,000 t from Mt Karri"
@@ -308,7 +307,7 @@ test "no offer of any kind adds fees or waiting unsaid, and one that's urged is 
 
 test "an offer that leaves its cargo off grade gives the penalty that would remain" {
   set_time_limit(120s)
-  tab = open_with(old_planner_to(3, "Tue 04:30"))
+  tab = open_with(shift_at(:penalty_remains))
   card = "[aria-label='Southern Tern']"
   expect tab.texts(css("{card} .what")) == ["Add an extra 12,000 t from Mt Karri"]
   expect tab.texts(css("{card} .sums"))[0]
@@ -338,7 +337,7 @@ test "an offer names another complete cargo whose penalty it would raise" {
 
 test "a top-up from a pile that's no ship's comes before the trains, and doesn't stop the ship" {
   set_time_limit(120s)
-  played = old_planner_to(4, "Wed 01:00")
+  played = planner_to(4, "Wed 01:00", adviser: :old_planner)
   (tab, card) = (open_with(played), "[aria-label='Coral Venture']")
   expect tab.texts(css("{card} .badge")) == ["Off grade: $113,880"]
   expect tab.texts(css("{card} .what"))[0] == "Top up with 11,000 t from pile C"
@@ -357,7 +356,7 @@ test "a top-up from a pile that's no ship's comes before the trains, and doesn't
 
 test "a top-up names the ship whose own pile it would come from" {
   set_time_limit(120s)
-  tab = open_with(old_planner_to(33, "Mon 06:30"))
+  tab = open_with(planner_to(33, "Mon 06:30", adviser: :old_planner))
   card = "[aria-label='Iron Petrel']"
   expect tab.texts(css("{card} .what"))[0] == "Top up with 8,000 t from pile B"
   expect tab.texts(css("{card} .offer .levels"))[0] == "60.09 Fe 4.59 SiO₂ 0.070 P"
@@ -367,7 +366,7 @@ test "a top-up names the ship whose own pile it would come from" {
 
 test "an offer says when it would replace the ship's top-up" {
   set_time_limit(120s)
-  var played = old_planner_to(33, "Mon 06:30")
+  var played = planner_to(33, "Mon 06:30", adviser: :old_planner)
   played.give(:top_up(0, 1, 1000))
   expect open_with(played).texts(css("#ship-0 .what"))[0]
     == "Replace the top-up with 8,000 t from pile B"
@@ -375,7 +374,7 @@ test "an offer says when it would replace the ship's top-up" {
 
 test "a short cargo is offered a top-up, unless a train would finish it on grade with no fees" {
   set_time_limit(120s)
-  tab = open_with(old_planner_to(26, "Tue 22:45"))
+  tab = open_with(planner_to(26, "Tue 22:45", adviser: :old_planner))
   card = "[aria-label='Coral Venture']"
   expect tab.texts(css("{card} .badge")) == ["16,962 t short"]
   expect tab.texts(css("{card} .what"))[0] == "Top up with 19,000 t from pile B"

@@ -7,7 +7,6 @@ import ../forecast
 import ../grade { Grade }
 import ../lots { Lot }
 import ../moves { Game, Move, planner_to }
-import ../old_planner { old_planner_to }
 import ../orders { Order }
 import ../port { Port }
 import ../proposals
@@ -57,10 +56,10 @@ pub fn shift_at(moment: Moment) -> Shift {
       :wait(23), :choose_pile(1, 1), :extra(:karri, :medium), :hold(0), :follow_advice(20),
       :extra(:karri, :medium),
     ])
-    :completes_another => old_planner_to(33, "Tue 14:00")
-    :finished_off_grade => old_planner_to(186, "Wed 05:45")
+    :completes_another => planner_to(33, "Tue 14:00", adviser: :old_planner)
+    :finished_off_grade => planner_to(186, "Wed 05:45", adviser: :old_planner)
     :losing_correction => play(71, 70, [:choose_pile(1, 0)])
-    :penalty_remains => old_planner_to(3, "Tue 04:30")
+    :penalty_remains => planner_to(3, "Tue 04:30", adviser: :old_planner)
     :holds_up_another => with_suggested_routes(planner_to(857, "Mon 11:00"))
   }
 }

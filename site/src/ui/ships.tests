@@ -4,7 +4,6 @@ import ./moments { Moment, attributes, levels, open_with, orders_since, readings
 import ./playing { open_at_bad_result, run_on, run_to }
 import ../helpers { add_ship, empty_port, run, stack }
 import ../moves { planner_to }
-import ../old_planner { old_planner_to }
 import ../orders
 import ../shift
 import ../grade
@@ -366,7 +365,7 @@ test "a loading ship is warned even if the lab won't report in time, until the s
 
 test "the price of waiting for the lab says when it supposes a free berth" {
   set_time_limit(120s)
-  tab = open_with(old_planner_to(175, "Wed 10:15"))
+  tab = open_with(planner_to(175, "Wed 10:15", adviser: :old_planner))
   expect tab.texts(css("[aria-label='Cape Heron'] .lab")) == [
     "14% of the ore is an estimate until Wed 13:45. Waiting for the lab would add $11,200, if a berth is still free.",
   ]
@@ -380,7 +379,7 @@ test "the price of waiting for the lab says when it supposes a free berth" {
 
 test "the price of waiting for the lab is flat when only one other ship is left" {
   set_time_limit(120s)
-  tab = open_with(old_planner_to(186, "Wed 05:45"))
+  tab = open_with(shift_at(:finished_off_grade))
   expect tab.texts(css("[aria-label='Ocean Banksia'] .lab"))
     == ["53% of the ore is an estimate until Wed 12:00. Waiting for the lab would add $21,000."]
 }
