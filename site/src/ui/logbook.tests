@@ -1,6 +1,6 @@
 import test_tabs { css, open_tab }
 import ./moments { Moment, attributes, open_with, shift_at }
-import ./playing { open_at_bad_result, run_on }
+import ./playing { enter_result, open_at_bad_result, run_on }
 import ./format
 
 with test_tabs
@@ -59,10 +59,7 @@ test "every entry has its time and names its own train or ship, and only surpris
 test "a correction that leaves the iron alone is logged with what it did change" {
   set_time_limit(120s)
   tab = open_tab("/")
-  tab.click("Lab")
-  tab.click("Trace T4")
-  tab.type("Silica %", "6.70")
-  tab.click("Record result")
+  enter_result(tab, "T4", "Silica %", "6.70")
   tab.click("Log")
 
   // T4 is 35% of the pile, so its 40 steps make 14 there.

@@ -24,6 +24,24 @@ pub fn take_suggestions(tab: BrowserTab) {
 
 pub fn clock(tab: BrowserTab) -> Text { tab.texts(css(".clock time"))[0] }
 
+pub fn open_record(tab: BrowserTab, train: Str) {
+  tab.click(css("[role='tab']", text: "Lab"))
+  tab.click("Trace {train}")
+}
+
+// Types one level of a train's result by hand, and leaves the Lab tab showing.
+pub fn enter_result(tab: BrowserTab, train: Str, field: Str, typed: Str) {
+  open_record(tab, train)
+  tab.type(field, typed)
+  tab.click("Record result")
+}
+
+// Reads a part of the card of Indian Osprey, shift 1's first ship. The Ships tab has to be showing.
+pub fn osprey(tab: BrowserTab, part: Str) -> List<Text> {
+  expect tab.is_visible(css("#ship-0"))
+  tab.texts(css("#ship-0 {part}"))
+}
+
 // Plays shift 1 up to 13:00, when the lab finds that T4 is low in iron. By then it's buried under
 // T6, and Indian Osprey has 40,000 t of the pile aboard.
 pub fn open_at_bad_result() -> BrowserTab {

@@ -4,7 +4,7 @@ import ../grade { Grade }
 import ../shift { Shift }
 import ../ticks
 import ./moments { open_with }
-import ./playing { clock, run_on }
+import ./playing { clock, enter_result, run_on }
 
 with test_tabs
 
@@ -40,10 +40,7 @@ test "the report sets each cost beside the planner's" {
 test "a result that comes after a ship has sailed changes its verdict and the bill" {
   set_time_limit(120s)
   tab = open_with(planner.play(1))
-  tab.click("Lab")
-  tab.click("Trace T4")
-  tab.type("Iron %", "50")
-  tab.click("Record result")
+  enter_result(tab, "T4", "Iron %", "50")
   expect tab.texts(css("#report-title")) != ["5 of 5 cargoes sailed on grade"]
   expect tab.has_text(css(".verdict"), "Some lab results were entered by hand.")
   expect tab.texts(css("dd.yours"))[3] != "You: $0"
@@ -137,10 +134,7 @@ test "a cargo is said to be billed on estimates, until its last result is entere
   expect tab.is_disabled("Load Kashima Maru from pile C")
 
   // This puts the cargo on grade, which takes its penalty off the bill.
-  tab.click("Lab")
-  tab.click("Trace T6")
-  tab.type("Iron %", "62")
-  tab.click("Record result")
+  enter_result(tab, "T6", "Iron %", "62")
   expect tab.texts(css(".verdict")) == ["{ran_out} Some lab results were entered by hand."]
   expect tab.texts(css("dd.yours"))[4] == "You: $4,105,100"
 }

@@ -1,7 +1,7 @@
 // Shift 1's first ship is Indian Osprey, which is due at 09:00 for 79,000 t from pile A.
 import test_tabs { css, open_tab, wait }
 import ./moments { Moment, attributes, levels, open_with, orders_since, readings, shift_at }
-import ./playing { open_at_bad_result, run_on, run_to }
+import ./playing { enter_result, open_at_bad_result, run_on, run_to }
 import ../helpers { add_ship, empty_port, run, stack }
 import ../moves { planner_to }
 import ../orders
@@ -280,9 +280,8 @@ fn gives_up(pile: Str) -> Text {
 test "a loading ship is warned even if stopping for the lab would add no waiting" {
   set_time_limit(120s)
   tab = open_with(planner_to(28, "Tue 11:45"))
-  for target in ["Lab", "Trace T16"] { tab.click(target) }
-  tab.type("Iron %", "64.71")
-  for target in ["Record result", "Ships", "Start loading Coral Venture"] { tab.click(target) }
+  enter_result(tab, "T16", "Iron %", "64.71")
+  for target in ["Ships", "Start loading Coral Venture"] { tab.click(target) }
   run_to(tab, "Tue 14:30")
   expect tab.texts(css("[aria-label='Coral Venture'] .lab"))
     == ["23% of the ore is an estimate until Tue 17:15. {gives_up("C")}"]

@@ -4,7 +4,7 @@ import test_tabs { BrowserTab, css, open_tab }
 import ../shift { Shift }
 import ../ticks
 import ./moments { open_with, orders_since }
-import ./playing { run_on, run_to }
+import ./playing { enter_result, osprey, run_on, run_to }
 
 with test_tabs
 
@@ -20,8 +20,6 @@ fn add(tab: BrowserTab, ship: Str, pile: Str, tons: Str) {
 }
 
 fn preview(tab: BrowserTab) -> List<Text> { tab.texts(css(".preview > *")) }
-
-fn osprey(tab: BrowserTab, part: Str) -> List<Text> { tab.texts(css("#ship-0 {part}")) }
 
 test "a top-up is previewed, loaded last, corrected by a result and saved" {
   set_time_limit(120s)
@@ -56,10 +54,7 @@ test "a top-up is previewed, loaded last, corrected by a result and saved" {
   expect tab.attribute(css(".lane[aria-label='Pile B'] .drawing"), "data-tip")
     == "Indian Osprey loading, Mon 15:15 to Mon 17:15"
 
-  tab.click("Lab")
-  tab.click("Trace T3")
-  tab.type("Iron %", "55.00")
-  tab.click("Record result")
+  enter_result(tab, "T3", "Iron %", "55.00")
   for _ in 0..2 {
     tab.click("Ships")
     expect osprey(tab, ".state") == ["Sailed Mon 17:15"]

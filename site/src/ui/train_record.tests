@@ -4,7 +4,7 @@ import ../planner
 import ../saving
 import ../shift { Shift }
 import ./moments { levels, open_with, places_of, shift_at }
-import ./playing { clock, open_at_bad_result, run_on, run_to }
+import ./playing { clock, enter_result, open_at_bad_result, open_record, osprey, run_on, run_to }
 
 with test_tabs
 
@@ -114,17 +114,10 @@ fn lab_says(tab: BrowserTab, train: Str) -> Text {
   tab.texts(css("tbody tr:has([aria-label='Trace {train}']) td"))[6]
 }
 
-fn enter_silica(tab: BrowserTab, train: Str, typed: Str) {
-  tab.click("Trace {train}")
-  tab.type("Silica %", typed)
-  tab.click("Record result")
-}
-
 test "a result that's entered by hand is marked so, also after a reload" {
   set_time_limit(120s)
   tab = open_tab("/")
-  tab.click("Lab")
-  enter_silica(tab, "T4", "6.70")
+  enter_result(tab, "T4", "Silica %", "6.70")
   if each(false, true) {
     tab.reload()
     tab.click("Lab")
@@ -141,8 +134,7 @@ test "a result that's entered by hand is marked so, also after a reload" {
 test "an entry that's undone leaves the lab's result due again" {
   set_time_limit(120s)
   tab = open_tab("/")
-  tab.click("Lab")
-  enter_silica(tab, "T4", "6.70")
+  enter_result(tab, "T4", "Silica %", "6.70")
   tab.click("Undo")
   expect lab_says(tab, "T4") == "Due Mon 13:00"
   tab.click("Trace T4")
@@ -152,9 +144,8 @@ test "an entry that's undone leaves the lab's result due again" {
 test "an entry that replaces the lab's result is marked too, even if it's typed back again" {
   set_time_limit(120s)
   tab = open_at_bad_result()
-  tab.click("Lab")
   for typed in ["6.70", "6.45"] {
-    enter_silica(tab, "T4", typed)
+    enter_result(tab, "T4", "Silica %", typed)
     expect lab_says(tab, "T4") == "By hand"
     tab.click("Trace T4")
     expect tab.texts(css(".grades > *"))[2..]
@@ -210,17 +201,6 @@ fn read_record(tab: BrowserTab) -> List<Text> {
   tab.texts(css(".record")) + fields.map(field => tab.value(field))
 }
 
-fn open_record(tab: BrowserTab, train: Str) {
-  tab.click(css("[role='tab']", text: "Lab"))
-  tab.click("Trace {train}")
-}
-
-fn enter_iron(tab: BrowserTab, train: Str, typed: Str) {
-  open_record(tab, train)
-  tab.type("Iron %", typed)
-  tab.click("Record result")
-}
-
 fn withdraw(tab: BrowserTab, train: Str) {
   open_record(tab, train)
   tab.click("Withdraw")
@@ -241,11 +221,6 @@ fn pile_a(tab: BrowserTab) -> Text {
   tab.texts(css("#pile-0 .levels"))[0]
 }
 
-fn osprey(tab: BrowserTab, part: Str) -> List<Text> {
-  tab.click("Ships")
-  tab.texts(css("#ship-0 {part}"))
-}
-
 fn log_of(tab: BrowserTab) -> List<Text> {
   tab.click("Log")
   tab.texts(css(".log span"))
@@ -257,7 +232,7 @@ test "a result that's withdrawn before the lab reports leaves the estimate, and 
   set_time_limit(120s)
   tab = open_tab("/")
   expect result_of(tab, "T4") == ["Due Mon 13:00", "Lab result", "Due Mon 13:00"]
-  enter_iron(tab, "T4", "51.53")
+  enter_result(tab, "T4", "Iron %", "51.53")
   expect pile_a(tab).starts_with("59.82 Fe")
   run_to(tab, "Mon 07:00")
   withdraw(tab, "T4")
@@ -275,7 +250,7 @@ test "one withdrawal drops every entry, is undone and saved, and can be typed ov
   confirmed: List<Text> = ["Confirmed", "Lab result", "64.19 Fe 2.76 SiO₂ 0.115 P"]
   tab = open_tab("/")
   expect result_of(tab, "T1") == confirmed
-  enter_iron(tab, "T1", "60.00")
+  enter_result(tab, "T1", "Iron %", "60.00")
   run_to(tab, "Mon 06:15")
   open_record(tab, "T1")
   tab.type("Iron %", "61.00")
@@ -291,7 +266,7 @@ test "one withdrawal drops every entry, is undone and saved, and can be typed ov
   withdraw(tab, "T1")
   tab.reload()
   expect result_of(tab, "T1") == confirmed
-  enter_iron(tab, "T1", "60.00")
+  enter_result(tab, "T1", "Iron %", "60.00")
   expect lab_says(tab, "T1") == "By hand" and pile_a(tab).starts_with("61.88 Fe")
 }
 
@@ -309,7 +284,7 @@ test "a withdrawal brings in the lab's result, if that fell due after the typing
 test "a result can be withdrawn whatever is in the form, and Enter doesn't withdraw it" {
   set_time_limit(120s)
   tab = open_tab("/")
-  enter_iron(tab, "T1", "60.00")
+  enter_result(tab, "T1", "Iron %", "60.00")
   open_record(tab, "T1")
   tab.type("Iron %", "61.00")
   tab.press_in("Iron %", "enter")
@@ -325,9 +300,11 @@ test "the offers that a mistake brought go when it's withdrawn" {
   tab = open_tab("/")
   tab.click("Send T6 to pile A by unloader 1")
   card = osprey(tab, "> *")
-  enter_iron(tab, "T4", "59.00")
+  enter_result(tab, "T4", "Iron %", "59.00")
+  tab.click("Ships")
   expect not osprey(tab, ".corrections").is_empty()
   withdraw(tab, "T4")
+  tab.click("Ships")
   expect osprey(tab, ".corrections").is_empty() and osprey(tab, "> *") == card
 }
 
@@ -339,11 +316,13 @@ test "a withdrawal takes the penalty off a cargo that has sailed" {
   played.give(:start_loading(0))
   tab = open_with(played)
   run_to(tab, "Mon 17:15")
-  enter_iron(tab, "T3", "55.00")
+  enter_result(tab, "T3", "Iron %", "55.00")
+  tab.click("Ships")
   expect osprey(tab, ".badge") == ["Off grade: $112,180"]
   run_to(tab, "Mon 17:30")
   expect spent(tab) == "$145,480"
   withdraw(tab, "T3")
+  tab.click("Ships")
   expect spent(tab) == "$33,300" and osprey(tab, ".badge") == ["On grade"]
   expect osprey(tab, ".gauge strong") == ["61.77%", "4.34%", "0.085%"]
   expect tab.texts(css(".stockpile .detail"))[1] == "60.02% Fe"
@@ -353,15 +332,17 @@ test "the report notes results that were entered by hand until the last is withd
   set_time_limit(120s)
   tab = open_with(planner.play(1))
   expect (clock(tab), spent(tab)) == ("Wed 19:45", "$88,200")
-  enter_iron(tab, "T1", "55.00")
-  enter_iron(tab, "T2", "65.00")
+  enter_result(tab, "T1", "Iron %", "55.00")
+  enter_result(tab, "T2", "Iron %", "65.00")
   expect tab.texts(css("dd.yours"))[4] == "You: $440,540"
   withdraw(tab, "T1")
   expect tab.texts(css("dd.yours"))[4] == "You: $88,200"
+  tab.click("Ships")
   expect osprey(tab, ".gauge strong")[0] == "61.81%"
   expect tab.texts(css(".verdict"))
     == ["You matched the planner. Some lab results were entered by hand."]
   withdraw(tab, "T2")
+  tab.click("Ships")
   expect osprey(tab, ".gauge strong")[0] == "61.69%"
   expect tab.texts(css(".verdict")) == ["You matched the planner."]
 }
@@ -371,7 +352,7 @@ test "the clock can run on to a result, if withdrawing one leaves the shift unfi
   set_time_limit(120s)
   saved = saving.Saved { ..saving.save(planner.play(8)), now: 308 }
   tab = open_with(saving.restore(saved) else panic("it was refused"))
-  enter_iron(tab, "T23", "55.00")
+  enter_result(tab, "T23", "Iron %", "55.00")
   expect tab.is_visible("The shift is over.")
   withdraw(tab, "T23")
   expect not tab.is_visible("The shift is over.")
