@@ -1,5 +1,6 @@
 // What needs the controller's attention. The clock stops for each one as it comes up.
 import ./forecast { Forecast }
+import ./lab_wait
 import ./port { Port }
 import ./routing
 import ./status
@@ -38,7 +39,7 @@ pub fn of(port: Port, expected: Forecast) -> List<Alert> {
     }
 
     match status.of_ship(port, jobs, id) {
-      :ready => found.push(:ready(id, expected.lab_wait(port, id) is none))
+      :ready => found.push(:ready(id, lab_wait.of(port, expected, id) is none))
       :pile_is_empty | :rest_is_set_aside => found.push(:needs_ore(id))
       :needs_ore if expected.ships[id].tons_short > 0 => found.push(:needs_ore(id))
       :needs_berth if not port.ships.any(ship => ship.is_cleared) => found.push(:needs_berth(id))

@@ -5,7 +5,7 @@ import ./equipment { PileId }
 import ./grade { Grade, Tons }
 import ./lots { Lot }
 import ./orders { Order }
-import ./port { Port, Ship, Train }
+import ./port { Port, Ship }
 import ./stock { Hold, Job, Stock }
 import ./ticks { Tick }
 
@@ -77,7 +77,7 @@ pub fn is_ready(port: Port, id: Size) -> Bool {
     and is_pile_ready(port, id)
 }
 
-fn is_pile_ready(port: Port, id: Size) -> Bool {
+pub fn is_pile_ready(port: Port, id: Size) -> Bool {
   is_stocked(port, id) and ship_ahead(port, id) is none and awaited_trains(port, id).is_empty()
 }
 
@@ -183,117 +183,4 @@ fn outlook(port: Port, future: Port, id: Size, cargo: [Lot]) -> Outlook {
     waiting_cost: costs.of_ship_waiting(ship, waited),
     penalty: grade.map(found => ship.product.penalty(found, capacity)) else 0,
   }
-}
-
-// What a wait would add to a ship's costs, supposing that it has a berth afterward. There's no sum
-// to give if the ship would lose one of its piles meanwhile, since that changes the cargo.
-pub type Price = dollars(Int) | gives_up(PileId)
-
-// The part of a cargo that the lab hasn't reported on, and the price of waiting until it has.
-pub data LabWait {
-  trains: List<Size>,
-  tons: Int,
-  last_due: Tick,
-  price: Price,
-  may_lose_berth: Bool,
-}
-
-pub fn Forecast.lab_wait(self, port: Port, id: Size) -> LabWait? {
-  // There's nothing to wait for just when every train in the cargo has its result.
-  claim @ships.get(id) is some(ahead)
-    and (result is none)
-      == every lot in ahead.cargo { port.trains.get(lot.train)?.is_assayed == true }
-
-  expected = @ships[id]
-  pending = expected.cargo.filter(lot => not port.trains[lot.train].is_assayed)
-  last_due = try pending.map(lot => result_due(@future.trains[lot.train])).max()
-  LabWait {
-    trains: pending.map(lot => lot.train).sorted(),
-    tons: lots.tons(pending),
-    last_due,
-    price: @price_of_waiting(port, id, last_due),
-    may_lose_berth: may_lose_berth(port, id, last_due),
-  }
-}
-
-fn Forecast.price_of_waiting(self, port: Port, id: Size, until: Tick) -> Price {
-  (ship, expected) = (port.ships[id], @ships[id])
-  var would_wait = ship.ticks_waited + until - max(port.now, ship.arrives)
-
-  // A ship that has been told to load, or that meets a top-up, can have to wait partway through its
-  // loading, and a later start changes who's at a pile when it gets there. So that's played out.
-  if ship.is_cleared or (meets_a_top_up(port, id) and expected.sails is not none) {
-    held = held_until(port, id, until)
-    added = held.ships[id].cargo.first_where(
-      lot => lots.tons_from(expected.cargo, lot.train) == 0 and not port.has_begun(lot.train)
-    )
-    if added is some(lot) and port.trains[lot.train].route is some(route) {
-      return :gives_up(route.pile)
-    }
-
-    if ship.is_cleared and @lets_others_in(held, port, id, until) {
-      return :gives_up(port.pile_in_use(id))
-    }
-
-    would_wait = held.future.ships[id].ticks_waited
-  }
-
-  if would_lose_pile(port, id, until) { return :gives_up(ship.pile) }
-  :dollars(costs.of_ship_waiting(ship, max(0, would_wait - @future.ships[id].ticks_waited)))
-}
-
-// Whether a train or another ship has this one's pile in use while it's held, other than for a turn
-// that they'd have had ahead of it anyway.
-fn Forecast.lets_others_in(self, held: Forecast, port: Port, id: Size, until: Tick) -> Bool {
-  pile = port.pile_in_use(id)
-  var turns = @future.history.filter(span => span.pile == pile)
-  last_draw = turns.find_last_where(span => span.job is :draw(ship, _) and ship == id)
-  if @ships[id].sails is not none and last_draw is some(at) { turns.truncate(at + 1) }
-  held.future.history.any(
-    span => span.pile == pile and span.to > port.now and span.from < until and not turns.has(span)
-  )
-}
-
-// Whether the ship has a top-up still to load, or another ship has one to load from its pile.
-fn meets_a_top_up(port: Port, id: Size) -> Bool {
-  port.top_up_left(id) > 0 or (port.own_need(id) > 0 and port.set_aside(port.ships[id].pile) > 0)
-}
-
-// The forecast if this ship took no ore until then, and didn't have to wait for a berth after that.
-fn held_until(port: Port, id: Size, until: Tick) -> Forecast {
-  var future = port
-  orders.give(edit future, :hold(id)) catch _ { panic("it has sailed") }
-  while future.now < min(until, ticks.shift_end) {
-    start_ready_ships(edit future, held: id)
-    future.tick()
-  }
-
-  ship = port.ships[id]
-  if ship.is_cleared or (ship.arrives <= future.now and is_pile_ready(future, id)) {
-    future.ships[id].berth = orders.berth_for(future, id)
-    future.ships[id].is_cleared = true
-  }
-
-  of(future)
-}
-
-// A forecast stops at the shift's end, so a train that's still tipping then is sampled no sooner.
-fn result_due(train: Train) -> Tick { train.lab_due() else (ticks.shift_end + train.lab_delay) }
-
-// Whether a train or another ship could get this one's own pile, if it stopped loading until then.
-fn would_lose_pile(port: Port, id: Size, until: Tick) -> Bool {
-  if not port.ships[id].is_cleared { return false }
-  ship_ahead(port, id) is not none
-    or awaited_trains(port, id)
-      .any(train => not port.has_begun(train) and port.trains[train].arrives < until)
-}
-
-// Whether other ships could have every berth by then. A ship with ore aboard keeps its own.
-fn may_lose_berth(port: Port, id: Size, until: Tick) -> Bool {
-  var rivals = 0
-  for other_id, other in port.ships {
-    if other_id != id and other.sailed is none and other.arrives <= until { rivals += 1 }
-  }
-
-  port.stock.holds[id].lots.is_empty() and rivals >= equipment.berth_count
 }

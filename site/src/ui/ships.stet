@@ -1,7 +1,9 @@
 // A card for each ship, with the cargo that it can expect and what its waiting costs.
 import ../costs
 import ../equipment
-import ../forecast { LabWait, Outlook }
+import ../forecast { Outlook }
+import ../lab_wait
+import ../lots
 import ../port { train_name }
 import ../status { ShipStatus }
 import ../ticks
@@ -11,6 +13,7 @@ import ./format
 import ./gauges { Bands, Gauges }
 import ./parts { Levels }
 import ./top_up { TopUp }
+import ./words
 
 pub view Ships() {
   live ships = console.port.ships
@@ -144,35 +147,15 @@ view Waiting(id: Size) {
 }
 
 view LabNote(id: Size) {
-  live ship = console.port.ships[id]
+  live cargo = console.expected.ships[id].cargo
 
-  if console.expected.lab_wait(console.port, id) is some(wait) {
-    percent = (100 * wait.tons).ceil_div(console.expected.ships[id].cargo.sum(lot => lot.tons))
-    is_in_time = wait.last_due <= ticks.shift_end
-    will_sail = @ship.sailed is none and console.expected.ships[id].sails is not none
-
-    // A wait with no end in sight has no price, but a loading ship can still lose its pile by it.
-    is_warned = @ship.is_cleared and wait.price is :gives_up(_) and not console.is_over
+  if lab_wait.of(console.port, console.expected, id) is some(wait) {
     <p class="note lab">
-      if is_in_time {
-        "{percent}% of the ore is an estimate until {ticks.label(wait.last_due)}."
-      } else {
-        "{percent}% of the ore is an estimate for the rest of the shift."
-      }
-      if (is_in_time and will_sail) or is_warned { {price_of_waiting(wait, @ship.is_cleared)} }
+      {words.lab_estimate(wait, lots.tons(@cargo))}
+      {words.lab_price(wait, console.port.ships[id].is_cleared)}
     </p>
-  } else if not console.expected.ships[id].cargo.is_empty() {
+  } else if not @cargo.is_empty() {
     <p class="note lab">"The lab has reported on all of this ore."</p>
-  }
-}
-
-fn price_of_waiting(wait: LabWait, is_loading: Bool) -> Text {
-  match wait.price {
-    :dollars(0) => ""
-    :dollars(cost) if wait.may_lose_berth =>
-      " Waiting for the lab would add {format.dollars(cost)}, if a berth is still free."
-    :dollars(cost) => " Waiting for the lab would add {format.dollars(cost)}."
-    :gives_up(pile) => " {if is_loading { "Stopping" } else { "Waiting" }} for the lab would give up {format.pile(pile)}, which could change this cargo."
   }
 }
 

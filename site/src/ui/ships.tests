@@ -402,7 +402,7 @@ test "a price is flat just when the ship has a berth after the wait, whoever els
 
   if progress != :waiting { orders.give(edit port, :start_loading(0)) }
   if progress == :has_ore { run(edit port, 1) }
-  quote = forecast.of(port).lab_wait(port, 0) else panic("nothing has been assayed")
+  quote = lab_wait.of(port, forecast.of(port), 0) else panic("nothing has been assayed")
 
   // The rivals' pile is empty, so one that gets a berth stays there.
   orders.give(edit port, :hold(0))
@@ -413,7 +413,7 @@ test "a price is flat just when the ship has a berth after the wait, whoever els
 
   has_berth = orders.refusal(port, :start_loading(0)) is none
   price = if progress == :has_ore { "$19,000" } else { "$20,000" }
-  expect price_of_waiting(quote, progress != :waiting)
+  expect words.lab_price(quote, progress != :waiting)
     == " Waiting for the lab would add {price}{if has_berth { "" } else { ", if a berth is still free" }}."
 }
 

@@ -3,8 +3,10 @@ import ../alerts { Alert }
 import ../forecast { Outlook }
 import ../grade { Element }
 import ../journal { Correction, Event, Place }
+import ../lab_wait { LabWait }
 import ../port { Port, train_name }
 import ../proposals { Penalty }
+import ../ticks
 import ./format
 
 pub fn place(port: Port, found: Place) -> Text {
@@ -40,6 +42,26 @@ pub fn verdict(cargo: Outlook) -> Text {
 
   if cargo.penalty == 0 { return "The cargo would be on grade." }
   "The cargo would be off grade, with a penalty of {format.dollars(cargo.penalty)}."
+}
+
+pub fn lab_estimate(wait: LabWait, cargo_tons: Int) -> Text {
+  share = "{(100 * wait.tons).ceil_div(cargo_tons)}% of the ore is an estimate"
+  if wait.last_due > ticks.shift_end { return "{share} for the rest of the shift." }
+  "{share} until {ticks.label(wait.last_due)}."
+}
+
+// The sentence that follows the estimate, with the space before it.
+pub fn lab_price(wait: LabWait, is_loading: Bool) -> Text {
+  match wait.price {
+    none | some(:dollars(0)) => ""
+    some(:dollars(cost)) if wait.may_lose_berth =>
+      " Waiting for the lab would add {format.dollars(cost)}, if a berth is still free."
+    some(:dollars(cost)) => " Waiting for the lab would add {format.dollars(cost)}."
+    some(:gives_up(pile)) => {
+      verb = if is_loading { "Stopping" } else { "Waiting" }
+      " {verb} for the lab would give up {format.pile(pile)}, which could change this cargo."
+    }
+  }
 }
 
 pub fn other_penalties(port: Port, penalties: [Penalty]) -> Text {
