@@ -10,19 +10,19 @@ import ./stock { Hold, Job, Stock }
 import ./ticks { Tick }
 
 // What's expected for one ship. If too little ore is bound for its pile, the cargo is what there is
-// so far, and it has no time to sail.
+// so far, and it has no time to sail. Nor has it a penalty, whatever its grade is so far.
 pub data Outlook {
   cargo: List<Lot>,
   grade: Grade?,
-  tons_short: Int,
+  tons_short: Size,
   sails: Tick?,
   waiting_cost: Int,
   penalty: Int,
-}
+} where tons_short == 0 or penalty == 0
 
 pub data Forecast { future: Port, ships: List<Outlook> }
 
-pub fn Outlook.is_off_grade(self) -> Bool { @tons_short == 0 and @penalty > 0 }
+pub fn Outlook.is_off_grade(self) -> Bool { @penalty > 0 }
 
 // The cargo has all that's aboard already. Its grade is that of its ore, and so is its penalty once
 // it's complete.
@@ -172,15 +172,20 @@ fn outlook(port: Port, future: Port, id: Size, cargo: [Lot]) -> Outlook {
   ship = future.ships[id]
   capacity = port.stock.holds[id].capacity
   grade = port.stock.blend(cargo)
+  tons_short = capacity - lots.tons(cargo)
 
   // There's no telling how long a ship that's short will wait, so that's only counted up to now.
   waited = if ship.sailed is none { port.ships[id].ticks_waited } else { ship.ticks_waited }
   Outlook {
     cargo,
     grade,
-    tons_short: capacity - lots.tons(cargo),
+    tons_short,
     sails: ship.sailed,
     waiting_cost: costs.of_ship_waiting(ship, waited),
-    penalty: grade.map(found => ship.product.penalty(found, capacity)) else 0,
+    penalty: if tons_short == 0 and grade is some(found) {
+      ship.product.penalty(found, capacity)
+    } else {
+      0
+    },
   }
 }

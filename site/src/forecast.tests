@@ -41,6 +41,14 @@ test "a second ship on a pile gets what the first leaves, and is short" {
   expect not second.is_off_grade()
 }
 
+test "a short cargo has no penalty, even if its ore so far misses the grade" {
+  var port = empty_port()
+  stack(edit port, :wattle, 20_000, 0)
+  add_ship(edit port, :standard, 20_001, 0)
+  short = of(port).ships[0]
+  expect (short.tons_short, short.grade?.iron, short.penalty) == (1, some(5800), 0)
+}
+
 test "if no order or grade changes, the forecast comes true" (
   number: ShiftNumber,
   piles: List<PileId>,

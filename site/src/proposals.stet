@@ -5,6 +5,7 @@ import ./costs
 import ./equipment { Mine, Route, Unloader }
 import ./forecast { Forecast, Outlook }
 import ./grade { Part }
+import ./impact
 import ./lots { Lot }
 import ./orders { Consist, Order }
 import ./port { Port, TopUp }
@@ -164,12 +165,12 @@ fn all_plans(port: Port) -> List<List<Source>> {
 }
 
 fn likely_plans(port: Port, expected: Forecast, ship: Size) -> List<List<Source>> {
-  var pile = parts_of(port, port.stock.piles[port.ships[ship].pile].layers)
+  var pile = port.stock.parts(port.stock.piles[port.ships[ship].pile].layers)
   for train in forecast.awaited_trains(port, ship) {
     pile.push(Part { tons: port.stock.loads[train].left, grade: port.stock.loads[train].grade })
   }
 
-  settled = parts_of(port, settled_ore(port, expected, ship))
+  settled = port.stock.parts(settled_ore(port, expected, ship))
   var ranked = List<(Int, List<Source>)>()
   for plan in all_plans(port) {
     penalty = rough_penalty(port, ship, settled, pile[..] + plan.map(source => part(port, source)))
@@ -182,10 +183,6 @@ fn likely_plans(port: Port, expected: Forecast, ship: Size) -> List<List<Source>
   ranked.sort_by(((dollars, _)) => dollars)
   ranked.truncate(plans_to_forecast)
   ranked.map(((_, plan)) => plan)
-}
-
-pub fn parts_of(port: Port, heap: [Lot]) -> List<Part> {
-  heap.map(lot => Part { tons: lot.tons, grade: port.stock.loads[lot.train].grade })
 }
 
 // The part of the cargo that won't come from the ship's own pile: what's aboard, and its top-up.
@@ -275,65 +272,26 @@ pub fn compare(
   plan: [Source],
   given: [Order],
 ) -> Proposal {
-  added_waiting = routing.added_waiting(port, before, after)
+  claim result.orders == given and result.hides_nothing(before, after, ship)
+
+  added_waiting = impact.added_waiting(port, before, after)
   outlay = fees(plan) + added_waiting
+  others = impact.spoiled(before, after)
+    .filter(id => id != ship)
+    .map(id => Penalty { ship: id, dollars: after.ships[id].penalty })
   Proposal {
     sources: plan,
     orders: given,
     outlook: after.ships[ship],
     fees: fees(plan),
     added_waiting,
-    saving: avoided_penalties(before, after) - outlay,
-    other_penalties: other_penalties(before, after, ship),
-    raised_penalties: raised_penalties(before, after, ship),
-    net_gain: penalties(before) - penalties(after) - outlay,
+    saving: impact.avoided_penalties(before, after) - outlay,
+    other_penalties: others.filter(each => before.ships[each.ship].tons_short > 0),
+    raised_penalties: others.filter(each => before.ships[each.ship].tons_short == 0),
+    net_gain: -impact.added_penalties(before, after) - outlay,
     takes_needed_ore: plan.any(source => source is :timetabled(_))
       and after.ships.any(outlook => outlook.tons_short > 0),
   }
-}
-
-fn penalties(expected: Forecast) -> Int {
-  expected.ships.filter(outlook => outlook.is_off_grade()).sum(outlook => outlook.penalty)
-}
-
-fn avoided_penalties(before: Forecast, after: Forecast) -> Int {
-  var total = 0
-  for id, was in before.ships {
-    becomes = after.ships[id]
-    if was.tons_short == 0 and becomes.tons_short == 0 { total += was.penalty - becomes.penalty }
-  }
-
-  total
-}
-
-fn other_penalties(before: Forecast, after: Forecast, ship: Size) -> List<Penalty> {
-  claim hides_no_penalty(result, before, after, ship)
-
-  var found = List<Penalty>()
-  for id, becomes in after.ships {
-    if id != ship and before.ships[id].tons_short > 0 and becomes.is_off_grade() {
-      found.push(Penalty { ship: id, dollars: becomes.penalty })
-    }
-  }
-
-  found
-}
-
-fn raised_penalties(before: Forecast, after: Forecast, ship: Size) -> List<Penalty> {
-  claim hides_no_rise(result, before, after, ship)
-
-  var found = List<Penalty>()
-  for id, becomes in after.ships {
-    was = before.ships[id]
-    if id != ship
-        and was.tons_short == 0
-        and becomes.tons_short == 0
-        and becomes.penalty > was.penalty {
-      found.push(Penalty { ship: id, dollars: becomes.penalty })
-    }
-  }
-
-  found
 }
 
 fn orders_for(port: Port, ship: Size, plan: [Source], route: Route) -> List<Order> {

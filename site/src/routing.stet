@@ -1,8 +1,8 @@
 // Compares the places that one train could go, and suggests one.
-import ./costs
 import ./equipment { Mine, PileId, Route, Unloader }
 import ./forecast { Forecast, Outlook }
 import ./grade { Part }
+import ./impact
 import ./lots
 import ./orders
 import ./port { Port }
@@ -83,7 +83,9 @@ fn compare(port: Port, without: Forecast, routed: Forecast, train: Size, route: 
     outlook: ship.map(id => routed.ships[id]),
     own_ship,
     own_outlook: own_ship.map(id => routed.ships[id]),
-    spoiled: spoiled(without, routed).filter(each => each.ship != ship and each.ship != own_ship),
+    spoiled: impact.spoiled(without, routed)
+      .filter(id => id != ship and id != own_ship)
+      .map(id => Spoiled { ship: id, outlook: routed.ships[id] }),
     gain: gain(port, without, routed),
   }
 }
@@ -94,22 +96,6 @@ fn first_own_ship(port: Port, routed: Forecast, train: Size, pile: PileId) -> Si
   }
 
   none
-}
-
-// The cargoes that would be completed off grade, or are full and would have a higher penalty.
-fn spoiled(without: Forecast, routed: Forecast) -> List<Spoiled> {
-  claim every ship, outlook in routed.ships {
-    if is_harmed(without, ship, outlook) { result.has(Spoiled { ship, outlook }) }
-  }
-
-  var found = List<Spoiled>()
-  for ship, outlook in routed.ships {
-    was = without.ships[ship]
-    is_worse = if was.tons_short > 0 { outlook.penalty > 0 } else { outlook.penalty > was.penalty }
-    if outlook.tons_short == 0 and is_worse { found.push(Spoiled { ship, outlook }) }
-  }
-
-  found
 }
 
 pub fn suggest(among: [Choice]) -> Route? {
@@ -130,7 +116,7 @@ pub fn unrouted(port: Port) -> List<Size> {
 }
 
 fn gain(port: Port, before: Forecast, after: Forecast) -> Int {
-  var total = -added_waiting(port, before, after)
+  var total = -impact.added_waiting(port, before, after)
   for id in 0..port.ships.size {
     (was, becomes) = (before.ships[id], after.ships[id])
     if was.cargo == becomes.cargo { continue }
@@ -144,39 +130,12 @@ fn gain(port: Port, before: Forecast, after: Forecast) -> Int {
   total
 }
 
-// How much more the waiting costs in the second forecast, for the trains and the ships that have an
-// end in sight in both. A train that only the second unloads counts from now, since what it has
-// waited so far is on the bill either way.
-pub fn added_waiting(port: Port, before: Forecast, after: Forecast) -> Int {
-  var total = 0
-  for id, was in before.ships {
-    if was.sails is not none and after.ships[id].sails is not none {
-      total += after.ships[id].waiting_cost - was.waiting_cost
-    }
-  }
-
-  for id, train in after.future.trains {
-    if train.emptied is none { continue }
-    was = before.future.trains.get(id)
-    waited = if was is some(earlier) and earlier.emptied is not none {
-      earlier.ticks_waited
-    } else {
-      port.trains.get(id)?.ticks_waited else 0
-    }
-
-    total += costs.of_train_waiting(train.ticks_waited - waited)
-  }
-
-  total
-}
-
 // The penalty if the rest of the cargo came in the best mix of whole trains.
 fn least_penalty(port: Port, ship: Size, outlook: Outlook) -> Int {
   if outlook.tons_short == 0 { return outlook.penalty }
   capacity = port.stock.holds[ship].capacity
   count = max(1, (outlook.tons_short + usual_train / 2) / usual_train)
-  so_far =
-    outlook.cargo.map(lot => Part { tons: lot.tons, grade: port.stock.loads[lot.train].grade })
+  so_far = port.stock.parts(outlook.cargo)
   penalties = mixes(count, outlook.tons_short.ceil_div(count))
     .filter_map(rest => grade.blend(so_far[..] + rest))
     .map(mixed => port.ships[ship].product.penalty(mixed, capacity))

@@ -211,7 +211,12 @@ pub fn Stock.blend(self, heap: [Lot]) -> Grade? {
     }
   }
 
-  grade.blend(heap.map(lot => Part { tons: lot.tons, grade: @loads[lot.train].grade }))
+  grade.blend(@parts(heap))
+}
+
+// Each lot's tons, with the best grade that's known for its train.
+pub fn Stock.parts(self, heap: [Lot]) -> List<Part> {
+  heap.map(lot => Part { tons: lot.tons, grade: @loads[lot.train].grade })
 }
 
 // Replaces a train's grade with the lab's. It moves no ore.

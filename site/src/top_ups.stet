@@ -3,6 +3,7 @@
 import ./equipment { PileId }
 import ./forecast { Forecast }
 import ./grade { Element, Grade, Part, Tons }
+import ./impact
 import ./lots { Lot }
 import ./orders { Order }
 import ./port { Port }
@@ -74,17 +75,8 @@ fn would_do(port: Port, before: Forecast, ship: Size, pile: PileId, tons: Int) -
   given: List<Order> = [:top_up(ship, pile, tons)]
   after = try forecast.after(port, given)
   if after.ships[ship].sails is none or after.ships[ship].penalty > 0 { return none }
-  for id, was in before.ships {
-    becomes = after.ships[id]
-    is_harmed = if was.tons_short > 0 {
-      becomes.is_off_grade()
-    } else {
-      becomes.tons_short > 0 or becomes.penalty > was.penalty
-    }
-
-    if is_harmed { return none }
-  }
-
+  if not impact.spoiled(before, after).is_empty() { return none }
+  if impact.leaves_a_cargo_short(before, after) { return none }
   proposal = proposals.compare(port, before, after, ship, [], given)
   if before.ships[ship].is_off_grade() and proposal.saving <= 0 { none } else { proposal }
 }
@@ -96,7 +88,7 @@ fn likely_amounts(port: Port, expected: Forecast, ship: Size, pile: PileId) -> L
   other = best_grade(port, ship, pile) else return []
   own = best_grade(port, ship, own_pile)
   own_tons = port.free_tons(own_pile) + lots.tons(ore_bound_for(port, own_pile))
-  aboard = proposals.parts_of(port, hold.lots)
+  aboard = port.stock.parts(hold.lots)
   var amounts = List<Int>()
   for count in 1..=min(hold.room(), spare_tons(port, expected, ship, pile)) / step {
     tons = count * step

@@ -2,7 +2,6 @@ import ./equipment { Mine }
 import ./helpers { add_ship, empty_port, stack }
 import ./moves { Game }
 import ./port { TopUp }
-import ./routing
 
 // The rule for offers as it's written, which forecasts every amount from every pile.
 fn plain_would_do(port: Port, ship: Size, pile: PileId, tons: Int) -> Bool {
@@ -12,7 +11,7 @@ fn plain_would_do(port: Port, ship: Size, pile: PileId, tons: Int) -> Bool {
   if not (sailed and port.ships[ship].product.accepts(cargo)) { return false }
 
   before = forecast.of(port)
-  var saved = -routing.added_waiting(port, before, after)
+  var saved = -impact.added_waiting(port, before, after)
   for id in 0..port.ships.size {
     (was, becomes) = (before.ships[id], after.ships[id])
     match (was.tons_short == 0, becomes.tons_short == 0) {
