@@ -8,22 +8,19 @@ import ./orders
 import ./port { Port }
 import ./ticks { Tick }
 
-pub data Spoiled { ship: Size, outlook: Outlook }
+// Why a choice shows a ship, in the order that it shows them. The carrier is the first ship that
+// would carry some of the train's ore. If that one is topping up from the pile, the owner is the
+// first of the pile's own ships that would carry some too. The rest are those whose cargoes the
+// route would spoil, in the order that they arrive.
+pub type Role = carrier | owner | spoiled
 
-// What would come of one route. `ship` is the first that would carry some of the train's ore. If
-// that one is topping up from the pile, `own_ship` is the first of the pile's own that would carry
-// some too. `spoiled` has the other ships whose cargoes it would spoil, in the order that they
-// arrive. `gain` is a rough worth in dollars, which is only for ranking.
-pub data Choice {
-  route: Route,
-  emptied: Tick?,
-  ship: Size?,
-  outlook: Outlook?,
-  own_ship: Size?,
-  own_outlook: Outlook?,
-  spoiled: List<Spoiled>,
-  gain: Int,
-}
+pub data Cargo { ship: Size, role: Role, outlook: Outlook }
+
+// What would come of one route. No ship is in `cargoes` twice. `gain` is a rough worth in dollars,
+// which is only for ranking.
+pub data Choice { route: Route, emptied: Tick?, cargoes: List<Cargo>, gain: Int }
+
+pub fn Choice.has_carrier(self) -> Bool { @cargoes.any(cargo => cargo.role == :carrier) }
 
 // It's better to leave a train waiting than to do this much harm with it.
 const worst_gain = -30_000
@@ -40,9 +37,7 @@ spec fn is_harmed(without: Forecast, id: Size, becomes: Outlook) -> Bool {
 spec fn Choice.hides_no_harm(self, without: Forecast, routed: Forecast) -> Bool {
   every id, becomes in routed.ships {
     if is_harmed(without, id, becomes) {
-      (@ship == id and @outlook == becomes)
-        or (@own_ship == id and @own_outlook == becomes)
-        or @spoiled.has(Spoiled { ship: id, outlook: becomes })
+      any cargo in @cargoes { cargo.ship == id and cargo.outlook == becomes }
     }
   }
 }
@@ -73,21 +68,33 @@ pub fn choices(port: Port, train: Size) -> List<Choice> {
 fn compare(port: Port, without: Forecast, routed: Forecast, train: Size, route: Route) -> Choice {
   claim result.route == route and result.hides_no_harm(without, routed)
 
-  ship = routed.ships.find_where(outlook => lots.tons_from(outlook.cargo, train) > 0)
-  is_topping_up = ship is some(id) and port.ships[id].top_up?.pile == route.pile
-  own_ship = if is_topping_up { first_own_ship(port, routed, train, route.pile) } else { none }
+  carrying = carriers(port, routed, train, route.pile)
+  spoiled = impact.spoiled(without, routed)
+    .filter(id => not carrying.any(cargo => cargo.ship == id))
+    .map(id => cargo_of(routed, id, :spoiled))
   Choice {
     route,
     emptied: routed.future.trains[train].emptied,
-    ship,
-    outlook: ship.map(id => routed.ships[id]),
-    own_ship,
-    own_outlook: own_ship.map(id => routed.ships[id]),
-    spoiled: impact.spoiled(without, routed)
-      .filter(id => id != ship and id != own_ship)
-      .map(id => Spoiled { ship: id, outlook: routed.ships[id] }),
+    cargoes: carrying + spoiled,
     gain: gain(port, without, routed),
   }
+}
+
+fn cargo_of(routed: Forecast, ship: Size, role: Role) -> Cargo {
+  Cargo { ship, role, outlook: routed.ships[ship] }
+}
+
+// The cargoes that are shown because they'd have some of the train's ore.
+fn carriers(port: Port, routed: Forecast, train: Size, pile: PileId) -> List<Cargo> {
+  first =
+    routed.ships.find_where(outlook => lots.tons_from(outlook.cargo, train) > 0) else return []
+  var found: List<Cargo> = [cargo_of(routed, first, :carrier)]
+  is_topping_up = port.ships[first].top_up?.pile == pile
+  if is_topping_up and first_own_ship(port, routed, train, pile) is some(own) {
+    found.push(cargo_of(routed, own, :owner))
+  }
+
+  found
 }
 
 fn first_own_ship(port: Port, routed: Forecast, train: Size, pile: PileId) -> Size? {

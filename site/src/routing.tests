@@ -11,6 +11,10 @@ fn two_piles() -> Port {
   port
 }
 
+fn ships_in(choice: Choice, role: Role) -> List<Size> {
+  choice.cargoes.filter(cargo => cargo.role == role).map(cargo => cargo.ship)
+}
+
 test "a train is suggested for the cargo that it completes, by the faster unloader" {
   var port = two_piles()
   dingo = add_train(edit port, :dingo, 20_000)
@@ -31,8 +35,8 @@ test "each choice names the ship that would get the ore, and its grade" {
   wattle = add_train(edit port, :wattle, 20_000)
   found = choices(port, wattle)
   expect found.map(choice => choice.route.pile) == [0, 1, 1, 2, 2, 3]
-  expect found.map(choice => choice.ship) == [none, some(0), some(0), some(1), some(1), none]
-  expect found[1].outlook?.grade?.iron == 6287
+  expect found.map(choice => ships_in(choice, :carrier)) == [[], [0], [0], [1], [1], []]
+  expect found[1].cargoes[0].outlook.grade?.iron == 6287
   expect found[2].emptied == port.now + 14
 }
 
@@ -56,8 +60,8 @@ test "a choice names a ship that would get the ore in its top-up" {
   choice = choices(port, dingo)[0]
 
   // Half of the top-up would be this train's, which is an eighth of the cargo.
-  expect (choice.route.pile, choice.ship) == (0, some(0))
-  expect choice.outlook?.grade?.iron == 6412 and choice.outlook?.tons_short == 0
+  expect choice.route.pile == 0 and ships_in(choice, :carrier) == [0]
+  expect choice.cargoes[0].outlook.grade?.iron == 6412 and choice.cargoes[0].outlook.tons_short == 0
 }
 
 test "under a ship that's topping up is the first of the pile's own that would get the ore" {
@@ -70,15 +74,15 @@ test "under a ship that's topping up is the first of the pile's own that would g
   add_ship(edit port, :standard, 5000, 1)
   orders.give(edit port, :start_loading(1))
   dingo = add_train(edit port, :dingo, 20_000, due: 10)
-  expect choices(port, dingo).all(choice => choice.own_ship is none)
+  expect choices(port, dingo).all(choice => ships_in(choice, :owner).is_empty())
 
   for _ in 0..2 { add_ship(edit port, :standard, 10_000, 1, due: 80) }
   found = choices(port, dingo)
-  expect found[..3].map(choice => choice.ship) == [some(0), some(0), some(0)]
-  expect found.map(choice => choice.own_ship) == [none, some(2), some(2), none, none, none]
+  expect found[..3].map(choice => ships_in(choice, :carrier)) == [[0], [0], [0]]
+  expect found.map(choice => ships_in(choice, :owner)) == [[], [2], [2], [], [], []]
 
   // By then the pile has 15,000 t at 64.50% iron, under the train's 20,000 t at 61.50%.
-  expect found[1].own_outlook?.grade?.iron == 6278
+  expect found[1].cargoes[1].outlook.grade?.iron == 6278
 }
 
 test "a choice whose first ship is the pile's own shows no other" {
@@ -87,7 +91,8 @@ test "a choice whose first ship is the pile's own shows no other" {
   add_ship(edit port, :standard, 10_000, 1, due: 80)
   dingo = add_train(edit port, :dingo, 40_000)
   choice = choices(port, dingo)[1]
-  expect (choice.route.pile, choice.ship, choice.own_ship) == (1, some(0), none)
+  expect choice.route.pile == 1
+  expect ships_in(choice, :carrier) == [0] and ships_in(choice, :owner).is_empty()
 }
 
 test "each other cargo that a route would spoil is given once, against having no route" {
@@ -104,6 +109,6 @@ test "each other cargo that a route would spoil is given once, against having no
   wattle = add_train(edit port, :wattle, 15_000)
   if each(false, true) { send(edit port, wattle, :one, 0) }
   found = choices(port, wattle)
-  expect (found[0].ship, found[0].spoiled.map(other => other.ship)) == (some(0), [1, 4, 5])
-  expect found[1..].all(choice => choice.spoiled.is_empty())
+  expect ships_in(found[0], :carrier) == [0] and ships_in(found[0], :spoiled) == [1, 4, 5]
+  expect found[1..].all(choice => ships_in(choice, :spoiled).is_empty())
 }

@@ -1,8 +1,9 @@
 // A row for each pile, with what this train would do to the cargo that's drawn from it.
 import ../equipment { Route, Unloader }
 import ../forecast { Outlook }
+import ../grade { Grade }
 import ../port { train_name }
-import ../routing { Choice }
+import ../routing { Cargo, Choice, Role }
 import ../ticks
 import ./console
 import ./format
@@ -72,16 +73,11 @@ view Effects(choices: [Choice]) {
 }
 
 fn have_same_effect(one: Choice, two: Choice) -> Bool {
-  one.ship == two.ship
-    and look_alike(one.outlook, two.outlook)
-    and one.own_ship == two.own_ship
-    and look_alike(one.own_outlook, two.own_outlook)
-    and one.spoiled.map(each => (each.ship, each.outlook.grade))
-      == two.spoiled.map(each => (each.ship, each.outlook.grade))
+  one.cargoes.map(as_shown) == two.cargoes.map(as_shown)
 }
 
-fn look_alike(one: Outlook?, two: Outlook?) -> Bool {
-  one?.grade == two?.grade and one?.tons_short == two?.tons_short
+fn as_shown(cargo: Cargo) -> (Size, Role, Grade?, Size) {
+  (cargo.ship, cargo.role, cargo.outlook.grade, cargo.outlook.tons_short)
 }
 
 view Effect(choice: Choice, names_unloader: Bool = false) {
@@ -89,19 +85,14 @@ view Effect(choice: Choice, names_unloader: Bool = false) {
     if names_unloader {
       <small>"By unloader {choice.route.unloader.number}: "</small>
     }
-    if choice.ship is some(id) and choice.outlook is some(outlook) {
-      <Cargo id={id} outlook={outlook}/>
-    } else {
-      <span class="muted">"No ship would take it"</span>
+    if not choice.has_carrier() { <span class="muted">"No ship would take it"</span> }
+    for cargo in choice.cargoes key cargo.ship {
+      <CargoLines id={cargo.ship} outlook={cargo.outlook}/>
     }
-    if choice.own_ship is some(id) and choice.own_outlook is some(outlook) {
-      <Cargo id={id} outlook={outlook}/>
-    }
-    for each in choice.spoiled key each.ship { <Cargo id={each.ship} outlook={each.outlook}/> }
   </div>
 }
 
-view Cargo(id: Size, outlook: Outlook) {
+view CargoLines(id: Size, outlook: Outlook) {
   ship = console.port.ships[id]
   found = outlook.grade else return
 

@@ -1,5 +1,4 @@
 import ../moves { planner_to }
-import ../routing { Spoiled }
 import ../shift { Shift }
 
 test "two unloaders are shown apart if they only differ for the pile's own ship" {
@@ -9,14 +8,17 @@ test "two unloaders are shown apart if they only differ for the pile's own ship"
     else panic("both unloaders reach pile B")
   expect have_same_effect(one, two)
 
-  own = two.own_outlook else panic("Kashima Maru would carry some")
-  other = each(
-    Choice { ..two, own_ship: none, own_outlook: none },
-    Choice { ..two, own_ship: 4 },
-    Choice { ..two, own_outlook: Outlook { ..own, tons_short: own.tons_short + 1 } },
-    Choice { ..two, own_outlook: Outlook { ..own, grade: two.outlook?.grade } },
+  [carrier, own] = two.cargoes[..] else panic("Kashima Maru would carry some")
+  expect own.role == :owner
+  shorter = Outlook { ..own.outlook, tons_short: own.outlook.tons_short + 1 }
+  regraded = Outlook { ..own.outlook, grade: carrier.outlook.grade }
+  cargoes: List<Cargo> = each(
+    [carrier],
+    [carrier, Cargo { ..own, ship: 4 }],
+    [carrier, Cargo { ..own, outlook: shorter }],
+    [carrier, Cargo { ..own, outlook: regraded }],
   )
-  expect not have_same_effect(one, other)
+  expect not have_same_effect(one, Choice { ..two, cargoes })
 }
 
 test "two unloaders are shown apart if they only differ for a ship that would be spoiled" {
@@ -25,9 +27,14 @@ test "two unloaders are shown apart if they only differ for a ship that would be
     else panic("both unloaders reach pile B")
   expect have_same_effect(one, two)
 
-  [spoiled] = two.spoiled[..] else panic("Pohang Star would be spoiled")
-  regraded = Outlook { ..spoiled.outlook, grade: two.outlook?.grade }
-  others: List<Spoiled> =
-    each([], [Spoiled { ..spoiled, ship: 0 }], [Spoiled { ..spoiled, outlook: regraded }])
-  expect not have_same_effect(one, Choice { ..two, spoiled: others })
+  [carrier, spoiled] = two.cargoes[..] else panic("Pohang Star would be spoiled")
+  expect spoiled.role == :spoiled
+  regraded = Outlook { ..spoiled.outlook, grade: carrier.outlook.grade }
+  cargoes: List<Cargo> = each(
+    [carrier],
+    [carrier, Cargo { ..spoiled, ship: 0 }],
+    [carrier, Cargo { ..spoiled, outlook: regraded }],
+    [Cargo { ..carrier, role: :spoiled }, spoiled],
+  )
+  expect not have_same_effect(one, Choice { ..two, cargoes })
 }
