@@ -1,10 +1,11 @@
 // The planner as it was before there were top-ups. The tests' moments and the owner's cases were
 // found with it, so it's kept to reach them.
+import ./advice
+import ./corrective_trains
 import ./costs
 import ./forecast
 import ./orders { Order }
 import ./port { Port }
-import ./proposals
 import ./routing
 import ./shift { Shift, ShiftNumber }
 
@@ -18,7 +19,8 @@ fn next_orders(port: Port) -> List<Order>? {
 
   expected = forecast.of(port)
   for ship, outlook in expected.ships {
-    best = proposals.trains_for(port, expected, ship).first() else continue
+    if not advice.needs_help(port, expected, ship) { continue }
+    best = corrective_trains.find(port, expected, ship).first() else continue
     if best.net_gain > 0 or outlook.tons_short > 0 { return best.orders }
   }
 
@@ -35,7 +37,7 @@ pub fn take_turn(edit played: Shift) {
   }
 }
 
-// On shifts 25 and 33, it turns down a correction for the sake of a later ship.
+// On shifts 25 and 33, it turns down an offer for the sake of a later ship.
 test "with trains alone, the advice gives as many orders as it did, for the same bill" {
   set_time_limit(120s)
   numbers: List<ShiftNumber> = [1, 3, 25, 33, 175, 186]

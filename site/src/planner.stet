@@ -1,10 +1,10 @@
 // A controller that just takes the console's advice. It never waits for the lab, and never moves a
 // ship to another pile unless it has to, so a person can beat it.
+import ./advice
 import ./equipment
 import ./forecast
 import ./orders { Order }
 import ./port { Port }
-import ./proposals
 import ./routing
 import ./shift { Shift, ShiftNumber }
 
@@ -19,7 +19,7 @@ pub fn next_orders(port: Port) -> List<Order>? {
 
   expected = forecast.of(port)
   for ship, outlook in expected.ships {
-    best = proposals.for_ship(port, expected, ship).first() else continue
+    best = advice.offers_for(port, expected, ship).first() else continue
     if best.net_gain > 0 or outlook.tons_short > 0 { return best.orders }
   }
 

@@ -212,7 +212,7 @@ pub fn Port.jobs(self) -> List<Job> {
   var jobs = List.filled(equipment.pile_count, Job.idle), busy = List<Unloader>()
   queue = @routed_trains_here()
   for (train, route) in queue {
-    if @has_begun(train) { offer(edit jobs, edit busy, train, route) }
+    if @has_begun(train) { assign(edit jobs, edit busy, train, route) }
   }
 
   for id, ship in @ships {
@@ -225,7 +225,7 @@ pub fn Port.jobs(self) -> List<Job> {
     // The jobs so far were all ordered, and `busy` has each unloader that they use.
     invariant @is_planned(jobs, busy)
 
-    if @fits(train, route.pile) { offer(edit jobs, edit busy, train, route) }
+    if @fits(train, route.pile) { assign(edit jobs, edit busy, train, route) }
   }
 
   jobs
@@ -294,7 +294,7 @@ fn Port.routed_trains_here(self) -> List<(Size, Route)> {
 }
 
 // Gives the train its pile and its unloader, if both are free.
-fn offer(edit jobs: List<Job>, edit busy: List<Unloader>, train: Size, route: Route) {
+fn assign(edit jobs: List<Job>, edit busy: List<Unloader>, train: Size, route: Route) {
   if jobs[route.pile] != :idle or busy.has(route.unloader) { return }
   jobs[route.pile] = :fill(train, route.unloader.rate)
   busy.push(route.unloader)

@@ -5,9 +5,9 @@ import ./forecast { Forecast }
 import ./grade { Element, Grade, Part, Tons }
 import ./impact
 import ./lots { Lot }
+import ./offers { Offer }
 import ./orders { Order }
-import ./port { Port }
-import ./proposals { Proposal }
+import ./port { Port, TopUp }
 
 const step = 1000
 
@@ -17,14 +17,14 @@ const margins = [2000, 1000]
 // Slices are cut in whole tons, so a level can come out a little better than the quick sum has it.
 const rounding_steps = 2
 
-pub fn offer(port: Port, expected: Forecast, ship: Size) -> Proposal? {
+pub fn find(port: Port, expected: Forecast, ship: Size) -> Offer? {
   claim if result is some(found) { is_sound(found, port, expected, ship) }
 
   equipment.piles
     .filter(pile => pile != port.ships[ship].pile)
     .filter_map(pile => from_pile(port, expected, ship, pile))
-    .min_by(proposal => {
-      top_up = proposal.top_up() else panic("it was made as one")
+    .min_by(offer => {
+      top_up = offer.remedy.as_top_up() else panic("it was made as one")
       (not owners(port, top_up.pile).is_empty(), top_up.tons, top_up.pile)
     })
 }
@@ -35,7 +35,7 @@ pub fn owners(port: Port, pile: PileId) -> List<Text> {
 }
 
 // More tons can mend one level and spoil another, so the amounts are tried in turn.
-fn from_pile(port: Port, expected: Forecast, ship: Size, pile: PileId) -> Proposal? {
+fn from_pile(port: Port, expected: Forecast, ship: Size, pile: PileId) -> Offer? {
   for tons in likely_amounts(port, expected, ship, pile) {
     least = would_do(port, expected, ship, pile, tons) else continue
     for margin in margins {
@@ -59,17 +59,17 @@ spec fn harms_nobody(before: Forecast, after: Forecast) -> Bool {
 }
 
 // By the forecast of its orders, the ship would sail with no penalty, and at no other's expense.
-spec fn is_sound(proposal: Proposal, port: Port, before: Forecast, ship: Size) -> Bool {
-  if forecast.after(port, proposal.orders) returns some(ahead) {
-    proposal.hides_nothing(before, ahead, ship)
-      and proposal.outlook.sails is not none
-      and proposal.outlook.penalty <= 0
+spec fn is_sound(offer: Offer, port: Port, before: Forecast, ship: Size) -> Bool {
+  if forecast.after(port, offer.orders) returns some(ahead) {
+    offer.hides_nothing(before, ahead, ship)
+      and offer.outlook.sails is not none
+      and offer.outlook.penalty <= 0
       and harms_nobody(before, ahead)
   }
 }
 
-// The proposal for this amount, if it would do.
-fn would_do(port: Port, before: Forecast, ship: Size, pile: PileId, tons: Int) -> Proposal? {
+// The offer for this amount, if it would do.
+fn would_do(port: Port, before: Forecast, ship: Size, pile: PileId, tons: Int) -> Offer? {
   claim if result is some(found) { is_sound(found, port, before, ship) }
 
   given: List<Order> = [:top_up(ship, pile, tons)]
@@ -77,8 +77,8 @@ fn would_do(port: Port, before: Forecast, ship: Size, pile: PileId, tons: Int) -
   if after.ships[ship].sails is none or after.ships[ship].penalty > 0 { return none }
   if not impact.spoiled(before, after).is_empty() { return none }
   if impact.leaves_a_cargo_short(before, after) { return none }
-  proposal = proposals.compare(port, before, after, ship, [], given)
-  if before.ships[ship].is_off_grade() and proposal.saving <= 0 { none } else { proposal }
+  offer = offers.price(port, before, after, ship, :top_up(TopUp { pile, tons }), given)
+  if before.ships[ship].is_off_grade() and offer.saving <= 0 { none } else { offer }
 }
 
 // The whole thousands of tons that would fill the ship on grade, if both piles were at their best.

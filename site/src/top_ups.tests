@@ -1,7 +1,8 @@
+import ./advice
+import ./corrective_trains
 import ./equipment { Mine }
 import ./helpers { add_ship, empty_port, stack }
 import ./moves { Game }
-import ./port { TopUp }
 
 // The rule for offers as it's written, which forecasts every amount from every pile.
 fn plain_would_do(port: Port, ship: Size, pile: PileId, tons: Int) -> Bool {
@@ -44,7 +45,7 @@ fn plain_offer(port: Port, ship: Size) -> TopUp? {
 }
 
 fn offered(port: Port, ship: Size) -> TopUp? {
-  (try proposals.for_ship(port, forecast.of(port), ship).first()).top_up()
+  (try advice.offers_for(port, forecast.of(port), ship).first()).remedy.as_top_up()
 }
 
 test "the top-up that's offered is the one that trying every amount finds" (
@@ -57,16 +58,16 @@ test "the top-up that's offered is the one that trying every amount finds" (
   port = played.port
   expected = forecast.of(port)
   for ship, outlook in expected.ships {
-    trains = proposals.trains_for(port, expected, ship)
+    needs_help = advice.needs_help(port, expected, ship)
+    trains = if needs_help { corrective_trains.find(port, expected, ship) } else { [] }
     is_free_to_finish = outlook.tons_short > 0
       and trains.first() is some(first)
       and first.fees == 0
       and first.outlook.penalty == 0
-    is_wanted = proposals.needs_help(port, expected, ship) and not is_free_to_finish
+    is_wanted = needs_help and not is_free_to_finish
     top_up = if is_wanted { plain_offer(port, ship) } else { none }
     expect offered(port, ship) == top_up
-    expect proposals.for_ship(port, expected, ship)[(if top_up is none { 0 } else { 1 })..]
-      == trains
+    expect advice.offers_for(port, expected, ship)[(if top_up is none { 0 } else { 1 })..] == trains
   }
 }
 

@@ -124,7 +124,7 @@ test "another tab's save raises the notice just when it makes this one start aga
   expect not tab.is_visible(notice) and tab.count(css("#train-5 .route")) == 1
 }
 
-test "Undo takes back a whole proposal, for good" {
+test "Undo takes back a whole offer, for good" {
   set_time_limit(120s)
   tab = open_at_bad_result()
   expect tab.is_disabled("Undo")

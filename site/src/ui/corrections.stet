@@ -1,6 +1,7 @@
-// The top-up and the corrective trains that are proposed for one ship.
+// The top-up and the corrective trains that are offered for one ship.
+import ../advice
+import ../offers { Offer, Source }
 import ../port { TopUp, train_name }
-import ../proposals { Proposal, Source }
 import ../ticks
 import ../top_ups
 import ./console
@@ -9,7 +10,7 @@ import ./parts { Levels }
 import ./words
 
 pub view Corrections(ship: Size) {
-  live found = proposals.for_ship(console.port, console.expected, ship)
+  live found = advice.offers_for(console.port, console.expected, ship)
   live is_off_grade = console.expected.ships[ship].is_off_grade()
 
   if not @found.is_empty() {
@@ -17,14 +18,14 @@ pub view Corrections(ship: Size) {
       <h4>
         if not @is_off_grade {
           "To finish the cargo"
-        } else if @found.any(proposal => proposal.top_up() is not none) {
+        } else if @found.any(offer => offer.remedy.as_top_up() is not none) {
           "To correct the cargo"
         } else {
           "Corrective trains"
         }
       </h4>
-      for at, proposal in @found key at {
-        <Offer ship={ship} proposal={proposal} is_best={at == 0}/>
+      for at, offer in @found key at {
+        <OfferRow ship={ship} offer={offer} is_best={at == 0}/>
       }
     </section>
   } else if @is_off_grade and console.port.ships[ship].sailed is none {
@@ -44,13 +45,13 @@ fn name(source: Source) -> Text {
 
 fn amount(top_up: TopUp) -> Text { "{format.tons(top_up.tons)} from {format.pile(top_up.pile)}" }
 
-view Offer(ship: Size, proposal: Proposal, is_best: Bool) {
+view OfferRow(ship: Size, offer: Offer, is_best: Bool) {
   live before = console.expected.ships[ship]
-  live trains = format.list(proposal.sources.map(source => name(source)))
-  live top_up = proposal.top_up()
+  live trains = format.list(offer.remedy.sources().map(source => name(source)))
+  live top_up = offer.remedy.as_top_up()
 
   // A short cargo has no end in sight without the offer, so none of the added waiting is its own.
-  live holds_up_others = @before.tons_short > 0 and proposal.added_waiting > 0
+  live holds_up_others = @before.tons_short > 0 and offer.added_waiting > 0
 
   <div class="offer">
     <p class="what">
@@ -66,39 +67,39 @@ view Offer(ship: Size, proposal: Proposal, is_best: Bool) {
         "Add {@trains}"
       }
     </p>
-    if proposal.outlook.grade is some(found) {
+    if offer.outlook.grade is some(found) {
       <Levels found={found} product={console.port.ships[ship].product}/>
     }
     <p class="sums">
       if @before.is_off_grade() {
-        "{format.dollars(proposal.fees)} in fees, {format.dollars(proposal.added_waiting)} more waiting. "
-        if proposal.saving > 0 {
-          <b class="good">"Saves {format.dollars(proposal.saving)}"</b>
+        "{format.dollars(offer.fees)} in fees, {format.dollars(offer.added_waiting)} more waiting. "
+        if offer.saving > 0 {
+          <b class="good">"Saves {format.dollars(offer.saving)}"</b>
         } else {
-          <b class="bad">"Costs {format.dollars(-proposal.saving)} more than it saves"</b>
+          <b class="bad">"Costs {format.dollars(-offer.saving)} more than it saves"</b>
         }
-        if proposal.takes_needed_ore { ", but a later ship may need this ore" }
+        if offer.takes_needed_ore { ", but a later ship may need this ore" }
         "."
-        if proposal.outlook.is_off_grade() {
+        if offer.outlook.is_off_grade() {
           " "
-          <b class="bad">"A penalty of {format.dollars(proposal.outlook.penalty)} would remain."</b>
+          <b class="bad">"A penalty of {format.dollars(offer.outlook.penalty)} would remain."</b>
         }
-      } else if proposal.outlook.sails is some(sails) {
-        "{format.dollars(proposal.fees)} in fees. Sails {ticks.label(sails)}, after {format.dollars(proposal.outlook.waiting_cost)} of waiting. "
+      } else if offer.outlook.sails is some(sails) {
+        "{format.dollars(offer.fees)} in fees. Sails {ticks.label(sails)}, after {format.dollars(offer.outlook.waiting_cost)} of waiting. "
         if @holds_up_others {
-          "It would add {format.dollars(proposal.added_waiting)} of waiting for other ships and trains. "
+          "It would add {format.dollars(offer.added_waiting)} of waiting for other ships and trains. "
         }
-        if proposal.outlook.is_off_grade() {
-          <b class="bad">{words.verdict(proposal.outlook)}</b>
+        if offer.outlook.is_off_grade() {
+          <b class="bad">{words.verdict(offer.outlook)}</b>
         } else {
-          {words.verdict(proposal.outlook)}
+          {words.verdict(offer.outlook)}
         }
       }
-      if not proposal.other_penalties.is_empty() {
-        " " <b class="bad">{words.other_penalties(console.port, proposal.other_penalties)}</b>
+      if not offer.other_penalties.is_empty() {
+        " " <b class="bad">{words.other_penalties(console.port, offer.other_penalties)}</b>
       }
-      if not proposal.raised_penalties.is_empty() {
-        " " <b class="bad">{words.raised_penalties(console.port, proposal.raised_penalties)}</b>
+      if not offer.raised_penalties.is_empty() {
+        " " <b class="bad">{words.raised_penalties(console.port, offer.raised_penalties)}</b>
       }
       if @top_up is some(top_up) {
         owners = top_ups.owners(console.port, top_up.pile).map(owner => "{owner}'s")
@@ -109,10 +110,10 @@ view Offer(ship: Size, proposal: Proposal, is_best: Bool) {
       class="small"
       class.primary={
         (@top_up is not none and not @holds_up_others)
-          or (is_best and @before.is_off_grade() and proposal.net_gain > 0)
+          or (is_best and @before.is_off_grade() and offer.net_gain > 0)
       }
       aria-label="{@top_up.map(each => "Take {amount(each)}") else "Send {@trains}"} for {console.port.ships[ship].name}"
-      on.click={if event.click_count < 2 { console.give(proposal.orders) }}
+      on.click={if event.click_count < 2 { console.give(offer.orders) }}
     >
       if @top_up is none { "Send" } else { "Take" }
     </button>

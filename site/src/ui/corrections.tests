@@ -123,8 +123,8 @@ test "an offer that finishes a cargo on grade says so" {
     == "$30,000 in fees. Sails Tue 15:30, after $900 of waiting. The cargo would be on grade."
 }
 
-fn trains_in(port: Port, offer: Proposal) -> Text {
-  names = offer.sources.map(source => match source {
+fn trains_in(port: Port, offer: Offer) -> Text {
+  names = offer.remedy.sources().map(source => match source {
     :timetabled(train) => "T{train + 1} from {port.trains[train].mine.label}"
     :extra(mine, consist) => "an extra {format.tons(consist.tons)} from {mine.label}"
   })
@@ -132,7 +132,7 @@ fn trains_in(port: Port, offer: Proposal) -> Text {
   names.join(" and ")
 }
 
-fn sums(offer: Proposal, is_off_grade: Bool) -> Text {
+fn sums(offer: Offer, is_off_grade: Bool) -> Text {
   fees = "{format.dollars(offer.fees)} in fees"
   if not is_off_grade {
     sails = ticks.label(offer.outlook.sails else panic("it never sails"))
@@ -160,7 +160,7 @@ fn sums(offer: Proposal, is_off_grade: Bool) -> Text {
   "{fees}, {format.dollars(offer.added_waiting)} more waiting. {worth}{warning}.{remains}"
 }
 
-fn others(port: Port, offer: Proposal) -> Text {
+fn others(port: Port, offer: Offer) -> Text {
   var said = ""
   for at, other in offer.other_penalties {
     said += if at == 0 { " It would complete " } else { ", and " }
@@ -176,7 +176,7 @@ fn others(port: Port, offer: Proposal) -> Text {
   if offer.raised_penalties.is_empty() { said } else { "{said}." }
 }
 
-fn owners(port: Port, offer: Proposal) -> Text {
+fn owners(port: Port, offer: Offer) -> Text {
   [:top_up(_, pile, _)] = offer.orders else return ""
   names =
     port.ships.filter(ship => ship.sailed is none and ship.pile == pile).map(ship => ship.name)
@@ -189,27 +189,27 @@ test "every offer is shown with its own trains, grade and sums" {
   (port, tab) = (played.port, open_with(played))
   expected = forecast.of(port)
   for id, ship in port.ships {
-    offers = proposals.for_ship(port, expected, id)
+    shown = advice.offers_for(port, expected, id)
     is_off_grade = expected.ships[id].is_off_grade()
     verb = if ship.is_cleared { "Stop loading, and add" } else { "Add" }
-    expect tab.texts(css("#ship-{id} .what")) == offers.map(offer => match offer.orders {
+    expect tab.texts(css("#ship-{id} .what")) == shown.map(offer => match offer.orders {
       [:top_up(_, pile, tons)] => "Top up with {format.tons(tons)} from {format.pile(pile)}"
       else => "{verb} {trains_in(port, offer)}"
     })
 
     expect tab.texts(css("#ship-{id} .offer .levels"))
-      == offers
+      == shown
         .filter_map(offer => offer.outlook.grade)
         .map(found => levels(found, product: ship.product))
     expect tab.texts(css("#ship-{id} .sums"))
-      == offers.map(offer => sums(offer, is_off_grade) + others(port, offer) + owners(port, offer))
-    has_top_up = offers.any(offer => offer.sources.is_empty())
+      == shown.map(offer => sums(offer, is_off_grade) + others(port, offer) + owners(port, offer))
+    has_top_up = shown.any(offer => offer.remedy is :top_up(_))
     correct = if has_top_up { "To correct the cargo" } else { "Corrective trains" }
     heading = if is_off_grade { correct } else { "To finish the cargo" }
-    expect tab.texts(css("#ship-{id} h4")) == if offers.is_empty() { [] } else { [heading] }
+    expect tab.texts(css("#ship-{id} h4")) == if shown.is_empty() { [] } else { [heading] }
 
     // Only the first offer is urged, and only if it pays or is a top-up that adds no waiting.
-    is_urged = offers.first() is some(best)
+    is_urged = shown.first() is some(best)
       and if is_off_grade {
         has_top_up or best.net_gain > 0
       } else {
@@ -219,7 +219,7 @@ test "every offer is shown with its own trains, grade and sums" {
     expect tab.count(css("#ship-{id} .offer .primary")) == if is_urged { 1 } else { 0 }
     expect tab.is_visible(css("#ship-{id} h4 + .offer .primary")) == is_urged
     expect tab.is_visible(css("#ship-{id} .no-help"))
-      == (is_off_grade and offers.is_empty() and ship.sailed is none)
+      == (is_off_grade and shown.is_empty() and ship.sailed is none)
   }
 }
 
@@ -229,7 +229,7 @@ test "each offer's button sends that offer, and its fees go on the bill" {
   port = played.port
   expected = forecast.of(port)
   ship = expected.ships.find_where(outlook => outlook.is_off_grade()) else panic("all on grade")
-  offer = proposals.for_ship(port, expected, ship)[each(0, 1, 2)]
+  offer = advice.offers_for(port, expected, ship)[each(0, 1, 2)]
   tab = open_with(played)
   what = match offer.orders {
     [:top_up(_, pile, tons)] => "Take {format.tons(tons)} from {format.pile(pile)}"
@@ -285,14 +285,14 @@ test "no penalty appears, rises or stays on an offer's own cargo, unless the off
   }
 }
 
-// proposals.tests sets these sums beside the bill, so what's left is that the page gives them.
+// advice.tests sets these sums beside the bill, so what's left is that the page gives them.
 test "no offer of any kind adds fees or waiting unsaid, and one that's urged is worth its waiting" {
   set_time_limit(120s)
   played = shift_at(each(Moment.all))
   (port, tab) = (played.port, open_with(played))
   expected = forecast.of(port)
   for ship in ids(5) {
-    for at, offer in proposals.for_ship(port, expected, ship) {
+    for at, offer in advice.offers_for(port, expected, ship) {
       said = tab.texts(css("#ship-{ship} .sums"))[at]
       expect said.starts_with("{format.dollars(offer.fees)} in fees")
       if offer.added_waiting <= 0 { continue }

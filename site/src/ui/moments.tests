@@ -1,6 +1,7 @@
 // Moments from the middle of several shifts, at which the page's tests read every figure back.
 import json
 import test_tabs { BrowserTab, css, open_blank_tab }
+import ../advice
 import ../contract { Product }
 import ../equipment { Route }
 import ../forecast
@@ -9,7 +10,6 @@ import ../lots { Lot }
 import ../moves { Game, Move, planner_to }
 import ../orders { Order }
 import ../port { Port }
-import ../proposals
 import ../routing
 import ../saving { Saved }
 import ../shift { Shift, ShiftNumber }
@@ -162,7 +162,7 @@ test "between them, the moments have each state of a ship, and most of a train" 
       seen.add("ship {status.of_ship(port, port.jobs(), id)}".cut('(').0)
       if ship.sailed is not none and expected.ships[id].penalty > 0 { seen.add("penalty") }
       if not expected.ships[id].is_off_grade() { continue }
-      for offer in proposals.for_ship(port, expected, id) {
+      for offer in advice.offers_for(port, expected, id) {
         seen.add("offer with fees {offer.fees > 0}, saving {offer.saving > 0}")
       }
     }

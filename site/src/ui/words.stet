@@ -4,8 +4,8 @@ import ../forecast { Outlook }
 import ../grade { Element }
 import ../journal { Correction, Event, Place }
 import ../lab_wait { LabWait }
+import ../offers { Penalty }
 import ../port { Port, train_name }
-import ../proposals { Penalty }
 import ../ticks
 import ./format
 

@@ -1,7 +1,12 @@
 import ./contract { Product }
+import ./costs
+import ./equipment { Mine, Route }
 import ./grade { Element, Grade, Tons }
 import ./helpers { add_ship, add_train, empty_port, played_out, run, stack }
 import ./moves { Game }
+import ./offers { Penalty }
+import ./orders { Consist }
+import ./stock
 
 // A pile of standard fines, whose bottom layer turns out to be 3 points low in iron. That takes the
 // pile from 62.12% to 61.37%, where the ship needs 61.60%.
@@ -13,12 +18,12 @@ fn spoiled(ship_tons: Tons = 78_000) -> Port {
   port
 }
 
-fn proposed(port: Port) -> List<Proposal> { for_ship(port, forecast.of(port), 0) }
+fn offered(port: Port) -> List<Offer> { offers_for(port, forecast.of(port), 0) }
 
 test "the smallest extra train that puts the cargo right comes first" {
   port = spoiled()
-  best = proposed(port)[0]
-  expect best.sources == [:extra(:karri, :medium)]
+  best = offered(port)[0]
+  expect best.remedy == :trains([:extra(:karri, :medium)])
   expect best.outlook.grade?.iron == 6178
 
   // The ship waits 4 hours for the train and 1.5 for it to unload, to avoid $1.46 a ton.
@@ -29,17 +34,17 @@ test "the smallest extra train that puts the cargo right comes first" {
 test "a spare train from the timetable beats an extra one, unless it's far off" {
   var port = spoiled()
   add_train(edit port, :karri, 10_000, due: 20)
-  expect proposed(port)[0].sources == [:timetabled(4)]
-  expect not proposed(port)[0].takes_needed_ore
+  expect offered(port)[0].remedy == :trains([:timetabled(4)])
+  expect not offered(port)[0].takes_needed_ore
   port.trains[4].arrives += 60
-  expect proposed(port)[0].sources == [:extra(:karri, :medium)]
+  expect offered(port)[0].remedy == :trains([:extra(:karri, :medium)])
 }
 
 test "a ship that's loading is stopped first, and what's aboard is allowed for" {
   var port = spoiled()
   orders.give(edit port, :start_loading(0))
   run(edit port, 10)
-  best = proposed(port)[0]
+  best = offered(port)[0]
   expect best.orders[0] == :hold(0)
 
   for order in best.orders { orders.give(edit port, order) }
@@ -59,14 +64,14 @@ test "a short cargo is finished on grade" {
   add_ship(edit port, :premium, 60_000, 0)
   add_train(edit port, :wattle, 20_000)
   add_train(edit port, :dingo, 20_000, due: 8)
-  expect proposed(port)[0].sources == [:timetabled(2)]
-  expect proposed(port)[1..].all(other => not other.sources.has(:timetabled(2)))
+  expect offered(port)[0].remedy == :trains([:timetabled(2)])
+  expect offered(port)[1..].all(other => not other.remedy.sources().has(:timetabled(2)))
 }
 
-test "nothing is proposed for a good cargo, or when there are no trains to be had" {
+test "nothing is offered for a good cargo, or when there are no trains to be had" {
   var port = spoiled()
   port.record_assay(0, Mine.wattle.usual_grade())
-  expect proposed(port).is_empty()
+  expect offered(port).is_empty()
 
   port = spoiled()
   for _ in 0..orders.max_extras {
@@ -74,7 +79,7 @@ test "nothing is proposed for a good cargo, or when there are no trains to be ha
     orders.give(edit port, :route(port.trains.size - 1, Route { unloader: :two, pile: 3 }))
   }
 
-  expect proposed(port).is_empty()
+  expect offered(port).is_empty()
 }
 
 // A ship whose cargo is all there will owe its penalty, even if it's still stuck behind another.
@@ -98,11 +103,11 @@ fn free_stuck_ships(take port: Port) -> Port {
   port
 }
 
-// Sets each figure of a proposal beside the bill that follows it, and the bill that follows if it's
+// Sets each figure of an offer beside the bill that follows it, and the bill that follows if it's
 // turned down.
-fn check_against_the_bill(port: Port, ship: Size, proposal: Proposal) {
-  (declined, taken) = (played_out(port), played_out(port, given: proposal.orders))
-  said = proposal.outlook
+fn check_against_the_bill(port: Port, ship: Size, offer: Offer) {
+  (declined, taken) = (played_out(port), played_out(port, given: offer.orders))
+  said = offer.outlook
   expect said.sails == taken.ships[ship].sailed and said.sails is not none
   expect said.cargo == taken.stock.holds[ship].lots
   expect said.grade == taken.stock.blend(taken.stock.holds[ship].lots)
@@ -129,8 +134,8 @@ fn check_against_the_bill(port: Port, ship: Size, proposal: Proposal) {
   }
 
   (was, is_now) = (costs.so_far(without), costs.so_far(with_it))
-  expect proposal.fees == is_now.extra_trains - was.extra_trains
-  expect proposal.added_waiting
+  expect offer.fees == is_now.extra_trains - was.extra_trains
+  expect offer.added_waiting
     == is_now.ships_waiting + is_now.trains_waiting - was.ships_waiting - was.trains_waiting
 
   // A cargo that's complete in just one of the bills has no penalty to compare.
@@ -148,32 +153,34 @@ fn check_against_the_bill(port: Port, ship: Size, proposal: Proposal) {
     }
   }
 
-  expect proposal.saving == avoided - proposal.fees - proposal.added_waiting
-  expect proposal.other_penalties == named and proposal.raised_penalties == raised
-  expect proposal.net_gain == was.total() - is_now.total()
+  expect offer.saving == avoided - offer.fees - offer.added_waiting
+  expect offer.other_penalties == named and offer.raised_penalties == raised
+  expect offer.net_gain == was.total() - is_now.total()
 }
 
-fn check_every_proposal(game: Game, spoiled_by: Element) -> ignorable Int {
+fn check_every_offer(game: Game, spoiled_by: Element) -> ignorable Int {
   var played = moves.reach(game), count = 0
   moves.make(edit played, :spoil(1, spoiled_by))
   port = played.port
   expected = forecast.of(port)
   for ship in 0..port.ships.size {
-    found = for_ship(port, expected, ship)
+    found = offers_for(port, expected, ship)
 
     // With no timetabled train to allow for, the one that gains more comes first.
     if expected.ships[ship].sails is not none
         and found is [first, second]
-        and (first.sources + second.sources).all(source => source is :extra(_, _)) {
+        and (first.remedy.sources() + second.remedy.sources()).all(
+          source => source is :extra(_, _)
+        ) {
       expect first.net_gain >= second.net_gain
     }
 
-    for proposal in found {
-      check_against_the_bill(port, ship, proposal)
+    for offer in found {
+      check_against_the_bill(port, ship, offer)
 
       // Nobody is offered a plan that loses money and still leaves a full cargo off grade.
       if expected.ships[ship].is_off_grade() {
-        expect proposal.outlook.penalty == 0 or proposal.net_gain > 0
+        expect offer.outlook.penalty == 0 or offer.net_gain > 0
       }
 
       count += 1
@@ -183,12 +190,12 @@ fn check_every_proposal(game: Game, spoiled_by: Element) -> ignorable Int {
   count
 }
 
-test "every proposal's cargo, fees, waiting and saving are those of the bill that follows" (
+test "every offer's cargo, fees, waiting and saving are those of the bill that follows" (
   game: Game,
   spoiled_by: Element,
 ) {
   set_time_limit(120s)
-  check_every_proposal(game, spoiled_by)
+  check_every_offer(game, spoiled_by)
 }
 
 type Thousands = Int where 1 <= it <= 12
@@ -204,22 +211,22 @@ test "an offer's figures are those of the bill, whichever later cargoes it compl
   set_time_limit(120s)
   var port = spoiled(ship_tons: if is_short { 88_000 } else { 78_000 })
   for each in followers { add_ship(edit port, each.product, 1000 * each.thousands, 0) }
-  offers = proposed(port)
-  expect not offers.is_empty()
-  for offer in offers { check_against_the_bill(port, 0, offer) }
+  found = offered(port)
+  expect not found.is_empty()
+  for offer in found { check_against_the_bill(port, 0, offer) }
 }
 
 test "freeing a berth isn't blamed for the penalty of the ship that gets it" {
   game = Game { number: 2631, opening: 173, moves: [:load(1), :load(0), :choose_pile(0, 1)] }
-  expect check_every_proposal(game, :phosphorus) == 2
+  expect check_every_offer(game, :phosphorus) == 2
 }
 
 test "a train that has been standing in the siding isn't charged again for that" {
   var port = spoiled()
   add_train(edit port, :karri, 10_000)
   run(edit port, 40)
-  best = proposed(port)[0]
-  expect best.sources == [:timetabled(4)]
+  best = offered(port)[0]
+  expect best.remedy == :trains([:timetabled(4)])
 
   // It unloads at once, which holds the ship for five ticks. Its $12,000 of waiting is already
   // spent.
@@ -230,18 +237,18 @@ test "a train that has been standing in the siding isn't charged again for that"
 test "the warning about a later ship is given just when a timetabled train is taken and one is short" {
   var port = spoiled()
   add_ship(edit port, :standard, 10_000, 1, due: 200)
-  expect proposed(port).all(proposal => not proposal.takes_needed_ore)
+  expect offered(port).all(offer => not offer.takes_needed_ore)
   add_train(edit port, :karri, 10_000, due: 20)
-  expect proposed(port)
-    .map(proposal => (proposal.sources, proposal.takes_needed_ore))
-    .has(([:timetabled(4)], true))
+  expect offered(port)
+    .map(offer => (offer.remedy, offer.takes_needed_ore))
+    .has((:trains([:timetabled(4)]), true))
 }
 
 test "a cargo is offered a corrective train while another ship has its pile" {
   var port = spoiled()
   add_ship(edit port, :low_phos, 2000, 0)
   orders.give(edit port, :start_loading(1))
-  best = proposed(port).first() else panic("nothing was offered")
+  best = offered(port).first() else panic("nothing was offered")
   expect best.saving > 0 and best.outlook.penalty == 0
   check_against_the_bill(port, 0, best)
 }
@@ -250,8 +257,8 @@ test "one train is offered when there's no time left for the two that would do b
   var port = spoiled()
   port.record_assay(0, Grade { ..Mine.wattle.usual_grade(), iron: 4800 })
   port.now = ticks.shift_end - 57
-  best = proposed(port).first() else panic("nothing was offered")
-  expect best.sources == [:extra(:karri, :full)] and best.saving > 0
+  best = offered(port).first() else panic("nothing was offered")
+  expect best.remedy == :trains([:extra(:karri, :full)]) and best.saving > 0
   check_against_the_bill(port, 0, best)
 }
 
@@ -273,7 +280,7 @@ test "if the bill would be lower for one extra train, something that pays is off
   if neighbor == :loading { orders.give(edit port, :start_loading(1)) }
 
   declined = costs.so_far(played_out(port)).total()
-  is_offered = proposed(port).any(proposal => proposal.net_gain > 0)
+  is_offered = offered(port).any(offer => offer.net_gain > 0)
   for mine in Mine.all {
     for consist in Consist.all {
       route = Route { unloader: :one, pile: 0 }
@@ -284,28 +291,28 @@ test "if the bill would be lower for one extra train, something that pays is off
   }
 }
 
-test "the trains that are proposed allow for the ship's top-up" {
+test "the trains that are offered allow for the ship's top-up" {
   var port = spoiled()
   stack(edit port, :karri, 3000, 1)
   orders.give(edit port, :top_up(0, 1, 3000))
-  best = proposed(port)[0]
-  expect best.sources == [:extra(:karri, :short)] and best.outlook.penalty == 0
+  best = offered(port)[0]
+  expect best.remedy == :trains([:extra(:karri, :short)]) and best.outlook.penalty == 0
   check_against_the_bill(port, 0, best)
 }
 
-test "the trains that are proposed make up for what's set aside for another ship" {
+test "the trains that are offered make up for what's set aside for another ship" {
   var port = spoiled()
   add_ship(edit port, :standard, 50_000, 1, due: 200)
   orders.give(edit port, :top_up(1, 0, 35_000))
-  best = proposed(port)[0]
+  best = offered(port)[0]
   expect best.fees == 60_000 and best.outlook.penalty == 0
   check_against_the_bill(port, 0, best)
 }
 
-test "no train is proposed for a pile that the ship has finished with" {
+test "no train is offered for a pile that the ship has finished with" {
   var port = spoiled()
   stack(edit port, :wattle, 78_000, 1)
   add_ship(edit port, :standard, 78_000, 0)
   orders.give(edit port, :top_up(0, 1, 78_000))
-  expect forecast.of(port).ships[0].is_off_grade() and proposed(port).is_empty()
+  expect forecast.of(port).ships[0].is_off_grade() and offered(port).is_empty()
 }
