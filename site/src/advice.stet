@@ -1,6 +1,6 @@
-// Decides which ships get offers, and which offers they get.
+// Decides which ships get offers, which offers they get, and which of those is highlighted.
 import ./corrective_trains
-import ./forecast { Forecast }
+import ./forecast { Forecast, Outlook }
 import ./offers { Offer }
 import ./port { Port }
 import ./ticks
@@ -32,4 +32,16 @@ pub fn needs_help(port: Port, expected: Forecast, id: Size) -> Bool {
   expected.ships[id].tons_short > 0
     and ship.arrives <= port.now + notice
     and forecast.ship_ahead(port, id) is none
+}
+
+// The position of the offer to highlight, given the ship's outlook without any. Only the first ever
+// is, and trains that would finish a short cargo never are.
+pub fn highlighted(found: [Offer], before: Outlook) -> Size? {
+  best = try found.first()
+  is_worth_it = match best.remedy {
+    :top_up(_) => not best.holds_up_others(before)
+    :trains(_) => before.is_off_grade() and best.net_gain > 0
+  }
+
+  if is_worth_it { 0 } else { none }
 }

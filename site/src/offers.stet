@@ -39,6 +39,11 @@ pub data Offer {
   takes_needed_ore: Bool,
 }
 
+// A short cargo has no end in sight without the offer, so none of the added waiting is its own.
+pub fn Offer.holds_up_others(self, before: Outlook) -> Bool {
+  before.tons_short > 0 and @added_waiting > 0
+}
+
 // Each other ship whose short cargo would be completed off grade is named, with its penalty.
 spec fn hides_no_penalty(named: [Penalty], before: Forecast, after: Forecast, ship: Size) -> Bool {
   every id, becomes in after.ships {

@@ -21,14 +21,14 @@ pub type Moment =
   | crowded_sidings
   | both_unloaders
   | sailed_off_grade
-  | costly_correction
+  | costly_offer
   | locked_out
   | surprise
   | no_pile_suits
   | unloader_changes_cargo
   | completes_another
   | finished_off_grade
-  | losing_correction
+  | losing_offer
   | penalty_remains
   | holds_up_another
 
@@ -44,7 +44,7 @@ pub fn shift_at(moment: Moment) -> Shift {
     ])
     :sailed_off_grade =>
       play(3, 188, [:choose_pile(1, 2), :follow_advice(19), :extra(:wattle, :full), :wait(12)])
-    :costly_correction =>
+    :costly_offer =>
       play(42, 44, [:spoil(1, :phosphorus), :wait(19), :choose_pile(0, 1), :wait(10)])
     :locked_out =>
       play(37, 198, [:extra(:dingo, :full), :load(1), :choose_pile(1, 0), :extra(:wattle, :medium)])
@@ -58,7 +58,7 @@ pub fn shift_at(moment: Moment) -> Shift {
     ])
     :completes_another => planner_to(33, "Tue 14:00", adviser: :old_planner)
     :finished_off_grade => planner_to(186, "Wed 05:45", adviser: :old_planner)
-    :losing_correction => play(71, 70, [:choose_pile(1, 0)])
+    :losing_offer => play(71, 70, [:choose_pile(1, 0)])
     :penalty_remains => planner_to(3, "Tue 04:30", adviser: :old_planner)
     :holds_up_another => with_suggested_routes(planner_to(857, "Mon 11:00"))
   }

@@ -8,9 +8,9 @@ import ../port { train_name }
 import ../status { ShipStatus }
 import ../ticks
 import ./console
-import ./corrections { Corrections }
 import ./format
 import ./gauges { Bands, Gauges }
+import ./offer_list { OfferList }
 import ./parts { Levels }
 import ./top_up { TopUp }
 import ./words
@@ -54,7 +54,7 @@ view ShipCard(id: Size) {
     </p>
     <Bands port={console.port} heap={@outlook.cargo} whole={@hold.capacity}/>
     <Gauges product={@ship.product} found={@outlook.grade}/>
-    <Corrections ship={id}/>
+    <OfferList ship={id}/>
     <Waiting id={id}/>
     <LabNote id={id}/>
     if @state is :awaiting_trains(_) and not console.is_over { <EarlyStart id={id}/> }

@@ -302,10 +302,10 @@ test "the offers that a mistake brought go when it's withdrawn" {
   card = osprey(tab, "> *")
   enter_result(tab, "T4", "Iron %", "59.00")
   tab.click("Ships")
-  expect not osprey(tab, ".corrections").is_empty()
+  expect not osprey(tab, ".offers").is_empty()
   withdraw(tab, "T4")
   tab.click("Ships")
-  expect osprey(tab, ".corrections").is_empty() and osprey(tab, "> *") == card
+  expect osprey(tab, ".offers").is_empty() and osprey(tab, "> *") == card
 }
 
 test "a withdrawal takes the penalty off a cargo that has sailed" {

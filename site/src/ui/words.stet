@@ -4,7 +4,6 @@ import ../forecast { Outlook }
 import ../grade { Element }
 import ../journal { Correction, Event, Place }
 import ../lab_wait { LabWait }
-import ../offers { Penalty }
 import ../port { Port, train_name }
 import ../ticks
 import ./format
@@ -62,21 +61,6 @@ pub fn lab_price(wait: LabWait, is_loading: Bool) -> Text {
       " {verb} for the lab would give up {format.pile(pile)}, which could change this cargo."
     }
   }
-}
-
-pub fn other_penalties(port: Port, penalties: [Penalty]) -> Text {
-  cargoes = penalties.map(each => {
-    "{port.ships[each.ship].name}'s cargo off grade, with a penalty of {format.dollars(each.dollars)}"
-  })
-
-  "It would complete {cargoes.join(", and ")}."
-}
-
-pub fn raised_penalties(port: Port, penalties: [Penalty]) -> Text {
-  rises = penalties.map(
-    each => "{port.ships[each.ship].name}'s penalty to {format.dollars(each.dollars)}"
-  )
-  "It would raise {rises.join(", and ")}."
 }
 
 pub fn alert(port: Port, raised: Alert) -> Text {

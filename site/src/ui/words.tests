@@ -1,6 +1,6 @@
 import ../equipment { Mine }
 import ../grade { Grade }
-import ../helpers { add_ship, empty_port, stack }
+import ../helpers { empty_port, stack }
 
 type Slip = Int where -2 <= it <= 2
 
@@ -24,12 +24,4 @@ test "a result is called expected only if no level moved, and otherwise one that
     (from, to) = (format.percent(was, element), format.percent(now, element))
     from != to and line.ends_with("not {from}. That takes pile A from {from} to {to}.")
   })
-}
-
-test "one sentence names each ship that an offer would complete off grade" {
-  var port = empty_port()
-  for _ in 0..3 { add_ship(edit port, :standard, 5000, 0) }
-  named = [Penalty { ship: 1, dollars: 6300 }, Penalty { ship: 2, dollars: 12_000 }]
-  expect other_penalties(port, named)
-    == "It would complete Ship 2's cargo off grade, with a penalty of $6,300, and Ship 3's cargo off grade, with a penalty of $12,000."
 }

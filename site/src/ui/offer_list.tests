@@ -8,6 +8,8 @@ import ../port { Port }
 import ../shift { Shift }
 import ./moments { Moment, ids, levels, open_with, orders_since, readings, shift_at }
 import ./playing { clock, open_at_bad_result, run_on, take_suggestions }
+import ./format
+import ../ticks
 
 with test_tabs
 
@@ -225,7 +227,7 @@ test "every offer is shown with its own trains, grade and sums" {
 
 test "each offer's button sends that offer, and its fees go on the bill" {
   set_time_limit(120s)
-  played = shift_at(:costly_correction)
+  played = shift_at(:costly_offer)
   port = played.port
   expected = forecast.of(port)
   ship = expected.ships.find_where(outlook => outlook.is_off_grade()) else panic("all on grade")
