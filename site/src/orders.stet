@@ -2,7 +2,7 @@
 import json { Json }
 import ./equipment { Mine, PileId, Route }
 import ./grade { Grade, Tons }
-import ./port { Port, Ship, TopUp, Train, owed_follows }
+import ./port { Port, Ship, TopUp, Train, set_aside_follows }
 import ./stock
 import ./ticks
 
@@ -82,7 +82,7 @@ pub spec fn is_obeyed(before: Port, after: Port, order: Order) -> Bool {
       after.stock.loads.get(train) is some(load)
         and stock.is_corrected(before.stock, after.stock, train, load.grade)
     })
-    and (if order is :top_up(ship, pile, tons) { after.owes(ship, pile) == tons })
+    and (if order is :top_up(ship, pile, tons) { after.tons_set_aside_for(ship, pile) == tons })
     and (every id, train in before.trains {
       after.trains[id] == match order {
         :route(named, route) if named == id => Train { ..train, route }
@@ -150,10 +150,11 @@ pub fn give(edit port: Port, order: Order) {
 
   spec named: Int = order.ship() else -1
   prove every pile in 0..port.stock.piles.size {
-    port.owes_first(port.ships.size, pile) - port.owes(named, pile)
-      == (old port).owes_first(port.ships.size, pile) - (old port).owes(named, pile)
+    port.tons_set_aside(port.ships.size, pile) - port.tons_set_aside_for(named, pile)
+      == (old port).tons_set_aside(port.ships.size, pile)
+        - (old port).tons_set_aside_for(named, pile)
   } by {
-    owed_follows(old port, port, port.ships.size, pile, named)
+    set_aside_follows(old port, port, port.ships.size, pile, named)
   }
 }
 

@@ -7,6 +7,8 @@ import ./lots
 import ./stock { Job, Stock }
 import ./ticks { Tick }
 
+part port_top_up_proofs
+
 // A train's ore is in the stock, at the same position as the train, and so is a ship's hold.
 pub data Train {
   mine: Mine,
@@ -68,49 +70,6 @@ pub spec fn Port.has_berths_apart(self) -> Bool {
 pub spec fn Port.room_in(self, id: Int) -> Int {
   hold = @stock.holds.get(id) else return 0
   hold.capacity - lots.weight(hold.lots)
-}
-
-// The tons of a ship's top-up that are still to come from this pile.
-pub spec fn Port.owes(self, id: Int, pile: Int) -> Int {
-  top_up = @ships.get(id)?.top_up else return 0
-  if top_up.pile == pile { min(top_up.tons, @room_in(id)) } else { 0 }
-}
-
-// The same, for that many of the first ships together.
-pub spec fn Port.owes_first(self, count: Int, pile: Int) -> Int {
-  claim if (every ship in @ships { ship.top_up is none }) { result == 0 }
-
-  if count <= 0 { 0 } else { @owes_first(count - 1, pile) + @owes(count - 1, pile) }
-}
-
-// No pile holds fewer tons than are set aside in it, and no ship's top-up is from its own pile.
-pub spec fn Port.has_its_top_ups(self) -> Bool {
-  (every id, pile in @stock.piles { @owes_first(@ships.size, id) <= lots.weight(pile.layers) })
-    and every ship in @ships { ship.top_up?.pile != ship.pile }
-}
-
-// If just one ship's top-up changes, what's set aside changes by as much.
-pub proof fn owed_follows(before: Port, after: Port, count: Int, pile: Int, ship: Int) {
-  require every id in 0..count { id == ship or after.owes(id, pile) == before.owes(id, pile) }
-  claim after.owes_first(count, pile) - before.owes_first(count, pile)
-    == if 0 <= ship < count { after.owes(ship, pile) - before.owes(ship, pile) } else { 0 }
-
-  if count > 0 { owed_follows(before, after, count - 1, pile, ship) }
-}
-
-// Each top-up went down by just what its ship took from its pile.
-pub spec fn loaded_top_ups(before: Port, after: Port, jobs: [Job]) -> Bool {
-  every id in 0..before.ships.size { loaded_top_up(before, after, jobs, id) }
-}
-
-spec fn loaded_top_up(before: Port, after: Port, jobs: [Job], id: Int) -> Bool {
-  given = before.ships.get(id)?.top_up
-  after.ships.get(id)?.top_up == given
-    and if given is some(top_up) {
-      is_there = jobs.get(top_up.pile) is some(:draw(drawer, _)) and drawer == id
-      before.owes(id, top_up.pile) - after.owes(id, top_up.pile)
-        == if is_there { before.room_in(id) - after.room_in(id) } else { 0 }
-    }
 }
 
 pub fn train_name(train: Int) -> Text { "T{train + 1}" }
@@ -176,7 +135,7 @@ pub fn Port.set_aside_for(self, ship: Size, pile: PileId) -> Int {
 }
 
 pub fn Port.set_aside(self, pile: PileId) -> Int {
-  claim result == @owes_first(@ships.size, pile)
+  claim result == @tons_set_aside(@ships.size, pile)
 
   var tons = 0
   for ship in 0..@ships.size { tons += @set_aside_for(ship, pile) }
@@ -252,7 +211,7 @@ pub spec fn Port.is_ordered(self, pile: Int, job: Job) -> Bool {
           and @stock.piles.get(pile) is some(own)
           and rate == min(
             equipment.ship_loading_rate,
-            min(rest, lots.weight(own.layers) - @owes_first(@ships.size, pile)),
+            min(rest, lots.weight(own.layers) - @tons_set_aside(@ships.size, pile)),
           )
       }
   }
@@ -348,43 +307,6 @@ pub fn Port.tick(edit self) {
   @now += 1
   @send_off_finished()
   proof top_ups_last(old self, self, jobs)
-}
-
-// A tick's jobs, if they were all ordered, take nothing that's set aside for another ship.
-proof fn top_ups_last(before: Port, after: Port, jobs: [Job]) {
-  require is_tick(before, after, jobs)
-  claim if before.has_its_top_ups() {
-    after.has_its_top_ups() and loaded_top_ups(before, after, jobs)
-  }
-
-  if not before.has_its_top_ups() { return }
-  prove every id in 0..before.ships.size { loaded_top_up(before, after, jobs, id) }
-
-  prove every id, pile in after.stock.piles {
-    after.owes_first(after.ships.size, id) <= lots.weight(pile.layers)
-  } by {
-    one_pile_lasts(before, after, jobs, id)
-  }
-}
-
-spec fn is_tick(before: Port, after: Port, jobs: [Job]) -> Bool {
-  stock.did_jobs(before.stock, after.stock, jobs)
-    and stock.never_back(before.stock, after.stock)
-    and jobs.size == before.stock.piles.size
-    and (every pile, job in jobs { before.is_ordered(pile, job) })
-    and after.ships.size == before.ships.size
-    and every id, was in before.ships {
-      after.ships[id].pile == was.pile and after.ships[id].top_up == was.top_up
-    }
-}
-
-proof fn one_pile_lasts(before: Port, after: Port, jobs: [Job], pile: Int) {
-  require is_tick(before, after, jobs) and 0 <= pile < jobs.size
-  require before.has_its_top_ups() and loaded_top_ups(before, after, jobs)
-  claim after.owes_first(after.ships.size, pile) <= lots.weight(after.stock.piles[pile].layers)
-
-  drawer: Int = if jobs[pile] is :draw(id, _) { id } else { -1 }
-  owed_follows(before, after, before.ships.size, pile, drawer)
 }
 
 fn record(edit history: List<Span>, jobs: [Job], now: Tick) {

@@ -186,20 +186,20 @@ test "a top-up's tons stay in its pile, and just those go aboard from there, las
   made = [Move.top_up(first.0, first.1, first.2)][..]
     + game.moves[..min(7, game.moves.size)]
     + [:follow_advice(24), :follow_advice(24)]
-  var owed = Map<Size, TopUp>(), orders_seen = 0
+  var to_come = Map<Size, TopUp>(), orders_seen = 0
   _ = moves.watch(Game { ..game, moves: made }, (before, after) => {
     for given in before.given[orders_seen..] {
       match given.order {
-        :top_up(ship, pile, tons) => owed[ship] = TopUp { pile, tons }
-        :remove_top_up(ship) => _ = owed.swap_remove(ship)
-        :choose_pile(ship, pile) if owed.get(ship)?.pile == pile => _ = owed.swap_remove(ship)
+        :top_up(ship, pile, tons) => to_come[ship] = TopUp { pile, tons }
+        :remove_top_up(ship) => _ = to_come.swap_remove(ship)
+        :choose_pile(ship, pile) if to_come.get(ship)?.pile == pile => _ = to_come.swap_remove(ship)
         else => {}
       }
     }
 
     orders_seen = before.given.size
     (was, now) = (before.port.stock, after.port.stock)
-    for ship, edit top_up in owed {
+    for ship, edit top_up in to_come {
       room = was.holds[ship].room()
       gained = room - now.holds[ship].room()
       if gained == 0 { continue }
@@ -215,7 +215,7 @@ test "a top-up's tons stay in its pile, and just those go aboard from there, las
     }
 
     for id, pile in now.piles {
-      expect pile.tons() >= owed.values().filter(each => each.pile == id).sum(each => each.tons)
+      expect pile.tons() >= to_come.values().filter(each => each.pile == id).sum(each => each.tons)
     }
   })
 }

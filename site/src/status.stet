@@ -54,7 +54,8 @@ pub type ShipStatus =
 pub spec fn is_starved(port: Port, jobs: [Job], id: Int) -> Bool {
   ship = port.ships.get(id) else return false
   pile = port.stock.piles.get(ship.pile) else return false
-  for_others = port.owes_first(port.ships.size, ship.pile) - port.owes(id, ship.pile)
+  for_others =
+    port.tons_set_aside(port.ships.size, ship.pile) - port.tons_set_aside_for(id, ship.pile)
   ship.is_cleared
     and ship.arrives <= port.now
     and ship.sailed is none
