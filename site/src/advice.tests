@@ -14,7 +14,7 @@ fn spoiled(ship_tons: Tons = 78_000) -> Port {
   var port = empty_port()
   for mine in [Mine.wattle, :karri, :dingo, :karri] { stack(edit port, mine, 20_000, 0) }
   add_ship(edit port, :standard, ship_tons, 0)
-  port.record_assay(0, Grade { ..Mine.wattle.usual_grade(), iron: 5500 })
+  port.record_result(0, Grade { ..Mine.wattle.usual_grade(), iron: 5500 })
   port
 }
 
@@ -70,7 +70,7 @@ test "a short cargo is finished on grade" {
 
 test "nothing is offered for a good cargo, or when there are no trains to be had" {
   var port = spoiled()
-  port.record_assay(0, Mine.wattle.usual_grade())
+  port.record_result(0, Mine.wattle.usual_grade())
   expect offered(port).is_empty()
 
   port = spoiled()
@@ -255,7 +255,7 @@ test "a cargo is offered a corrective train while another ship has its pile" {
 
 test "one train is offered when there's no time left for the two that would do better" {
   var port = spoiled()
-  port.record_assay(0, Grade { ..Mine.wattle.usual_grade(), iron: 4800 })
+  port.record_result(0, Grade { ..Mine.wattle.usual_grade(), iron: 4800 })
   port.now = ticks.shift_end - 57
   best = offered(port).first() else panic("nothing was offered")
   expect best.remedy == :trains([:extra(:karri, :full)]) and best.saving > 0
@@ -274,7 +274,7 @@ test "if the bill would be lower for one extra train, something that pays is off
 ) {
   set_time_limit(120s)
   var port = spoiled()
-  port.record_assay(0, Grade { ..Mine.wattle.usual_grade(), iron: 5800 - 100 * points_low })
+  port.record_result(0, Grade { ..Mine.wattle.usual_grade(), iron: 5800 - 100 * points_low })
   port.now = ticks.shift_end - ticks_left
   if neighbor != :absent { add_ship(edit port, :low_phos, 2000, 0) }
   if neighbor == :loading { orders.give(edit port, :start_loading(1)) }

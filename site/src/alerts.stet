@@ -9,7 +9,7 @@ pub type Alert =
   | off_grade(ship: Size)
   | needs_route(train: Size)
   | needs_room(train: Size)
-  | ready(ship: Size, is_all_assayed: Bool)
+  | ready(ship: Size, has_every_result: Bool)
   | needs_ore(ship: Size)
   | needs_berth(ship: Size)
 

@@ -16,7 +16,7 @@ test "only what has arrived or gone wrong is raised, and an off-grade cargo come
   expect now(port) == [:off_grade(1), :needs_route(0), :needs_ore(0), :ready(1, false)]
 
   // This is a new alert, so the clock stops for someone who was waiting for the lab.
-  port.record_assay(1, Mine.dingo.usual_grade())
+  port.record_result(1, Mine.dingo.usual_grade())
   expect now(port).last() == Alert.ready(1, true)
 }
 

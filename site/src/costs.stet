@@ -55,7 +55,7 @@ pub spec fn owed(port: Port, id: Int) -> Int {
   if ship.sailed is none { 0 } else { charge(ship.product, port.stock.loads, hold.lots) }
 }
 
-// A cargo's penalty falls due when it sails, and follows the lab's results from then on.
+// A cargo's penalty falls due when it sails, and follows its trains' results from then on.
 pub fn penalty(port: Port, ship: Size) -> Int {
   claim if port.has_sailed_full() { result == owed(port, ship) }
 
@@ -90,7 +90,7 @@ pub fn so_far(port: Port) -> Bill {
 pub fn cargoes_on_estimates(port: Port) -> Int {
   var count = 0
   for id, ship in port.ships {
-    has_estimate = port.stock.holds[id].lots.any(lot => not port.trains[lot.train].is_assayed)
+    has_estimate = port.stock.holds[id].lots.any(lot => not port.trains[lot.train].has_result)
     if ship.sailed is not none and has_estimate { count += 1 }
   }
 

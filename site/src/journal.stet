@@ -1,4 +1,4 @@
-// What has happened in a shift, and what each lab result changed.
+// What has happened in a shift, and what each new grade changed.
 import ./equipment { PileId }
 import ./grade { Element, Grade }
 import ./lots { Lot }
@@ -36,7 +36,7 @@ pub data Correction { train: Size, was: Grade, now: Grade, changes: List<Change>
 
 pub fn correction(before: Port, train: Size, found: Grade) -> Correction {
   var after = before
-  after.record_assay(train, found)
+  after.record_result(train, found)
   earlier = trace_train(before, train)
   var changes = List<Change>()
   for at, held in trace_train(after, train) {

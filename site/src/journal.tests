@@ -64,7 +64,7 @@ test "the log has all that happened in each tick, and nothing else" (game: Game)
     }
 
     for id, train in was.trains {
-      if train.is_assayed or not port.trains[id].is_assayed { continue }
+      if train.has_result or not port.trains[id].has_result { continue }
       earlier = copy grades
       grades[id] = port.stock.loads[id].grade
       changes = plain_changes(port, id, earlier, grades)

@@ -19,9 +19,9 @@ pub fn of(port: Port, expected: Forecast, id: Size) -> LabWait? {
   // There's nothing to wait for just when every train in the cargo has its result.
   claim expected.ships.get(id) is some(ahead)
     and (result is none)
-      == every lot in ahead.cargo { port.trains.get(lot.train)?.is_assayed == true }
+      == every lot in ahead.cargo { port.trains.get(lot.train)?.has_result == true }
 
-  pending = expected.ships[id].cargo.filter(lot => not port.trains[lot.train].is_assayed)
+  pending = expected.ships[id].cargo.filter(lot => not port.trains[lot.train].has_result)
   last_due = try pending.map(lot => result_due(expected.future.trains[lot.train])).max()
   price = if port.ships[id].is_cleared {
     price_of_stopping(port, expected, id, last_due)

@@ -54,7 +54,7 @@ fn check_ready_ships(played: Shift) {
     expected = forecast.of(port)
     quote = of(port, expected, id) else continue
     var held = copy played
-    while expected.ships[id].cargo.any(lot => not held.port.trains[lot.train].is_assayed) {
+    while expected.ships[id].cargo.any(lot => not held.port.trains[lot.train].has_result) {
       if held.is_over() { return }
       held.tick()
     }
@@ -97,7 +97,7 @@ test "a ship that's loading, and stops for the lab, gets the cargo and the price
   }
 
   expected = forecast.of(port)
-  quote = of(port, expected, 0) else panic("nothing has been assayed")
+  quote = of(port, expected, 0) else panic("every result is in")
   orders.give(edit port, :hold(0))
   untouched = copy port.stock.piles[1]
   while port.now < quote.last_due { port.tick() }
@@ -197,7 +197,7 @@ test "so is one that will empty its pile, whether or not its trains have their r
   for (due, has_result) in trains.filter_map(each => each) {
     train = add_train(edit port, :wattle, 20_000, due: due)
     send(edit port, train, :one, 1)
-    if has_result { port.record_assay(train, Mine.wattle.usual_grade()) }
+    if has_result { port.record_result(train, Mine.wattle.usual_grade()) }
   }
 
   check_loading_ships(port)
@@ -229,7 +229,7 @@ test "with a top-up on either side, a ship pays what it was quoted, or is told w
   }
 
   if is_loading { orders.give(edit port, :start_loading(id)) }
-  quote = of(port, forecast.of(port), id) else panic("nothing has been assayed")
+  quote = of(port, forecast.of(port), id) else panic("every result is in")
   if is_loading and stopping_lets_someone_in(port, id, quote.last_due) {
     expect quote.price == :gives_up(port.pile_in_use(id))
   } else {

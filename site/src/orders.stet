@@ -87,10 +87,10 @@ pub spec fn is_obeyed(before: Port, after: Port, order: Order) -> Bool {
       after.trains[id] == match order {
         :route(named, route) if named == id => Train { ..train, route }
         :unroute(named) if named == id => Train { ..train, route: none }
-        :correct(named, _) if named == id => Train { ..train, is_assayed: true }
+        :correct(named, _) if named == id => Train { ..train, has_result: true }
         :withdraw(named) if named == id => Train {
           ..train,
-          is_assayed: after.trains[id].is_assayed,
+          has_result: after.trains[id].has_result,
         }
         else => train
       }
@@ -144,7 +144,7 @@ pub fn give(edit port: Port, order: Order) {
       // A ship that has taken no ore goes back to anchor.
       if port.stock.holds[ship].lots.is_empty() { port.ships[ship].berth = none }
     }
-    :correct(train, found) => port.record_assay(train, found)
+    :correct(train, found) => port.record_result(train, found)
     :withdraw(train) => port.restore_estimate(train)
   }
 

@@ -10,6 +10,7 @@ import ./ticks { Tick }
 part port_top_up_proofs
 
 // A train's ore is in the stock, at the same position as the train, and so is a ship's hold.
+// `has_result` means that its grade is the lab's or was entered by hand, and so isn't the estimate.
 pub data Train {
   mine: Mine,
   arrives: Tick,
@@ -18,7 +19,7 @@ pub data Train {
   is_extra: Bool = false,
   route: Route? = none,
   emptied: Tick? = none,
-  is_assayed: Bool = false,
+  has_result: Bool = false,
   ticks_waited: Int = 0,
 }
 
@@ -87,20 +88,20 @@ pub fn Port.add_ship(edit self, take ship: Ship, tons: Tons) {
   @ships.push(ship)
 }
 
-pub fn Port.record_assay(edit self, train: Size, found: Grade) {
+pub fn Port.record_result(edit self, train: Size, found: Grade) {
   claim stock.is_corrected(old @stock, @stock, train, found)
   claim @now == old @now and @ships == old @ships
   claim @trains.size == old @trains.size and every id, was in old @trains {
-    @trains[id] == if id == train { Train { ..was, is_assayed: true } } else { was }
+    @trains[id] == if id == train { Train { ..was, has_result: true } } else { was }
   }
 
   @stock.correct(train, found)
-  @trains[train].is_assayed = true
+  @trains[train].has_result = true
 }
 
 pub fn Port.restore_estimate(edit self, train: Size) {
   @stock.correct(train, @trains[train].estimate)
-  @trains[train].is_assayed = false
+  @trains[train].has_result = false
 }
 
 pub fn Port.has_begun(self, train: Size) -> Bool {

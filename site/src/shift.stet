@@ -66,11 +66,11 @@ spec fn is_latest(
   now: Int,
 ) -> Bool {
   if entered_by_hand(given, id) is some(entered) {
-    train.is_assayed and known == entered
+    train.has_result and known == entered
   } else if train.emptied is some(at) and at + train.lab_delay <= now {
-    train.is_assayed and known == lab.assay(number, id, train.estimate, train.is_extra)
+    train.has_result and known == lab.assay(number, id, train.estimate, train.is_extra)
   } else {
-    not train.is_assayed and known == train.estimate
+    not train.has_result and known == train.estimate
   }
 }
 
@@ -153,7 +153,7 @@ pub fn Shift.replay(edit self, order: Order) {
 
   // The port can only go back to the estimate, since it doesn't keep a result that was typed over.
   if order is :withdraw(train) and lab_result(@number, @port, train) is some(found) {
-    @port.record_assay(train, found)
+    @port.record_result(train, found)
   }
 
   @given.push(Given { at: @port.now, order })
@@ -198,10 +198,10 @@ pub fn Shift.tick(edit self) {
     }
 
     train = @port.trains[id]
-    if not train.is_assayed and train.lab_due() == @port.now {
+    if not train.has_result and train.lab_due() == @port.now {
       found = lab.assay(@number, id, train.estimate, train.is_extra)
       @log.push(Entry { at: @port.now, event: :assayed(journal.correction(@port, id, found)) })
-      @port.record_assay(id, found)
+      @port.record_result(id, found)
     }
   }
 }
@@ -246,11 +246,11 @@ pub fn Shift.has_results_by_hand(self) -> Bool {
   false
 }
 
-// It's over when every ship has sailed, and the lab has reported on all that they carry.
+// It's over when every ship has sailed, and all the ore that they carry has a result.
 pub fn Shift.is_over(self) -> Bool {
   if @port.now >= ticks.shift_end { return true }
   @port.ships.all(ship => ship.sailed is not none)
-    and @port.stock.holds.all(hold => hold.lots.all(lot => @port.trains[lot.train].is_assayed))
+    and @port.stock.holds.all(hold => hold.lots.all(lot => @port.trains[lot.train].has_result))
 }
 
 // Throughout a shift, a sailed ship's card has the penalty for the ore in its hold, and those

@@ -110,7 +110,7 @@ test "a shift opens with ore in the piles, a train waiting, and results still to
   port = Shift(number).port
   expect port.now == ticks.shift_start and port.stock.piles[0].tons() > 0
   expect port.trains[5].arrives == port.now and port.trains[5].route is none
-  expect not port.trains[4].is_assayed
+  expect not port.trains[4].has_result
 }
 
 test "a grade is the mine's estimate until the lab's result falls due" {
@@ -243,7 +243,7 @@ test "whatever is ordered, the port is that of a shift which only had the result
     }
 
     var expected = copy untyped.port
-    for train, found in standing { expected.record_assay(train, found) }
+    for train, found in standing { expected.record_result(train, found) }
     expect shift.port == expected
   }
 }

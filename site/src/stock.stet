@@ -219,7 +219,7 @@ pub fn Stock.parts(self, heap: [Lot]) -> List<Part> {
   heap.map(lot => Part { tons: lot.tons, grade: @loads[lot.train].grade })
 }
 
-// Replaces a train's grade with the lab's. It moves no ore.
+// Gives a train a new grade: the lab's, one that was typed, or its estimate again. It moves no ore.
 pub fn Stock.correct(edit self, train: Size, found: Grade) {
   claim is_corrected(old self, self, train, found)
 

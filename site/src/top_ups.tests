@@ -75,7 +75,7 @@ test "the top-up that's offered is the one that trying every amount finds" (
 fn low_in_iron() -> Port {
   var port = empty_port()
   stack(edit port, :wattle, 50_000, 0)
-  port.record_assay(0, Grade { ..Mine.wattle.usual_grade(), iron: 6130 })
+  port.record_result(0, Grade { ..Mine.wattle.usual_grade(), iron: 6130 })
   add_ship(edit port, :standard, 50_000, 0)
   port
 }

@@ -51,7 +51,7 @@ pub view Bands(port: Port, heap: [Lot], whole: Int) {
       train = port.trains.get(lot.train) else continue
       <span
         class="mine-{train.mine.name}"
-        class.striped={not train.is_assayed}
+        class.striped={not train.has_result}
         style.width="{(100.0 * F64(lot.tons) / F64(whole)).round_to(1)}%"
         data-tip="{format.tons(lot.tons)} from {train_name(lot.train)}, {train.mine.label}"
       >

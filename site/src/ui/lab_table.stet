@@ -30,7 +30,7 @@ fn row_for(played: Shift, id: Size) -> Row {
   (train, load) = (port.trains[id], port.stock.loads[id])
   result = if played.is_entered_by_hand(id) {
     "By hand"
-  } else if train.is_assayed {
+  } else if train.has_result {
     if journal.surprise(train.estimate, load.grade) is none { "Confirmed" } else { "Surprise" }
   } else {
     train.lab_due().map(due => "Due {ticks.label(due)}") else "Estimate"

@@ -46,7 +46,7 @@ test "every train has a row, with its own result and places" {
       played.log.any(entry => entry.event is :corrected_by_hand(made) and made.train == id)
     result = if is_by_hand {
       "By hand"
-    } else if train.is_assayed {
+    } else if train.has_result {
       if is_surprise { "Surprise" } else { "Confirmed" }
     } else {
       train.emptied.map(at => "Due {ticks.label(at + train.lab_delay)}") else "Estimate"

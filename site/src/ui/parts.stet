@@ -4,11 +4,11 @@ import ../grade { Element, Grade }
 import ../port { Port, train_name }
 import ./format
 
-// A train's number in its mine's color, which is striped until the lab has reported.
+// A train's number in its mine's color, which is striped while its grade is only an estimate.
 pub view TrainTag(port: Port, train: Size) {
   <span
     class="tag mine-{port.trains[train].mine.name}"
-    class.striped={not port.trains[train].is_assayed}
+    class.striped={not port.trains[train].has_result}
   >
     {train_name(train)}
   </span>

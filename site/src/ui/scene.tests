@@ -67,7 +67,7 @@ test "each pile in the picture has its own tons, iron and layers, and each ship 
     train = port.trains[lot.train]
     tip = "{format.tons(lot.tons)} from T{lot.train + 1}, {train.mine.label}"
     expect tab.count(css(".stockpile .mine-{train.mine.name}[data-tip='{tip}'] path"))
-      == if train.is_assayed { 1 } else { 2 }
+      == if train.has_result { 1 } else { 2 }
   }
 
   expect tab.texts(css(".scene .ship text")) == port.ships.map(ship => ship.name)

@@ -100,7 +100,7 @@ test "every card has its own ship's contract, cargo and verdict" {
 
     expect attributes(tab, "{card} .bands span", "class") == cargo.map(lot => {
       train = port.trains[lot.train]
-      "mine-{train.mine.name}{if train.is_assayed { "" } else { " striped" }}"
+      "mine-{train.mine.name}{if train.has_result { "" } else { " striped" }}"
     })
 
     found = port.stock.blend(cargo)
@@ -148,7 +148,7 @@ test "every card has the cost of its own ship's waiting, and of waiting for the 
     expect tab.texts(css("#ship-{id} .waiting div > *")) == lines
 
     cargo = expected.ships[id].cargo
-    pending = cargo.filter(lot => not port.trains[lot.train].is_assayed)
+    pending = cargo.filter(lot => not port.trains[lot.train].has_result)
     notes = tab.texts(css("#ship-{id} .lab"))
     if pending.is_empty() {
       expect notes
@@ -402,7 +402,7 @@ test "a price is flat just when the ship has a berth after the wait, whoever els
 
   if progress != :waiting { orders.give(edit port, :start_loading(0)) }
   if progress == :has_ore { run(edit port, 1) }
-  quote = lab_wait.of(port, forecast.of(port), 0) else panic("nothing has been assayed")
+  quote = lab_wait.of(port, forecast.of(port), 0) else panic("every result is in")
 
   // The rivals' pile is empty, so one that gets a berth stays there.
   orders.give(edit port, :hold(0))

@@ -33,7 +33,7 @@ pub view TrainRecord() {
           if console.shift.is_entered_by_hand(id) { "Entered by hand" } else { "Lab result" }
         </dt>
         <dd>
-          if train.is_assayed {
+          if train.has_result {
             <Levels found={console.port.stock.loads[id].grade}/>
           } else if train.lab_due() is some(due) {
             "Due {ticks.label(due)}"

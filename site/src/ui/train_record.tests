@@ -65,7 +65,7 @@ test "a train's record has its estimate, its result, and every place that its or
     load = port.stock.loads[id]
     tab.click("Trace T{id + 1}")
     expect tab.texts(css(".record h2")) == ["T{id + 1} from {train.mine.label}"]
-    result = if train.is_assayed {
+    result = if train.has_result {
       levels(load.grade)
     } else {
       train.emptied.map(at => "Due {ticks.label(at + train.lab_delay)}")

@@ -88,7 +88,7 @@ test "every train that's still to unload is listed in order, with its ore and wh
         else levels(load.grade),
     ]
     expect tab.attribute(css("#train-{id} .tag"), "class")
-      == "tag mine-{train.mine.name}{if train.is_assayed { "" } else { " striped" }}"
+      == "tag mine-{train.mine.name}{if train.has_result { "" } else { " striped" }}"
     expect tab.is_visible(css("#train-{id}.urgent")) == (state == :needs_route)
     if state == :unloading {
       bar = css("#train-{id} progress")

@@ -76,7 +76,7 @@ view Stockpile(port: Port, pile: PileId, job: Job) {
         on.click={train_record.open(mound.train)}
       >
         <path d={geometry.mound}/>
-        if not train.is_assayed { <path class="estimated" d={geometry.mound}/> }
+        if not train.has_result { <path class="estimated" d={geometry.mound}/> }
       </g>
     }
     <text class="name" y="30">
