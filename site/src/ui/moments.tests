@@ -31,6 +31,7 @@ pub type Moment =
   | losing_offer
   | penalty_remains
   | holds_up_another
+  | rest_is_set_aside
 
 pub fn shift_at(moment: Moment) -> Shift {
   match moment {
@@ -61,7 +62,17 @@ pub fn shift_at(moment: Moment) -> Shift {
     :losing_offer => play(71, 70, [:choose_pile(1, 0)])
     :penalty_remains => planner_to(3, "Tue 04:30", adviser: :old_planner)
     :holds_up_another => with_suggested_routes(planner_to(857, "Mon 11:00"))
+    :rest_is_set_aside => stopped_by_a_top_up()
   }
+}
+
+// Indian Osprey has taken all of pile A but the 10,000 t that are set aside for Cape Heron.
+fn stopped_by_a_top_up() -> Shift {
+  var played = Shift(1)
+  played.run_until(played.port.ships[0].arrives)
+  played.give_all([:top_up(3, 0, 10_000), :start_loading(0)]) catch _ { panic("it was refused") }
+  played.run_until(played.port.now + 21)
+  played
 }
 
 fn with_suggested_routes(take played: Shift) -> Shift {
@@ -168,7 +179,7 @@ test "between them, the moments have each state of a ship, and most of a train" 
     }
   }
 
-  expect seen.count(name => name.starts_with("ship")) == 10
+  expect seen.count(name => name.starts_with("ship")) == 11
   expect seen.count(name => name.starts_with("train")) == 6
   expect seen.count(name => name.starts_with("offer")) == 4 and seen.has("penalty")
   expect not shift_at(:surprise).surprises().is_empty()
