@@ -1,4 +1,5 @@
 import test_tabs { css, open_tab, wait }
+import ./ui/playing { clock, osprey, run_on }
 
 with test_tabs
 
@@ -28,6 +29,47 @@ test "the keys route a train, undo it, run the clock and open the help" {
   expect tab.is_visible("Unloader 2 reaches piles B to D, at 6,000 t/h.")
   tab.click("Got it")
   expect tab.is_visible("Run")
+}
+
+test "the example in README.md runs as shown" {
+  set_time_limit(120s)
+  tab = open_tab("/")
+  expect clock(tab) == "Mon 06:00" and osprey(tab, ".badge") == ["18,593 t short"]
+  expect tab.is_visible("Suggested: pile A by unloader 1.")
+  tab.click("Send T6 to pile A by unloader 1")
+  expect osprey(tab, ".badge") == ["On grade"] and osprey(tab, ".gauge strong")[0] == "61.90%"
+  for _ in 0..2 { tab.press("s") }
+  expect tab.texts(css(":is(#train-6, #train-7) .route"))
+    == ["Unloader 1 → pile B", "Unloader 1 → pile B"]
+
+  run_on(tab)
+  expect clock(tab) == "Mon 09:00"
+  expect tab.is_visible("Indian Osprey can load now, or wait for the lab.")
+  expect osprey(tab, ".lab")
+    == ["52% of the ore is an estimate until Mon 14:15. Waiting for the lab would add $12,600."]
+  tab.click("Start loading Indian Osprey")
+
+  run_on(tab)
+  expect clock(tab) == "Mon 13:00"
+  expect tab.has_text(css(".bulletin .result"), "T4 has 58.65% iron, not 61.53%.")
+  expect osprey(tab, ":is(.badge, .state)") == ["Off grade: $148,520", "Loading · 40,000 t aboard"]
+  expect osprey(tab, ".what")[0] == "Stop loading, and add T9 from Mt Karri"
+  expect osprey(tab, ".sums")[0].contains("Saves $135,320")
+  tab.click("Send T9 from Mt Karri for Indian Osprey")
+  expect osprey(tab, ".badge") == ["On grade"]
+
+  run_on(tab)
+  expect clock(tab) == "Mon 18:15"
+  tab.click("Start loading Indian Osprey")
+  for (time, train) in [("Mon 18:45", "T10"), ("Mon 21:30", "T11")] {
+    run_on(tab)
+    expect clock(tab) == time and tab.is_visible("{train} needs an unloader and a pile.")
+    tab.press("s")
+  }
+
+  run_on(tab)
+  expect osprey(tab, ":is(.badge, .state)") == ["On grade", "Sailed Mon 22:15"]
+  expect osprey(tab, ".gauge strong")[0] == "61.70%"
 }
 
 test "clicking about at random breaks nothing" {
